@@ -1,0 +1,79 @@
+// A hall's switches and cables, in a form that doesn't depend on the order they were listed in.
+
+// A switch is its position in the hall's sorted names.
+pub type Switch = Int
+
+// A cable has no direction, so its ends are kept in order. They're equal in a loopback.
+pub data Cable { low: Switch, high: Switch } where low <= high
+
+pub Cable is Ordered
+
+pub fn Cable.between(a: Switch, b: Switch) -> Cable { Cable { low: min(a, b), high: max(a, b) } }
+
+pub type Hall {
+  pub readonly names: List<Text>,
+  // Sorted, with an item for each of several parallel cables.
+  pub readonly cables: List<Cable>,
+  // The switches that face customers, sorted.
+  pub readonly customer_facing: List<Switch>,
+  // For each switch, the far end of each of its cables, sorted. A loopback appears once.
+  pub readonly far_ends: List<List<Switch>>,
+}
+
+pub fn Hall.new(named_cables: [(Text, Text)], customer_names: [Text]) -> Hall {
+  var known = Set.of(customer_names)
+  for (a, b) in named_cables {
+    known.add(a)
+    known.add(b)
+  }
+
+  names = known.keys().map(name => (natural_key(name), name)).sorted().map(pair => pair.1)
+  var switches = Map<Text, Switch>()
+  for switch, name in names { switches[name] = switch }
+
+  cables = named_cables.map(((a, b)) => Cable.between(switches[a], switches[b])).sorted()
+  var far_ends = List.filled(names.size, List<Switch>())
+  for cable in cables {
+    far_ends[cable.low].push(cable.high)
+    if cable.low != cable.high { far_ends[cable.high].push(cable.low) }
+  }
+
+  customer_facing = Set.of(customer_names.map(name => switches[name])).keys().sorted()
+  Hall { names, cables, customer_facing, far_ends }
+}
+
+// The other switches that this one is cabled to, each once.
+pub fn Hall.neighbors(self, switch: Switch) -> List<Switch> {
+  var neighbors = @far_ends[switch].filter(far => far != switch)
+  neighbors.dedup()
+  neighbors
+}
+
+// A key that puts leaf2 before leaf10, by writing each number's length in front of it.
+fn natural_key(name: Str) -> List<Int> {
+  var key = List<Int>()
+  for run in name.bytes.chunks_by(byte => byte.is_digit()) {
+    if run[0].is_digit() { key.append([Int('0'), run.size]) }
+    for byte in run { key.push(byte) }
+  }
+
+  key
+}
+
+test "switches are sorted as people count" {
+  hall = Hall([("leaf10", "spine"), ("spine", "leaf2")], ["leaf9"])
+  expect hall.names == ["leaf2", "leaf9", "leaf10", "spine"]
+  expect hall.customer_facing == [1]
+}
+
+test "parallel cables and loopbacks are kept" {
+  hall = Hall([("b", "a"), ("a", "a"), ("a", "b")], ["a", "a"])
+  expect hall.cables == [Cable.between(0, 0), Cable.between(0, 1), Cable.between(0, 1)]
+  expect hall.far_ends == [[0, 1, 1], [0, 0]]
+  expect hall.neighbors(0) == [1]
+}
+
+test "the order and direction of the cables change nothing" (pairs: List<(u8, u8)>) {
+  listed = pairs.map(((a, b)) => ("s{a % 12}", "s{b % 12}"))
+  expect Hall(listed, ["s0", "s1"]) == Hall(listed.reversed().map(((a, b)) => (b, a)), ["s1", "s0"])
+}

@@ -1,0 +1,61 @@
+// Reads the two input files: the cable list, and the switches that face customers.
+import csv
+import unicode
+
+// What's wrong with a file, in words for the person who wrote it.
+pub data Invalid { message: Text }
+
+// Reads a CSV file with a row for each cable. Columns other than `from` and `to` are ignored.
+pub fn read_cables(text: Str) -> List<(Text, Text)> {
+  read_rows(text) catch csv.ParseError(e) { fail Invalid { message: "{e}" } }
+}
+
+fn read_rows(text: Str) -> List<(Text, Text)> {
+  var reader = csv.named_reader(text, ',')
+  reader.rename_columns(name => name.trim().lower_ascii())
+  (some(from), some(to)) = (reader.names.find("from"), reader.names.find("to"))
+    else fail Invalid { message: "the first row must name the columns \"from\" and \"to\"" }
+
+  var cables = List<(Text, Text)>()
+  while reader.next() {
+    cables.push((read_name(reader.row[from], reader.line), read_name(reader.row[to], reader.line)))
+  }
+
+  cables
+}
+
+// Reads a name from each line that isn't blank.
+pub fn read_customer_facing(text: Str) -> List<Text> {
+  var names = List<Text>()
+  for index, line in text.trim_prefix("\u{feff}").lines() {
+    if not unicode.trim(line).is_empty() { names.push(read_name(line, index + 1)) }
+  }
+
+  if names.is_empty() { fail Invalid { message: "it names no switch" } }
+  names
+}
+
+fn read_name(written: Str, line: Int) -> Text {
+  name = unicode.trim(written)
+  if name.is_empty() {
+    fail Invalid { message: "line {line}: a switch has no name" }
+  }
+
+  // Neither a terminal nor an SVG file could show these.
+  if name.chars.any(char => char.is_unsafe_to_print() or Int(char) is 0..=0x1f | 0xfffe | 0xffff) {
+    fail Invalid { message: "line {line}: a switch's name has a control character" }
+  }
+
+  name
+}
+
+expect read_cables("id, To ,From\r\n1, b ,a\r\n\r\n2,\"c,d\",a\r\n") == [("a", "b"), ("a", "c,d")]
+expect read_cables("from,to\n") == []
+expect read_cables("") fails Invalid { .. }
+expect read_cables("a,b\nc,d\n") fails Invalid { .. }
+expect read_cables("from,to\na,b\nc\n") fails Invalid { .. }
+expect read_cables("from,to\na,b\nc, \n") fails Invalid { message: "line 3: a switch has no name" }
+expect read_cables("from,to\na,\"b\nc\"\n") fails Invalid { .. }
+expect read_customer_facing("\u{feff}a\r\n\n b \n") == ["a", "b"]
+expect read_customer_facing(" \n") fails Invalid { message: "it names no switch" }
+expect read_customer_facing("a\u{1b}[2J") fails Invalid { .. }
