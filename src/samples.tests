@@ -1,0 +1,84 @@
+// Halls for the tests to start from, and ways to damage them.
+import random
+import ./hall { Hall, Switch }
+
+pub data Sample { cables: List<(Text, Text)> = [], customer_facing: List<Text> = [] }
+
+pub fn Sample.hall(self) -> Hall { Hall(@cables, @customer_facing) }
+
+pub fn Sample.plus(self, a: Str, b: Str) -> Sample {
+  var changed = copy self
+  changed.cables.push((a, b))
+  changed
+}
+
+pub fn Sample.minus(self, a: Str, b: Str) -> Sample {
+  at = @cables.find_where(((x, y)) => (x == a and y == b) or (x == b and y == a))
+    else panic("there's no such cable")
+  var changed = copy self
+  _ = changed.cables.remove(at)
+  changed
+}
+
+// The same hall, with names that say nothing about where a switch belongs.
+pub fn Sample.scrambled(self, seed: Int) -> Sample {
+  var names = copy @hall().names, rng = random.new(seed)
+  rng.shuffle(edit names)
+  var renamed = Map<Text, Text>()
+  for at, name in names { renamed[name] = "x{at}" }
+
+  Sample {
+    cables: @cables.map(((a, b)) => (copy renamed[a], copy renamed[b])),
+    customer_facing: @customer_facing.map(name => copy renamed[name]),
+  }
+}
+
+pub fn named(hall: Hall, name: Str) -> Switch {
+  hall.names.find_where(each_name => each_name == name) else panic("there's no such switch")
+}
+
+// Each of the leaves l1, l2… is cabled to each of the spines s1, s2…
+pub fn leaf_spine(leaves: Int, spines: Int) -> Sample {
+  var sample = Sample {}
+  for leaf in 1..=leaves {
+    sample.customer_facing.push("l{leaf}")
+    for spine in 1..=spines { sample.cables.push(("l{leaf}", "s{spine}")) }
+  }
+
+  sample
+}
+
+// How a pod is built. Each leaf is cabled to `uplinks` aggregation switches in a row, starting one
+// further on than the leaf before it. With planes, each of those has two spines of its own.
+pub table Design | leaves: Int | aggs: Int | uplinks: Int | parallel: Int | has_planes: Bool {
+  tiny           | 2           | 2         | 2            | 1             | true
+  fat_tree       | 4           | 4         | 4            | 1             | true
+  doubled        | 6           | 2         | 2            | 2             | false
+  tree           | 5           | 1         | 1            | 1             | false
+  striped        | 6           | 6         | 3            | 1             | false
+  ring           | 6           | 6         | 2            | 1             | true
+}
+
+// Pod 1 has the leaves p1-l1, p1-l2… and the aggregation switches p1-a1, p1-a2…
+pub fn pods(design: Design, count: Int) -> Sample {
+  var sample = Sample {}
+  for pod in 1..=count {
+    for leaf in 0..design.leaves {
+      name = "p{pod}-l{leaf + 1}"
+      sample.customer_facing.push(name)
+      for uplink in 0..design.uplinks {
+        agg = (leaf + uplink) % design.aggs
+        sample.cables.grow_by(design.parallel, (name, "p{pod}-a{agg + 1}"))
+      }
+    }
+
+    for agg in 0..design.aggs {
+      first_spine = if design.has_planes { 2 * agg } else { 0 }
+      for spine in 1..=2 {
+        sample.cables.push(("p{pod}-a{agg + 1}", "s{first_spine + spine}"))
+      }
+    }
+  }
+
+  sample
+}
