@@ -1,0 +1,147 @@
+// Groups switches by their neighbors. Groups grow a tier at a time, and the highest tier at which
+// the hall still falls apart is the top of its groups. The switches above that are shared.
+import graph
+import ./hall { Hall, Switch }
+import ./tiers as tier_rules
+
+// A group's switches, sorted.
+pub type Group = List<Switch>
+
+// Returns the groups, in order of their first switches. No switch is in two of them.
+pub fn find(hall: Hall, tiers: [Int]) -> List<Group> {
+  var blocks: List<Group> = hall.customer_facing.map(switch => [switch])
+  var found = List<Group>()
+  by_tier = List.filled_by(tiers.size, switch => switch).group_by(switch => tiers[switch])
+  for top in 1..=(tiers.max() else 0) {
+    if top > 1 { blocks = add_tier(hall, blocks, by_tier[top]) }
+
+    joined = join_by_design(hall, tiers, top, blocks)
+    complete = joined.filter(group => group.any(switch => tiers[switch] == top))
+    if top == 1 or falls_apart(hall, tiers, top, complete) { found = complete }
+  }
+
+  found.map(group => group.sorted()).sorted()
+}
+
+// Says which group each switch is in.
+pub fn index(groups: [Group]) -> Map<Switch, Int> {
+  var group_of = Map<Switch, Int>()
+  for at, group in groups {
+    for switch in group { group_of[switch] = at }
+  }
+
+  group_of
+}
+
+// Whether these groups divide up the hall, and aren't just the whole of it and a few strays.
+fn falls_apart(hall: Hall, tiers: [Int], top: Int, groups: [Group]) -> Bool {
+  grouped = groups.sum(group => group.size)
+  if groups.size < 2 or 2 * grouped <= tiers.count(tier => 1 <= tier <= top) { return false }
+
+  groups.all(group => 4 * group.size <= 3 * grouped)
+    or groups.all(group => group.any(switch => hall.far_ends[switch].any(far => tiers[far] > top)))
+}
+
+// Adds a tier's switches on top of the blocks below. Those that serve the same blocks go together,
+// and each block joins the ones that it has the most cables to. So a stray cable joins nothing.
+fn add_tier(hall: Hall, blocks: [Group], uppers: [Switch]) -> List<Group> {
+  clusters = cluster_by_neighbors(hall, blocks, uppers)
+  cluster_of = index(clusters)
+  choices = blocks.map(block => most_cabled(hall, block, cluster_of))
+
+  var grown = copy clusters
+  for at, block in blocks {
+    if choices[at] is [only] { grown[only].extend(block) }
+  }
+
+  // A leaf with one uplink in each of two pods goes to the pod that's short of one. If they're the
+  // same size, the cables can't tell, and the names decide.
+  for at, block in blocks {
+    if choices[at].size == 1 { continue }
+    choice = choices[at].min_by(c => (grown[c].size, -name_likeness(hall, block[0], grown[c])))
+    if choice is some(cluster) { grown[cluster].extend(block) } else { grown.push(block) }
+  }
+
+  grown
+}
+
+// Puts two switches together if they share over half as many blocks as one of them shares with its
+// closest match, or has to itself.
+fn cluster_by_neighbors(hall: Hall, blocks: [Group], uppers: [Switch]) -> List<Group> {
+  block_of = index(blocks)
+  served = uppers.map(upper => Set.of(hall.far_ends[upper].filter_map(far => block_of.get(far))))
+  var servers = List.filled(blocks.size, List<Int>())
+  for upper, its_blocks in served {
+    for block in its_blocks { servers[block].push(upper) }
+  }
+
+  var clusters = graph.UnionFind.new()
+  for upper, its_blocks in served {
+    var overlaps = Map<Int, Int>()
+    for block in its_blocks {
+      for other in servers[block] {
+        if other != upper { overlaps.increment(other) }
+      }
+    }
+
+    own = its_blocks.count(block => servers[block].size == 1)
+    closest = max(own, overlaps.values().max() else 0)
+    for other, overlap in overlaps {
+      if 2 * overlap > closest { _ = clusters.union(uppers[upper], uppers[other]) }
+    }
+  }
+
+  uppers.group_by(upper => clusters.find(upper)).values()
+}
+
+// The clusters that the block has the most cables to. There are several if they tie.
+fn most_cabled(hall: Hall, block: Group, cluster_of: Map<Switch, Int>) -> List<Int> {
+  var cables = Map<Int, Int>()
+  for switch in block {
+    for far in hall.far_ends[switch] {
+      if cluster_of.get(far) is some(cluster) { cables.increment(cluster) }
+    }
+  }
+
+  most = cables.values().max() else return []
+  cables.keys().filter(cluster => cables[cluster] == most)
+}
+
+// The length of the longest start that the switch's name shares with one in the group.
+fn name_likeness(hall: Hall, switch: Switch, group: Group) -> Int {
+  name = hall.names[switch]
+  var longest = 0
+  for member in group {
+    while longest < name.size and hall.names[member].bytes.starts_with(name.bytes[..longest + 1]) {
+      longest += 1
+    }
+  }
+
+  longest
+}
+
+// Cables between blocks are strays, unless they join most of the hall into pieces of one size, as
+// the cables between paired leaves do. Then those pieces are returned in place of the blocks.
+fn join_by_design(hall: Hall, tiers: [Int], top: Int, blocks: [Group]) -> List<Group> {
+  var connected = graph.UnionFind.new()
+  for cable in hall.cables {
+    if tiers[cable.low] != tier_rules.unreached
+        and max(tiers[cable.low], tiers[cable.high]) <= top {
+      _ = connected.union(cable.low, cable.high)
+    }
+  }
+
+  pieces = blocks.group_by(block => connected.find(block[0])).values()
+  var joined_by_size = Map<Int, Int>()
+  for piece in pieces {
+    if piece.size > 1 { joined_by_size.increment(piece.sum(block => block.size)) }
+  }
+
+  // Two strays could make two pieces of one size by chance, so two only count if they're all.
+  switch_count = blocks.sum(block => block.size)
+  is_by_design = joined_by_size.any((size, count) => {
+    2 * size * count > switch_count and (count > 2 or count == 2 == pieces.size)
+  })
+
+  if is_by_design { pieces.map(piece => piece.flat_map(block => block)) } else { blocks }
+}
