@@ -1,0 +1,59 @@
+// Compares a group with the pattern, cable by cable.
+import ./hall { Hall, Switch }
+import ./seating
+import ./wiring { Link, Survey, Wiring }
+
+pub data Departures {
+  // The switch in each of the pattern's places, or none if the group lacks it. Any switches that
+  // the pattern has no place for come after those.
+  seats: List<Switch?>,
+  missing: List<Link>,
+  extra: List<Link>,
+}
+
+pub fn Departures.count(self) -> Int { @missing.size + @extra.size }
+
+pub fn find(hall: Hall, survey: Survey, pattern: Wiring, switches: [Switch]) -> Departures {
+  places = seating.arrange(pattern, survey.wiring(hall, switches))
+  seats = places.map(seat => seat.map(place => switches[place]))
+  compare(seats, pattern.links, survey.links(hall, seats))
+}
+
+fn compare(seats: [Switch?], planned: [Link], found: [Link]) -> Departures {
+  claim result.seats == seats
+
+  // The pattern, less what's missing and with what's extra, is what was found.
+  claim every link: Link {
+    planned.count_of(link) - result.missing.count_of(link) + result.extra.count_of(link)
+      == found.count_of(link)
+  }
+
+  // Nobody is sent to add a cable where there are enough, or to pull one that the pattern needs.
+  claim every link: Link {
+    if found.count_of(link) >= planned.count_of(link) { result.missing.count_of(link) == 0 }
+  }
+
+  claim every link: Link {
+    if found.count_of(link) <= planned.count_of(link) { result.extra.count_of(link) == 0 }
+  }
+
+  Departures { seats, missing: without(planned, found), extra: without(found, planned) }
+}
+
+// Each of the `removed` links cancels one equal link, so parallel cables are counted one by one.
+pub fn without(links: [Link], removed: [Link]) -> List<Link> {
+  claim every link: Link {
+    result.count_of(link) == max(links.count_of(link) - removed.count_of(link), 0)
+  }
+
+  var to_cancel = Map<Link, Int>()
+  for link in removed { to_cancel.increment(link) }
+
+  var left = List<Link>()
+  for link in links {
+    count = to_cancel.get(link) else 0
+    if count > 0 { to_cancel[link] = count - 1 } else { left.push(link) }
+  }
+
+  left
+}
