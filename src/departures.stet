@@ -47,10 +47,22 @@ pub fn without(links: [Link], removed: [Link]) -> List<Link> {
   }
 
   var to_cancel = Map<Link, Int>()
-  for link in removed { to_cancel.increment(link) }
+  for at, link in removed {
+    invariant every any_link: Link {
+      (to_cancel.get(any_link) else 0) == removed[..at].count_of(any_link)
+    }
+
+    to_cancel.increment(link)
+  }
 
   var left = List<Link>()
-  for link in links {
+  for at, link in links {
+    invariant every any_link: Link {
+      surplus = links[..at].count_of(any_link) - removed.count_of(any_link)
+      left.count_of(any_link) == max(surplus, 0)
+        and (to_cancel.get(any_link) else 0) == max(-surplus, 0)
+    }
+
     count = to_cancel.get(link) else 0
     if count > 0 { to_cancel[link] = count - 1 } else { left.push(link) }
   }
