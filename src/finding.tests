@@ -1,0 +1,42 @@
+import ./samples { Design, Sample, leaf_spine, pods }
+
+// The number of copies and each exception's departures, or else the size of each variant.
+fn outline(sample: Sample) -> Text {
+  match examine(sample.hall()).verdict {
+    :variants(variants) => "variants {variants.map(variant => variant.members.size)}"
+    :pattern(copies, exceptions) => {
+      counts = exceptions.map(e => "-{e.departures.missing.size}+{e.departures.extra.size}")
+      "{copies.members.size} copies {counts.sorted().join(" ")}".trim()
+    }
+  }
+}
+
+test "a hall that's built right has no exceptions" {
+  count = each(2, 3, 8)
+  expect outline(pods(each(Design.all), count).scrambled(count)) == "{count} copies"
+}
+
+test "any one missing cable is found" {
+  sample = pods(each(:tiny, :fat_tree, :doubled, :striped, :ring), 4)
+  (a, b) = sample.cables[each(0..sample.cables.size / 4)]
+  expect outline(sample.minus(a, b).scrambled(1)) == "3 copies -1+0"
+}
+
+test "a cable between groups is extra in both" {
+  expect outline(pods(:fat_tree, 5).plus("p1-l1", "p4-a2")) == "3 copies -0+1 -0+1"
+}
+
+test "an uplink to the wrong spine is one missing cable and one extra" {
+  expect outline(pods(:fat_tree, 3).minus("p2-a1", "s1").plus("p2-a1", "s3")) == "2 copies -1+1"
+}
+
+test "a tie has no pattern, and nor does the largest of several minorities" {
+  expect outline(leaf_spine(4, 3).minus("l1", "s1").minus("l2", "s1")) == "variants [2, 2]"
+  expect outline(leaf_spine(4, 3).minus("l1", "s1").minus("l2", "s2")) == "variants [2, 1, 1]"
+}
+
+test "the majority is the pattern, even if it's the one with fewer cables" {
+  expect outline(leaf_spine(3, 2).minus("l1", "s1").minus("l2", "s1")) == "2 copies -0+1"
+}
+
+test "one group alone is no pattern" { expect outline(leaf_spine(1, 2)) == "variants [1]" }
