@@ -2,8 +2,10 @@
 import cli
 import io
 import system
+import ./finding
 import ./hall { Hall }
 import ./input
+import ./report
 
 // Finds the pattern in a switching hall's cabling, and the cables that depart from it.
 data Options {
@@ -26,7 +28,7 @@ fn run(options: Options) {
   customer_facing = read_file(options.customers, input.read_customer_facing)
   hall = Hall(cables, customer_facing)
 
-  io.write_stdout("{hall.names.size} switches, {hall.cables.size} cables\n") catch e {
+  io.write_stdout(report.write(hall, finding.examine(hall))) catch e {
     fail Failure.write_failed("the output is incomplete: {e}")
   }
 }

@@ -8,9 +8,29 @@ fn with_tool(scene: fn()) {
   scenarios.run(main, autostart: false, files: files.map(x => (x.0, x.1.bytes)), scene)
 }
 
-test "a hall is read" with scenarios {
+const expected_report = """
+  6 cables, 5 switches, 2 tiers, 3 groups
+  2 groups match the pattern, and 1 departs from it.
+
+  Exception: 1 cable missing, 1 extra cable
+    group 3: c
+    missing c -- t
+    extra c -- s
+
+  Pattern: 2 groups
+    group 1: a
+    group 2: b
+    a -- s
+    a -- t
+
+  Switches in no group
+    tier 2: s t
+
+  """
+
+test "the report is printed" with scenarios {
   with_tool(() => {
-    expect run_command("cables customers") == CommandResult { stdout: "5 switches, 6 cables\n" }
+    expect run_command("cables customers") == CommandResult { stdout: expected_report }
   })
 }
 

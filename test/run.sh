@@ -21,7 +21,7 @@ expect_text() {
 printf 'from,to\na,s\nb,s\n' > cables.csv
 printf 'a\nb\n' > customers.txt
 expect_exit 0 "$PROGRAM" cables.csv customers.txt
-expect_text out '3 switches, 2 cables'
+expect_text out 'All 2 groups match the pattern.'
 
 expect_exit 2 "$PROGRAM" missing customers.txt
 expect_text err 'no such file or folder'
