@@ -3,6 +3,7 @@ import ./audit
 import ./departures { Departures }
 import ./groups
 import ./hall { Cable, Hall }
+import ./regroup
 import ./stacks { Stack }
 import ./tiers
 import ./wiring { Survey }
@@ -25,7 +26,7 @@ pub fn examine(hall: Hall) -> Finding {
   claim audit.reproduces(result, hall.cables)
 
   inferred = tiers.infer(hall)
-  survey = Survey(inferred, groups.find(hall, inferred))
+  survey = regroup.mend(hall, Survey(inferred, groups.find(hall, inferred)))
 
   var between_groups = List<Cable>(), outside_groups = List<Cable>()
   for cable in hall.cables {

@@ -40,3 +40,31 @@ test "the majority is the pattern, even if it's the one with fewer cables" {
 }
 
 test "one group alone is no pattern" { expect outline(leaf_spine(1, 2)) == "variants [1]" }
+
+type Fault = unplug(u16) | plug(u16, u16) | move_end(u16, u16)
+
+// Two faults touch at most six of the thirteen pods, so the pattern keeps its majority.
+test "two faults anywhere show as no more cables than were changed" (
+  design: Design,
+  faults: [Fault; 2],
+  seed: u8,
+) {
+  var sample = pods(design, 13).scrambled(seed), changed = 0
+  names = copy sample.hall().names
+  for fault in faults {
+    match fault {
+      :unplug(at) => _ = sample.cables.remove(at % sample.cables.size)
+      :plug(a, b) => sample = sample.plus(names[a % names.size], names[b % names.size])
+      :move_end(at, to) => sample.cables[at % sample.cables.size].1 = names[to % names.size]
+    }
+
+    changed += if fault is :move_end(_, _) { 2 } else { 1 }
+  }
+
+  found = examine(sample.hall())
+  :pattern(copies, exceptions) = found.verdict else panic("most pods are untouched")
+  expect copies.wiring.size() == design.leaves + design.aggs and copies.members.size >= 7
+
+  // A cable between groups is listed at both ends.
+  expect exceptions.sum(e => e.departures.count()) - found.between_groups.size <= changed
+}

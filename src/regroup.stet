@@ -1,0 +1,206 @@
+// Faults can hide the edge of a group: a stray cable fuses two small ones, and missing cables break
+// one up. Once the usual wiring is known, it shows where those edges should be.
+import graph
+import ./departures
+import ./groups { Group }
+import ./hall { Hall, Switch }
+import ./seating
+import ./stacks { Stack }
+import ./wiring { Link, Survey, Wiring }
+
+pub fn mend(hall: Hall, survey: Survey) -> Survey {
+  usual = usual_wiring(stacks.collect(hall, survey)) else return survey
+  parts = survey.groups.flat_map(group => split(hall, survey, usual, group))
+  var mended = Survey(survey.tiers, parts.sorted())
+
+  var at = 0
+  while at < mended.groups.size {
+    if completed(hall, mended, usual, at) is some(better) { mended = better } else { at += 1 }
+  }
+
+  untangled = tangles(hall, mended, usual).flat_map(tangle => untangle(hall, mended, usual, tangle))
+  Survey(mended.tiers, untangled.sorted())
+}
+
+// The most common wiring, or the smallest of those that tie.
+fn usual_wiring(found: [Stack]) -> Wiring? {
+  tallest = try found.min_by(stack => (-stack.members.size, stack.wiring.size()))
+
+  // Two that are alike may each be a pair that the same mistake has fused.
+  half = found.first_where(stack => 2 * stack.wiring.size() == tallest.wiring.size())
+  if tallest.members.size == 2 and half is some(single) and is_fused(tallest, single) {
+    return single.wiring
+  }
+
+  tallest.wiring
+}
+
+fn is_fused(double: Stack, single: Stack) -> Bool {
+  double.wiring.links.size >= 2 * single.wiring.links.size
+    and is_few(double.wiring.links.size - 2 * single.wiring.links.size, single.wiring)
+}
+
+// Whether this many cables could be faults in one group, and not a sign of another design.
+fn is_few(cables: Int, usual: Wiring) -> Bool { 3 * cables <= usual.links.size }
+
+// Cuts a much larger group into several of the usual size, if few cables hold those together.
+fn split(hall: Hall, survey: Survey, usual: Wiring, group: Group) -> List<Group> {
+  copies = (2 * group.size + usual.size()) / (2 * usual.size())
+  if copies < 2 { return [group] }
+
+  parts = reseated(hall, survey, usual, group, copies)
+  part_of = groups.index(parts)
+  cut_ends = group.sum(switch => {
+    hall.far_ends[switch].count(far => part_of.get(far) is some(part) and part != part_of[switch])
+  })
+
+  have_every_tier = parts.all(part => {
+    Set.of(part.map(switch => survey.tiers[switch])).has_all(Set.of(usual.tiers))
+  })
+
+  if have_every_tier and is_few(cut_ends.ceil_div(2 * (copies - 1)), usual) {
+    parts
+  } else {
+    [group]
+  }
+}
+
+// Divides the switches among copies of the usual wiring.
+fn reseated(hall: Hall, survey: Survey, usual: Wiring, pool: [Switch], copies: Int) -> List<Group> {
+  places = seating.arrange(side_by_side(usual, copies), survey.wiring(hall, pool))
+  seats = places.map(seat => seat.map(place => pool[place]))
+  var parts =
+    seats[..copies * usual.size()].chunks(usual.size()).map(own => own.filter_map(seat => seat))
+
+  // A switch that's left over joins the part that it has the most cables to.
+  for spare in seats[copies * usual.size()..].filter_map(seat => seat) {
+    home = parts.find_max_by(part => hall.far_ends[spare].count(far => part.has(far)))
+    parts[home else panic("there's at least one copy")].push(spare)
+  }
+
+  parts.filter(part => not part.is_empty()).map(part => part.sorted())
+}
+
+fn side_by_side(wiring: Wiring, copies: Int) -> Wiring {
+  var tiers = List<Int>(), links = List<Link>()
+  for _ in 0..copies {
+    moves = wiring.places().map(place => tiers.size + place)
+    links += wiring.links.map(link => Link { from: moves[link.from], to: link.to.moved(moves) })
+    tiers += wiring.tiers
+  }
+
+  Wiring(tiers, links)
+}
+
+// Switches that might fill a group's empty places, with the tier that each would have there.
+data Piece { switches: List<Switch>, tiers: List<Int>, is_group: Bool }
+
+// If the group at `at` is short of switches, returns the survey with the piece added to it that
+// brings it closest to the usual wiring. That's none if no piece brings it closer.
+fn completed(hall: Hall, survey: Survey, usual: Wiring, at: Int) -> Survey? {
+  group = survey.groups[at]
+  room = usual.size() - group.size
+  if room <= 0 { return none }
+
+  fragments = survey.groups[at + 1..].filter(other => other.size <= room).map(other => {
+    Piece { switches: other, tiers: other.map(switch => survey.tiers[switch]), is_group: true }
+  })
+
+  own_tiers = group.map(switch => survey.tiers[switch])
+  var best: Piece? = none, fewest = departures.find(hall, survey, usual, group).count()
+  for piece in fragments + loose_pieces(hall, survey, usual) {
+    tiers = own_tiers[..] + piece.tiers
+    if not piece.tiers.all(tier => width(tiers, tier) <= width(usual.tiers, tier)) { continue }
+
+    whole = group[..] + piece.switches
+    found = if piece.is_group {
+      departures.find(hall, survey, usual, whole)
+    } else {
+      departures.find(hall, Survey(retiered(survey, piece), survey.groups), usual, whole)
+    }
+
+    // Two groups that were built small always look better as one, so it has to be nearly whole.
+    if piece.is_group and not is_few(found.missing.size, usual) { continue }
+    if found.count() < fewest {
+      best = piece
+      fewest = found.count()
+    }
+  }
+
+  piece = try best
+  var joined = copy survey.groups
+  joined[at] = (group + piece.switches).sorted()
+  Survey(retiered(survey, piece), joined.filter(other => other != piece.switches))
+}
+
+// A switch that's lost all of its downlinks seems to be above the spines. But if there are more up
+// there than empty places, they're a real tier.
+fn loose_pieces(hall: Hall, survey: Survey, usual: Wiring) -> List<Piece> {
+  empty_places = survey.groups.sum(group => max(usual.size() - group.size, 0))
+  var found = List<Piece>()
+  for _, loose in loose_switches(hall, survey, usual).group_by(switch => survey.tiers[switch]) {
+    if loose.size > empty_places { continue }
+    for switch in loose {
+      for tier in Set.of(usual.tiers) {
+        if (tier == 1) == (survey.tiers[switch] == 1) {
+          found.push(Piece { switches: [switch], tiers: [tier], is_group: false })
+        }
+      }
+    }
+  }
+
+  found
+}
+
+// The switches that are in no group, and that the usual wiring doesn't lead to.
+fn loose_switches(hall: Hall, survey: Survey, usual: Wiring) -> List<Switch> {
+  used = Set.of(usual.links.map(link => link.to))
+  List.filled_by(hall.names.size, switch => switch).filter(switch => {
+    not survey.group_of.has(switch) and not used.has(:shared(switch))
+  })
+}
+
+fn width(tiers: [Int], tier: Int) -> Int { tiers.count(other => other == tier) }
+
+fn retiered(survey: Survey, piece: Piece) -> List<Int> {
+  var tiers = copy survey.tiers
+  for at, switch in piece.switches { tiers[switch] = piece.tiers[at] }
+  tiers
+}
+
+// Sorts the groups into sets that may have traded switches: those with cables between them, and
+// those whose size is odd. Most groups are alone in theirs.
+fn tangles(hall: Hall, survey: Survey, usual: Wiring) -> List<List<Group>> {
+  var joined = graph.UnionFind.new()
+  for cable in hall.cables {
+    (some(a), some(b)) =
+      (survey.group_of.get(cable.low), survey.group_of.get(cable.high)) else continue
+    _ = joined.union(a, b)
+  }
+
+  odd = survey.groups.filter(group => group.size != usual.size())
+  for group in odd {
+    _ = joined.union(survey.group_of[odd[0][0]], survey.group_of[group[0]])
+  }
+
+  survey.groups.group_by(group => joined.find(survey.group_of[group[0]])).values()
+}
+
+// A switch may have followed a stray cable into the wrong group. So this seats all of a tangle's
+// switches afresh, and keeps that if fewer cables depart.
+fn untangle(hall: Hall, survey: Survey, usual: Wiring, tangle: [Group]) -> List<Group> {
+  if tangle.size == 1 or usual.links.any(link => link.to == :other_group) { return tangle }
+
+  parts = reseated(hall, survey, usual, tangle.flat_map(group => group), tangle.size)
+  is_better = parts.size == tangle.size
+    and blame(hall, survey, usual, parts) < blame(hall, survey, usual, tangle)
+  if is_better { parts } else { tangle }
+}
+
+// The groups' departures in half cables, since two groups share the blame for a cable between them.
+fn blame(hall: Hall, survey: Survey, usual: Wiring, parts: [Group]) -> Int {
+  parts.sum(group => {
+    found = departures.find(hall, survey, usual, group)
+    2 * found.count() - found.extra.count(link => link.to == :other_group)
+  })
+}
