@@ -1,0 +1,155 @@
+// Draws switches in rows by tier, with a line for each cable and a card behind the group's own
+// rows.
+import markup
+import unicode
+
+pub table Role | is_on_card: Bool {
+  member       | true
+  absent       | true
+  spare        | true
+  outsider     | false
+}
+
+pub type Mark = plain | missing | extra
+
+pub data Node { label: Text, tier: Int, role: Role }
+
+// One cable, between two positions in the diagram's nodes.
+pub data Wire { a: Int, b: Int, mark: Mark }
+
+// `sheets` is how many cards are stacked behind the front one.
+pub data Diagram { nodes: List<Node>, wires: List<Wire>, sheets: Int = 0 }
+
+pub data Drawing { width: Int, height: Int, shapes: Html }
+
+const box_thickness = 22
+const box_gap = 8
+const gutter = 64  // Holds the tiers' names.
+const padding = 18
+const arc_depth = 30
+const narrowest_row = 200
+const widest_level_row = 1100  // A row that would be wider has its labels turned upright.
+const sheet_step = 6
+const most_sheets = 12
+
+// How wide a text is in the 11px monospace font of labels and lists.
+pub fn text_width(text: Str) -> Int { (unicode.display_width(text) * 67).ceil_div(10) }
+
+// `x` is the middle.
+data Frame { x: Int, top: Int, width: Int, height: Int, is_upright: Bool }
+
+fn Frame.bottom(self) -> Int { @top + @height }
+
+pub fn Diagram.draw(self) -> Drawing {
+  by_tier = List.filled_by(@nodes.size, at => at).group_by(at => @nodes[at].tier)
+  rows = by_tier.keys().sorted().reversed().map(tier => copy by_tier[tier])
+  boxes = rows.map(row => box_for(row.map(at => text_width(@nodes[at].label))))
+  row_widths = List.filled_by(rows.size, row => rows[row].size * (boxes[row].width + box_gap))
+  width = max(row_widths.max() else 0, narrowest_row)
+  row_gap = (width / 7).clamp(70, 240)
+
+  var frames = List.filled(@nodes.size, boxes[0]), tier_names = List<Html>(), y = padding
+  for row, members in rows {
+    if row > 0 { y += row_gap }
+    for column, at in members {
+      x = gutter + width * (2 * column + 1) / (2 * members.size)
+      frames[at] = Frame { ..boxes[row], x, top: y }
+    }
+
+    tier_names.push(tier_name(@nodes[members[0]].tier, y + boxes[row].height / 2))
+    y += boxes[row].height
+  }
+
+  has_arcs_below = @wires.any(wire => frames[wire.a].bottom() == y and frames[wire.b].bottom() == y)
+  card_right = gutter + width + padding
+  card_bottom = y + padding + if has_arcs_below { arc_depth - 10 } else { 0 }
+  depth = sheet_step * min(@sheets, most_sheets)
+
+  cards = @cards(frames, card_right, card_bottom)
+  (plain, marked) = @lines(frames)
+  switches = List.filled_by(@nodes.size, at => switch_box(@nodes[at], frames[at]))
+  Drawing {
+    width: card_right + depth,
+    height: card_bottom + depth,
+    shapes: "{cards}{tier_names}{plain}{switches}{marked}",
+  }
+}
+
+// The size of each box in a row with labels of these widths.
+fn box_for(label_widths: [Int]) -> Frame {
+  length = (label_widths.max() else 0) + 16
+  if label_widths.size * (length + box_gap) <= widest_level_row {
+    Frame { x: 0, top: 0, width: length, height: box_thickness, is_upright: false }
+  } else {
+    Frame { x: 0, top: 0, width: box_thickness - 4, height: length, is_upright: true }
+  }
+}
+
+fn tier_name(tier: Int, y: Int) -> Html {
+  "<text class='tier' x='12' y='{y + 4}'>tier {tier}</text>\n"
+}
+
+fn Diagram.cards(self, frames: [Frame], right: Int, bottom: Int) -> List<Html> {
+  var tops = List<Int>()
+  for at, node in @nodes {
+    if node.role.is_on_card { tops.push(frames[at].top - padding + 2) }
+  }
+
+  top = tops.min() else return []
+  var cards = List<Html>()
+  for sheet in reverse 0..min(@sheets, most_sheets) + 1 {
+    kind = if sheet == 0 { "card" } else { "sheet" }
+    shift = sheet * sheet_step
+    cards.push("""
+      <rect class='{kind}' x='{shift}' y='{top + shift}' width='{right}' height='{bottom - top}' rx='8'/>\n
+      """)
+  }
+
+  cards
+}
+
+fn switch_box(node: Node, frame: Frame) -> Html {
+  middle = frame.top + frame.height / 2
+  label: Html = if frame.is_upright {
+    "<text transform='translate({frame.x + 4} {middle}) rotate(-90)'>{node.label}</text>"
+  } else {
+    "<text x='{frame.x}' y='{middle + 4}'>{node.label}</text>"
+  }
+
+  box: Html = """
+    <rect x='{frame.x - frame.width / 2}' y='{frame.top}' width='{frame.width}' height='{frame.height}' rx='4'/>
+    """
+  "<g class='switch {node.role.name}'>{box}{label}</g>\n"
+}
+
+// The plain lines, which go under the switches, and the marked ones, which go over everything.
+fn Diagram.lines(self, frames: [Frame]) -> (List<Html>, List<Html>) {
+  var plain = List<Html>(), marked = List<Html>()
+  for (a, b), parallel in @wires.group_by(wire => (min(wire.a, wire.b), max(wire.a, wire.b))) {
+    room = F64(min(frames[a].width, frames[b].width) - 4)
+    step = (room / F64(parallel.size)).clamp(0.0, 7.0)
+    for at, wire in parallel.sorted_by(wire => Int(wire.mark)) {
+      path = route(frames[a], frames[b], step * F64(2 * at + 1 - parallel.size) / 2.0)
+      line: Html = "<path class='cable {wire.mark.name}' d='{path}'/>\n"
+      if wire.mark == :plain { plain.push(line) } else { marked.push(line) }
+    }
+  }
+
+  (plain, marked)
+}
+
+// A straight line between rows, or an arc below a row. `shift` sets parallel cables side by side.
+fn route(a: Frame, b: Frame, shift: F64) -> Text {
+  if a.top != b.top {
+    (upper, lower) = if a.top < b.top { (a, b) } else { (b, a) }
+    (from, to) = (F64(upper.x) + shift, F64(lower.x) + shift)
+    return "M{from.to_fixed(1)} {upper.bottom()}L{to.to_fixed(1)} {lower.top}"
+  }
+
+  // A loopback's two ends are set apart, so that it shows.
+  spread = if a.x == b.x { F64(a.width) / 4.0 + shift / 2.0 } else { shift }
+  left = (F64(min(a.x, b.x)) - spread).to_fixed(1)
+  right = (F64(max(a.x, b.x)) + spread).to_fixed(1)
+  dip = (F64(a.bottom() + min(20 + (a.x - b.x).abs() / 16, arc_depth + 8)) + shift).to_fixed(1)
+  "M{left} {a.bottom()}C{left} {dip} {right} {dip} {right} {a.bottom()}"
+}
