@@ -5,32 +5,53 @@ import system
 import ./finding
 import ./hall { Hall }
 import ./input
+import ./picture
 import ./report
 
 // Finds the pattern in a switching hall's cabling, and the cables that depart from it.
 data Options {
-  cables: cli.File,     // a CSV file with the columns "from" and "to", and a row for each cable
-  customers: cli.File,  // the switches that face customers, one on each line
+  cables: cli.File,      // a CSV file with the columns "from" and "to", and a row for each cable
+  customers: cli.File,   // the switches that face customers, one on each line
+  svg: cli.FileOrDash?,  // save the picture in FILE, or with -, print it in place of the report
 }
 
-Options is cli.Cli { cables as "CABLES", customers as "CUSTOMERS" }
+Options is cli.Cli {
+  cables as "CABLES", customers as "CUSTOMERS", svg as "--svg FILE"
+}
 
 // The ways that a run can fail. Each one holds the message for the user.
-type Failure = invalid(Text) | read_failed(Text) | write_failed(Text)
+type Failure = invalid(Text) | usage(Text) | read_failed(Text) | write_failed(Text)
 
-fn read_file<T: Owned>(file: cli.File, parse: fn(Str) -> T fails input.Invalid) -> T {
+fn read_input<T: Owned>(file: cli.File, parse: fn(Str) -> T fails input.Invalid) -> T {
   text = io.read_text(file.path()) catch e { fail Failure.read_failed("{e}") }
   parse(text) catch e { fail Failure.invalid("{file.text()}: {e.message}") }
 }
 
-fn run(options: Options) {
-  cables = read_file(options.cables, input.read_cables)
-  customer_facing = read_file(options.customers, input.read_customer_facing)
-  hall = Hall(cables, customer_facing)
+fn write(out: Path?, text: Str) {
+  io.save_or_print(out, add => add(text)) catch e { fail Failure.write_failed("{e}") }
+}
 
-  io.write_stdout(report.write(hall, finding.examine(hall))) catch e {
-    fail Failure.write_failed("the output is incomplete: {e}")
+fn refuse_to_overwrite(out: cli.File, source: cli.File) {
+  is_same = io.is_same_file(out.path(), source.path()) catch e { fail Failure.write_failed("{e}") }
+  if is_same { fail Failure.usage("--svg would overwrite {source.text()}") }
+}
+
+fn run(options: Options) {
+  cables = read_input(options.cables, input.read_cables)
+  customer_facing = read_input(options.customers, input.read_customer_facing)
+  if options.svg?.file() is some(out) {
+    refuse_to_overwrite(out, options.cables)
+    refuse_to_overwrite(out, options.customers)
   }
+
+  hall = Hall(cables, customer_facing)
+  found = finding.examine(hall)
+  if options.svg is some(out) {
+    write(out.path(), picture.svg(hall, found))
+    if out.path() is none { return }
+  }
+
+  write(none, report.write(hall, found))
 }
 
 fn report_error(exit_code: u8, message: Str) -> u8 {
@@ -42,7 +63,7 @@ fn main() -> u8 {
   run(options) catch failure {
     return match failure {
       :invalid(message) => report_error(1, message)
-      :read_failed(message) => report_error(2, message)
+      :usage(message) | :read_failed(message) => report_error(2, message)
       :write_failed(message) => report_error(3, message)
     }
   }

@@ -1,5 +1,5 @@
 // These tests run the real main on a simulated machine.
-import server/scenarios { CommandResult, run_command }
+import server/scenarios { CommandResult, read_file, run_command }
 
 const cables = "from,to\na,s\na,t\nb,s\nb,t\nc,s\nc,s\n"
 
@@ -44,5 +44,30 @@ test "a file that's invalid or missing is named" with scenarios {
     expect run_command("cables x")
       == CommandResult { exit_code: 2, stderr: "fabric: \"x\": no such file or folder\n" }
     expect run_command("cables").exit_code == 2
+  })
+}
+
+test "the picture is saved beside the report, or printed in its place" with scenarios {
+  with_tool(() => {
+    expect run_command("cables customers --svg hall.svg")
+      == CommandResult { stdout: expected_report }
+    saved = read_file("hall.svg") else panic("it was saved")
+    expect saved.starts_with("<svg") and saved.ends_with("</svg>\n")
+    expect run_command("cables customers --svg -") == CommandResult { stdout: saved }
+  })
+}
+
+test "the picture never overwrites an input" with scenarios {
+  with_tool(() => {
+    expect run_command("cables customers --svg ./cables")
+      == CommandResult { exit_code: 2, stderr: "fabric: --svg would overwrite cables\n" }
+    expect run_command("cables customers --svg customers").exit_code == 2
+    expect read_file("cables") == cables
+  })
+}
+
+test "a picture that can't be saved is a failure" with scenarios {
+  with_tool(() => {
+    expect run_command("cables customers --svg no/such.svg").exit_code == 3
   })
 }

@@ -1,0 +1,101 @@
+// Sets the panels out on a page, and writes it as SVG.
+import markup
+import ./diagram { Drawing, Mark, text_width }
+import ./finding { Finding }
+import ./hall { Hall }
+import ./panels { Item, Panel }
+import ./wording
+
+const style: Html = embed "style.html"
+
+const margin = 32
+const panel_gap = 40
+const header_height = 120
+const heading_height = 48
+const line_height = 17
+const narrowest_page = 640
+const usual_row_width = 1400
+
+pub fn svg(hall: Hall, finding: Finding) -> Text {
+  sections = panels.sections(hall, finding).map(section => section.map(panel => draw_panel(panel)))
+  widest = sections.flat_map(section => section.map(drawing => drawing.width)).max() else 0
+  row_width = max(widest, usual_row_width)
+
+  var placed = List<Html>(), right = narrowest_page, bottom = header_height - panel_gap
+  for section in sections {
+    var x = 0, y = bottom + panel_gap
+    for drawing in section {
+      if x + drawing.width > row_width {
+        x = 0
+        y = bottom + panel_gap
+      }
+
+      placed.push(moved(drawing.shapes, margin + x, y))
+      right = max(right, x + drawing.width)
+      bottom = max(bottom, y + drawing.height)
+      x += drawing.width + panel_gap
+    }
+  }
+
+  (width, height) = (right + 2 * margin, bottom + margin)
+  page: Html = """
+    <svg xmlns='http://www.w3.org/2000/svg' width='{width}' height='{height}' viewBox='0 0 {width} {height}'>
+    {style}<rect class='page' width='{width}' height='{height}'/>
+    <text class='title' x='{margin}' y='46'>{wording.conclusion(finding)}</text>
+    <text class='note' x='{margin}' y='68'>{wording.totals(hall, finding)}</text>
+    {legend(finding)}{placed}</svg>\n
+    """
+  page.xml()
+}
+
+fn moved(shapes: Html, x: Int, y: Int) -> Html {
+  "<g transform='translate({x} {y})'>\n{shapes}</g>\n"
+}
+
+fn legend(finding: Finding) -> List<Html> {
+  keys: List<(Mark, Text)> = match finding.verdict {
+    :pattern(_, []) | :variants(_) => []
+    :pattern(_, _) => [(:plain, "as in the pattern"), (:missing, "missing"), (:extra, "extra")]
+  }
+
+  var shapes = List<Html>(), x = margin
+  for (mark, meaning) in keys {
+    key: Html = "<path class='cable {mark.name}' d='M0 0h34'/><text x='42' y='4'>{meaning}</text>"
+    shapes.push(moved(key, x, 90))
+    x += text_width(meaning) + 66
+  }
+
+  shapes
+}
+
+fn draw_panel(panel: Panel) -> Drawing {
+  drawn = panel.diagram.map(diagram => diagram.draw())
+    else Drawing { width: 0, height: 0, shapes: "" }
+  list = draw_list(panel.items, if drawn.width > 0 { drawn.width } else { usual_row_width })
+  list_top = heading_height + drawn.height + 6
+  heading: Html = """
+    <text class='heading' y='16'>{panel.heading}</text><text class='note' y='35'>{panel.note}</text>
+    """
+
+  // The heading's font is about half as wide again as the one that's measured.
+  text_room = max(text_width(panel.heading) * 3 / 2, text_width(panel.note))
+  Drawing {
+    width: max(max(drawn.width, list.width), text_room),
+    height: list_top + list.height,
+    shapes: "{heading}{moved(drawn.shapes, 0, heading_height)}{moved(list.shapes, 0, list_top)}",
+  }
+}
+
+// Sets the items in as many columns as fit the width, to be read down and then across.
+fn draw_list(items: [Item], width: Int) -> Drawing {
+  column_width = (items.map(item => text_width(item.text)).max() else 0) + 24
+  rows = max(items.size.ceil_div(max(width / column_width, 1)), min(items.size, 4))
+  var lines = List<Html>(), right = 0
+  for at, item in items {
+    (x, y) = (at / rows * column_width, (at % rows + 1) * line_height)
+    lines.push("<text class='item {item.mark.name}' x='{x}' y='{y}'>{item.text}</text>\n")
+    right = max(right, x + text_width(item.text))
+  }
+
+  Drawing { width: right, height: rows * line_height + 4, shapes: Html.join(lines) }
+}
