@@ -7,6 +7,7 @@ pub table Role | is_on_card: Bool {
   member       | true
   absent       | true
   spare        | true
+  bundle       | false
   outsider     | false
 }
 
@@ -28,60 +29,92 @@ const gutter = 64  // Holds the tiers' names.
 const padding = 18
 const arc_depth = 30
 const narrowest_row = 200
-const widest_level_row = 1100  // A row that would be wider has its labels turned upright.
+const narrowest_upright_row = 520
+const widest_level_row = 1000  // If a row would be wider, all the labels are turned upright.
+const shortest_level_cable = 30
 const sheet_step = 6
 const most_sheets = 12
 
 // How wide a text is in the 11px monospace font of labels and lists.
 pub fn text_width(text: Str) -> Int { (unicode.display_width(text) * 67).ceil_div(10) }
 
-// `x` is the middle.
-data Frame { x: Int, top: Int, width: Int, height: Int, is_upright: Bool }
+// Where a switch's box is. `x` is its middle, and `column` its position in its row.
+data Frame { x: Int = 0, top: Int = 0, column: Int = 0, width: Int, height: Int, is_upright: Bool }
 
 fn Frame.bottom(self) -> Int { @top + @height }
 
-pub fn Diagram.draw(self) -> Drawing {
-  by_tier = List.filled_by(@nodes.size, at => at).group_by(at => @nodes[at].tier)
-  rows = by_tier.keys().sorted().reversed().map(tier => copy by_tier[tier])
-  boxes = rows.map(row => box_for(row.map(at => text_width(@nodes[at].label))))
-  row_widths = List.filled_by(rows.size, row => rows[row].size * (boxes[row].width + box_gap))
-  width = max(row_widths.max() else 0, narrowest_row)
-  row_gap = (width / 7).clamp(70, 240)
+fn Frame.pitch(self) -> Int { @width + box_gap }
 
-  var frames = List.filled(@nodes.size, boxes[0]), tier_names = List<Html>(), y = padding
-  for row, members in rows {
-    if row > 0 { y += row_gap }
-    for column, at in members {
-      x = gutter + width * (2 * column + 1) / (2 * members.size)
-      frames[at] = Frame { ..boxes[row], x, top: y }
+// One tier's nodes. In a tier that the card covers, those that aren't the group's go beside it.
+data Row { tier: Int, spread: List<Int>, beside: List<Int> }
+
+fn Diagram.rows(self) -> List<Row> {
+  by_tier = List.filled_by(@nodes.size, at => at).group_by(at => @nodes[at].tier)
+  card_top = @nodes.filter(node => node.role.is_on_card).map(node => node.tier).max() else 0
+  by_tier.keys().sorted().reversed().map(tier => Row {
+    tier,
+    spread: by_tier[tier].filter(at => tier > card_top or @nodes[at].role.is_on_card),
+    beside: by_tier[tier].filter(at => tier <= card_top and not @nodes[at].role.is_on_card),
+  })
+}
+
+pub fn Diagram.draw(self) -> Drawing {
+  rows = @rows()
+  is_upright = rows.any(row => row.spread.size * @box_for(row, false).pitch() > widest_level_row)
+  boxes = rows.map(row => @box_for(row, is_upright))
+  row_widths = List.filled_by(rows.size, at => rows[at].spread.size * boxes[at].pitch())
+  narrowest = if is_upright { narrowest_upright_row } else { narrowest_row }
+  width = max(row_widths.max() else 0, narrowest)
+  card_right = gutter + width + padding
+
+  var frames = List.filled(@nodes.size, boxes[0]), tier_names = List<Html>()
+  var y = padding, right = card_right
+  for index, row in rows {
+    box = boxes[index]
+    if index > 0 { y += (width / 5).clamp(70, 240) }
+    for column, at in row.spread {
+      x = gutter + width * (2 * column + 1) / (2 * row.spread.size)
+      frames[at] = Frame { ..box, x, top: y, column }
     }
 
-    tier_names.push(tier_name(@nodes[members[0]].tier, y + boxes[row].height / 2))
-    y += boxes[row].height
+    for column, at in row.beside {
+      left = card_right + @depth() + padding + column * box.pitch()
+      frames[at] = Frame {
+        ..box,
+        x: left + box.width / 2,
+        top: y,
+        column: row.spread.size + column,
+      }
+
+      right = max(right, left + box.width)
+    }
+
+    tier_names.push(tier_name(row.tier, y + box.height / 2))
+    y += box.height
   }
 
   has_arcs_below = @wires.any(wire => frames[wire.a].bottom() == y and frames[wire.b].bottom() == y)
-  card_right = gutter + width + padding
   card_bottom = y + padding + if has_arcs_below { arc_depth - 10 } else { 0 }
-  depth = sheet_step * min(@sheets, most_sheets)
-
   cards = @cards(frames, card_right, card_bottom)
   (plain, marked) = @lines(frames)
   switches = List.filled_by(@nodes.size, at => switch_box(@nodes[at], frames[at]))
   Drawing {
-    width: card_right + depth,
-    height: card_bottom + depth,
+    width: max(right, card_right + @depth()),
+    height: card_bottom + @depth(),
     shapes: "{cards}{tier_names}{plain}{switches}{marked}",
   }
 }
 
-// The size of each box in a row with labels of these widths.
-fn box_for(label_widths: [Int]) -> Frame {
-  length = (label_widths.max() else 0) + 16
-  if label_widths.size * (length + box_gap) <= widest_level_row {
-    Frame { x: 0, top: 0, width: length, height: box_thickness, is_upright: false }
+// How far the sheets stick out from behind the card.
+fn Diagram.depth(self) -> Int { sheet_step * min(@sheets, most_sheets) }
+
+// The size of each box in a row.
+fn Diagram.box_for(self, row: Row, is_upright: Bool) -> Frame {
+  longest = (row.spread + row.beside).map(at => text_width(@nodes[at].label)).max() else 0
+  if is_upright {
+    Frame { width: box_thickness - 4, height: longest + 16, is_upright }
   } else {
-    Frame { x: 0, top: 0, width: box_thickness - 4, height: length, is_upright: true }
+    Frame { width: longest + 16, height: box_thickness, is_upright }
   }
 }
 
@@ -126,7 +159,7 @@ fn switch_box(node: Node, frame: Frame) -> Html {
 fn Diagram.lines(self, frames: [Frame]) -> (List<Html>, List<Html>) {
   var plain = List<Html>(), marked = List<Html>()
   for (a, b), parallel in @wires.group_by(wire => (min(wire.a, wire.b), max(wire.a, wire.b))) {
-    room = F64(min(frames[a].width, frames[b].width) - 4)
+    room = F64(box_thickness - 4)
     step = (room / F64(parallel.size)).clamp(0.0, 7.0)
     for at, wire in parallel.sorted_by(wire => Int(wire.mark)) {
       path = route(frames[a], frames[b], step * F64(2 * at + 1 - parallel.size) / 2.0)
@@ -138,12 +171,19 @@ fn Diagram.lines(self, frames: [Frame]) -> (List<Html>, List<Html>) {
   (plain, marked)
 }
 
-// A straight line between rows, or an arc below a row. `shift` sets parallel cables side by side.
+// A straight line, or an arc below the row if a box is in the way. `shift` sets parallel cables
+// side by side.
 fn route(a: Frame, b: Frame, shift: F64) -> Text {
   if a.top != b.top {
     (upper, lower) = if a.top < b.top { (a, b) } else { (b, a) }
     (from, to) = (F64(upper.x) + shift, F64(lower.x) + shift)
     return "M{from.to_fixed(1)} {upper.bottom()}L{to.to_fixed(1)} {lower.top}"
+  }
+
+  facing = (min(a.x, b.x) + a.width / 2, max(a.x, b.x) - a.width / 2)
+  if (a.column - b.column).abs() == 1 and facing.1 - facing.0 >= shortest_level_cable {
+    y = F64(a.top + a.height / 2) + shift
+    return "M{facing.0} {y.to_fixed(1)}H{facing.1}"
   }
 
   // A loopback's two ends are set apart, so that it shows.

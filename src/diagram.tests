@@ -28,3 +28,11 @@ test "a crowded row has upright labels" {
   drawing = Diagram { nodes, wires: [] }.draw()
   expect drawing.shapes.xml().count("rotate") == 48 and drawing.width < 1400
 }
+
+test "another group's switch goes beside the card, and moves none of the group's own" {
+  own = List.filled_by(2, at => Node { label: "leaf-{at}", tier: 1, role: :member })
+  other = Node { label: "leaf-9", tier: 1, role: :outsider }
+  alone = Diagram { nodes: own, wires: [] }.draw()
+  visited = Diagram { nodes: own + [other], wires: [] }.draw()
+  expect visited.shapes.xml().starts_with(alone.shapes.xml()) and visited.width > alone.width
+}

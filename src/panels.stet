@@ -146,9 +146,9 @@ fn wired(hall: Hall, finding: Finding, take nodes: List<Node>, links: [MarkedLin
 
   for bundle in bundles(finding, cables_of) {
     for (from, mark) in cables_of[bundle[0]] { wires.push(Wire { a: from, b: nodes.size, mark }) }
-    count: Text = if bundle.size == 1 { "" } else { " ({bundle.size})" }
-    tier = finding.survey.tiers[bundle[0]]
-    nodes.push(Node { label: "{span(hall, bundle)}{count}", tier, role: :outsider })
+    first = switch_node(hall, finding, bundle[0], :outsider)
+    label = "{span(hall, bundle)} ({bundle.size})"
+    nodes.push(if bundle.size == 1 { first } else { Node { ..first, label, role: :bundle } })
   }
 
   Diagram { nodes, wires }

@@ -1,6 +1,6 @@
 // Sets the panels out on a page, and writes it as SVG.
 import markup
-import ./diagram { Drawing, Mark, text_width }
+import ./diagram { Drawing, Mark, Role, text_width }
 import ./finding { Finding }
 import ./hall { Hall }
 import ./panels { Item, Panel }
@@ -17,7 +17,10 @@ const narrowest_page = 640
 const usual_row_width = 1400
 
 pub fn svg(hall: Hall, finding: Finding) -> Text {
-  sections = panels.sections(hall, finding).map(section => section.map(panel => draw_panel(panel)))
+  contents = panels.sections(hall, finding)
+  var sections = contents.map(section => section.map(panel => draw_panel(panel)))
+  notes = footnotes(contents)
+  if not notes.is_empty() { sections.push([draw_list(notes, 0)]) }
   widest = sections.flat_map(section => section.map(drawing => drawing.width)).max() else 0
   row_width = max(widest, usual_row_width)
 
@@ -66,6 +69,27 @@ fn legend(finding: Finding) -> List<Html> {
   }
 
   shapes
+}
+
+// Explains the labels that aren't simply a switch's name, if the picture has any.
+fn footnotes(contents: [List<Panel>]) -> List<Item> {
+  var roles = Set<Role>()
+  for section in contents {
+    for panel in section {
+      if panel.diagram is some(diagram) { roles.extend(diagram.nodes.map(node => node.role)) }
+    }
+  }
+
+  var notes = List<Item>()
+  if roles.has(:absent) {
+    notes.push(Item { text: "[name]: the group has no switch to match this one in the pattern." })
+  }
+
+  if roles.has(:bundle) {
+    notes.push(Item { text: "first … last (n): n switches. A line is a cable to each of them." })
+  }
+
+  notes
 }
 
 fn draw_panel(panel: Panel) -> Drawing {

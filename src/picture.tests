@@ -32,6 +32,7 @@ test "missing and extra switches are marked" {
   sample.cables.retain(((a, b)) => a != "p4-a2" and b != "p4-a2")
   picture = picture_of(sample)
   expect drawn(picture, "switch spare") == 1 and drawn(picture, "switch absent") == 1
+  expect picture.contains(">[p1-a2]<") and picture.contains(">[name]: ")
 }
 
 test "variants are drawn with nothing called wrong" {
@@ -43,7 +44,7 @@ test "variants are drawn with nothing called wrong" {
 
 test "many shared switches are bundled, apart from one with a marked cable" {
   picture = picture_of(leaf_spine(3, 50).minus("l2", "s7"))
-  expect picture.contains(">s1 … s50 (50)<")
+  expect picture.contains(">s1 … s50 (50)<") and picture.contains("A line is a cable to each")
   expect picture.contains(">s1 … s50 (49)<") and picture.contains(">s7<")
 }
 

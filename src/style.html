@@ -10,7 +10,7 @@ text { font-family: "DejaVu Sans", Helvetica, Arial, sans-serif; font-size: 12px
 .sheet { fill: #e4eaf2; stroke: #8494a7 }
 .switch text { text-anchor: middle }
 .switch rect { fill: #dbe8f8; stroke: #3b6399 }
-.outsider rect { fill: #eceef1; stroke: #8b95a1 }
+.outsider rect, .bundle rect { fill: #eceef1; stroke: #8b95a1 }
 .absent rect { fill: #fff; stroke: #d1242f; stroke-dasharray: 4 3 }
 .spare rect { fill: #fdebd0; stroke: #c26a00 }
 .cable { fill: none; stroke-linecap: round }
