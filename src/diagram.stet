@@ -11,7 +11,7 @@ pub table Role | is_on_card: Bool {
   outsider     | false
 }
 
-pub type Mark = plain | missing | extra
+pub type Mark = plain | missing | extra | varying
 
 pub data Node { label: Text, tier: Int, role: Role }
 

@@ -1,4 +1,5 @@
 // Decides what each panel of the picture shows: a stack, an exception, or a list of other cables.
+import ./contrast
 import ./departures { without }
 import ./diagram { Diagram, Mark, Node, Role, Wire }
 import ./finding { Exception, Finding }
@@ -21,15 +22,10 @@ const most_shared_boxes = 40
 pub fn sections(hall: Hall, finding: Finding) -> List<List<Panel>> {
   var all: List<List<Panel>> = match finding.verdict {
     :pattern(copies, exceptions) => [
-      [stack_panel(hall, finding, "Pattern", copies)],
+      [stack_panel(hall, finding, "Pattern", copies, [])],
       exceptions.map(exception => exception_panel(hall, finding, exception, copies)),
     ]
-    :variants(variants) => [
-      List.filled_by(
-        variants.size,
-        at => stack_panel(hall, finding, "Variant {at + 1}", variants[at]),
-      ),
-    ]
+    :variants(variants) => [variant_panels(hall, finding, variants)]
   }
 
   all.push(
@@ -57,15 +53,23 @@ fn items(lines: [Text], prefix: Str, mark: Mark) -> List<Item> {
   lines.map(line => Item { text: "{prefix}{line}", mark })
 }
 
-fn stack_panel(hall: Hall, finding: Finding, title: Str, stack: Stack) -> Panel {
+fn variant_panels(hall: Hall, finding: Finding, variants: [Stack]) -> List<Panel> {
+  varying = contrast.varying_links(variants.map(variant => variant.wiring))
+  List.filled_by(variants.size, at => {
+    stack_panel(hall, finding, "Variant {at + 1}", variants[at], varying[at])
+  })
+}
+
+fn stack_panel(hall: Hall, finding: Finding, title: Str, stack: Stack, varying: [Link]) -> Panel {
   front = stack.members[0]
   nodes = front.switches.map(switch => switch_node(hall, finding, switch, :member))
+  links = marked(without(stack.wiring.links, varying), :plain) + marked(varying, :varying)
   sheets = stack.members.size - 1
   behind: Text = if sheets == 0 { "" } else { ", with {sheets} more behind it" }
   Panel {
     heading: "{title}: {stack.members.size.with_noun("group", "groups")}",
     note: "Drawn as {wording.group_name(front.group)}{behind}",
-    diagram: Diagram { ..wired(hall, finding, nodes, marked(stack.wiring.links, :plain)), sheets },
+    diagram: Diagram { ..wired(hall, finding, nodes, links), sheets },
     items: stack.members.map(member => Item { text: member_line(hall, finding, member) }),
   }
 }

@@ -38,6 +38,7 @@ test "missing and extra switches are marked" {
 test "variants are drawn with nothing called wrong" {
   picture = picture_of(leaf_spine(4, 3).minus("l1", "s1").minus("l2", "s2"))
   expect drawn(picture, "card") == 3 and drawn(picture, "sheet") == 1
+  expect drawn(picture, "cable plain") == 3 and drawn(picture, "cable varying") == 4
   body = picture.cut_text("</style>").1 else panic("there's a style sheet")
   expect not ["missing", "extra", "Exception", "Pattern"].any(word => body.contains(word))
 }

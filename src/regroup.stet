@@ -85,7 +85,7 @@ fn side_by_side(wiring: Wiring, copies: Int) -> Wiring {
   var tiers = List<Int>(), links = List<Link>()
   for _ in 0..copies {
     moves = wiring.places().map(place => tiers.size + place)
-    links += wiring.links.map(link => Link { from: moves[link.from], to: link.to.moved(moves) })
+    links += wiring.links.map(link => link.moved(moves))
     tiers += wiring.tiers
   }
 

@@ -17,6 +17,7 @@ text { font-family: "DejaVu Sans", Helvetica, Arial, sans-serif; font-size: 12px
 .cable.plain { stroke: #6f86a3; stroke-opacity: .6 }
 .cable.missing { stroke: #d1242f; stroke-width: 2.2; stroke-dasharray: 5 5 }
 .cable.extra { stroke: #e58200; stroke-width: 3 }
+.cable.varying { stroke: #6246c9; stroke-width: 2.2 }
 .item.missing, .absent text { fill: #c01c28 }
 .item.extra { fill: #a35700 }
 </style>

@@ -40,6 +40,12 @@ pub fn End.moved(self, moves: [Place]) -> End {
   if self is :place(place) { :place(moves[place]) } else { self }
 }
 
+pub fn Link.moved(self, moves: [Place]) -> Link {
+  (from, to) = (moves[@from], @to.moved(moves))
+  if to is :place(other) and other < from { return Link { from: other, to: :place(from) } }
+  Link { from, to }
+}
+
 // How a hall divides into tiers and groups.
 pub type Survey {
   pub readonly tiers: List<Int>,
