@@ -28,20 +28,15 @@ pub fn sections(hall: Hall, finding: Finding) -> List<List<Panel>> {
     :variants(variants) => [variant_panels(hall, finding, variants)]
   }
 
-  all.push(
-    [
-      list_panel(
-        "Cables between groups",
-        "Each is part of both groups' wiring.",
-        wording.cable_lines(hall, finding.between_groups),
-      ),
-      list_panel(
-        "Cables outside the groups",
-        "These are compared with nothing.",
-        wording.cable_lines(hall, finding.outside_groups),
-      ),
-    ].filter(panel => not panel.items.is_empty())
-  )
+  between = wording.cable_lines(hall, finding.between_groups)
+  outside = wording.cable_lines(hall, finding.outside_groups)
+  strays = wording.strays(hall, finding)
+  lists = [
+    list_panel("Cables between groups", "Each is part of both groups' wiring.", between),
+    list_panel("Cables outside the groups", "These aren't compared.", outside),
+    list_panel("Switches in no group", "These face customers.", strays),
+  ]
+  all.push(lists.filter(panel => not panel.items.is_empty()))
   all.filter(section => not section.is_empty())
 }
 

@@ -24,7 +24,9 @@ pub fn svg(hall: Hall, finding: Finding) -> Text {
   widest = sections.flat_map(section => section.map(drawing => drawing.width)).max() else 0
   row_width = max(widest, usual_row_width)
 
-  var placed = List<Html>(), right = narrowest_page, bottom = header_height - panel_gap
+  summary = "{wording.totals(hall, finding)}. {wording.caveat(hall, finding) else ""}"
+  var right = max(narrowest_page, text_width(summary))
+  var placed = List<Html>(), bottom = header_height - panel_gap
   for section in sections {
     var x = 0, y = bottom + panel_gap
     for drawing in section {
@@ -45,7 +47,7 @@ pub fn svg(hall: Hall, finding: Finding) -> Text {
     <svg xmlns='http://www.w3.org/2000/svg' width='{width}' height='{height}' viewBox='0 0 {width} {height}'>
     {style}<rect class='page' width='{width}' height='{height}'/>
     <text class='title' x='{margin}' y='46'>{wording.conclusion(finding)}</text>
-    <text class='note' x='{margin}' y='68'>{wording.totals(hall, finding)}</text>
+    <text class='note' x='{margin}' y='68'>{summary}</text>
     {legend(finding)}{placed}</svg>\n
     """
   page.xml()

@@ -49,8 +49,11 @@ test "many shared switches are bundled, apart from one with a marked cable" {
   expect picture.contains(">s1 … s50 (49)<") and picture.contains(">s7<")
 }
 
-test "the cables that no panel draws are listed" {
-  picture = picture_of(pods(:tiny, 3).plus("s1", "s2").plus("x", "y"))
+test "what no diagram shows is listed" {
+  var sample = pods(:tiny, 3).plus("s1", "s2").plus("x", "y")
+  sample.customer_facing.push("typo")
+  picture = picture_of(sample)
+  expect picture.contains("Not compared") and picture.contains(">typo<")
   expect picture.contains(">s1 -- s2<") and picture.contains(">x -- y<")
 }
 

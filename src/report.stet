@@ -7,6 +7,8 @@ import ./wording
 
 pub fn write(hall: Hall, finding: Finding) -> Text {
   var out = "{wording.totals(hall, finding)}\n{wording.conclusion(finding)}\n"
+  if wording.caveat(hall, finding) is some(caveat) { out.add("{caveat}\n") }
+
   match finding.verdict {
     :pattern(copies, exceptions) => {
       for exception in exceptions { add_exception(edit out, hall, finding, exception, copies) }

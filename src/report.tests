@@ -131,3 +131,12 @@ test "a missing switch goes by the pattern's name for it, in brackets" {
 test "a name that could be misread is quoted" {
   expect report_of(leaf_spine(2, 1).plus("a b", "[c]")).contains(`  "[c]" -- "a b"`)
 }
+
+test "what's in no group is counted at the top, even if every group matches" {
+  var sample = pods(:tiny, 3).plus("s1", "s2")
+  sample.customer_facing.push("typo")
+  expect report_of(sample).lines()[1..3].join("\n") == """
+    All 3 groups match the pattern.
+    Not compared, being in no group: 1 cable and 1 customer-facing switch.
+    """
+}

@@ -33,7 +33,26 @@ pub fn conclusion(finding: Finding) -> Text {
   }
 }
 
-// Such as "2 cables missing, 1 extra".
+// Says what the conclusion leaves out, so that "all match" isn't taken for more than it is.
+pub fn caveat(hall: Hall, finding: Finding) -> Text? {
+  cables = finding.outside_groups.size
+  switches = strays(hall, finding).size
+  var parts = List<Text>()
+  if cables > 0 { parts.push(cables.with_noun("cable", "cables")) }
+  if switches > 0 {
+    parts.push(switches.with_noun("customer-facing switch", "customer-facing switches"))
+  }
+
+  if parts.is_empty() { none } else { "Not compared, being in no group: {parts.join(" and ")}." }
+}
+
+// The names of the customer-facing switches that are in no group.
+pub fn strays(hall: Hall, finding: Finding) -> List<Text> {
+  ungrouped = hall.customer_facing.filter(switch => not finding.survey.group_of.has(switch))
+  ungrouped.map(switch => name(hall, switch))
+}
+
+// Such as "2 cables missing, 1 extra cable".
 pub fn tally(exception: Exception, pattern: Stack) -> Text {
   found = exception.departures
   lacking = found.seats.count(seat => seat is none)
