@@ -25,9 +25,7 @@ pub data Finding {
 pub fn examine(hall: Hall) -> Finding {
   claim audit.reproduces(result, hall.cables)
 
-  inferred = tiers.infer(hall)
-  survey = regroup.mend(hall, Survey(inferred, groups.find(hall, inferred)))
-
+  survey = divide(hall)
   var between_groups = List<Cable>(), outside_groups = List<Cable>()
   for cable in hall.cables {
     match (survey.group_of.get(cable.low), survey.group_of.get(cable.high)) {
@@ -44,6 +42,16 @@ pub fn examine(hall: Hall) -> Finding {
   }
 
   finding
+}
+
+fn divide(hall: Hall) -> Survey {
+  // If the groups all match with every cable taken at face value, there's nothing to see through.
+  distances = tiers.by_distance(hall)
+  plain = Survey(distances, groups.find(hall, distances))
+  if plain.groups.size > 1 and stacks.collect(hall, plain).size == 1 { return plain }
+
+  inferred = tiers.infer(hall)
+  regroup.mend(hall, Survey(inferred, groups.find(hall, inferred)))
 }
 
 fn judge(hall: Hall, survey: Survey, found: [Stack]) -> Verdict {

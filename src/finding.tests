@@ -68,3 +68,46 @@ test "two faults anywhere show as no more cables than were changed" (
   // A cable between groups is listed at both ends.
   expect exceptions.sum(e => e.departures.count()) - found.between_groups.size <= changed
 }
+
+// Pods with these cables. Leaves begin with l, and the spines, which are shared, with s.
+fn copies_of(cables: [(Text, Text)], count: Int) -> Sample {
+  var sample = Sample {}
+  for pod in 1..=count {
+    for (a, b) in cables {
+      sample = sample.plus("p{pod}{a}", if b.starts_with("s") { b } else { "p{pod}{b}" })
+      if a.starts_with("l") { sample.customer_facing.push("p{pod}{a}") }
+    }
+  }
+
+  sample
+}
+
+fn pairs_in(text: Str) -> List<(Text, Text)> {
+  text.words().map(word => (Text(word[..2]), Text(word[3..])))
+}
+
+test "a pod whose halves are barely joined is still one group" {
+  pod = pairs_in("l0-a1 l1-a0 l2-a0 l3-a0 l4-a1 l5-a0 l5-a0 l5-a1 a0-s4 a1-s2")
+  expect outline(copies_of(pod, 3)) == "3 copies"
+}
+
+test "a switch that leans sideways in every pod isn't taken for a spine" {
+  pod = pairs_in("a0-a2 a1-a0 l0-a1 l1-a1 l1-a2 l2-a0 l2-a2 a0-s4 a0-s2 a1-s2 a2-s4 a2-s1")
+  expect outline(copies_of(pod, 4)) == "4 copies"
+}
+
+type Few = Int where 0 <= it < 4
+
+test "identical pods have no exceptions, however oddly they're designed" (
+  downlinks: List<(Few, Few)>,
+  sideways: List<(Few, Few)>,
+  spines: [Few; 4],
+  more_pods: Few,
+) {
+  // A zigzag through every switch holds the pod together.
+  var pod = pairs_in("l0-a0 l1-a0 l1-a1 l2-a1 l2-a2 l3-a2 l3-a3")
+  for (leaf, agg) in downlinks { pod.push(("l{leaf}", "a{agg}")) }
+  for (a, b) in sideways { pod.push(("a{a}", "a{b}")) }
+  for agg, spine in spines { pod.push(("a{agg}", "s{spine}")) }
+  expect outline(copies_of(pod, 2 + more_pods)) == "{2 + more_pods} copies"
+}

@@ -15,8 +15,8 @@ pub fn find(hall: Hall, tiers: [Int]) -> List<Group> {
   for top in 1..=(tiers.max() else 0) {
     if top > 1 { blocks = add_tier(hall, blocks, by_tier[top]) }
 
-    joined = join_by_design(hall, tiers, top, blocks)
-    complete = joined.filter(group => group.any(switch => tiers[switch] == top))
+    blocks = join_by_design(hall, tiers, top, blocks)
+    complete = blocks.filter(group => group.any(switch => tiers[switch] == top))
     if top == 1 or falls_apart(hall, tiers, top, complete) { found = complete }
   }
 

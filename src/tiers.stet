@@ -10,7 +10,14 @@ data Candidate { switch: Switch, below: Int, beside: Int }
 
 // Returns the tier of each switch. That's its distance from the customers, except that a few cables
 // that skip a tier don't pull a switch down.
-pub fn infer(hall: Hall) -> List<Int> {
+pub fn infer(hall: Hall) -> List<Int> { count_up(hall, next_tier) }
+
+// Returns tiers that go by distance alone.
+pub fn by_distance(hall: Hall) -> List<Int> {
+  count_up(hall, candidates => candidates.map(candidate => candidate.switch))
+}
+
+fn count_up(hall: Hall, choose: fn([Candidate]) -> List<Switch>) -> List<Int> {
   var tiers = List.filled(hall.names.size, unreached)
   var joining = copy hall.customer_facing, waiting = Set<Switch>(), tier = 1
   while not joining.is_empty() {
@@ -18,7 +25,7 @@ pub fn infer(hall: Hall) -> List<Int> {
     for switch in joining { waiting.extend(hall.neighbors(switch)) }
     waiting.retain(switch => tiers[switch] == unreached)
 
-    joining = next_tier(waiting.keys().map(switch => {
+    joining = choose(waiting.keys().map(switch => {
       neighbors = hall.neighbors(switch)
       Candidate {
         switch,
