@@ -1,0 +1,34 @@
+#!/bin/sh
+# Runs the built program on a fat tree of 131,072 cables, in which two cables have been moved.
+set -eu
+
+awk 'BEGIN {
+  print "from,to"
+  for (pod = 1; pod <= 64; pod++) for (i = 1; i <= 32; i++) {
+    print "pod" pod "-leaf" i > "customers.txt"
+    for (j = 1; j <= 32; j++) {
+      print "pod" pod "-leaf" i ",pod" pod "-agg" j
+      print "pod" pod "-agg" i ",spine" ((i - 1) * 32 + j)
+    }
+  }
+}' | sed -e 's/^pod3-leaf2,pod3-agg5$/pod3-leaf2,pod7-agg5/' \
+  -e 's/^pod9-agg1,spine3$/pod9-agg1,spine40/' > cables.csv
+
+"$PROGRAM" cables.csv customers.txt --svg hall.svg > report
+
+cat > expected <<'END'
+131,072 cables, 5,120 switches, 3 tiers, 64 groups
+61 groups match the pattern, and 3 depart from it.
+  missing pod3-agg5 -- pod3-leaf2
+  extra pod3-leaf2 -- pod7-agg5
+  extra pod7-agg5 -- pod3-leaf2
+  missing pod9-agg1 -- spine3
+  extra pod9-agg1 -- spine40
+END
+{ head -n 2 report; grep -E '^  (missing|extra) ' report; } | diff expected -
+test "$(grep -c "class='card'" hall.svg)" = 4
+
+# The same cables, listed backward and with their ends swapped, give the same output.
+{ echo to,from; tail -n +2 cables.csv | sort -r; } > reordered.csv
+"$PROGRAM" reordered.csv customers.txt --svg reordered.svg | cmp - report
+cmp hall.svg reordered.svg
