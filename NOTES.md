@@ -8,6 +8,8 @@
   evenly over several sets of spines shows variants.
 - **Is a smaller or larger group wrong?** The spec has one pattern, so if that has a majority, a
   group that was built smaller on purpose is an exception with missing switches.
+- **Should cables that touch no group be judged?** Taken as no. A cable between two shared switches
+  is counted and listed, but there's no pattern to compare it with, so a missing one isn't noticed.
 
 ## Rules that must always hold
 1. The pattern, its copies and the listed exceptions give back my cable list exactly. No cable is
@@ -17,3 +19,22 @@
 4. Nothing is called wrong unless more than half of the groups agree on a wiring.
 5. I'm never sent to add a cable that's there, or to pull one that isn't.
 6. The order of my cable list, and which end of a cable comes first, change nothing.
+
+## Other rules
+- Tier 1 faces customers, and a switch's tier is one more than its distance from there. A few cables
+  that skip a tier don't pull a switch down. A switch that no customer can reach has no tier.
+- Groups are as tall as they can be while the hall still divides into several. They're pods in a
+  three-tier hall, and leaves or cabled pairs of leaves in a two-tier one. They aren't nested.
+- Names never decide whether two groups match. They set the order, with leaf2 before leaf10, and
+  break ties that the cables can't. They're case-sensitive, and spaces around them are dropped.
+- A name can't be empty or have a control character. One with a space, a quote or a bracket is
+  shown in quotes.
+- A loopback is a cable like any other.
+- If most groups have a cable to another group, as in a ring of pods, that's part of the pattern.
+  Which switch of which group it leads to isn't compared.
+- A customer-facing switch with no cables is kept. Where each leaf is a group, it's an exception.
+  Elsewhere it's listed as being in no group, since nothing says which pod it belongs to.
+- The picture stacks at most 12 sheets behind a card, and lists every copy below it. Where a panel
+  has over 40 shared switches, those that are cabled alike share a box.
+- Variants go from the most common to the least, and the cables that not all of them have are violet.
+- The picture is never saved over an input file.
