@@ -12,7 +12,7 @@ import ./report
 data Options {
   cables: cli.File,      // a CSV file with the columns "from" and "to", and a row for each cable
   customers: cli.File,   // the switches that face customers, one on each line
-  svg: cli.FileOrDash?,  // save the picture in FILE, or with -, print it in place of the report
+  svg: cli.FileOrDash?,  // where to write the picture
 }
 
 Options is cli.Cli {
