@@ -20,6 +20,11 @@ pub fn Sample.minus(self, a: Str, b: Str) -> Sample {
   changed
 }
 
+// The same hall, with all of one switch's cables gone. A leaf stays in the customer list.
+pub fn Sample.unplugged(self, name: Str) -> Sample {
+  Sample { ..self, cables: @cables.filter(((a, b)) => a != name and b != name) }
+}
+
 // The same hall, with names that say nothing about where a switch belongs.
 pub fn Sample.scrambled(self, seed: Int) -> Sample {
   var names = copy @hall().names, rng = random.new(seed)

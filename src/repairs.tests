@@ -1,0 +1,131 @@
+// A hall with one thing wrong has to get a repair list with just that on it.
+import ./finding { examine }
+import ./report
+import ./samples { Sample }
+
+fn report_of(sample: Sample) -> Text { report.write(sample.hall(), examine(sample.hall())) }
+
+// Leaves with a cable to each of two spines. leaf1 is paired with leaf2, and so on.
+fn paired_leaves(count: Int, cables_in_pair: Int) -> Sample {
+  var sample = Sample {}
+  for leaf in 1..=count {
+    sample.customer_facing.push("leaf{leaf}")
+    sample = sample.plus("leaf{leaf}", "spine1").plus("leaf{leaf}", "spine2")
+    if leaf % 2 == 0 {
+      sample.cables.grow_by(cables_in_pair, ("leaf{leaf - 1}", "leaf{leaf}"))
+    }
+  }
+
+  sample
+}
+
+test "a dead leaf of a pair is in no group, and its partner is the one exception" {
+  expect report_of(paired_leaves(8, 2).unplugged("leaf3")) == """
+    20 cables, 10 switches, 2 tiers, 4 groups
+    3 groups match the pattern, and 1 departs from it.
+    Not compared, being in no group: 1 customer-facing switch.
+
+    Exception: 1 switch missing, 4 cables missing
+      group 2: leaf4 [leaf2]
+      missing leaf4 -- [leaf2] (x2)
+      missing [leaf2] -- spine1
+      missing [leaf2] -- spine2
+
+    Pattern: 3 groups
+      group 1: leaf1 leaf2
+      group 3: leaf5 leaf6
+      group 4: leaf7 leaf8
+      leaf1 -- leaf2 (x2)
+      leaf1 -- spine1
+      leaf1 -- spine2
+      leaf2 -- spine1
+      leaf2 -- spine2
+
+    Switches in no group
+      tier 1: leaf3
+      tier 2: spine1 spine2
+
+    """
+}
+
+test "a dead leaf doesn't hide a fault in another pair" {
+  expect report_of(paired_leaves(12, 2).unplugged("leaf12").minus("leaf3", "spine2")) == """
+    31 cables, 14 switches, 2 tiers, 6 groups
+    4 groups match the pattern, and 2 depart from it.
+    Not compared, being in no group: 1 customer-facing switch.
+
+    Exception: 1 cable missing
+      group 2: leaf3 leaf4
+      missing leaf3 -- spine2
+
+    Exception: 1 switch missing, 4 cables missing
+      group 6: leaf11 [leaf2]
+      missing leaf11 -- [leaf2] (x2)
+      missing [leaf2] -- spine1
+      missing [leaf2] -- spine2
+
+    Pattern: 4 groups
+      group 1: leaf1 leaf2
+      group 3: leaf5 leaf6
+      group 4: leaf7 leaf8
+      group 5: leaf9 leaf10
+      leaf1 -- leaf2 (x2)
+      leaf1 -- spine1
+      leaf1 -- spine2
+      leaf2 -- spine1
+      leaf2 -- spine2
+
+    Switches in no group
+      tier 1: leaf12
+      tier 2: spine1 spine2
+
+    """
+}
+
+test "a pair that has only lost the cables between its leaves is one group" {
+  expect report_of(paired_leaves(8, 2).minus("leaf3", "leaf4").minus("leaf3", "leaf4")) == """
+    22 cables, 10 switches, 2 tiers, 4 groups
+    3 groups match the pattern, and 1 departs from it.
+
+    Exception: 2 cables missing
+      group 2: leaf3 leaf4
+      missing leaf3 -- leaf4 (x2)
+
+    Pattern: 3 groups
+      group 1: leaf1 leaf2
+      group 3: leaf5 leaf6
+      group 4: leaf7 leaf8
+      leaf1 -- leaf2 (x2)
+      leaf1 -- spine1
+      leaf1 -- spine2
+      leaf2 -- spine1
+      leaf2 -- spine2
+
+    Switches in no group
+      tier 2: spine1 spine2
+
+    """
+}
+
+test "where the pattern is a single leaf, a dead leaf is an exception" {
+  expect report_of(paired_leaves(4, 0).unplugged("leaf3")) == """
+    6 cables, 6 switches, 2 tiers, 4 groups
+    3 groups match the pattern, and 1 departs from it.
+
+    Exception: 2 cables missing
+      group 3: leaf3
+      missing leaf3 -- spine1
+      missing leaf3 -- spine2
+
+    Pattern: 3 groups
+      group 1: leaf1
+      group 2: leaf2
+      group 4: leaf4
+      leaf1 -- spine1
+      leaf1 -- spine2
+
+    Switches in no group
+      tier 2: spine1 spine2
+
+    """
+}
