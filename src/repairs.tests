@@ -1,9 +1,16 @@
 // A hall with one thing wrong has to get a repair list with just that on it.
-import ./finding { examine }
+import ./blueprints { Blueprint }
+import ./finding { Finding, examine }
 import ./report
-import ./samples { Sample }
+import ./samples { Sample, named }
 
 fn report_of(sample: Sample) -> Text { report.write(sample.hall(), examine(sample.hall())) }
+
+// How many cables are called missing, and how many extra.
+fn repairs(found: Finding) -> (Int, Int) {
+  :pattern(_, exceptions) = found.verdict else panic("most groups are untouched")
+  (exceptions.sum(e => e.departures.missing.size), exceptions.sum(e => e.departures.extra.size))
+}
 
 // Leaves with a cable to each of two spines. leaf1 is paired with leaf2, and so on.
 fn paired_leaves(count: Int, cables_in_pair: Int) -> Sample {
@@ -128,4 +135,22 @@ test "where the pattern is a single leaf, a dead leaf is an exception" {
       tier 2: spine1 spine2
 
     """
+}
+
+test "in any regular hall, a dead leaf adds no group and calls for no more cables than it had" (
+  plan: Blueprint,
+  which: u8,
+  seed: u8,
+) {
+  sample = plan.built().scrambled(seed)
+  leaf = sample.customer_facing[which % sample.customer_facing.size]
+  damaged = sample.unplugged(leaf)
+  found = examine(damaged.hall())
+  expect found.survey.group_of.has(named(damaged.hall(), leaf)) == (plan.unit == :leaf)
+
+  // A pod goes with its only leaf, since nothing is left to say that it was one.
+  is_lost = plan.unit is :twig | :fork
+  had = sample.cables.size - damaged.cables.size
+  expect found.survey.groups.size == plan.count - (if is_lost { 1 } else { 0 })
+  expect repairs(found) == (if is_lost { 0 } else { had }, 0)
 }
