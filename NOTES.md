@@ -19,6 +19,8 @@
 4. Nothing is called wrong unless more than half of the groups agree on a wiring.
 5. I'm never sent to add a cable that's there, or to pull one that isn't.
 6. The order of my cable list, and which end of a cable comes first, change nothing.
+7. In a regular hall where most groups are untouched, one dead leaf adds no group, and no more cables
+   are called missing than it had. As always, a cable between two groups is listed in both.
 
 ## Other rules
 - Tier 1 faces customers, and a switch's tier is one more than its distance from there. A few cables
@@ -32,8 +34,9 @@
 - A loopback is a cable like any other.
 - If most groups have a cable to another group, as in a ring of pods, that's part of the pattern.
   Which switch of which group it leads to isn't compared.
-- A customer-facing switch with no cables is kept. Where each leaf is a group, it's an exception.
-  Elsewhere it's listed as being in no group, since nothing says which pod it belongs to.
+- A dead leaf, which is a customer-facing switch with no cables, is kept. Where most groups are
+  single leaves, it's a group too, and so an exception. Elsewhere it's in no group and is counted
+  under "Not compared", since nothing says which pair or pod it belongs to.
 - The picture stacks at most 12 sheets behind a card, and lists every copy below it. Where a panel
   has over 40 shared switches, those that are cabled alike share a box.
 - Variants go from the most common to the least, and the cables that not all of them have are violet.

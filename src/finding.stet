@@ -25,7 +25,7 @@ pub data Finding {
 pub fn examine(hall: Hall) -> Finding {
   claim audit.reproduces(result, hall.cables)
 
-  survey = divide(hall)
+  survey = regroup.add_dead_leaves(hall, divide(hall))
   var between_groups = List<Cable>(), outside_groups = List<Cable>()
   for cable in hall.cables {
     match (survey.group_of.get(cable.low), survey.group_of.get(cable.high)) {

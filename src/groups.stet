@@ -7,9 +7,11 @@ import ./tiers as tier_rules
 // A group's switches, sorted.
 pub type Group = List<Switch>
 
-// Returns the groups, in order of their first switches. No switch is in two of them.
+// Returns the groups, in order of their first switches. No switch is in two of them, and a dead
+// leaf is in none.
 pub fn find(hall: Hall, tiers: [Int]) -> List<Group> {
-  var blocks: List<Group> = hall.customer_facing.map(switch => [switch])
+  live_leaves = hall.customer_facing.filter(switch => not hall.far_ends[switch].is_empty())
+  var blocks: List<Group> = live_leaves.map(switch => [switch])
   var found = List<Group>()
   by_tier = List.filled_by(tiers.size, switch => switch).group_by(switch => tiers[switch])
   for top in 1..=(tiers.max() else 0) {
@@ -36,7 +38,8 @@ pub fn index(groups: [Group]) -> Map<Switch, Int> {
 // Whether these groups divide up the hall, and aren't just the whole of it and a few strays.
 fn falls_apart(hall: Hall, tiers: [Int], top: Int, groups: [Group]) -> Bool {
   grouped = groups.sum(group => group.size)
-  if groups.size < 2 or 2 * grouped <= tiers.count(tier => 1 <= tier <= top) { return false }
+  live = tiers.count(tier => 1 <= tier <= top) - hall.dead_leaves.size
+  if groups.size < 2 or 2 * grouped <= live { return false }
 
   groups.all(group => 4 * group.size <= 3 * grouped)
     or groups.all(group => group.any(switch => hall.far_ends[switch].any(far => tiers[far] > top)))
@@ -137,10 +140,13 @@ fn join_by_design(hall: Hall, tiers: [Int], top: Int, blocks: [Group]) -> List<G
     if piece.size > 1 { joined_by_size.increment(piece.sum(block => block.size)) }
   }
 
-  // Two strays could make two pieces of one size by chance, so two only count if they're all.
+  // Two strays could make two pieces of one size by chance, so two only count if they're all, apart
+  // from what dead leaves may have left of others.
   switch_count = blocks.sum(block => block.size)
   is_by_design = joined_by_size.any((size, count) => {
-    2 * size * count > switch_count and (count > 2 or count == 2 == pieces.size)
+    rest = switch_count - size * count
+    size * count > rest
+      and (count > 2 or (count == 2 and rest <= hall.dead_leaves.size * (size - 1)))
   })
 
   if is_by_design { pieces.map(piece => piece.flat_map(block => block)) } else { blocks }

@@ -18,6 +18,8 @@ pub type Hall {
   pub readonly customer_facing: List<Switch>,
   // For each switch, the far end of each of its cables, sorted. A loopback appears once.
   pub readonly far_ends: List<List<Switch>>,
+  // The switches that face customers and have no cables, sorted.
+  pub readonly dead_leaves: List<Switch>,
 }
 
 pub fn Hall.new(named_cables: [(Text, Text)], customer_names: [Text]) -> Hall {
@@ -39,7 +41,8 @@ pub fn Hall.new(named_cables: [(Text, Text)], customer_names: [Text]) -> Hall {
   }
 
   customer_facing = Set.of(customer_names.map(name => switches[name])).keys().sorted()
-  Hall { names, cables, customer_facing, far_ends }
+  dead_leaves = customer_facing.filter(switch => far_ends[switch].is_empty())
+  Hall { names, cables, customer_facing, far_ends, dead_leaves }
 }
 
 // The other switches that this one is cabled to, each once.

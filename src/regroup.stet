@@ -1,7 +1,7 @@
 // Faults can hide the edge of a group: a stray cable fuses two small ones, and missing cables break
 // one up. Once the usual wiring is known, it shows where those edges should be.
 import graph
-import ./departures
+import ./departures { Departures }
 import ./groups { Group }
 import ./hall { Hall, Switch }
 import ./seating
@@ -9,7 +9,7 @@ import ./stacks { Stack }
 import ./wiring { Link, Survey, Wiring }
 
 pub fn mend(hall: Hall, survey: Survey) -> Survey {
-  usual = usual_wiring(stacks.collect(hall, survey)) else return survey
+  usual = usual_wiring(hall, stacks.collect(hall, survey)) else return survey
   parts = survey.groups.flat_map(group => split(hall, survey, usual, group))
   var mended = Survey(survey.tiers, parts.sorted())
 
@@ -22,8 +22,26 @@ pub fn mend(hall: Hall, survey: Survey) -> Survey {
   Survey(mended.tiers, untangled.sorted())
 }
 
+// Where most groups are single leaves, a dead leaf is a group too. Elsewhere nothing says which
+// group it belongs to, so it stays in none.
+pub fn add_dead_leaves(hall: Hall, survey: Survey) -> Survey {
+  singles = survey.groups.count(group => group.size == 1)
+  if not survey.groups.is_empty() and 2 * singles <= survey.groups.size { return survey }
+
+  dead: List<Group> = hall.dead_leaves.map(switch => [switch])
+  Survey(survey.tiers, (survey.groups + dead).sorted())
+}
+
 // The most common wiring, or the smallest of those that tie.
-fn usual_wiring(found: [Stack]) -> Wiring? {
+fn usual_wiring(hall: Hall, found: [Stack]) -> Wiring? {
+  // If one more copy would account for every leaf, the rest is what a dead leaf left of that copy.
+  all_but_one = found.first_where(stack => {
+    copies = stack.members.size
+    copies >= 2 and (copies + 1) * width(stack.wiring.tiers, 1) == hall.customer_facing.size
+  })
+
+  if all_but_one is some(whole) and not hall.dead_leaves.is_empty() { return whole.wiring }
+
   tallest = try found.min_by(stack => (-stack.members.size, stack.wiring.size()))
 
   // Two that are alike may each be a pair that the same mistake has fused.
@@ -120,7 +138,7 @@ fn completed(hall: Hall, survey: Survey, usual: Wiring, at: Int) -> Survey? {
     }
 
     // Two groups that were built small always look better as one, so it has to be nearly whole.
-    if piece.is_group and not is_few(found.missing.size, usual) { continue }
+    if piece.is_group and not is_few(unexplained(hall, usual, found), usual) { continue }
     if found.count() < fewest {
       best = piece
       fewest = found.count()
@@ -133,13 +151,21 @@ fn completed(hall: Hall, survey: Survey, usual: Wiring, at: Int) -> Survey? {
   Survey(retiered(survey, piece), joined.filter(other => other != piece.switches))
 }
 
+// How many cables are missing, leaving out those of absent leaves if that many leaves are dead.
+fn unexplained(hall: Hall, usual: Wiring, found: Departures) -> Int {
+  absent = usual.places().filter(place => found.seats[place] is none and usual.tiers[place] == 1)
+  if absent.size > hall.dead_leaves.size { return found.missing.size }
+  found.missing.count(link => absent.all(place => link.from != place and link.to != :place(place)))
+}
+
 // A switch that's lost all of its downlinks seems to be above the spines. But if there are more up
-// there than empty places, they're a real tier.
+// there than empty places, they're a real tier, which is only searched for a dead leaf's orphan.
 fn loose_pieces(hall: Hall, survey: Survey, usual: Wiring) -> List<Piece> {
   empty_places = survey.groups.sum(group => max(usual.size() - group.size, 0))
+  may_have_orphan = not hall.dead_leaves.is_empty() and hangs_on_one_leaf(usual)
   var found = List<Piece>()
   for _, loose in loose_switches(hall, survey, usual).group_by(switch => survey.tiers[switch]) {
-    if loose.size > empty_places { continue }
+    if loose.size > empty_places and not may_have_orphan { continue }
     for switch in loose {
       for tier in Set.of(usual.tiers) {
         if (tier == 1) == (survey.tiers[switch] == 1) {
@@ -152,11 +178,21 @@ fn loose_pieces(hall: Hall, survey: Survey, usual: Wiring) -> List<Piece> {
   found
 }
 
-// The switches that are in no group, and that the usual wiring doesn't lead to.
+// Whether some switch of the wiring has one leaf below it, and no more.
+fn hangs_on_one_leaf(wiring: Wiring) -> Bool {
+  wiring.places().any(place => {
+    wiring.tiers[place] == 2
+      and wiring.ends[place].count((end, _) => end is :place(far) and wiring.tiers[far] == 1) == 1
+  })
+}
+
+// The switches with cables that are in no group, and that the usual wiring doesn't lead to.
 fn loose_switches(hall: Hall, survey: Survey, usual: Wiring) -> List<Switch> {
   used = Set.of(usual.links.map(link => link.to))
   List.filled_by(hall.names.size, switch => switch).filter(switch => {
-    not survey.group_of.has(switch) and not used.has(:shared(switch))
+    not hall.far_ends[switch].is_empty()
+      and not survey.group_of.has(switch)
+      and not used.has(:shared(switch))
   })
 }
 

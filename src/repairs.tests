@@ -1,5 +1,5 @@
 // A hall with one thing wrong has to get a repair list with just that on it.
-import ./blueprints { Blueprint }
+import ./blueprints { Blueprint, Layer, Unit }
 import ./finding { Finding, examine }
 import ./report
 import ./samples { Sample, named }
@@ -153,4 +153,22 @@ test "in any regular hall, a dead leaf adds no group and calls for no more cable
   had = sample.cables.size - damaged.cables.size
   expect found.survey.groups.size == plan.count - (if is_lost { 1 } else { 0 })
   expect repairs(found) == (if is_lost { 0 } else { had }, 0)
+}
+
+test "that holds with just two whole groups, even if the dead leaf cuts the third apart" {
+  spines = Layer { uplinks: each(1, 4), has_planes: each(false, true) }
+  unit: Unit = each(:pair, :chain, :horseshoe, :zigzag, :double_pod)
+  sample = Blueprint { unit, count: 3, spines, cores: spines, summit: none }.built()
+  damaged = sample.unplugged("g2-l2")
+  found = examine(damaged.hall())
+  expect found.survey.groups.size == 3
+  expect repairs(found) == (sample.cables.size - damaged.cables.size, 0)
+}
+
+test "spare leaves with no cables don't outvote the groups" {
+  spines = Layer { uplinks: 2, has_planes: false }
+  var sample =
+    Blueprint { unit: each(:pair, :pod), count: 3, spines, cores: none, summit: none }.built()
+  for spare in 1..=20 { sample.customer_facing.push("spare{spare}") }
+  expect report_of(sample).lines()[1] == "All 3 groups match the pattern."
 }
