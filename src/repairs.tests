@@ -172,3 +172,186 @@ test "spare leaves with no cables don't outvote the groups" {
   for spare in 1..=20 { sample.customer_facing.push("spare{spare}") }
   expect report_of(sample).lines()[1] == "All 3 groups match the pattern."
 }
+
+// A pod's leaves are on two aggregation switches, each of which has two of the four spines.
+fn add_pod(edit sample: Sample, pod: Str, leaves: Int, spine_prefix: Str) {
+  for leaf in 1..=leaves {
+    sample.customer_facing.push("{pod}-leaf{leaf}")
+    for agg in 1..=2 { sample.cables.push(("{pod}-leaf{leaf}", "{pod}-agg{agg}")) }
+  }
+
+  for spine in 1..=4 {
+    sample.cables.push(("{pod}-agg{(spine + 1) / 2}", "{spine_prefix}spine{spine}"))
+  }
+}
+
+fn pods_under_cores() -> Sample {
+  var sample = Sample {}
+  for pod in 1..=4 { add_pod(edit sample, "p{pod}", 3, "") }
+  for spine in 1..=4 {
+    sample = sample.plus("spine{spine}", "core1").plus("spine{spine}", "core2")
+  }
+
+  sample
+}
+
+fn superpods() -> Sample {
+  var sample = Sample {}
+  for unit in 1..=3 {
+    for pod in 1..=3 { add_pod(edit sample, "u{unit}-p{pod}", 4, "u{unit}-") }
+    for core in 1..=8 {
+      sample = sample.plus("u{unit}-spine{(core + 1) / 2}", "core{core}")
+    }
+  }
+
+  sample
+}
+
+test "a stray cable from a leaf to a core is the only departure" {
+  expect report_of(pods_under_cores().plus("p3-leaf2", "core1")) == """
+    49 cables, 26 switches, 4 tiers, 4 groups
+    3 groups match the pattern, and 1 departs from it.
+    Not compared, being in no group: 8 cables.
+
+    Exception: 1 extra cable
+      group 3: p3-agg1 p3-agg2 p3-leaf1 p3-leaf2 p3-leaf3
+      extra p3-leaf2 -- core1
+
+    Pattern: 3 groups
+      group 1: p1-agg1 p1-agg2 p1-leaf1 p1-leaf2 p1-leaf3
+      group 2: p2-agg1 p2-agg2 p2-leaf1 p2-leaf2 p2-leaf3
+      group 4: p4-agg1 p4-agg2 p4-leaf1 p4-leaf2 p4-leaf3
+      p1-agg1 -- p1-leaf1
+      p1-agg1 -- p1-leaf2
+      p1-agg1 -- p1-leaf3
+      p1-agg1 -- spine1
+      p1-agg1 -- spine2
+      p1-agg2 -- p1-leaf1
+      p1-agg2 -- p1-leaf2
+      p1-agg2 -- p1-leaf3
+      p1-agg2 -- spine3
+      p1-agg2 -- spine4
+
+    Cables outside the groups
+      core1 -- spine1
+      core1 -- spine2
+      core1 -- spine3
+      core1 -- spine4
+      core2 -- spine1
+      core2 -- spine2
+      core2 -- spine3
+      core2 -- spine4
+
+    Switches in no group
+      tier 3: spine1 spine2 spine3 spine4
+      tier 4: core1 core2
+
+    """
+}
+
+test "an uplink that was moved to a core is one cable missing and one extra" {
+  sample = pods_under_cores().minus("p3-leaf2", "p3-agg2").plus("p3-leaf2", "core2")
+  expect report_of(sample) == """
+    48 cables, 26 switches, 4 tiers, 4 groups
+    3 groups match the pattern, and 1 departs from it.
+    Not compared, being in no group: 8 cables.
+
+    Exception: 1 cable missing, 1 extra cable
+      group 3: p3-agg1 p3-agg2 p3-leaf1 p3-leaf2 p3-leaf3
+      missing p3-agg2 -- p3-leaf2
+      extra p3-leaf2 -- core2
+
+    Pattern: 3 groups
+      group 1: p1-agg1 p1-agg2 p1-leaf1 p1-leaf2 p1-leaf3
+      group 2: p2-agg1 p2-agg2 p2-leaf1 p2-leaf2 p2-leaf3
+      group 4: p4-agg1 p4-agg2 p4-leaf1 p4-leaf2 p4-leaf3
+      p1-agg1 -- p1-leaf1
+      p1-agg1 -- p1-leaf2
+      p1-agg1 -- p1-leaf3
+      p1-agg1 -- spine1
+      p1-agg1 -- spine2
+      p1-agg2 -- p1-leaf1
+      p1-agg2 -- p1-leaf2
+      p1-agg2 -- p1-leaf3
+      p1-agg2 -- spine3
+      p1-agg2 -- spine4
+
+    Cables outside the groups
+      core1 -- spine1
+      core1 -- spine2
+      core1 -- spine3
+      core1 -- spine4
+      core2 -- spine1
+      core2 -- spine2
+      core2 -- spine3
+      core2 -- spine4
+
+    Switches in no group
+      tier 3: spine1 spine2 spine3 spine4
+      tier 4: core1 core2
+
+    """
+}
+
+test "a stray cable to a core is the only departure in a hall of superpods too" {
+  expect report_of(superpods().plus("u2-p3-leaf2", "core1")) == """
+    133 cables, 74 switches, 4 tiers, 3 groups
+    2 groups match the pattern, and 1 departs from it.
+
+    Exception: 1 extra cable
+      group 2: u2-p1-agg1 u2-p1-agg2 u2-p1-leaf1 u2-p1-leaf2 u2-p1-leaf3 u2-p1-leaf4 u2-p2-agg1 u2-p2-agg2 u2-p2-leaf1 u2-p2-leaf2 u2-p2-leaf3 u2-p2-leaf4 u2-p3-agg1 u2-p3-agg2 u2-p3-leaf1 u2-p3-leaf2 u2-p3-leaf3 u2-p3-leaf4 u2-spine1 u2-spine2 u2-spine3 u2-spine4
+      extra u2-p3-leaf2 -- core1
+
+    Pattern: 2 groups
+      group 1: u1-p1-agg1 u1-p1-agg2 u1-p1-leaf1 u1-p1-leaf2 u1-p1-leaf3 u1-p1-leaf4 u1-p2-agg1 u1-p2-agg2 u1-p2-leaf1 u1-p2-leaf2 u1-p2-leaf3 u1-p2-leaf4 u1-p3-agg1 u1-p3-agg2 u1-p3-leaf1 u1-p3-leaf2 u1-p3-leaf3 u1-p3-leaf4 u1-spine1 u1-spine2 u1-spine3 u1-spine4
+      group 3: u3-p1-agg1 u3-p1-agg2 u3-p1-leaf1 u3-p1-leaf2 u3-p1-leaf3 u3-p1-leaf4 u3-p2-agg1 u3-p2-agg2 u3-p2-leaf1 u3-p2-leaf2 u3-p2-leaf3 u3-p2-leaf4 u3-p3-agg1 u3-p3-agg2 u3-p3-leaf1 u3-p3-leaf2 u3-p3-leaf3 u3-p3-leaf4 u3-spine1 u3-spine2 u3-spine3 u3-spine4
+      u1-p1-agg1 -- u1-p1-leaf1
+      u1-p1-agg1 -- u1-p1-leaf2
+      u1-p1-agg1 -- u1-p1-leaf3
+      u1-p1-agg1 -- u1-p1-leaf4
+      u1-p1-agg1 -- u1-spine1
+      u1-p1-agg1 -- u1-spine2
+      u1-p1-agg2 -- u1-p1-leaf1
+      u1-p1-agg2 -- u1-p1-leaf2
+      u1-p1-agg2 -- u1-p1-leaf3
+      u1-p1-agg2 -- u1-p1-leaf4
+      u1-p1-agg2 -- u1-spine3
+      u1-p1-agg2 -- u1-spine4
+      u1-p2-agg1 -- u1-p2-leaf1
+      u1-p2-agg1 -- u1-p2-leaf2
+      u1-p2-agg1 -- u1-p2-leaf3
+      u1-p2-agg1 -- u1-p2-leaf4
+      u1-p2-agg1 -- u1-spine1
+      u1-p2-agg1 -- u1-spine2
+      u1-p2-agg2 -- u1-p2-leaf1
+      u1-p2-agg2 -- u1-p2-leaf2
+      u1-p2-agg2 -- u1-p2-leaf3
+      u1-p2-agg2 -- u1-p2-leaf4
+      u1-p2-agg2 -- u1-spine3
+      u1-p2-agg2 -- u1-spine4
+      u1-p3-agg1 -- u1-p3-leaf1
+      u1-p3-agg1 -- u1-p3-leaf2
+      u1-p3-agg1 -- u1-p3-leaf3
+      u1-p3-agg1 -- u1-p3-leaf4
+      u1-p3-agg1 -- u1-spine1
+      u1-p3-agg1 -- u1-spine2
+      u1-p3-agg2 -- u1-p3-leaf1
+      u1-p3-agg2 -- u1-p3-leaf2
+      u1-p3-agg2 -- u1-p3-leaf3
+      u1-p3-agg2 -- u1-p3-leaf4
+      u1-p3-agg2 -- u1-spine3
+      u1-p3-agg2 -- u1-spine4
+      u1-spine1 -- core1
+      u1-spine1 -- core2
+      u1-spine2 -- core3
+      u1-spine2 -- core4
+      u1-spine3 -- core5
+      u1-spine3 -- core6
+      u1-spine4 -- core7
+      u1-spine4 -- core8
+
+    Switches in no group
+      tier 4: core1 core2 core3 core4 core5 core6 core7 core8
+
+    """
+}
