@@ -355,3 +355,30 @@ test "a stray cable to a core is the only departure in a hall of superpods too" 
 
     """
 }
+
+// The stray runs from any switch of a group to one in each tier in turn.
+test "in any regular hall, one stray cable is the only departure, and moves no switch" (
+  plan: Blueprint,
+  from: u8,
+  to: u8,
+  seed: u8,
+) {
+  sample = plan.built().scrambled(seed)
+  names = sample.hall().names
+  before = examine(sample.hall()).survey
+  near = before.groups[0][from % before.groups[0].size]
+  for _, row in List
+      .filled_by(names.size, switch => switch)
+      .group_by(switch => before.tiers[switch]) {
+    far = row[to % row.size]
+    touched = if before.group_of.get(far) is some(group) and group != 0 { 2 } else { 1 }
+    if 2 * touched >= plan.count { continue }
+
+    found = examine(sample.plus(names[near], names[far]).hall())
+    expect repairs(found) == (0, touched)
+    expect found.survey.groups.size == plan.count
+
+    // Two switches that the stray leaves cabled alike may trade places, but no tier changes size.
+    expect found.survey.tiers.sorted() == before.tiers.sorted()
+  }
+}
