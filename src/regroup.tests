@@ -64,3 +64,13 @@ test "a leaf stays in the pod that needs it, though it has more cables to anothe
   sample = pods(:tree, 5)
   expect groups_of(sample.plus("p2-l1", "p1-a1").plus("p2-l1", "p1-a1")) == groups_of(sample)
 }
+
+test "a stray cable doesn't fuse two pods that have just two cables each" {
+  var sample = Sample {}
+  for pod in 1..=5 {
+    sample.customer_facing.push("p{pod}-l1")
+    sample = sample.plus("p{pod}-l1", "p{pod}-a1").plus("p{pod}-a1", "s1")
+  }
+
+  expect groups_of(sample.plus("p1-l1", "p2-a1")) == groups_of(sample)
+}
