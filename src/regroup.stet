@@ -76,11 +76,10 @@ fn split(hall: Hall, survey: Survey, usual: Wiring, group: Group) -> List<Group>
     Set.of(part.map(switch => survey.tiers[switch])).has_all(Set.of(usual.tiers))
   })
 
-  if have_every_tier and is_few(cut_ends.ceil_div(2 * (copies - 1)), usual) {
-    parts
-  } else {
-    [group]
-  }
+  // One cable between two pods is a stray however small they are. Between leaves it may be a pair.
+  cuts = cut_ends.ceil_div(2 * (copies - 1))
+  are_strays = is_few(cuts, usual) or (cuts == 1 and usual.tiers.has(2))
+  if have_every_tier and are_strays { parts } else { [group] }
 }
 
 // Divides the switches among copies of the usual wiring.
