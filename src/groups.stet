@@ -135,18 +135,17 @@ fn join_by_design(hall: Hall, tiers: [Int], top: Int, blocks: [Group]) -> List<G
   }
 
   pieces = blocks.group_by(block => connected.find(block[0])).values()
-  var joined_by_size = Map<Int, Int>()
-  for piece in pieces {
-    if piece.size > 1 { joined_by_size.increment(piece.sum(block => block.size)) }
-  }
+  joined = pieces.filter(piece => piece.size > 1).map(piece => piece.flat_map(block => block))
 
-  // Two strays could make two pieces of one size by chance, so two only count if they're all, apart
-  // from what dead leaves may have left of others.
+  // Two strays could make two pieces of one size by chance. So two only count if they're all, or if
+  // the rest is what dead leaves have left of others.
   switch_count = blocks.sum(block => block.size)
-  is_by_design = joined_by_size.any((size, count) => {
-    rest = switch_count - size * count
-    size * count > rest
-      and (count > 2 or (count == 2 and rest <= hall.dead_leaves.size * (size - 1)))
+  is_by_design = joined.group_by(piece => piece.size).any((size, alike) => {
+    rest = switch_count - size * alike.size
+    leaves = alike[0].count(switch => tiers[switch] == 1)
+    is_remains =
+      rest <= hall.dead_leaves.size * (size - 1) and 3 * leaves <= hall.customer_facing.size
+    size * alike.size > rest and (alike.size > 2 or (alike.size == 2 and (rest == 0 or is_remains)))
   })
 
   if is_by_design { pieces.map(piece => piece.flat_map(block => block)) } else { blocks }

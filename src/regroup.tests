@@ -31,6 +31,11 @@ test "two fused pairs don't outvote the one pod that's right" {
   expect groups_of(sample.plus("p1-l1", "p2-a1").plus("p3-l1", "p4-a1")) == groups_of(sample)
 }
 
+test "nor does a dead leaf in that pod make the pairs look designed" {
+  sample = pods(each(:tiny, :fat_tree, :tree), 5).unplugged("p5-l1")
+  expect groups_of(sample.plus("p1-l1", "p2-l1").plus("p3-l1", "p4-l1")) == groups_of(sample)
+}
+
 test "a pod that's built twice as large stays whole" {
   var sample = pods(:tiny, 4)
   for leaf in ["l1", "l2"] {
