@@ -21,10 +21,16 @@
 6. The order of my cable list, and which end of a cable comes first, change nothing.
 7. In a regular hall where most groups are untouched, one dead leaf adds no group, and no more cables
    are called missing than it had. As always, a cable between two groups is listed in both.
+8. In such a hall, one stray cable, however many tiers it skips, gets no other cable called missing
+   or extra.
 
 ## Other rules
 - Tier 1 faces customers, and a switch's tier is one more than its distance from there. A few cables
-  that skip a tier don't pull a switch down. A switch that no customer can reach has no tier.
+  that skip tiers don't pull a switch down, though one between two shared switches may. A switch
+  that no customer can reach has no tier.
+- A switch that a group has no place for, and has just a cable or a few to, belongs to a higher tier
+  if it has over half of the downlinks that are called for there. Otherwise it's an extra switch.
+- A leaf whose only uplink was moved to a shared switch is in no group, and its pod lacks a leaf.
 - Groups are as tall as they can be while the hall still divides into several. They're pods in a
   three-tier hall, and leaves or cabled pairs of leaves in a two-tier one. They aren't nested.
 - Names never decide whether two groups match. They set the order, with leaf2 before leaf10, and

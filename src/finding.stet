@@ -4,6 +4,7 @@ import ./departures { Departures }
 import ./groups
 import ./hall { Cable, Hall }
 import ./regroup
+import ./shortcuts
 import ./stacks { Stack }
 import ./tiers
 import ./wiring { Survey }
@@ -25,7 +26,54 @@ pub data Finding {
 pub fn examine(hall: Hall) -> Finding {
   claim audit.reproduces(result, hall.cables)
 
-  survey = regroup.add_dead_leaves(hall, divide(hall))
+  finding = see_through_shortcuts(hall, describe(hall, divide(hall)))
+  if not audit.reproduces(finding, hall.cables) {
+    panic("the finding doesn't match the cable list")
+  }
+
+  finding
+}
+
+// Divides the hall again without the cables that seem to have pulled switches down, a tier at a
+// time. Each new finding is still of the whole hall, and is kept if it has a pattern and no more
+// departures.
+fn see_through_shortcuts(hall: Hall, take finding: Finding) -> Finding {
+  var trusted = copy hall, tier = 2
+  while tier <= (finding.survey.tiers.max() else 0) and finding.departure_count() != 0 {
+    usual = finding.verdict.usual_stack(tier) else break
+    strays = shortcuts.suspects(trusted, finding.survey, usual.wiring, tier)
+    tier += 1
+    if strays.is_empty() { continue }
+
+    trimmed = trusted.without(strays)
+    other = describe(hall, divide(trimmed))
+    count = other.departure_count() else continue
+    if finding.departure_count() is some(before) and before < count { continue }
+    finding = other
+    trusted = trimmed
+  }
+
+  finding
+}
+
+// The pattern, or else the most common variant. Of those that tie, it's the narrowest in this tier.
+fn Verdict.usual_stack(self, tier: Int) -> read Stack? {
+  match self {
+    :pattern(copies, _) => copies
+    :variants(variants) => {
+      variants.min_by(stack => (-stack.members.size, regroup.width(stack.wiring.tiers, tier)))
+    }
+  }
+}
+
+// This is none if there's no pattern to depart from.
+fn Finding.departure_count(self) -> Int? {
+  :pattern(_, exceptions) = @verdict else return none
+  exceptions.sum(exception => exception.departures.count())
+}
+
+fn describe(hall: Hall, divided: Survey) -> Finding {
+  survey = regroup.add_dead_leaves(hall, divided)
   var between_groups = List<Cable>(), outside_groups = List<Cable>()
   for cable in hall.cables {
     match (survey.group_of.get(cable.low), survey.group_of.get(cable.high)) {
@@ -36,12 +84,7 @@ pub fn examine(hall: Hall) -> Finding {
   }
 
   verdict = judge(hall, survey, stacks.collect(hall, survey))
-  finding = Finding { survey, verdict, between_groups, outside_groups }
-  if not audit.reproduces(finding, hall.cables) {
-    panic("the finding doesn't match the cable list")
-  }
-
-  finding
+  Finding { survey, verdict, between_groups, outside_groups }
 }
 
 fn divide(hall: Hall) -> Survey {

@@ -111,7 +111,7 @@ fn most_cabled(hall: Hall, block: Group, cluster_of: Map<Switch, Int>) -> List<I
 }
 
 // The length of the longest start that the switch's name shares with one in the group.
-fn name_likeness(hall: Hall, switch: Switch, group: Group) -> Int {
+pub fn name_likeness(hall: Hall, switch: Switch, group: Group) -> Int {
   name = hall.names[switch]
   var longest = 0
   for member in group {

@@ -34,13 +34,23 @@ pub fn Hall.new(named_cables: [(Text, Text)], customer_names: [Text]) -> Hall {
   for switch, name in names { switches[name] = switch }
 
   cables = named_cables.map(((a, b)) => Cable.between(switches[a], switches[b])).sorted()
+  customer_facing = Set.of(customer_names.map(name => switches[name])).keys().sorted()
+  assemble(names, cables, customer_facing)
+}
+
+// The same switches, with no cable left between the ends of any of these.
+pub fn Hall.without(self, cables: [Cable]) -> Hall {
+  left_out = Set.of(cables)
+  assemble(@names, @cables.filter(cable => not left_out.has(cable)), @customer_facing)
+}
+
+fn assemble(names: [Text], cables: [Cable], customer_facing: [Switch]) -> Hall {
   var far_ends = List.filled(names.size, List<Switch>())
   for cable in cables {
     far_ends[cable.low].push(cable.high)
     if cable.low != cable.high { far_ends[cable.high].push(cable.low) }
   }
 
-  customer_facing = Set.of(customer_names.map(name => switches[name])).keys().sorted()
   dead_leaves = customer_facing.filter(switch => far_ends[switch].is_empty())
   Hall { names, cables, customer_facing, far_ends, dead_leaves }
 }

@@ -186,7 +186,7 @@ fn hangs_on_one_leaf(wiring: Wiring) -> Bool {
 }
 
 // The switches with cables that are in no group, and that the usual wiring doesn't lead to.
-fn loose_switches(hall: Hall, survey: Survey, usual: Wiring) -> List<Switch> {
+pub fn loose_switches(hall: Hall, survey: Survey, usual: Wiring) -> List<Switch> {
   used = Set.of(usual.links.map(link => link.to))
   List.filled_by(hall.names.size, switch => switch).filter(switch => {
     not hall.far_ends[switch].is_empty()
@@ -195,7 +195,7 @@ fn loose_switches(hall: Hall, survey: Survey, usual: Wiring) -> List<Switch> {
   })
 }
 
-fn width(tiers: [Int], tier: Int) -> Int { tiers.count(other => other == tier) }
+pub fn width(tiers: [Int], tier: Int) -> Int { tiers.count(other => other == tier) }
 
 fn retiered(survey: Survey, piece: Piece) -> List<Int> {
   var tiers = copy survey.tiers

@@ -1,6 +1,7 @@
 // A hall with one thing wrong has to get a repair list with just that on it.
 import ./blueprints { Blueprint, Layer, Unit }
 import ./finding { Finding, examine }
+import ./picture
 import ./report
 import ./samples { Sample, named }
 
@@ -354,6 +355,65 @@ test "a stray cable to a core is the only departure in a hall of superpods too" 
       tier 4: core1 core2 core3 core4 core5 core6 core7 core8
 
     """
+}
+
+test "several strays to the cores, and other faults beside them, are each listed as they are" {
+  sample = pods_under_cores().plus("p3-leaf2", "core1")
+  expect repairs(examine(sample.plus("p3-leaf2", "core1").hall())) == (0, 2)
+  expect repairs(examine(sample.plus("p3-leaf1", "core2").hall())) == (0, 2)
+  expect repairs(examine(sample.minus("spine1", "core1").hall())) == (0, 1)
+
+  var larger = copy sample
+  add_pod(edit larger, "p5", 3, "")
+  expect repairs(examine(larger.plus("p1-leaf1", each("core1", "core2")).hall())) == (0, 2)
+  expect repairs(examine(larger.unplugged("p1-leaf1").hall())) == (2, 1)
+  one_downlink = larger.minus("p1-leaf1", "p1-agg1").minus("p1-leaf2", "p1-agg1")
+  expect repairs(examine(one_downlink.hall())) == (2, 1)
+}
+
+test "a switch that a pod really has too many of is still extra" {
+  var sample = pods_under_cores().plus("p3-agg3", "spine1").plus("p3-agg3", "spine2")
+  leaves = each(1..=3)
+  for leaf in 1..=leaves { sample = sample.plus("p3-leaf{leaf}", "p3-agg3") }
+  expect report_of(sample).contains("Exception: 1 extra switch, {leaves + 2} extra cables\n")
+}
+
+fn with_cores(unit: Unit) -> Sample {
+  layer = Layer { uplinks: 2, has_planes: false }
+  Blueprint { unit, count: 4, spines: layer, cores: layer, summit: none }.built()
+}
+
+test "if the cables can't tell a core from an aggregation switch, the names do" {
+  expect report_of(
+    with_cores(:tiny_pod)
+      .minus("g2-l1", "g2-a1")
+      .plus("g2-l1", "core")
+      .plus("core", "s1")
+      .plus("core", "s2")
+  ).contains("  missing g2-a1 -- g2-l1\n  extra g2-l1 -- core\n")
+}
+
+test "a leaf whose only uplink was moved to a core doesn't make a pod of the two" {
+  report = report_of(with_cores(:tree).minus("g2-l3", "g2-a1").plus("g2-l3", "t1"))
+  expect report.contains("4 tiers, 4 groups\n") and report.contains("  tier 4: t1 t2\n")
+  expect report.contains("Exception: 1 switch missing, 1 cable missing\n")
+}
+
+test "the picture marks just what the report lists" {
+  dead = paired_leaves(8, 2).unplugged("leaf3").hall()
+  with_dead = picture.svg(dead, examine(dead))
+  expect with_dead.count(">Exception: ") == 1 and with_dead.contains(">leaf3<")
+
+  stray = pods_under_cores().plus("p3-leaf2", "core1").hall()
+  with_stray = picture.svg(stray, examine(stray))
+  expect with_stray.contains(">extra p3-leaf2 -- core1<")
+    and not with_stray.contains("switch spare")
+
+  // The legend has one line of each kind.
+  expect with_dead.count("class='cable missing'") == 1 + 4
+  expect with_dead.count("class='cable extra'") == 1
+  expect with_stray.count("class='cable missing'") == 1
+  expect with_stray.count("class='cable extra'") == 1 + 1
 }
 
 // The stray runs from any switch of a group to one in each tier in turn.
