@@ -32,3 +32,16 @@ test "$(grep -c "class='card'" hall.svg)" = 4
 { echo to,from; tail -n +2 cables.csv | sort -r; } > reordered.csv
 "$PROGRAM" reordered.csv customers.txt --svg reordered.svg | cmp - report
 cmp hall.svg reordered.svg
+
+# Under two cores, a stray cable to one of them and a dead leaf add just their own cables.
+{
+  grep -v '^pod20-leaf1,' cables.csv
+  awk 'BEGIN { for (i = 1; i <= 1024; i++) print "spine" i ",core1\nspine" i ",core2" }'
+  echo pod12-leaf2,core1
+} > cored.csv
+
+"$PROGRAM" cored.csv customers.txt --svg cored.svg > report
+test "$(head -n 1 report)" = "133,089 cables, 5,122 switches, 4 tiers, 64 groups"
+grep -qx '  extra pod12-leaf2 -- core1' report
+test "$(grep -c '^  extra ' report)" = $((3 + 1))
+test "$(grep -c '^  missing ' report)" = $((2 + 32))
