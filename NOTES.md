@@ -1,15 +1,10 @@
 # Notes
 
 ## Open questions about the spec
-- **Is a majority more than half?** Taken as yes: more than half of the groups, and at least two of
-  them. A wiring that is only the most common one is shown as a variant.
-- **Do copies have to use the same shared switches?** Taken as yes. A group's own switches may have
-  any names, but a cable to another spine is another wiring. So a hall whose groups are spread
-  evenly over several sets of spines shows variants.
-- **Is a smaller or larger group wrong?** The spec has one pattern, so if that has a majority, a
-  group that was built smaller on purpose is an exception with missing switches.
-- **Should cables that touch no group be judged?** Taken as no. A cable between two shared switches
-  is counted and listed, but there's no pattern to compare it with, so a missing one isn't noticed.
+- **Is a switch with one cable to a leaf and a few to spines a core, or an extra switch?** The
+  cables are the same either way. It's taken for a core with a stray if it has over half as many
+  downlinks as some other core, or, where there's no other, cables to over half of the spines. So a
+  stray to a lone switch on half of the spines or fewer still gets that switch called extra.
 
 ## Rules that must always hold
 1. The pattern, its copies and the listed exceptions give back my cable list exactly. No cable is
@@ -25,6 +20,14 @@
    or extra.
 
 ## Other rules
+- A majority is over half of the groups, and at least two. A wiring that is only the most common one
+  is shown as a variant.
+- Copies use the same shared switches. A group's own switches may have any names, but a cable to
+  another spine is another wiring. So groups that are spread evenly over several sets of spines show
+  as variants.
+- If there's a pattern, a smaller or larger group is an exception, even if it was built so on purpose.
+- Cables that touch no group are listed and not compared, so a missing one between two shared
+  switches isn't noticed.
 - Tier 1 faces customers, and a switch's tier is one more than its distance from there. A few cables
   that skip tiers don't pull a switch down, though one between two shared switches may. A switch
   that no customer can reach has no tier.

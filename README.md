@@ -51,8 +51,10 @@ that each stacked group has just its stack's wiring. If it failed, the program w
 **Only tested:** reading the files; finding the tiers and groups; that groups which are wired alike
 share a stack, whatever their names; that the order of the input changes nothing; and turning the
 checked result into the report and the picture. The tests rebuild the cable list from the report's
-text too. A hall of 131,072 cables takes about a second.
+text too. They also draw regular halls of many shapes, and check that one stray cable or one dead
+leaf gets no other cable called missing or extra. A hall of 131,072 cables takes a second or two.
 
 Finding the groups, and which switch of an exception stands for which of the pattern's, are
 searches. A small or badly damaged hall may be divided otherwise than its builders meant, or get a
 longer list of departures than it needs. The output still gives back the cable list exactly.
+Where a stray leaves two switches cabled alike, only their names can say which cable is the stray.
