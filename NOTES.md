@@ -14,8 +14,8 @@
 4. Nothing is called wrong unless more than half of the groups agree on a wiring.
 5. I'm never sent to add a cable that's there, or to pull one that isn't.
 6. The order of my cable list, and which end of a cable comes first, change nothing.
-7. In a regular hall where most groups are untouched, one dead leaf adds no group, and no more cables
-   are called missing than it had. As always, a cable between two groups is listed in both.
+7. In a regular hall where most groups are untouched, one dead leaf adds no group, and no more
+   cables are called missing than it had. As always, a cable between two groups is listed in both.
 8. In such a hall, one stray cable, however many tiers it skips, gets no other cable called missing
    or extra.
 
@@ -25,7 +25,8 @@
 - Copies use the same shared switches. A group's own switches may have any names, but a cable to
   another spine is another wiring. So groups that are spread evenly over several sets of spines show
   as variants.
-- If there's a pattern, a smaller or larger group is an exception, even if it was built so on purpose.
+- If there's a pattern, a smaller or larger group is an exception, even if it was built so on
+  purpose.
 - Cables that touch no group are listed and not compared, so a missing one between two shared
   switches isn't noticed.
 - Tier 1 faces customers, and a switch's tier is one more than its distance from there. A few cables
