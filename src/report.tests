@@ -1,72 +1,11 @@
 import ./finding { examine }
-import ./samples { Design, Sample, leaf_spine, pods }
+import ./reading { lines_of, read_report }
+import ./samples { Design, Sample, leaf_spine, odd_names, pods }
 
 fn report_of(sample: Sample) -> Text { write(sample.hall(), examine(sample.hall())) }
 
-fn in_order(a: Str, b: Str) -> (Text, Text) {
-  if a <= b { (a, b) } else { (b, a) }
-}
-
-// Rebuilds the cable list from the text, as a reader would, with none of the program's own types.
-fn read_back(report: Str) -> List<(Text, Text)> {
-  sections =
-    report.split_text("\n\n").map(section => section.lines().map(line => Text(line.trim())))
-  var cables = List<(Text, Text)>()
-  for section in sections {
-    if section[0].starts_with("Cables") { cables += cables_in(section, "") }
-    if section[0].starts_with("Pattern") or section[0].starts_with("Variant") {
-      for names in groups_in(section) { cables += renamed(section, names) }
-    }
-
-    if section[0].starts_with("Exception") {
-      pattern =
-        sections.first_where(other => other[0].starts_with("Pattern")) else panic("no pattern")
-      var own = renamed(pattern, groups_in(section)[0])
-      for cable in cables_in(section, "missing ") {
-        _ = own.remove(own.find(cable) else panic("a missing cable isn't in the pattern"))
-      }
-
-      // An extra cable to another group is also under "Cables between groups".
-      between =
-        sections.filter(s => s[0] == "Cables between groups").flat_map(s => cables_in(s, ""))
-      cables += own + cables_in(section, "extra ").filter(cable => not between.has(cable))
-    }
-  }
-
-  cables.sorted()
-}
-
-fn groups_in(section: [Text]) -> List<List<Text>> {
-  section
-    .filter(line => line.starts_with("group "))
-    .map(line => { line.words().list()[2..].map(word => Text(word)) })
-}
-
-fn cables_in(section: [Text], prefix: Str) -> List<(Text, Text)> {
-  var cables = List<(Text, Text)>()
-  for line in section.filter(line => line.contains(" -- ") and not line.contains("(another")) {
-    words = (line.strip_prefix(prefix) else continue).words().list()
-    count = if words.size == 3 { 1 } else { words[3].trim_chars(count_marks).to_int() else 0 }
-    cables.grow_by(count, in_order(words[0], words[2]))
-  }
-
-  cables
-}
-
-const count_marks = ascii_set("(x)")
-
-// A stack's cables, with these names in place of its first group's.
-fn renamed(section: [Text], names: [Text]) -> List<(Text, Text)> {
-  first = groups_in(section)[0]
-  cables_in(section, "").map(((a, b)) => {
-    [x, y] = [a, b].map(end => if first.find(end) is some(at) { copy names[at] } else { copy end })
-      else panic("a cable has two ends")
-    in_order(x, y)
-  })
-}
-
 fn expect_reads_back(sample: Sample) {
-  expect read_back(report_of(sample)) == sample.cables.map(((a, b)) => in_order(a, b)).sorted()
+  expect read_report(report_of(sample)).cables() == lines_of(sample)
 }
 
 type Fault = unplug(u16) | plug(u16, u16)
@@ -84,6 +23,7 @@ test "a damaged hall's report gives back its cable list" (design: Design, faults
   }
 
   expect_reads_back(sample)
+  expect_reads_back(sample.oddly_named(faults.size))
 }
 
 test "so does the report of a hall with no design at all" (pairs: List<(u8, u8)>, leaves: u8) {
@@ -91,6 +31,22 @@ test "so does the report of a hall with no design at all" (pairs: List<(u8, u8)>
     cables: pairs.map(((a, b)) => ("s{a % 14}", "s{b % 14}")),
     customer_facing: List.filled_by(1 + leaves % 9, leaf => "s{leaf}"),
   })
+}
+
+test "so does a ring of pods, whose pattern has cables to other groups" {
+  var sample = pods(:tiny, 7)
+  for pod in 1..=7 { sample = sample.plus("p{pod}-a1", "p{pod % 7 + 1}-a2") }
+  damaged = sample.minus("p1-a1", "p2-a2").plus("p1-a2", "p4-l1")
+  for line in ["  p3-a1", "missing p2-a2", "extra p1-a2"] {
+    expect report_of(damaged).contains("{line} -- (another group)\n")
+  }
+
+  expect_reads_back(damaged)
+}
+
+test "so does a hall with an odd name in any place, even that of an absent switch" {
+  sample = pods(:tiny, 5).unplugged("p2-a1").plus("p3-l1", "s1").plus("s1", "s2")
+  expect_reads_back(sample.oddly_named(each(0..odd_names.size)))
 }
 
 test "variants are listed without a word of blame" {

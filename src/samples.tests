@@ -29,12 +29,57 @@ pub fn Sample.unplugged(self, name: Str) -> Sample {
 pub fn Sample.scrambled(self, seed: Int) -> Sample {
   var names = copy @hall().names, rng = random.new(seed)
   rng.shuffle(edit names)
-  var renamed = Map<Text, Text>()
-  for at, name in names { renamed[name] = "x{at}" }
+  var new_names = Map<Text, Text>()
+  for at, name in names { new_names[name] = "x{at}" }
+  @renamed(new_names)
+}
 
+// Names that the input allows, and that could be taken for the report's own words or for markup.
+pub const odd_names: List<Text> = [
+  "a b",
+  "a  b",
+  "a -- b",
+  "--",
+  "(x2)",
+  "a (x2)",
+  "(another group)",
+  "another group",
+  "[a]",
+  "a]",
+  `"a"`,
+  `a"`,
+  `a\`,
+  `a \`,
+  `\"`,
+  "group",
+  "1:",
+  "missing",
+  "extra",
+  "a,b",
+  "<g>",
+  "&amp;",
+  "it's",
+  "é",
+  "交换机",
+  "…",
+  "a … b (2)",
+]
+
+// The same hall, with the odd names in turn, starting at `first`.
+pub fn Sample.oddly_named(self, first: Int) -> Sample {
+  var new_names = Map<Text, Text>()
+  for at, name in @hall().names {
+    odd = odd_names[(first + at) % odd_names.size]
+    new_names[name] = if at < odd_names.size { odd } else { "{odd}{at}" }
+  }
+
+  @renamed(new_names)
+}
+
+fn Sample.renamed(self, new_names: Map<Text, Text>) -> Sample {
   Sample {
-    cables: @cables.map(((a, b)) => (copy renamed[a], copy renamed[b])),
-    customer_facing: @customer_facing.map(name => copy renamed[name]),
+    cables: @cables.map(((a, b)) => (copy new_names[a], copy new_names[b])),
+    customer_facing: @customer_facing.map(name => copy new_names[name]),
   }
 }
 
