@@ -86,6 +86,7 @@ test "a missing switch goes by the pattern's name for it, in brackets" {
 
 test "a name that could be misread is quoted" {
   expect report_of(leaf_spine(2, 1).plus("a b", "[c]")).contains(`  "[c]" -- "a b"`)
+  expect report_of(leaf_spine(2, 1).plus("a\u{a0}b", "c")).contains("  \"a\u{a0}b\" -- c\n")
 }
 
 test "what's in no group is counted at the top, even if every group matches" {

@@ -38,6 +38,8 @@ pub fn Sample.scrambled(self, seed: Int) -> Sample {
 pub const odd_names: List<Text> = [
   "a b",
   "a  b",
+  "a\u{a0}b",
+  "a\u{3000}--\u{3000}b",
   "a -- b",
   "--",
   "(x2)",

@@ -8,7 +8,8 @@ import ./wiring { End, Link }
 // A switch's name, in quotes if it could be taken for anything else in a line of text.
 pub fn name(hall: Hall, switch: Switch) -> Text {
   written = hall.names[switch]
-  is_plain = written.bytes.all(byte => byte > ' ' and not "\"()[]".has(byte)) and written != "--"
+  is_plain = written != "--"
+    and not written.chars.any(char => char.is_space() or char is '"' | '(' | ')' | '[' | ']')
   if is_plain { written } else { json.quote(written) }
 }
 
