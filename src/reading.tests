@@ -12,6 +12,8 @@ pub fn switch_end(name: Str) -> End { json.quote(name) }
 // An absent switch goes by the pattern's name for it.
 fn absent_end(name: Str) -> End { "[{json.quote(name)}]" }
 
+pub fn is_absent(end: End) -> Bool { end.starts_with("[") }
+
 // One cable, with its ends in order.
 pub type Line = (End, End)
 
@@ -40,6 +42,8 @@ pub data Reading {
   exceptions: List<Group> = [],
   between: List<Line> = [],
   outside: List<Line> = [],
+  // Every switch that's in a group.
+  grouped: Set<End> = Set(),
 }
 
 pub fn read_report(report: Str) -> Reading {
@@ -58,6 +62,9 @@ pub fn read_report(report: Str) -> Reading {
     }
   }
 
+  places = reading.groups().flat_map(group => group.places.filter(end => not is_absent(end)))
+  reading.grouped = Set.of(places)
+  expect reading.grouped.size == places.size
   reading
 }
 
@@ -148,12 +155,10 @@ pub fn words_in(line: Str) -> List<Text> {
 
 pub fn Reading.groups(self) -> List<Group> { @stacks.flat_map(stack => stack) + @exceptions }
 
-pub fn Reading.is_in_group(self, end: End) -> Bool { @groups().any(group => group.places.has(end)) }
-
 // The cable as this group's wiring has it, where all that's in other groups looks the same.
 pub fn Reading.seen_from(self, group: Group, line: Line) -> Line {
   [a, b] = [line.0, line.1].map(end => {
-    if not group.places.has(end) and @is_in_group(end) { another_group } else { end }
+    if not group.places.has(end) and @grouped.has(end) { another_group } else { end }
   }) else panic("a cable has two ends")
 
   line_between(a, b)
@@ -177,4 +182,25 @@ pub fn Reading.cables(self) -> List<Line> {
   }
 
   cables.sorted()
+}
+
+// Does what a technician would before touching a cable: counts those that are there. Each repair
+// has to make up just the difference from the pattern, and nothing else may differ from it.
+pub fn Reading.expect_true_repairs(self, sample: Sample) {
+  cables = lines_of(sample)
+  for group in @groups() {
+    own = cables.filter(cable => group.touches(cable))
+    there = own.map(cable => @seen_from(group, cable))
+    extra = group.extra.map(line => @seen_from(group, line))
+    for line in Set.of(group.planned + group.missing + extra + there) {
+      surplus = there.count(other => other == line) - group.planned.count(other => other == line)
+      expect (line, group.missing.count(other => other == line)) == (line, max(-surplus, 0))
+      expect (line, extra.count(other => other == line)) == (line, max(surplus, 0))
+    }
+
+    // Where an extra cable names a switch of another group, that's the one it leads to.
+    for line in group.extra.filter(line => not is_open(line)) {
+      expect group.extra.count(other => other == line) <= own.count(other => other == line)
+    }
+  }
 }

@@ -1,42 +1,38 @@
+import ./blueprints { Blueprint }
 import ./finding { examine }
 import ./reading { lines_of, read_report }
-import ./samples { Design, Sample, leaf_spine, odd_names, pods }
+import ./samples { Design, Fault, Sample, leaf_spine, odd_names, pods, ring_of_pods, undesigned }
 
 fn report_of(sample: Sample) -> Text { write(sample.hall(), examine(sample.hall())) }
 
+// The report has to give back the cable list, and each of its repairs has to be a true one.
 fn expect_reads_back(sample: Sample) {
-  expect read_report(report_of(sample)).cables() == lines_of(sample)
+  reading = read_report(report_of(sample))
+  expect reading.cables() == lines_of(sample)
+  reading.expect_true_repairs(sample)
 }
 
-type Fault = unplug(u16) | plug(u16, u16)
-
 test "a damaged hall's report gives back its cable list" (design: Design, faults: List<Fault>) {
-  var sample = pods(design, 7)
-  names = sample.hall().names + ["new1", "new2"]
-  for fault in faults {
-    match fault {
-      :unplug(at) => if not sample.cables.is_empty() {
-        _ = sample.cables.remove(at % sample.cables.size)
-      }
-      :plug(a, b) => sample = sample.plus(names[a % names.size], names[b % names.size])
-    }
-  }
-
+  sample = pods(design, 7).damaged(faults)
   expect_reads_back(sample)
   expect_reads_back(sample.oddly_named(faults.size))
 }
 
-test "so does the report of a hall with no design at all" (pairs: List<(u8, u8)>, leaves: u8) {
-  expect_reads_back(Sample {
-    cables: pairs.map(((a, b)) => ("s{a % 14}", "s{b % 14}")),
-    customer_facing: List.filled_by(1 + leaves % 9, leaf => "s{leaf}"),
-  })
+// With so few faults, there's often a pattern, and so a repair list.
+test "so does that of a hall of any shape with two faults" (plan: Blueprint, faults: [Fault; 2]) {
+  expect_reads_back(plan.built().damaged(faults))
 }
 
-test "so does a ring of pods, whose pattern has cables to other groups" {
-  var sample = pods(:tiny, 7)
-  for pod in 1..=7 { sample = sample.plus("p{pod}-a1", "p{pod % 7 + 1}-a2") }
-  damaged = sample.minus("p1-a1", "p2-a2").plus("p1-a2", "p4-l1")
+test "so does the report of a hall with no design at all" (pairs: List<(u8, u8)>, leaves: u8) {
+  expect_reads_back(undesigned(pairs, leaves))
+}
+
+test "so does a ring of pods, whose pattern has cables to other groups" (faults: [Fault; 2]) {
+  expect_reads_back(ring_of_pods(9).damaged(faults))
+}
+
+test "a cable to another group can be planned, missing or extra" {
+  damaged = ring_of_pods(7).minus("p1-a1", "p2-a2").plus("p1-a2", "p4-l1")
   for line in ["  p3-a1", "missing p2-a2", "extra p1-a2"] {
     expect report_of(damaged).contains("{line} -- (another group)\n")
   }
@@ -44,7 +40,7 @@ test "so does a ring of pods, whose pattern has cables to other groups" {
   expect_reads_back(damaged)
 }
 
-test "so does a hall with an odd name in any place, even that of an absent switch" {
+test "an odd name reads back in any place, even that of an absent switch" {
   sample = pods(:tiny, 5).unplugged("p2-a1").plus("p3-l1", "s1").plus("s1", "s2")
   expect_reads_back(sample.oddly_named(each(0..odd_names.size)))
 }

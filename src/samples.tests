@@ -25,6 +25,25 @@ pub fn Sample.unplugged(self, name: Str) -> Sample {
   Sample { ..self, cables: @cables.filter(((a, b)) => a != name and b != name) }
 }
 
+// The numbers pick a cable or a switch. A cable may also be plugged into a new switch.
+pub type Fault = unplug(u16) | plug(u16, u16) | move_end(u16, u16) | kill(u16)
+
+pub fn Sample.damaged(self, faults: [Fault]) -> Sample {
+  names = @hall().names + ["new1", "new2"]
+  var sample = copy self
+  for fault in faults {
+    count = sample.cables.size
+    match fault {
+      :unplug(at) => if count > 0 { _ = sample.cables.remove(at % count) }
+      :plug(a, b) => sample = sample.plus(names[a % names.size], names[b % names.size])
+      :move_end(at, to) => if count > 0 { sample.cables[at % count].1 = names[to % names.size] }
+      :kill(at) => sample = sample.unplugged(names[at % names.size])
+    }
+  }
+
+  sample
+}
+
 // The same hall, with names that say nothing about where a switch belongs.
 pub fn Sample.scrambled(self, seed: Int) -> Sample {
   var names = copy @hall().names, rng = random.new(seed)
@@ -100,6 +119,14 @@ pub fn leaf_spine(leaves: Int, spines: Int) -> Sample {
   sample
 }
 
+// Fourteen switches that are cabled at random.
+pub fn undesigned(pairs: [(u8, u8)], leaves: u8) -> Sample {
+  Sample {
+    cables: pairs.map(((a, b)) => ("s{a % 14}", "s{b % 14}")),
+    customer_facing: List.filled_by(1 + leaves % 9, leaf => "s{leaf}"),
+  }
+}
+
 // How a pod is built. Each leaf is cabled to `uplinks` aggregation switches in a row, starting one
 // further on than the leaf before it. With planes, each of those has two spines of its own.
 pub table Design | leaves: Int | aggs: Int | uplinks: Int | parallel: Int | has_planes: Bool {
@@ -132,5 +159,12 @@ pub fn pods(design: Design, count: Int) -> Sample {
     }
   }
 
+  sample
+}
+
+// Each pod's first aggregation switch has a cable to the second one of the next pod.
+pub fn ring_of_pods(count: Int) -> Sample {
+  var sample = pods(:tiny, count)
+  for pod in 1..=count { sample = sample.plus("p{pod}-a1", "p{pod % count + 1}-a2") }
   sample
 }
