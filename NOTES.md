@@ -49,5 +49,6 @@
   under "Not compared", since nothing says which pair or pod it belongs to.
 - The picture stacks at most 12 sheets behind a card, and lists every copy below it. Where a panel
   has over 40 shared switches, those that are cabled alike share a box.
+- Each parallel cable has a line, but ten or more merge into a band. The report counts them.
 - Variants go from the most common to the least, and the cables that not all of them have are violet.
 - The picture is never saved over an input file.

@@ -1,5 +1,9 @@
+import ./blueprints { Blueprint }
 import ./finding { examine }
-import ./samples { Sample, leaf_spine, pods }
+import ./reading { End, Group, Line, Reading, line_between, words_in }
+import ./report
+import ./samples { Design, Fault, Sample, leaf_spine, pods, ring_of_pods, undesigned }
+import ./viewing { SwitchBox, View }
 
 fn picture_of(sample: Sample) -> Text { svg(sample.hall(), examine(sample.hall())) }
 
@@ -57,11 +61,126 @@ test "what no diagram shows is listed" {
   expect picture.contains(">s1 -- s2<") and picture.contains(">x -- y<")
 }
 
-test "any hall can be drawn" (pairs: List<(u8, u8)>, leaves: u8) {
-  picture = picture_of(Sample {
-    cables: pairs.map(((a, b)) => ("s{a % 14}", "s{b % 14}")),
-    customer_facing: List.filled_by(1 + leaves % 9, leaf => "s{leaf}"),
+// Stands for any of the switches that share a box.
+const bundled: End = "(bundled)"
+
+// What the box stands for, and how many of them.
+fn ends_of(box: SwitchBox) -> (End, Int) {
+  match words_in(box.label) {
+    [name] => (reading.read_end(name), 1)
+    ["another", "group"] => (reading.another_group, 1)
+    [_, "…", _, count] => (bundled, count[1..count.size - 1].to_int() else panic("no count"))
+    else => panic("the label is unknown")
+  }
+}
+
+// The cables that the lines with these marks stand for.
+fn cables_drawn(view: View, marks: [Str]) -> List<Line> {
+  view.strokes
+    .filter(stroke => marks.has(stroke.mark))
+    .flat_map(stroke => {
+      (a, b) = view.joined_by(stroke)
+      ((from, from_count), (to, to_count)) = (ends_of(view.boxes[a]), ends_of(view.boxes[b]))
+      List.filled(from_count * to_count, line_between(from, to))
+    })
+    .sorted()
+}
+
+// The solid lines have to be the group's cables in the list, and the marks have to be the report's.
+fn expect_card_shows(view: View, group: Group, told: Reading, sample: Sample) {
+  card = view.card else panic("a group has a card")
+  on_card = view.boxes.filter(box => card.covers(box.area))
+  expect on_card.map(box => ends_of(box).0) == group.places
+  expect on_card.all(box => (box.role == "absent") == reading.is_absent(ends_of(box).0))
+
+  boxed = Set.of(view.boxes.map(box => ends_of(box).0) + [reading.another_group])
+  own = reading.lines_of(sample).filter(cable => group.touches(cable)).map(cable => {
+    (a, b) = told.seen_from(group, cable)
+    line_between(if boxed.has(a) { a } else { bundled }, if boxed.has(b) { b } else { bundled })
   })
 
-  expect drawn(picture, "card") >= 1
+  solid = cables_drawn(view, ["plain", "varying", "extra"])
+  expect solid.map(line => told.seen_from(group, line)).sorted() == own.sorted()
+  expect cables_drawn(view, ["missing"]) == group.missing.sorted()
+  expect cables_drawn(view, ["extra"]) == group.extra.sorted()
+  expect listed(view, "missing ") == group.missing and listed(view, "extra ") == group.extra
+
+  // Parallel lines are side by side, until there are so many that they fill a box's width.
+  for _, parallel in view.strokes.group_by(stroke => view.joined_by(stroke)) {
+    expect Set.of(parallel.map(stroke => "{stroke.points}")).size >= min(parallel.size, 18)
+  }
+}
+
+fn listed(view: View, prefix: Str) -> List<Line> {
+  lines = view.items.filter(item => item.starts_with(prefix) and words_in(item).has("--"))
+  lines.flat_map(item => reading.read_cables(words_in(item.trim_prefix(prefix))))
+}
+
+fn expect_true_picture(sample: Sample) {
+  hall = sample.hall()
+  found = examine(hall)
+  told = reading.read_report(report.write(hall, found))
+  page = viewing.look_at(svg(hall, found))
+  cards = page.views.filter(view => view.card is not none)
+  expect cards.size == told.stacks.size + told.exceptions.size and cards.size >= 1
+
+  for at, stack in told.stacks {
+    expect_card_shows(cards[at], stack[0], told, sample)
+    expect cards[at].sheets == min(stack.size - 1, 12)
+    expect cards[at].items[..stack.size].map(item => Text(item.cut(':').0))
+      == stack.map(g => g.name)
+    expect cables_drawn(cards[at], ["plain"]).size == cables_drawn(cards[0], ["plain"]).size
+  }
+
+  for at, exception in told.exceptions {
+    expect_card_shows(cards[1 + at], exception, told, sample)
+    expect cards[1 + at].heading == "Exception: {exception.name}"
+  }
+
+  for (title, cables) in [("between groups", told.between), ("outside the groups", told.outside)] {
+    lists = page.views.filter(view => view.heading == "Cables {title}")
+    expect lists.flat_map(view => listed(view, "")) == cables
+  }
+
+  // Nothing is cut off by the page's edge, or covered by another switch.
+  areas = page.views.flat_map(view => view.boxes.map(box => box.area))
+  for at, area in areas {
+    expect page.area.covers(area) and not areas[..at].any(other => other.overlaps(area))
+  }
+}
+
+test "the lines join the switches that the cables do" (plan: Blueprint, faults: [Fault; 2]) {
+  expect_true_picture(plan.built().damaged(faults))
+}
+
+test "so they do in pods with parallel cables" (design: Design, faults: [Fault; 3], first: u8) {
+  expect_true_picture(pods(design, 7).damaged(faults).oddly_named(first))
+}
+
+test "and in a ring of pods" (faults: [Fault; 2]) {
+  expect_true_picture(ring_of_pods(9).damaged(faults))
+}
+
+test "and where the shared switches are bundled" (faults: [Fault; 2]) {
+  expect_true_picture(leaf_spine(5, 42).damaged(faults))
+}
+
+test "and where the labels are upright" (faults: [Fault; 2]) {
+  var sample = pods(:tiny, 5)
+  for pod in 1..=5 {
+    for leaf in 3..=18 {
+      sample.customer_facing.push("p{pod}-l{leaf}")
+      for agg in 1..=2 { sample.cables.push(("p{pod}-l{leaf}", "p{pod}-a{agg}")) }
+    }
+  }
+
+  expect picture_of(sample).contains("rotate")
+  expect_true_picture(sample.damaged(faults))
+}
+
+test "any hall can be drawn, and its lines join the right switches" (
+  pairs: List<(u8, u8)>,
+  leaves: u8,
+) {
+  expect_true_picture(undesigned(pairs, leaves))
 }
