@@ -96,12 +96,12 @@ pub fn Diagram.draw(self) -> Drawing {
   has_arcs_below = @wires.any(wire => frames[wire.a].bottom() == y and frames[wire.b].bottom() == y)
   card_bottom = y + padding + if has_arcs_below { arc_depth - 10 } else { 0 }
   cards = @cards(frames, card_right, card_bottom)
-  (plain, marked) = @lines(frames)
+  (under, over) = @lines(frames)
   switches = List.filled_by(@nodes.size, at => switch_box(@nodes[at], frames[at]))
   Drawing {
     width: max(right, card_right + @depth()),
     height: card_bottom + @depth(),
-    shapes: "{cards}{tier_names}{plain}{switches}{marked}",
+    shapes: "{cards}{tier_names}{under}{switches}{over}",
   }
 }
 
@@ -155,20 +155,22 @@ fn switch_box(node: Node, frame: Frame) -> Html {
   "<g class='switch {node.role.name}'>{box}{label}</g>\n"
 }
 
-// The plain lines, which go under the switches, and the marked ones, which go over everything.
+// The lines that go under the switches, and those that go over everything. A marked line goes over,
+// and so does one that skips a tier, or it would seem to end at a box that it only passes.
 fn Diagram.lines(self, frames: [Frame]) -> (List<Html>, List<Html>) {
-  var plain = List<Html>(), marked = List<Html>()
+  var under = List<Html>(), over = List<Html>()
   for (a, b), parallel in @wires.group_by(wire => (min(wire.a, wire.b), max(wire.a, wire.b))) {
+    skips_a_tier = (@nodes[a].tier - @nodes[b].tier).abs() > 1
     room = F64(box_thickness - 4)
     step = (room / F64(parallel.size)).clamp(0.0, 7.0)
     for at, wire in parallel.sorted_by(wire => Int(wire.mark)) {
       path = route(frames[a], frames[b], step * F64(2 * at + 1 - parallel.size) / 2.0)
       line: Html = "<path class='cable {wire.mark.name}' d='{path}'/>\n"
-      if wire.mark == :plain { plain.push(line) } else { marked.push(line) }
+      if wire.mark != :plain or skips_a_tier { over.push(line) } else { under.push(line) }
     }
   }
 
-  (plain, marked)
+  (under, over)
 }
 
 // A straight line, or an arc below the row if a box is in the way. `shift` sets parallel cables

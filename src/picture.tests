@@ -104,6 +104,7 @@ fn expect_card_shows(view: View, group: Group, told: Reading, sample: Sample) {
   expect cables_drawn(view, ["missing"]) == group.missing.sorted()
   expect cables_drawn(view, ["extra"]) == group.extra.sorted()
   expect listed(view, "missing ") == group.missing and listed(view, "extra ") == group.extra
+  expect not view.strokes.any(stroke => view.hides(stroke))
 
   // Parallel lines are side by side, until there are so many that they fill a box's width.
   for _, parallel in view.strokes.group_by(stroke => view.joined_by(stroke)) {
@@ -183,4 +184,10 @@ test "any hall can be drawn, and its lines join the right switches" (
   leaves: u8,
 ) {
   expect_true_picture(undesigned(pairs, leaves))
+}
+
+test "a plain cable that skips a tier isn't hidden by the switch that it passes" {
+  expect_true_picture(
+    undesigned([(2, 1), (0, 3), (0, 4), (6, 0), (0, 2), (3, 1), (0, 1), (5, 0)], 0)
+  )
 }

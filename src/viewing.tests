@@ -128,3 +128,16 @@ pub fn View.joined_by(self, stroke: Stroke) -> (Int, Int) {
 fn View.box_at(self, point: Point) -> Int {
   @boxes.find_where(box => box.area.has(point)) else panic("a line ends at no switch")
 }
+
+// Whether a box is drawn over the middle of the line, which would seem to end there.
+pub fn View.hides(self, stroke: Stroke) -> Bool {
+  [from, to] = stroke.points else return false
+  @boxes[stroke.boxes_under..].any(box => box.area.is_crossed(from, to))
+}
+
+// Whether the straight line passes through the area, halfway down it.
+fn Area.is_crossed(self, from: Point, to: Point) -> Bool {
+  y = (@top + @bottom) / 2.0
+  share = (y - from.1) / (to.1 - from.1)
+  0.0 < share < 1.0 and @has((from.0 + share * (to.0 - from.0), y))
+}
