@@ -191,3 +191,8 @@ test "a plain cable that skips a tier isn't hidden by the switch that it passes"
     undesigned([(2, 1), (0, 3), (0, 4), (6, 0), (0, 2), (3, 1), (0, 1), (5, 0)], 0)
   )
 }
+
+test "a viewer is told to keep a name's spaces, which may be all that sets it apart" {
+  picture = picture_of(leaf_spine(2, 1).plus("l1", "a b").plus("l1", "a  b"))
+  expect picture.contains(".item, .switch text \{ white-space: pre }") and picture.contains("a  b")
+}

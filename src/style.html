@@ -6,6 +6,7 @@ text { font-family: "DejaVu Sans", Helvetica, Arial, sans-serif; font-size: 12px
 .note, .tier { fill: #5b6878 }
 .tier { font-size: 11px }
 .item, .switch text { font-family: "DejaVu Sans Mono", Menlo, Consolas, monospace; font-size: 11px }
+.item, .switch text { white-space: pre }
 .card { fill: #fff; stroke: #8494a7 }
 .sheet { fill: #e4eaf2; stroke: #8494a7 }
 .switch text { text-anchor: middle }
