@@ -2,6 +2,7 @@
 // rows.
 import markup
 import unicode
+import ./hall { Switch }
 
 pub table Role | is_on_card: Bool {
   member       | true
@@ -13,7 +14,8 @@ pub table Role | is_on_card: Bool {
 
 pub type Mark = plain | missing | extra | varying
 
-pub data Node { label: Text, tier: Int, role: Role }
+// `switches` are those that the box stands for. An empty place or "another group" has none.
+pub data Node { label: Text, tier: Int, role: Role, switches: List<Switch> = [] }
 
 // One cable, between two positions in the diagram's nodes.
 pub data Wire { a: Int, b: Int, mark: Mark }

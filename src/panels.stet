@@ -2,6 +2,7 @@
 import ./contrast
 import ./departures { without }
 import ./diagram { Diagram, Mark, Node, Role, Wire }
+import ./diagram_audit
 import ./finding { Exception, Finding }
 import ./hall { Cable, Hall, Switch }
 import ./stacks { Member, Stack }
@@ -20,6 +21,21 @@ const most_shared_boxes = 40
 
 // Returns the panels in sections, each of which starts a new row of the picture.
 pub fn sections(hall: Hall, finding: Finding) -> List<List<Panel>> {
+  claim diagram_audit.are_true(diagrams_in(result), hall, finding)
+
+  all = unchecked_sections(hall, finding)
+  if not diagram_audit.are_true(diagrams_in(all), hall, finding) {
+    panic("the picture doesn't match the cable list")
+  }
+
+  all
+}
+
+pub fn diagrams_in(all: [List<Panel>]) -> List<Diagram> {
+  all.flat_map(section => section.filter_map(panel => panel.diagram))
+}
+
+fn unchecked_sections(hall: Hall, finding: Finding) -> List<List<Panel>> {
   var all: List<List<Panel>> = match finding.verdict {
     :pattern(copies, exceptions) => [
       [stack_panel(hall, finding, "Pattern", copies, [])],
@@ -119,7 +135,12 @@ fn marked(links: [Link], mark: Mark) -> List<MarkedLink> {
 }
 
 fn switch_node(hall: Hall, finding: Finding, switch: Switch, role: Role) -> Node {
-  Node { label: wording.name(hall, switch), tier: finding.survey.tiers[switch], role }
+  Node {
+    label: wording.name(hall, switch),
+    tier: finding.survey.tiers[switch],
+    role,
+    switches: [switch],
+  }
 }
 
 // Makes a diagram from a node for each place, by adding the links and whatever they lead to.
@@ -147,7 +168,13 @@ fn wired(hall: Hall, finding: Finding, take nodes: List<Node>, links: [MarkedLin
     for (from, mark) in cables_of[bundle[0]] { wires.push(Wire { a: from, b: nodes.size, mark }) }
     first = switch_node(hall, finding, bundle[0], :outsider)
     label = "{span(hall, bundle)} ({bundle.size})"
-    nodes.push(if bundle.size == 1 { first } else { Node { ..first, label, role: :bundle } })
+    nodes.push(
+      if bundle.size == 1 {
+        first
+      } else {
+        Node { ..first, label, role: :bundle, switches: bundle }
+      }
+    )
   }
 
   Diagram { nodes, wires }

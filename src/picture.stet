@@ -76,13 +76,7 @@ fn legend(finding: Finding) -> List<Html> {
 
 // Explains the labels that aren't simply a switch's name, if the picture has any.
 fn footnotes(contents: [List<Panel>]) -> List<Item> {
-  var roles = Set<Role>()
-  for section in contents {
-    for panel in section {
-      if panel.diagram is some(diagram) { roles.extend(diagram.nodes.map(node => node.role)) }
-    }
-  }
-
+  roles = Set.of(panels.diagrams_in(contents).flat_map(drawn => drawn.nodes.map(node => node.role)))
   var notes = List<Item>()
   if roles.has(:absent) {
     notes.push(Item { text: "[name]: the group has no switch to match this one in the pattern." })
