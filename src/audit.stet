@@ -6,7 +6,7 @@ import ./stacks { Stack }
 import ./wiring { Link }
 
 // What a finding says about one group.
-data Account { seats: List<Switch?>, links: List<Link> }
+data Account { group: Int, seats: List<Switch?>, links: List<Link> }
 
 // Whether the finding stands for exactly these sorted cables, and accounts for each cable of a
 // group in that group's own wiring. A stacked group therefore has the stack's wiring and no more.
@@ -18,11 +18,16 @@ pub fn reproduces(finding: Finding, cables: [Cable]) -> Bool {
 fn rebuild(finding: Finding) -> List<Cable>? {
   accounts = try accounts_of(finding)
   var owners = Map<Switch, Int>()
-  for owner, account in accounts {
+  for account in accounts {
     for switch in account.seats.filter_map(seat => seat) {
       if owners.has(switch) { return none }
-      owners[switch] = owner
+      owners[switch] = account.group
     }
+  }
+
+  // The report and the picture count and number the groups by the survey.
+  if accounts.size != finding.survey.groups.size or owners != finding.survey.group_of {
+    return none
   }
 
   var cables = List<Cable>(), open_ends = List<Switch>()
@@ -64,7 +69,7 @@ fn accounts_of(finding: Finding) -> List<Account>? {
         found = exception.departures
         if not without(found.missing, copies.wiring.links).is_empty() { return none }
         links = without(copies.wiring.links, found.missing) + found.extra
-        accounts.push(Account { seats: found.seats, links })
+        accounts.push(Account { group: exception.group, seats: found.seats, links })
       }
 
       accounts
@@ -74,6 +79,7 @@ fn accounts_of(finding: Finding) -> List<Account>? {
 
 fn stacked(stack: Stack) -> List<Account> {
   stack.members.map(member => {
-    Account { seats: member.switches.map(switch => some(switch)), links: stack.wiring.links }
+    seats = member.switches.map(switch => some(switch))
+    Account { group: member.group, seats, links: stack.wiring.links }
   })
 }

@@ -14,6 +14,9 @@ type Slip =
   | swaps_two_switches
   | forgets_between
   | forgets_outside
+  | misnumbers_a_copy
+  | misnumbers_an_exception
+  | leaves_a_group_outside
 
 test "a finding with any slip in it is rejected" {
   hall = pods(:doubled, 9)
@@ -46,6 +49,12 @@ test "a finding with any slip in it is rejected" {
     :swaps_two_switches => copies.members[1].switches.swap(0, 2)
     :forgets_between => found.between_groups.clear()
     :forgets_outside => found.outside_groups.clear()
+    :misnumbers_a_copy => copies.members[0].group = copies.members[1].group
+    :misnumbers_an_exception => exceptions[0].group = 8
+    :leaves_a_group_outside => {
+      _ = exceptions.remove(0)
+      found.outside_groups += hall.cables.filter(cable => found.survey.groups[0].has(cable.low))
+    }
   }
 
   found.verdict = :pattern(copies, exceptions)
