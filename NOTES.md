@@ -34,6 +34,9 @@
   that no customer can reach has no tier.
 - A switch that a group has no place for, and has just a cable or a few to, belongs to a higher tier
   if it has over half of the downlinks that are called for there. Otherwise it's an extra switch.
+- A switch that has lost all of its downlinks stays in its group. If it's cabled just like the cores,
+  that takes a name that's closer to one in the group than to any other. Otherwise it's taken for a
+  core, and the group lacks a switch.
 - A leaf whose only uplink was moved to a shared switch is in no group, and its pod lacks a leaf.
 - Groups are as tall as they can be while the hall still divides into several. They're pods in a
   three-tier hall, and leaves or cabled pairs of leaves in a two-tier one. They aren't nested.

@@ -6,7 +6,7 @@ import ./groups { Group }
 import ./hall { Hall, Switch }
 import ./seating
 import ./stacks { Stack }
-import ./wiring { Link, Survey, Wiring }
+import ./wiring { Link, Place, Survey, Wiring }
 
 pub fn mend(hall: Hall, survey: Survey) -> Survey {
   usual = usual_wiring(hall, stacks.collect(hall, survey)) else return survey
@@ -125,7 +125,7 @@ fn completed(hall: Hall, survey: Survey, usual: Wiring, at: Int) -> Survey? {
 
   own_tiers = group.map(switch => survey.tiers[switch])
   var best: Piece? = none, fewest = departures.find(hall, survey, usual, group).count()
-  for piece in fragments + loose_pieces(hall, survey, usual) {
+  for piece in fragments + loose_pieces(hall, survey, usual, group) {
     tiers = own_tiers[..] + piece.tiers
     if not piece.tiers.all(tier => width(tiers, tier) <= width(usual.tiers, tier)) { continue }
 
@@ -158,14 +158,15 @@ fn unexplained(hall: Hall, usual: Wiring, found: Departures) -> Int {
 }
 
 // A switch that's lost all of its downlinks seems to be above the spines. But if there are more up
-// there than empty places, they're a real tier, which is only searched for a dead leaf's orphan.
-fn loose_pieces(hall: Hall, survey: Survey, usual: Wiring) -> List<Piece> {
-  empty_places = survey.groups.sum(group => max(usual.size() - group.size, 0))
+// there than empty places, they're a real tier, which is only searched for a dead leaf's orphan or
+// for a switch that stands out.
+fn loose_pieces(hall: Hall, survey: Survey, usual: Wiring, group: Group) -> List<Piece> {
+  empty_places = survey.groups.sum(other => max(usual.size() - other.size, 0))
   may_have_orphan = not hall.dead_leaves.is_empty() and hangs_on_one_leaf(usual)
   var found = List<Piece>()
   for _, loose in loose_switches(hall, survey, usual).group_by(switch => survey.tiers[switch]) {
-    if loose.size > empty_places and not may_have_orphan { continue }
-    for switch in loose {
+    is_real_tier = loose.size > empty_places and not may_have_orphan
+    for switch in if is_real_tier { standing_out(hall, usual, loose, group) } else { loose } {
       for tier in Set.of(usual.tiers) {
         if (tier == 1) == (survey.tiers[switch] == 1) {
           found.push(Piece { switches: [switch], tiers: [tier], is_group: false })
@@ -175,6 +176,32 @@ fn loose_pieces(hall: Hall, survey: Survey, usual: Wiring) -> List<Piece> {
   }
 
   found
+}
+
+// The switches of a tier that have a number of cables all their own, and just the uplinks of some
+// place. Failing that, it's one whose name is closer to one in the group than to any other.
+fn standing_out(hall: Hall, usual: Wiring, row: [Switch], group: Group) -> List<Switch> {
+  alike = row.group_by(switch => hall.far_ends[switch].size).values()
+  odd = alike.filter_map(switches => {
+    [only] = switches else return none
+    fits = usual.places().any(place => shared_ends(usual, place) == hall.far_ends[only])
+    if fits { only } else { none }
+  })
+
+  if not odd.is_empty() { return odd }
+
+  closest = row.max_by(switch => groups.name_likeness(hall, switch, group)) else return []
+  others = List
+    .filled_by(hall.names.size, switch => switch)
+    .filter(switch => switch != closest and not group.has(switch))
+  is_named_for_it =
+    groups.name_likeness(hall, closest, group) > groups.name_likeness(hall, closest, others)
+  if is_named_for_it { [closest] } else { [] }
+}
+
+fn shared_ends(wiring: Wiring, place: Place) -> List<Switch> {
+  own = wiring.links.filter(link => link.from == place)
+  own.filter_map(link => if link.to is :shared(far) { far } else { none }).sorted()
 }
 
 // Whether some switch of the wiring has one leaf below it, and no more.

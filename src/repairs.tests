@@ -393,6 +393,21 @@ test "if the cables can't tell a core from an aggregation switch, the names do" 
   ).contains("  missing g2-a1 -- g2-l1\n  extra g2-l1 -- core\n")
 }
 
+test "a switch that has lost all of its downlinks isn't called absent, though there are cores" (
+  seed: u8,
+) {
+  var planes = pods_under_cores(), alike = with_cores(:pod)
+  for leaf in 1..=3 {
+    planes = planes.minus("p2-leaf{leaf}", "p2-agg1")
+    alike = alike.minus("g2-l{leaf}", "g2-a1")
+  }
+
+  expect report_of(planes.scrambled(seed)).contains("Exception: 3 cables missing\n")
+
+  // Here it's cabled just like a core, so it takes its name to tell.
+  expect report_of(alike).contains("Exception: 3 cables missing\n  group 2: g2-a1 g2-a2 ")
+}
+
 test "a leaf whose only uplink was moved to a core doesn't make a pod of the two" {
   report = report_of(with_cores(:tree).minus("g2-l3", "g2-a1").plus("g2-l3", "t1"))
   expect report.contains("4 tiers, 4 groups\n") and report.contains("  tier 4: t1 t2\n")
