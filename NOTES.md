@@ -37,6 +37,8 @@
 - A switch that has lost all of its downlinks stays in its group. If it's cabled just like the cores,
   that takes a name that's closer to one in the group than to any other. Otherwise it's taken for a
   core, and the group lacks a switch.
+- Three groups with one of them cut in half, such as three pairs of leaves with one pair's cable
+  gone, are also six groups with two strays, and aren't taken for three.
 - A leaf whose only uplink was moved to a shared switch is in no group, and its pod lacks a leaf.
 - Groups are as tall as they can be while the hall still divides into several. They're pods in a
   three-tier hall, and leaves or cabled pairs of leaves in a two-tier one. They aren't nested.

@@ -138,14 +138,18 @@ fn join_by_design(hall: Hall, tiers: [Int], top: Int, blocks: [Group]) -> List<G
   joined = pieces.filter(piece => piece.size > 1).map(piece => piece.flat_map(block => block))
 
   // Two strays could make two pieces of one size by chance. So two only count if they're all, or if
-  // the rest is what dead leaves have left of others.
+  // the rest is what dead leaves have left of others, or is a third one that a fault has cut apart.
+  // Six equal blocks are left alone, since two strays among those look just the same.
   switch_count = blocks.sum(block => block.size)
   is_by_design = joined.group_by(piece => piece.size).any((size, alike) => {
     rest = switch_count - size * alike.size
     leaves = alike[0].count(switch => tiers[switch] == 1)
     is_remains =
       rest <= hall.dead_leaves.size * (size - 1) and 3 * leaves <= hall.customer_facing.size
-    size * alike.size > rest and (alike.size > 2 or (alike.size == 2 and (rest == 0 or is_remains)))
+    is_third =
+      3 * leaves == hall.customer_facing.size and blocks.any(block => 2 * block.size != size)
+    size * alike.size > rest
+      and (alike.size > 2 or (alike.size == 2 and (rest == 0 or is_remains or is_third)))
   })
 
   if is_by_design { pieces.map(piece => piece.flat_map(block => block)) } else { blocks }

@@ -120,7 +120,7 @@ pub fn read_end(word: Str) -> End {
   switch_end(read_name(word))
 }
 
-fn read_name(word: Str) -> Text {
+pub fn read_name(word: Str) -> Text {
   if word == "--" { panic("that's a cable, and not a name") }
   if word.starts_with("\"") {
     json.unquote(word) else panic("the quotes don't match")

@@ -1,0 +1,108 @@
+// Each test draws a regular hall and does one thing to it. The repair list has to be no longer than
+// that one thing, and carrying it out has to leave a hall in which every group matches.
+import ./blueprints { Blueprint, Layer, Unit }
+import ./finding { examine }
+import ./reading { End, Reading }
+import ./report
+import ./samples { Sample }
+
+fn report_of(sample: Sample) -> Text { report.write(sample.hall(), examine(sample.hall())) }
+
+fn repaired(sample: Sample, told: Reading) -> Sample {
+  // An empty place is filled by a leaf that's in no group, or else by a new switch.
+  spare = sample.customer_facing.first_where(leaf => not told.grouped.has(reading.switch_end(leaf)))
+    else "new"
+  var mended = copy sample
+
+  // A cable between two groups is extra in both, but only has to be pulled once.
+  for (a, b) in Set.of(told.exceptions.flat_map(group => group.extra)) {
+    mended = mended.minus(reading.read_name(a), reading.read_name(b))
+  }
+
+  for (a, b) in told.exceptions.flat_map(group => group.missing) {
+    mended = mended.plus(name_or(a, spare), name_or(b, spare))
+  }
+
+  mended
+}
+
+fn name_or(end: End, spare: Str) -> Text {
+  if reading.is_absent(end) { spare } else { reading.read_name(end) }
+}
+
+fn expect_repairs(plan: Blueprint, damaged: Sample, missing: Int, extra: Int) {
+  told = reading.read_report(report_of(damaged))
+  expect told.groups().size == plan.count
+  expect told.exceptions.sum(group => group.missing.size) == missing
+  expect told.exceptions.sum(group => group.extra.size) == extra
+  expect report_of(repaired(damaged, told)).lines()[1]
+    == "All {plan.count} groups match the pattern."
+}
+
+// What's left of a group whose leaves are all dead isn't known to have been one.
+fn expect_group_lost(plan: Blueprint, damaged: Sample) {
+  lines = report_of(damaged).lines().map(line => Text(line))
+  expect lines[1] == "All {plan.count - 1} groups match the pattern."
+  expect lines[2].starts_with("Not compared") and lines[2].contains("customer-facing")
+}
+
+// Whether the switch is one of a group's, and not a shared one.
+fn is_own(name: Str) -> Bool { name.contains("-") }
+
+fn is_leaf(name: Str) -> Bool { name.contains("-l") }
+
+// The cables that touch the second group, or no group.
+fn cables_to_damage(sample: Sample) -> List<(Text, Text)> {
+  sample.cables.filter(((lower, _)) => lower.starts_with("g2-") or not is_own(lower))
+}
+
+// Three groups with one of them cut in half are also six groups with two strays.
+fn is_halved(plan: Blueprint, a: Str, b: Str) -> Bool {
+  plan.count == 3 and plan.unit is :pair | :horseshoe and is_leaf(a) and is_leaf(b)
+}
+
+// Whether it's the last cable that the upper switch has to a leaf.
+fn is_last_downlink(sample: Sample, lower: Str, upper: Str) -> Bool {
+  is_leaf(lower)
+    and not is_leaf(upper)
+    and is_own(upper)
+    and sample.cables.count(((a, b)) => is_leaf(a) and b == upper) == 1
+}
+
+test "in any regular hall, an unplugged cable is the only departure" (
+  plan: Blueprint,
+  which: u16,
+  seed: u8,
+) {
+  sample = plan.built()
+  cables = cables_to_damage(sample)
+  (a, b) = cables[which % cables.size]
+  damaged = sample.minus(a, b)
+  if plan.unit == :twig and is_leaf(a) { return expect_group_lost(plan, damaged) }
+  if is_halved(plan, a, b) { return }
+
+  missing = if is_own(a) { 1 } else { 0 }
+  expect_repairs(plan, damaged, missing, 0)
+
+  // A switch with no downlink may be cabled just like a core, and then it needs its name.
+  if plan.cores is none and plan.summit is none or not is_last_downlink(sample, a, b) {
+    expect_repairs(plan, damaged.scrambled(seed), missing, 0)
+  }
+}
+
+fn three_of(unit: Unit, has_planes: Bool) -> Blueprint {
+  Blueprint { unit, count: 3, spines: Layer { uplinks: 2, has_planes }, cores: none, summit: none }
+}
+
+test "a group that's cut apart is still one of three" {
+  chains = three_of(:chain, each(false, true))
+  expect_repairs(chains, chains.built().minus("g2-l1", "g2-l2"), 1, 0)
+}
+
+test "if it's cut in half, the halves are the groups, and the cable is missing from both" {
+  plan = three_of(each(:pair, :horseshoe), false)
+  told = reading.read_report(report_of(plan.built().minus("g2-l1", "g2-l2")))
+  expect told.groups().size == 6 and told.exceptions.all(group => group.extra.is_empty())
+  expect told.exceptions.flat_map(group => group.missing)
+    == ["g2-l1", "g2-l2"].map(leaf => (reading.switch_end(leaf), copy reading.another_group))
+}
