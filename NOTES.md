@@ -37,6 +37,9 @@
 - A switch that has lost all of its downlinks stays in its group. If it's cabled just like the cores,
   that takes a name that's closer to one in the group than to any other. Otherwise it's taken for a
   core, and the group lacks a switch.
+- A hall's only core takes the place of a dead switch that had the same spines, unless it has a tier
+  above it. The cables are the same as if that switch had only lost its downlinks.
+- A group whose leaves are all dead is no group. They're counted under "Not compared".
 - Three groups with one of them cut in half, such as three pairs of leaves with one pair's cable
   gone, are also six groups with two strays, and aren't taken for three.
 - A leaf whose only uplink was moved to a shared switch is in no group, and its pod lacks a leaf.

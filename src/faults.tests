@@ -9,9 +9,6 @@ import ./samples { Sample }
 fn report_of(sample: Sample) -> Text { report.write(sample.hall(), examine(sample.hall())) }
 
 fn repaired(sample: Sample, told: Reading) -> Sample {
-  // An empty place is filled by a leaf that's in no group, or else by a new switch.
-  spare = sample.customer_facing.first_where(leaf => not told.grouped.has(reading.switch_end(leaf)))
-    else "new"
   var mended = copy sample
 
   // A cable between two groups is extra in both, but only has to be pulled once.
@@ -20,14 +17,18 @@ fn repaired(sample: Sample, told: Reading) -> Sample {
   }
 
   for (a, b) in told.exceptions.flat_map(group => group.missing) {
-    mended = mended.plus(name_or(a, spare), name_or(b, spare))
+    mended = mended.plus(switch_at(sample, told, a), switch_at(sample, told, b))
   }
 
   mended
 }
 
-fn name_or(end: End, spare: Str) -> Text {
-  if reading.is_absent(end) { spare } else { reading.read_name(end) }
+// A leaf's empty place is filled by one that's in no group, and any other by a new switch.
+fn switch_at(sample: Sample, told: Reading, end: End) -> Text {
+  if not reading.is_absent(end) { return reading.read_name(end) }
+  if not sample.customer_facing.has(reading.read_name(end[1..end.size - 1])) { return "new" }
+  sample.customer_facing.first_where(leaf => not told.grouped.has(reading.switch_end(leaf)))
+    else panic("a leaf is called absent, but all are in groups")
 }
 
 fn expect_repairs(plan: Blueprint, damaged: Sample, missing: Int, extra: Int) {
@@ -105,4 +106,45 @@ test "if it's cut in half, the halves are the groups, and the cable is missing f
   expect told.groups().size == 6 and told.exceptions.all(group => group.extra.is_empty())
   expect told.exceptions.flat_map(group => group.missing)
     == ["g2-l1", "g2-l2"].map(leaf => (reading.switch_end(leaf), copy reading.another_group))
+}
+
+// Whether the hall has one switch above its spines, and that's cabled to just this one's spines.
+fn is_like_the_lone_core(sample: Sample, name: Str) -> Bool {
+  to_cores = sample.cables.filter(((lower, _)) => not is_own(lower))
+  spines = sample.cables.filter(((lower, upper)) => lower == name and not is_own(upper))
+  Set.of(to_cores.map(((_, core)) => copy core)).size == 1
+    and to_cores.map(((spine, _)) => copy spine) == spines.map(((_, spine)) => copy spine)
+}
+
+test "in any regular hall, a dead switch above the leaves calls for just the cables that it had" (
+  plan: Blueprint,
+  which: u16,
+) {
+  sample = plan.built()
+  uppers =
+    cables_to_damage(sample).map(((_, upper)) => copy upper).filter(name => not is_leaf(name))
+  dead = uppers[which % uppers.size]
+  damaged = sample.unplugged(dead)
+  if not is_own(dead) { return expect_repairs(plan, damaged, 0, 0) }
+  if plan.unit is :twig | :tree { return expect_group_lost(plan, damaged) }
+
+  // That core is cabled just as the dead switch would be if it had only lost its downlinks.
+  if is_like_the_lone_core(sample, dead) {
+    below = sample.cables.count(((a, b)) => (a == dead or b == dead) and is_own(b))
+    return expect_repairs(plan, damaged, below, 0)
+  }
+
+  expect_repairs(plan, damaged, sample.cables.size - damaged.cables.size, 0)
+}
+
+test "a core isn't taken for a dead switch if it has a tier above it" {
+  (three, one) = (Layer { uplinks: 3, has_planes: false }, Layer { uplinks: 1, has_planes: false })
+  plan = Blueprint { unit: :pod, count: 4, spines: three, cores: one, summit: one }
+  expect_repairs(plan, plan.built().unplugged("g2-a1"), 6, 0)
+}
+
+test "nor because the dead switch has left a leaf's place empty too" {
+  planes = Layer { uplinks: 1, has_planes: true }
+  plan = Blueprint { unit: :zigzag, count: 3, spines: planes, cores: planes, summit: none }
+  expect_repairs(plan, plan.built().unplugged("g2-a1"), 3, 0)
 }

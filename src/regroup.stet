@@ -161,11 +161,15 @@ fn unexplained(hall: Hall, usual: Wiring, found: Departures) -> Int {
 // there than empty places, they're a real tier, which is only searched for a dead leaf's orphan or
 // for a switch that stands out.
 fn loose_pieces(hall: Hall, survey: Survey, usual: Wiring, group: Group) -> List<Piece> {
-  empty_places = survey.groups.sum(other => max(usual.size() - other.size, 0))
   may_have_orphan = not hall.dead_leaves.is_empty() and hangs_on_one_leaf(usual)
+  rows = loose_switches(hall, survey, usual).group_by(switch => survey.tiers[switch])
   var found = List<Piece>()
-  for _, loose in loose_switches(hall, survey, usual).group_by(switch => survey.tiers[switch]) {
-    is_real_tier = loose.size > empty_places and not may_have_orphan
+  for row, loose in rows {
+    // One that carries a whole tier is a core, even if it's the only one.
+    carries_a_tier = rows.get(row + 1) is some(above) and hall.far_ends[loose[0]].has(above[0])
+    if loose.size == 1 and carries_a_tier and not usual.tiers.has(row) { continue }
+
+    is_real_tier = loose.size > empty_places(survey, usual, row == 1) and not may_have_orphan
     for switch in if is_real_tier { standing_out(hall, usual, loose, group) } else { loose } {
       for tier in Set.of(usual.tiers) {
         if (tier == 1) == (survey.tiers[switch] == 1) {
@@ -176,6 +180,14 @@ fn loose_pieces(hall: Hall, survey: Survey, usual: Wiring, group: Group) -> List
   }
 
   found
+}
+
+// How many leaves the groups are short of, or else how many other switches.
+fn empty_places(survey: Survey, usual: Wiring, for_leaves: Bool) -> Int {
+  wanted = usual.tiers.count(tier => (tier == 1) == for_leaves)
+  survey.groups.sum(group => {
+    max(wanted - group.count(switch => (survey.tiers[switch] == 1) == for_leaves), 0)
+  })
 }
 
 // The switches of a tier that have a number of cables all their own, and just the uplinks of some
