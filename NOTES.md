@@ -33,13 +33,17 @@
   that skip tiers don't pull a switch down, though one between two shared switches may. A switch
   that no customer can reach has no tier.
 - A switch that a group has no place for, and has just a cable or a few to, belongs to a higher tier
-  if it has over half of the downlinks that are called for there. Otherwise it's an extra switch.
+  if it has over half of the downlinks that are called for there. So it does if the groups are short of
+  a switch in that tier. Otherwise it's an extra switch.
 - A switch that has lost all of its downlinks stays in its group. If it's cabled just like the cores,
   that takes a name that's closer to one in the group than to any other. Otherwise it's taken for a
   core, and the group lacks a switch.
 - A hall's only core takes the place of a dead switch that had the same spines, unless it has a tier
   above it. The cables are the same as if that switch had only lost its downlinks.
 - A group whose leaves are all dead is no group. They're counted under "Not compared".
+- A moved end is one cable missing and one extra. The list may be longer, or the hall divided
+  otherwise, if the cable was all that held its group together or to the spines, or if it now skips
+  a tier from a leaf and the groups are three tiers tall.
 - Three groups with one of them cut in half, such as three pairs of leaves with one pair's cable
   gone, are also six groups with two strays, and aren't taken for three.
 - A leaf whose only uplink was moved to a shared switch is in no group, and its pod lacks a leaf.

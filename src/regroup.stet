@@ -190,9 +190,13 @@ fn empty_places(survey: Survey, usual: Wiring, for_leaves: Bool) -> Int {
   })
 }
 
-// The switches of a tier that have a number of cables all their own, and just the uplinks of some
-// place. Failing that, it's one whose name is closer to one in the group than to any other.
+// The switches of a tier that are cabled to several in the group. Failing that, it's those with a
+// number of cables all their own, and just the uplinks of some place. Failing that too, it's one
+// whose name is closer to one in the group than to any other.
 fn standing_out(hall: Hall, usual: Wiring, row: [Switch], group: Group) -> List<Switch> {
+  attached = row.filter(switch => hall.neighbors(switch).count(far => group.has(far)) >= 2)
+  if not attached.is_empty() { return attached }
+
   alike = row.group_by(switch => hall.far_ends[switch].size).values()
   odd = alike.filter_map(switches => {
     [only] = switches else return none

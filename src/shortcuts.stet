@@ -16,7 +16,7 @@ pub fn suspects(hall: Hall, survey: Survey, usual: Wiring, tier: Int) -> List<Ca
   if pulled.is_empty() { return [] }
 
   lifted = tier_rules.infer(hall.without(downlinks(hall, survey.tiers, pulled)))
-  downlinks(hall, survey.tiers, fitting(hall, lifted, pulled))
+  downlinks(hall, survey.tiers, fitting(hall, lifted, pulled, short_tiers(survey, usual)))
 }
 
 // The switches in no group that hang on one switch of a group, though no usual cable leads there.
@@ -69,9 +69,18 @@ fn surplus(hall: Hall, survey: Survey, usual: Wiring, group: Group, tier: Int) -
   ranked.sorted()[..too_many].map(((_, _, _, switch)) => switch)
 }
 
+// The tiers in which the groups have fewer switches than the usual wiring calls for.
+fn short_tiers(survey: Survey, usual: Wiring) -> List<Int> {
+  grouped = survey.group_of.map((switch, _) => survey.tiers[switch])
+  Set.of(usual.tiers)
+    .keys()
+    .filter(tier => width(grouped, tier) < survey.groups.size * width(usual.tiers, tier))
+}
+
 // Keeps the switches that have over half of the downlinks that their new tier calls for. That's as
-// many as another switch there has, or if there's none, one to each switch in the tier below.
-fn fitting(hall: Hall, tiers: [Int], switches: [Switch]) -> List<Switch> {
+// many as another switch there has, or if there's none, one to each switch in the tier below. A
+// switch is also kept if the groups are `short` of one in its new tier.
+fn fitting(hall: Hall, tiers: [Int], switches: [Switch], short: [Int]) -> List<Switch> {
   newcomers = Set.of(switches)
   var fewest = Map<Int, Int>()
   for switch, tier in tiers {
@@ -83,7 +92,7 @@ fn fitting(hall: Hall, tiers: [Int], switches: [Switch]) -> List<Switch> {
   switches.filter(switch => {
     tier = tiers[switch]
     called_for = fewest.get(tier) else width(tiers, tier - 1)
-    2 * hall.neighbors(switch).count(far => tiers[far] == tier - 1) > called_for
+    short.has(tier) or 2 * hall.neighbors(switch).count(far => tiers[far] == tier - 1) > called_for
   })
 }
 
