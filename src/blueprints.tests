@@ -47,6 +47,17 @@ pub fn Blueprint.built(self) -> Sample {
   sample
 }
 
+// The same hall, with a cable from the first of each group's tops to the last of the next group's.
+pub fn Blueprint.in_a_ring(self) -> Sample {
+  tops = @unit.tops.words().list()
+  var sample = @built()
+  for group in 1..=@count {
+    sample = sample.plus("g{group}-{tops[0]}", "g{group % @count + 1}-{tops[tops.size - 1]}")
+  }
+
+  sample
+}
+
 // Returns the names of the switches that the uplinks lead to.
 fn add_uplinks(edit sample: Sample, row: [Text], layer: Layer, prefix: Str) -> List<Text> {
   var above = List<Text>()

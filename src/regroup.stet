@@ -77,7 +77,9 @@ fn split(hall: Hall, survey: Survey, usual: Wiring, group: Group) -> List<Group>
   })
 
   // One cable between two pods is a stray however small they are. Between leaves it may be a pair.
-  cuts = cut_ends.ceil_div(2 * (copies - 1))
+  // In a ring, neighbors have one more by design.
+  planned = if usual.links.any(link => link.to == :other_group) { 1 } else { 0 }
+  cuts = cut_ends.ceil_div(2 * (copies - 1)) - planned
   are_strays = is_few(cuts, usual) or (cuts == 1 and usual.tiers.has(2))
   if have_every_tier and are_strays { parts } else { [group] }
 }

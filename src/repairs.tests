@@ -457,3 +457,25 @@ test "in any regular hall, one stray cable is the only departure, and moves no s
     expect found.survey.tiers.sorted() == before.tiers.sorted()
   }
 }
+
+test "so it is in a ring of groups" (plan: Blueprint, from: u8, to: u16, seed: u8) {
+  // These groups are only held together by cables like the ring's, so a ring hides their edges.
+  if plan.unit is :pair | :doubled_pair | :triangle | :chain | :double_pod { return }
+
+  sample = plan.in_a_ring()
+  names = sample.hall().names
+  own = names.filter(name => name.starts_with("g1-"))
+  far = names[to % names.size]
+  touched = if far.contains("-") and not own.has(far) { 2 } else { 1 }
+  if 2 * touched >= plan.count { return }
+
+  found = examine(sample.plus(own[from % own.size], far).scrambled(seed).hall())
+  expect repairs(found) == (0, touched) and found.survey.groups.size == plan.count
+}
+
+test "a stray doesn't fuse two small pods that are neighbors in a ring" {
+  planes = Layer { uplinks: 2, has_planes: true }
+  ring =
+    Blueprint { unit: :twig, count: 6, spines: planes, cores: planes, summit: none }.in_a_ring()
+  expect repairs(examine(ring.plus("g2-l1", "g3-a1").hall())) == (0, 2)
+}
