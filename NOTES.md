@@ -4,7 +4,10 @@
 - **Is a switch with one cable to a leaf and a few to spines a core, or an extra switch?** The
   cables are the same either way. It's taken for a core with a stray if it has over half as many
   downlinks as some other core, or, where there's no other, cables to over half of the spines. So a
-  stray to a lone switch on half of the spines or fewer still gets that switch called extra.
+  stray to a switch with fewer than that can get it called extra, with all of its cables.
+- **Where does a group end, in a ring of groups that are held together by cables like the ring's?**
+  A ring of leaf pairs is just a ring of leaves. Such a hall may be divided by leaf or by plane, even
+  with no fault, so it doesn't count as regular in rules 7 and 8. Rings of pods do.
 
 ## Rules that must always hold
 1. The pattern, its copies and the listed exceptions give back my cable list exactly. No cable is
@@ -17,7 +20,8 @@
 7. In a regular hall where most groups are untouched, one dead leaf adds no group, and no more
    cables are called missing than it had. As always, a cable between two groups is listed in both.
 8. In such a hall, one stray cable, however many tiers it skips, gets no other cable called missing
-   or extra.
+   or extra. That stops at the first open question: a switch above the spines is only safe if it has
+   over half as many downlinks as another there, or is alone there and on over half of the spines.
 
 ## Other rules
 - A majority is over half of the groups, and at least two. A wiring that is only the most common one

@@ -58,3 +58,7 @@ Finding the groups, and which switch of an exception stands for which of the pat
 searches. A small or badly damaged hall may be divided otherwise than its builders meant, or get a
 longer list of departures than it needs. The output still gives back the cable list exactly.
 Where a stray leaves two switches cabled alike, only their names can say which cable is the stray.
+
+One stray cable can get good cables called extra if it runs from a group up to a core with few
+downlinks: half of the spines or fewer for a lone core, or else no more than half as many as each
+other core has. The cables are then just those of an extra switch in the group, and it's listed as one.

@@ -479,3 +479,30 @@ test "a stray doesn't fuse two small pods that are neighbors in a ring" {
     Blueprint { unit: :twig, count: 6, spines: planes, cores: planes, summit: none }.in_a_ring()
   expect repairs(examine(ring.plus("g2-l1", "g3-a1").hall())) == (0, 2)
 }
+
+// Pods on six spines, under a switch on the first `count` of them, and under a core on
+// `other_count`.
+fn under_partial_cores(unit: Unit, count: Int, other_count: Int) -> Sample {
+  spines = Layer { uplinks: 3, has_planes: true }
+  var sample = Blueprint { unit, count: 4, spines, cores: none, summit: none }.built()
+  for spine in 1..=count { sample = sample.plus("s{spine}", "top") }
+  for spine in 1..=other_count { sample = sample.plus("s{spine}", "core") }
+  sample
+}
+
+test "rule 8 holds for a core with over half of another's downlinks, or alone on most spines" (
+  seed: u8,
+) {
+  (unit, near) = each((Unit.pod, "g2-l1"), (Unit.superpod, "g2-l1"), (Unit.superpod, "g2-a1"))
+  (count, other_count) = each((4, 0), (6, 0), (4, 6), (3, 5), (2, 3), (1, 1))
+  sample = under_partial_cores(unit, count, other_count).plus(near, "top")
+  expect repairs(examine(sample.scrambled(seed).hall())) == (0, 1)
+}
+
+// If this one fails because the limit has gone, then rule 8 and README.md can drop it too.
+test "with half or fewer, it's taken for an extra switch, and all of its cables are extra" {
+  (unit, near) = each((Unit.pod, "g2-l1"), (Unit.superpod, "g2-a1"))
+  (count, other_count) = each((3, 0), (3, 6), (2, 4))
+  sample = under_partial_cores(unit, count, other_count).plus(near, "top")
+  expect report_of(sample).contains("Exception: 1 extra switch, {count + 1} extra cables\n")
+}
