@@ -1,7 +1,7 @@
 // Compares a group with the pattern, cable by cable.
 import ./hall { Hall, Switch }
 import ./seating
-import ./wiring { Link, Survey, Wiring }
+import ./wiring { Link, Survey, Wiring, cables_for, is_possible }
 
 pub data Departures {
   // The switch in each of the pattern's places, or none if the group lacks it. Any switches that
@@ -13,7 +13,23 @@ pub data Departures {
 
 pub fn Departures.count(self) -> Int { @missing.size + @extra.size }
 
+// Whether just the shortfall is called missing and just the surplus extra, going by the cable list.
+pub spec fn are_true(found: Departures, hall: Hall, survey: Survey, planned: [Link]) -> Bool {
+  every link: Link {
+    there = if is_possible(survey, found.seats, link) {
+      cables_for(hall, survey, found.seats, link)
+    } else {
+      0
+    }
+
+    found.missing.count_of(link) == max(planned.count_of(link) - there, 0)
+      and found.extra.count_of(link) == max(there - planned.count_of(link), 0)
+  }
+}
+
 pub fn find(hall: Hall, survey: Survey, pattern: Wiring, switches: [Switch]) -> Departures {
+  claim are_true(result, hall, survey, pattern.links)
+
   places = seating.arrange(pattern, survey.wiring(hall, switches))
   seats = places.map(seat => seat.map(place => switches[place]))
   compare(seats, pattern.links, survey.links(hall, seats))

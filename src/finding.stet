@@ -23,8 +23,18 @@ pub data Finding {
   outside_groups: List<Cable>,
 }
 
+// Whether each exception's missing and extra cables are true to the cable list.
+pub spec fn has_true_repairs(verdict: Verdict, hall: Hall, survey: Survey) -> Bool {
+  if verdict is :pattern(copies, exceptions) {
+    every exception in exceptions {
+      departures.are_true(exception.departures, hall, survey, copies.wiring.links)
+    }
+  }
+}
+
 pub fn examine(hall: Hall) -> Finding {
   claim audit.reproduces(result, hall.cables)
+  claim has_true_repairs(result.verdict, hall, result.survey)
 
   finding = see_through_shortcuts(hall, describe(hall, divide(hall)))
   if not audit.reproduces(finding, hall.cables) {
@@ -38,8 +48,13 @@ pub fn examine(hall: Hall) -> Finding {
 // time. Each new finding is still of the whole hall, and is kept if it has a pattern and no more
 // departures.
 fn see_through_shortcuts(hall: Hall, take finding: Finding) -> Finding {
+  proved require has_true_repairs(finding.verdict, hall, finding.survey)
+  claim has_true_repairs(result.verdict, hall, result.survey)
+
   var trusted = copy hall, tier = 2
   while tier <= (finding.survey.tiers.max() else 0) and finding.departure_count() != 0 {
+    invariant has_true_repairs(finding.verdict, hall, finding.survey)
+
     usual = finding.verdict.usual_stack(tier) else break
     strays = shortcuts.suspects(trusted, finding.survey, usual.wiring, tier)
     tier += 1
@@ -73,6 +88,8 @@ fn Finding.departure_count(self) -> Int? {
 }
 
 fn describe(hall: Hall, divided: Survey) -> Finding {
+  claim has_true_repairs(result.verdict, hall, result.survey)
+
   survey = regroup.add_dead_leaves(hall, divided)
   var between_groups = List<Cable>(), outside_groups = List<Cable>()
   for cable in hall.cables {
@@ -111,11 +128,16 @@ fn judge(hall: Hall, survey: Survey, found: [Stack]) -> Verdict {
       and copies.members.size + exceptions.size == found.sum(stack => stack.members.size)
   }
 
+  claim has_true_repairs(result, hall, survey)
+
   winner = stacks.majority(found) else return :variants(found)
   var exceptions = List<Exception>()
   for at, stack in found {
     invariant exceptions.size + (if at > winner { found[winner].members.size } else { 0 })
       == found[..at].sum(done => done.members.size)
+    invariant every exception in exceptions {
+      departures.are_true(exception.departures, hall, survey, found[winner].wiring.links)
+    }
 
     if at == winner { continue }
     exceptions.append(stack.members.map(member => Exception {

@@ -21,6 +21,17 @@ pub type Hall {
   // The switches that face customers and have no cables, sorted.
   pub readonly dead_leaves: List<Switch>,
 }
+  // Each switch's far ends are those of its cables in the list, with none lost or made up.
+  claim every a in 0..@far_ends.size {
+    every b: Switch { @far_ends[a].count_of(b) == cables_between(@cables, a, b) }
+  }
+
+// How many of the cables join these two switches.
+pub spec fn cables_between(cables: [Cable], a: Switch, b: Switch) -> Int {
+  cables.count(
+    cable => (cable.low == a and cable.high == b) or (cable.low == b and cable.high == a)
+  )
+}
 
 pub fn Hall.new(named_cables: [(Text, Text)], customer_names: [Text]) -> Hall {
   var known = Set.of(customer_names)
@@ -46,7 +57,13 @@ pub fn Hall.without(self, cables: [Cable]) -> Hall {
 
 fn assemble(names: [Text], cables: [Cable], customer_facing: [Switch]) -> Hall {
   var far_ends = List.filled(names.size, List<Switch>())
-  for cable in cables {
+  for at, cable in cables {
+    invariant every a in 0..far_ends.size {
+      every b: Switch {
+        far_ends[a].count_of(b) == cables_between(cables[..at], a, b)
+      }
+    }
+
     far_ends[cable.low].push(cable.high)
     if cable.low != cable.high { far_ends[cable.high].push(cable.low) }
   }

@@ -1,6 +1,6 @@
 // A group's wiring, with its own switches' names taken out so that it can be compared with another.
 import ./groups { Group }
-import ./hall { Hall, Switch }
+import ./hall { Hall, Switch, cables_between }
 
 // A position in a wiring, which each group fills with a switch of its own.
 pub type Place = Int
@@ -9,7 +9,7 @@ pub type Place = Int
 pub type End = place(Place) | shared(Switch) | other_group
 
 // One cable of a wiring. Between two places, `from` is the lower.
-pub data Link { from: Place, to: End }
+pub data Link { from: Place, to: End } where if to is :place(other) { from <= other } else { true }
 
 pub type Wiring {
   // The tier of each place.
@@ -64,23 +64,142 @@ pub fn Survey.wiring(self, hall: Hall, switches: [Switch]) -> Wiring {
 
 // A link for each cable of the switches in `seats`, which says what switch fills each place.
 pub fn Survey.links(self, hall: Hall, seats: [Switch?]) -> List<Link> {
-  var place_of = Map<Switch, Place>()
-  for place, seat in seats {
-    if seat is some(switch) { place_of[switch] = place }
+  claim every link: Link {
+    result.count_of(link)
+      == if is_possible(self, seats, link) { cables_for(hall, self, seats, link) } else { 0 }
   }
 
+  place_of = places_of(seats)
   var links = List<Link>()
-  for switch, from in place_of {
-    for far in hall.far_ends[switch] {
-      if place_of.get(far) is some(to) {
-        if from <= to { links.push(Link { from, to: :place(to) }) }
-      } else {
-        links.push(Link { from, to: if @group_of.has(far) { :other_group } else { :shared(far) } })
+  for from, seat in seats {
+    invariant every link: Link {
+      links.count_of(link)
+        == if link.from < from and is_possible(self, seats, link) {
+          cables_for(hall, self, seats, link)
+        } else {
+          0
+        }
+    }
+
+    switch = seat else continue
+    links += @links_from(from, hall.far_ends[switch], seats, place_of)
+    prove every link: Link {
+      if link.from == from {
+        hall.far_ends[switch].count(far => leads_to(self, seats, link.to, far))
+          == cables_for(hall, self, seats, link)
       }
+    } by {
+      counts_cables(hall, self, seats, link, switch)
     }
   }
 
   links
+}
+
+// A cable between two places is left to the lower one.
+fn Survey.links_from(
+  self,
+  from: Place,
+  far_ends: [Switch],
+  seats: [Switch?],
+  place_of: Map<Switch, Place>,
+) -> List<Link> {
+  proved require 0 <= from < seats.size and is_index_of(place_of, seats)
+  claim every link: Link {
+    result.count_of(link)
+      == if link.from == from and is_possible(self, seats, link) {
+        far_ends.count(far => leads_to(self, seats, link.to, far))
+      } else {
+        0
+      }
+  }
+
+  var links = List<Link>()
+  for at, far in far_ends {
+    invariant every link: Link {
+      links.count_of(link)
+        == if link.from == from and is_possible(self, seats, link) {
+          far_ends[..at].count(done => leads_to(self, seats, link.to, done))
+        } else {
+          0
+        }
+    }
+
+    prove place_of.has(far) == seats.has(some(far))
+    if place_of.get(far) is some(to) {
+      if from <= to { links.push(Link { from, to: :place(to) }) }
+    } else {
+      links.push(Link { from, to: if @group_of.has(far) { :other_group } else { :shared(far) } })
+    }
+  }
+
+  links
+}
+
+spec fn is_index_of(place_of: Map<Switch, Place>, seats: [Switch?]) -> Bool {
+  (every switch, place in place_of { 0 <= place < seats.size and seats[place] == switch })
+    and every place, seat in seats {
+      if seat is some(switch) { place_of.get(switch) == place }
+    }
+}
+
+fn places_of(seats: [Switch?]) -> Map<Switch, Place> {
+  claim is_index_of(result, seats)
+
+  var place_of = Map<Switch, Place>()
+  for at, seat in seats {
+    invariant is_index_of(place_of, seats[..at])
+
+    switch = seat else continue
+    if place_of.has(switch) { panic("a switch is in two places") }
+    place_of[switch] = at
+  }
+
+  place_of
+}
+
+// Whether a wiring of these seats could have the link. Only a switch in no group is shared.
+pub spec fn is_possible(survey: Survey, seats: [Switch?], link: Link) -> Bool {
+  0 <= link.from < seats.size and match link.to {
+    :place(place) => place < seats.size
+    :shared(far) => not seats.has(some(far)) and not survey.group_of.has(far)
+    :other_group => true
+  }
+}
+
+spec fn leads_to(survey: Survey, seats: [Switch?], end: End, far: Switch) -> Bool {
+  match end {
+    :place(place) => 0 <= place < seats.size and seats[place] == far
+    :shared(switch) => switch == far
+    :other_group => not seats.has(some(far)) and survey.group_of.has(far)
+  }
+}
+
+// How many cables the hall has where the link runs. An empty place has none.
+pub spec fn cables_for(hall: Hall, survey: Survey, seats: [Switch?], link: Link) -> Int {
+  near = seated_at(seats, link.from) else return 0
+  match link.to {
+    :place(place) => if seated_at(seats, place) is some(far) {
+      cables_between(hall.cables, near, far)
+    } else {
+      0
+    }
+    :shared(far) => cables_between(hall.cables, near, far)
+    :other_group => {
+      far_ends = hall.far_ends.get(near) else return 0
+      far_ends.count(far => leads_to(survey, seats, link.to, far))
+    }
+  }
+}
+
+pub spec fn seated_at(seats: [Switch?], place: Place) -> Switch? {
+  if 0 <= place < seats.size { seats[place] } else { none }
+}
+
+proof fn counts_cables(hall: Hall, survey: Survey, seats: [Switch?], link: Link, near: Switch) {
+  require 0 <= near < hall.far_ends.size and seated_at(seats, link.from) == near
+  claim hall.far_ends[near].count(far => leads_to(survey, seats, link.to, far))
+    == cables_for(hall, survey, seats, link)
 }
 
 test "a wiring has a link for each cable of its switches" {
