@@ -1,7 +1,7 @@
 // Compares a group with the pattern, cable by cable.
-import ./hall { Hall, Switch }
+import ./hall { Hall, Switch, cables_between }
 import ./seating
-import ./wiring { Link, Survey, Wiring, cables_for, is_possible }
+import ./wiring { Link, Survey, Wiring, cables_for, is_possible, seated_at, shares_no_member }
 
 pub data Departures {
   // The switch in each of the pattern's places, or none if the group lacks it. Any switches that
@@ -27,8 +27,34 @@ pub spec fn are_true(found: Departures, hall: Hall, survey: Survey, planned: [Li
   }
 }
 
+// Whether every cable to pull is there, and none to add would be one more than the pattern has.
+pub spec fn are_harmless(found: Departures, hall: Hall, planned: [Link]) -> Bool {
+  every link: Link {
+    if switches_of(found.seats, link) is some((near, far)) {
+      there = cables_between(hall.cables, near, far)
+      found.extra.count_of(link) <= there
+        and (not found.missing.has(link)
+          or there + found.missing.count_of(link) <= planned.count_of(link))
+    }
+  }
+}
+
+// The two switches that a link names. That's none for an empty place or "another group".
+pub spec fn switches_of(seats: [Switch?], link: Link) -> (Switch, Switch)? {
+  near = seated_at(seats, link.from) else return none
+  match link.to {
+    :place(place) => if seated_at(seats, place) is some(far) { (near, far) } else { none }
+    :shared(far) => (near, far)
+    :other_group => none
+  }
+}
+
 pub fn find(hall: Hall, survey: Survey, pattern: Wiring, switches: [Switch]) -> Departures {
   claim are_true(result, hall, survey, pattern.links)
+  claim if shares_no_member(survey, pattern.links)
+      and switches.all(own => survey.group_of.has(own)) {
+    are_harmless(result, hall, pattern.links)
+  }
 
   places = seating.arrange(pattern, survey.wiring(hall, switches))
   seats = places.map(seat => seat.map(place => switches[place]))

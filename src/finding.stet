@@ -7,7 +7,7 @@ import ./regroup
 import ./shortcuts
 import ./stacks { Stack }
 import ./tiers
-import ./wiring { Survey }
+import ./wiring { Survey, shares_no_member }
 
 pub data Exception { group: Int, departures: Departures }
 
@@ -28,13 +28,33 @@ pub spec fn has_true_repairs(verdict: Verdict, hall: Hall, survey: Survey) -> Bo
   if verdict is :pattern(copies, exceptions) {
     every exception in exceptions {
       departures.are_true(exception.departures, hall, survey, copies.wiring.links)
+        and departures.are_harmless(exception.departures, hall, copies.wiring.links)
     }
   }
+}
+
+// Whether there is a pattern just when a stack has over half of all the groups in the hall.
+pub spec fn goes_by_majority(verdict: Verdict, survey: Survey) -> Bool {
+  match verdict {
+    :pattern(copies, exceptions) => copies.members.size >= 2
+      and 2 * copies.members.size > survey.groups.size
+      and copies.members.size + exceptions.size == survey.groups.size
+    :variants(variants) => variants.sum(stack => stack.members.size) == survey.groups.size
+      and every stack in variants {
+        stack.members.size < 2 or 2 * stack.members.size <= survey.groups.size
+      }
+  }
+}
+
+spec fn is_sound(finding: Finding, hall: Hall) -> Bool {
+  has_true_repairs(finding.verdict, hall, finding.survey)
+    and goes_by_majority(finding.verdict, finding.survey)
 }
 
 pub fn examine(hall: Hall) -> Finding {
   claim audit.reproduces(result, hall.cables)
   claim has_true_repairs(result.verdict, hall, result.survey)
+  claim goes_by_majority(result.verdict, result.survey)
 
   finding = see_through_shortcuts(hall, describe(hall, divide(hall)))
   if not audit.reproduces(finding, hall.cables) {
@@ -48,12 +68,12 @@ pub fn examine(hall: Hall) -> Finding {
 // time. Each new finding is still of the whole hall, and is kept if it has a pattern and no more
 // departures.
 fn see_through_shortcuts(hall: Hall, take finding: Finding) -> Finding {
-  proved require has_true_repairs(finding.verdict, hall, finding.survey)
-  claim has_true_repairs(result.verdict, hall, result.survey)
+  proved require is_sound(finding, hall)
+  claim is_sound(result, hall)
 
   var trusted = copy hall, tier = 2
   while tier <= (finding.survey.tiers.max() else 0) and finding.departure_count() != 0 {
-    invariant has_true_repairs(finding.verdict, hall, finding.survey)
+    invariant is_sound(finding, hall)
 
     usual = finding.verdict.usual_stack(tier) else break
     strays = shortcuts.suspects(trusted, finding.survey, usual.wiring, tier)
@@ -88,7 +108,7 @@ fn Finding.departure_count(self) -> Int? {
 }
 
 fn describe(hall: Hall, divided: Survey) -> Finding {
-  claim has_true_repairs(result.verdict, hall, result.survey)
+  claim is_sound(result, hall)
 
   survey = regroup.add_dead_leaves(hall, divided)
   var between_groups = List<Cable>(), outside_groups = List<Cable>()
@@ -115,6 +135,8 @@ fn divide(hall: Hall) -> Survey {
 }
 
 fn judge(hall: Hall, survey: Survey, found: [Stack]) -> Verdict {
+  proved require every stack in found { shares_no_member(survey, stack.wiring.links) }
+
   // There's a pattern exactly when a wiring has a majority. Otherwise every stack is a variant.
   claim match result {
     :pattern(copies, _) => found.has(copies) and stacks.is_majority(copies.members.size, found)
@@ -137,6 +159,7 @@ fn judge(hall: Hall, survey: Survey, found: [Stack]) -> Verdict {
       == found[..at].sum(done => done.members.size)
     invariant every exception in exceptions {
       departures.are_true(exception.departures, hall, survey, found[winner].wiring.links)
+        and departures.are_harmless(exception.departures, hall, found[winner].wiring.links)
     }
 
     if at == winner { continue }

@@ -27,6 +27,10 @@ pub fn find(hall: Hall, tiers: [Int]) -> List<Group> {
 
 // Says which group each switch is in.
 pub fn index(groups: [Group]) -> Map<Switch, Int> {
+  claim every group in groups {
+    every switch in group { result.has(switch) }
+  }
+
   var group_of = Map<Switch, Int>()
   for at, group in groups {
     for switch in group { group_of[switch] = at }

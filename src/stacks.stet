@@ -1,7 +1,7 @@
 // Sorts groups into stacks that are wired alike, and decides whether one of those is the pattern.
 import ./hall { Hall, Switch }
 import ./matching
-import ./wiring { Survey, Wiring }
+import ./wiring { Place, Survey, Wiring, shares_no_member }
 
 // A group in a stack. `group` is its position in the survey, and it has a switch for each place.
 pub data Member { group: Int, switches: List<Switch> }
@@ -10,11 +10,20 @@ pub data Stack { wiring: Wiring, members: List<Member> }
 
 // Returns a stack for each wiring in the hall, the tallest first.
 pub fn collect(hall: Hall, survey: Survey) -> List<Stack> {
+  // The stacks hold as many groups as the hall has.
+  claim result.sum(stack => stack.members.size) == survey.groups.size
+  claim every stack in result { shares_no_member(survey, stack.wiring.links) }
+
   var stacks = List<Stack>(), by_fingerprint = Map<List<u64>, List<Int>>()
   for group, switches in survey.groups {
+    invariant stacks.sum(stack => stack.members.size) == group
+    invariant every stack in stacks { shares_no_member(survey, stack.wiring.links) }
+
     wiring = survey.wiring(hall, switches)
     edit alike = by_fingerprint.get_or_insert(matching.fingerprint(wiring), [])
-    if not alike.any(at => stacks[at].add_if_alike(group, switches, wiring)) {
+    if first_match(stacks, alike, wiring) is some((at, moves)) {
+      stacks[at].members.push(Member { group, switches: moves.map(place => switches[place]) })
+    } else {
       alike.push(stacks.size)
       stacks.push(Stack { wiring, members: [Member { group, switches }] })
     }
@@ -23,10 +32,13 @@ pub fn collect(hall: Hall, survey: Survey) -> List<Stack> {
   stacks.sorted_by(stack => -stack.members.size)
 }
 
-fn Stack.add_if_alike(edit self, group: Int, switches: [Switch], wiring: Wiring) -> Bool {
-  moves = matching.find(@wiring, wiring) else return false
-  @members.push(Member { group, switches: moves.map(place => switches[place]) })
-  true
+// The first candidate stack that has this wiring, and the wiring's place for each of the stack's.
+fn first_match(stacks: [Stack], candidates: [Int], wiring: Wiring) -> (Int, List<Place>)? {
+  for at in candidates {
+    if matching.find(stacks[at].wiring, wiring) is some(moves) { return (at, moves) }
+  }
+
+  none
 }
 
 // Returns the position of the stack that holds over half of the groups. One group alone repeats

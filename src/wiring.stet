@@ -52,6 +52,9 @@ pub type Survey {
   pub readonly groups: List<Group>,
   pub readonly group_of: Map<Switch, Int>,
 }
+  claim every group in @groups {
+    every switch in group { @group_of.has(switch) }
+  }
 
 pub fn Survey.new(tiers: [Int], found: [Group]) -> Survey {
   Survey { tiers, groups: found, group_of: groups.index(found) }
@@ -59,6 +62,8 @@ pub fn Survey.new(tiers: [Int], found: [Group]) -> Survey {
 
 // The wiring of these switches, with the first in place 0, and so on.
 pub fn Survey.wiring(self, hall: Hall, switches: [Switch]) -> Wiring {
+  claim shares_no_member(self, result.links)
+
   Wiring(switches.map(switch => @tiers[switch]), @links(hall, switches.map(switch => some(switch))))
 }
 
@@ -156,6 +161,13 @@ fn places_of(seats: [Switch?]) -> Map<Switch, Place> {
   }
 
   place_of
+}
+
+// Whether every switch that the links call shared is in no group.
+pub spec fn shares_no_member(survey: Survey, links: [Link]) -> Bool {
+  every link in links {
+    if link.to is :shared(far) { not survey.group_of.has(far) }
+  }
 }
 
 // Whether a wiring of these seats could have the link. Only a switch in no group is shared.
