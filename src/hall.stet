@@ -34,6 +34,12 @@ pub spec fn cables_between(cables: [Cable], a: Switch, b: Switch) -> Int {
 }
 
 pub fn Hall.new(named_cables: [(Text, Text)], customer_names: [Text]) -> Hall {
+  // Between any two names, the hall has just as many cables as were listed.
+  claim every a: Text, b: Text {
+    result.cables.count(cable => runs_between(result.names, cable, a, b))
+      == named_cables.count(ends => joins(ends.0, ends.1, a, b))
+  }
+
   var known = Set.of(customer_names)
   for (a, b) in named_cables {
     known.add(a)
@@ -42,11 +48,49 @@ pub fn Hall.new(named_cables: [(Text, Text)], customer_names: [Text]) -> Hall {
 
   names = known.keys().map(name => (natural_key(name), name)).sorted().map(pair => pair.1)
   var switches = Map<Text, Switch>()
-  for switch, name in names { switches[name] = switch }
+  for switch, name in names {
+    invariant every known_name, at in switches { 0 <= at < names.size and names[at] == known_name }
 
-  cables = named_cables.map(((a, b)) => Cable.between(switches[a], switches[b])).sorted()
+    switches[name] = switch
+  }
+
+  listed = named_cables.map(((a, b)) => Cable.between(switches[a], switches[b]))
+  spec in_given_order = listed
+  cables = listed.sorted()
+  prove every a: Text, b: Text {
+    cables.count(cable => runs_between(names, cable, a, b))
+      == named_cables.count(ends => joins(ends.0, ends.1, a, b))
+  } by {
+    numbering_keeps_counts(names, named_cables, in_given_order, a, b)
+  }
+
   customer_facing = Set.of(customer_names.map(name => switches[name])).keys().sorted()
   assemble(names, cables, customer_facing)
+}
+
+spec fn joins(from: Str, to: Str, a: Str, b: Str) -> Bool {
+  (from == a and to == b) or (from == b and to == a)
+}
+
+spec fn runs_between(names: [Text], cable: Cable, a: Str, b: Str) -> Bool {
+  0 <= cable.low and cable.high < names.size and joins(names[cable.low], names[cable.high], a, b)
+}
+
+proof fn numbering_keeps_counts(
+  names: [Text],
+  named: [(Text, Text)],
+  listed: [Cable],
+  a: Str,
+  b: Str,
+) {
+  require listed.size == named.size
+  require every at in 0..named.size { runs_between(names, listed[at], named[at].0, named[at].1) }
+  claim listed.count(cable => runs_between(names, cable, a, b))
+    == named.count(ends => joins(ends.0, ends.1, a, b))
+
+  if named.size > 0 {
+    numbering_keeps_counts(names, named[..named.size - 1], listed[..named.size - 1], a, b)
+  }
 }
 
 // The same switches, with no cable left between the ends of any of these.
@@ -56,6 +100,8 @@ pub fn Hall.without(self, cables: [Cable]) -> Hall {
 }
 
 fn assemble(names: [Text], cables: [Cable], customer_facing: [Switch]) -> Hall {
+  claim result.names == names and result.cables == cables
+
   var far_ends = List.filled(names.size, List<Switch>())
   for at, cable in cables {
     invariant every a in 0..far_ends.size {
