@@ -53,6 +53,59 @@ test "agrees with trying every order" (ends: List<(Small, Small)>, seed: u8, mov
   }
 }
 
+type Far = place(Small) | spine_a | spine_b | elsewhere
+
+// A wiring written out in words, with each place moved as `moves` says.
+fn spelled(tiers: [Bool], cables: [(Small, Far)], moves: [Int]) -> List<Text> {
+  words = cables.map(((near, far)) => Text(match far {
+    :place(other) => "{min(moves[near], moves[other])} to {max(moves[near], moves[other])}"
+    else => "{moves[near]} to {far}"
+  }))
+
+  (words + List.filled_by(tiers.size, place => Text("{moves[place]} is {tiers[place]}"))).sorted()
+}
+
+fn built(tiers: [Bool], cables: [(Small, Far)], moves: [Int]) -> Wiring {
+  var moved_tiers = List.filled(tiers.size, 0)
+  for place, is_upper in tiers {
+    moved_tiers[moves[place]] = if is_upper { 2 } else { 1 }
+  }
+
+  Wiring(moved_tiers, cables.map(((near, far)) => match far {
+    :place(other) => Link {
+      from: min(moves[near], moves[other]),
+      to: :place(max(moves[near], moves[other])),
+    }
+    :spine_a => Link { from: moves[near], to: :shared(0) }
+    :spine_b => Link { from: moves[near], to: :shared(1) }
+    :elsewhere => Link { from: moves[near], to: :other_group }
+  }))
+}
+
+type Cables = List<(Small, Far)> where it.size <= 10
+
+test "so it does with tiers, shared switches and cables to other groups" (
+  tiers: [Bool; 5],
+  cables: Cables,
+  seed: u8,
+  changed_cable: (Small, Far)?,
+  changed_tier: Small?,
+) {
+  var other_tiers = tiers, other_cables: List<(Small, Far)> = copy cables
+  if changed_cable is some(cable) and not cables.is_empty() { other_cables[0] = cable }
+  if changed_tier is some(place) { other_tiers[place] = not tiers[place] }
+
+  orders = every_order(5)
+  target = spelled(other_tiers, other_cables, orders[seed % 120])
+  left = built(tiers, cables, [0, 1, 2, 3, 4])
+  right = built(other_tiers, other_cables, orders[seed % 120])
+  found = find(left, right)
+  expect (found is not none) == orders.any(order => spelled(tiers, cables, order) == target)
+  if found is some(moves) {
+    expect spelled(tiers, cables, moves) == target and fingerprint(left) == fingerprint(right)
+  }
+}
+
 test "wirings that colors can't tell apart are settled by search" (seed: u8) {
   expect find(rings([4, 4, 8], 0), rings([8, 4, 4], seed)) is not none
   expect find(rings([4, 4, 8], 0), rings([4, 6, 6], seed)) is none

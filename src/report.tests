@@ -10,6 +10,9 @@ fn expect_reads_back(sample: Sample) {
   reading = read_report(report_of(sample))
   expect reading.cables() == lines_of(sample)
   reading.expect_true_repairs(sample)
+
+  // A group that departs in nothing belongs in the stack.
+  expect reading.exceptions.all(group => group.missing.size + group.extra.size > 0)
 }
 
 test "a damaged hall's report gives back its cable list" (design: Design, faults: List<Fault>) {

@@ -1,0 +1,34 @@
+import random
+import ./hall { Hall }
+import ./samples { odd_names }
+
+// Some of these differ only in their case or their leading zeros.
+const names: List<Text> = odd_names + ["s1", "s01", "s001", "S1", "s10", "s2", "1", "01"]
+
+fn cell(name: Str) -> Text { "\"{name.replace("\"", "\"\"")}\"" }
+
+fn as_csv(cables: [(Text, Text)]) -> Text {
+  "from,to\n{cables.map(((a, b)) => Text("{cell(a)},{cell(b)}\n")).join("")}"
+}
+
+fn named_by(pairs: [(u8, u8)]) -> List<(Text, Text)> {
+  pairs.map(((a, b)) => (copy names[a % names.size], copy names[b % names.size]))
+}
+
+test "every row is read, whatever its names" (pairs: List<(u8, u8)>) {
+  expect read_cables(as_csv(named_by(pairs))) == named_by(pairs)
+  expect read_customer_facing(names.join("\n")) == names
+}
+
+// All that the program writes is worked out from the hall alone.
+test "rows in any order, each either way round, make the same hall" (
+  pairs: List<(u8, u8)>,
+  seed: u32,
+) {
+  cables = named_by(pairs)
+  var rng = random.new(seed), customers = copy names
+  var mixed = cables.map(((a, b)) => if rng.below(2) == 0 { (a, b) } else { (b, a) })
+  rng.shuffle(edit mixed)
+  rng.shuffle(edit customers)
+  expect Hall(read_cables(as_csv(mixed)), customers) == Hall(cables, names)
+}
