@@ -190,17 +190,28 @@ pub fn Reading.expect_true_repairs(self, sample: Sample) {
   cables = lines_of(sample)
   for group in @groups() {
     own = cables.filter(cable => group.touches(cable))
-    there = own.map(cable => @seen_from(group, cable))
-    extra = group.extra.map(line => @seen_from(group, line))
-    for line in Set.of(group.planned + group.missing + extra + there) {
-      surplus = there.count(other => other == line) - group.planned.count(other => other == line)
-      expect (line, group.missing.count(other => other == line)) == (line, max(-surplus, 0))
-      expect (line, extra.count(other => other == line)) == (line, max(surplus, 0))
-    }
+    there = tally(own.map(cable => @seen_from(group, cable)))
+    planned = tally(group.planned)
+    expect tally(group.missing) == surplus(planned, there)
+    expect tally(group.extra.map(line => @seen_from(group, line))) == surplus(there, planned)
 
     // Where an extra cable names a switch of another group, that's the one it leads to.
-    for line in group.extra.filter(line => not is_open(line)) {
-      expect group.extra.count(other => other == line) <= own.count(other => other == line)
-    }
+    expect surplus(tally(group.extra.filter(line => not is_open(line))), tally(own)).is_empty()
   }
+}
+
+fn tally(lines: [Line]) -> Map<Line, Int> {
+  var counts = Map<Line, Int>()
+  for line in lines { counts.increment(line) }
+  counts
+}
+
+fn surplus(counts: Map<Line, Int>, others: Map<Line, Int>) -> Map<Line, Int> {
+  var left = Map<Line, Int>()
+  for line, count in counts {
+    more = count - (others.get(line) else 0)
+    if more > 0 { left[line] = more }
+  }
+
+  left
 }
