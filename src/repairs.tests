@@ -371,6 +371,12 @@ test "several strays to the cores, and other faults beside them, are each listed
   expect repairs(examine(one_downlink.hall())) == (2, 1)
 }
 
+test "a core with a stray doesn't take the place of another pod's dead switch" (seed: u8) {
+  var sample = pods_under_cores().plus("p3-leaf2", "core1")
+  add_pod(edit sample, "p5", 3, "")
+  expect repairs(examine(sample.unplugged("p1-agg1").scrambled(seed).hall())) == (5, 1)
+}
+
 test "a switch that a pod really has too many of is still extra" {
   var sample = pods_under_cores().plus("p3-agg3", "spine1").plus("p3-agg3", "spine2")
   leaves = each(1..=3)

@@ -11,6 +11,7 @@ import ./wiring { Survey, Wiring }
 // Returns the cables that seem to have pulled switches down into this tier.
 pub fn suspects(hall: Hall, survey: Survey, usual: Wiring, tier: Int) -> List<Cable> {
   pulled = left_outside(hall, survey, usual, tier)
+    + standing_in(hall, survey, usual, tier)
     + in_group_too_many(hall, survey, usual, tier)
     + survey.groups.flat_map(group => surplus(hall, survey, usual, group, tier))
   if pulled.is_empty() { return [] }
@@ -26,6 +27,23 @@ fn left_outside(hall: Hall, survey: Survey, usual: Wiring, tier: Int) -> List<Sw
       and below(hall, survey.tiers, switch) is [only]
       and survey.group_of.has(only)
   })
+}
+
+// A group that has lost a switch has a place for the core after all. Returns those that fill such a
+// place, though they hang on one switch and have more uplinks, and no usual one is like that.
+fn standing_in(hall: Hall, survey: Survey, usual: Wiring, tier: Int) -> List<Switch> {
+  places = usual.places().filter(place => usual.tiers[place] == tier)
+  var most_uplinks = 0
+  for place in places {
+    down = usual.ends[place].count((end, _) => end is :place(far) and usual.tiers[far] < tier)
+    if down == 1 { return [] }
+    most_uplinks = max(most_uplinks, usual.ends[place].size - down)
+  }
+
+  rows = survey.groups.map(group => group.filter(switch => survey.tiers[switch] == tier))
+  rows.filter(row => row.size <= places.size).flat_map(row => row.filter(switch => {
+    below(hall, survey.tiers, switch).size == 1 and hall.neighbors(switch).size - 1 > most_uplinks
+  }))
 }
 
 // A shortcut can draw leaves away from their group, so that the hall has one group more than its

@@ -45,3 +45,10 @@ test "$(head -n 1 report)" = "133,089 cables, 5,122 switches, 4 tiers, 64 groups
 grep -qx '  extra pod12-leaf2 -- core1' report
 test "$(grep -c '^  extra ' report)" = $((3 + 1))
 test "$(grep -c '^  missing ' report)" = $((2 + 32))
+
+# There, a dead aggregation switch lacks all 64 of its cables, and one with no downlinks just 32.
+grep -v -e 'pod30-agg4,' -e ',pod30-agg4$' -e ',pod40-agg6$' cored.csv > dead.csv
+"$PROGRAM" dead.csv customers.txt --svg dead.svg > report
+test "$(grep -c '^  extra ' report)" = $((3 + 1))
+test "$(grep -c '^  missing ' report)" = $((2 + 32 + 64 + 32))
+test "$(grep -c '^  missing pod40-agg6 -- pod40-leaf' report)" = 32
