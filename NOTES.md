@@ -6,8 +6,9 @@
   downlinks as some other core, or, where there's no other, cables to over half of the spines. So a
   stray to a switch with fewer than that can get it called extra, with all of its cables.
 - **Where does a group end, in a ring of groups that are held together by cables like the ring's?**
-  A ring of leaf pairs is just a ring of leaves. Such a hall may be divided by leaf or by plane, even
-  with no fault, so it doesn't count as regular in rules 7 and 8. Rings of pods do.
+  A ring of leaf pairs is just a ring of leaves. Such a hall may be divided by leaf or by plane,
+  even with no fault. Should it count as regular? If so, rule 8 is still broken there: in a ring of
+  three chains of leaves on separate spines, a stray can get another cable called missing.
 
 ## Rules that must always hold
 1. The pattern, its copies and the listed exceptions give back my cable list exactly. No cable is
@@ -37,19 +38,12 @@
   that skip tiers don't pull a switch down, though one between two shared switches may. A switch
   that no customer can reach has no tier.
 - A switch that a group has no place for, and has just a cable or a few to, belongs to a higher tier
-  if it has over half of the downlinks that are called for there. So it does if the groups are short of
-  a switch in that tier. Otherwise it's an extra switch.
-- A switch that has lost all of its downlinks stays in its group. If it's cabled just like the cores,
-  that takes a name that's closer to one in the group than to any other. Otherwise it's taken for a
-  core, and the group lacks a switch.
-- A hall's only core takes the place of a dead switch that had the same spines, unless it has a tier
-  above it. The cables are the same as if that switch had only lost its downlinks.
+  if it has over half of the downlinks that are called for there. So it does if the groups are short
+  of a switch in that tier. Otherwise it's an extra switch.
+- A switch that has lost all of its downlinks stays in its group. If it's cabled just like the
+  cores, that takes a name that's closer to one in the group than to any other. Otherwise it's taken
+  for a core, and the group lacks a switch.
 - A group whose leaves are all dead is no group. They're counted under "Not compared".
-- A moved end is one cable missing and one extra. The list may be longer, or the hall divided
-  otherwise, if the cable was all that held its group together or to the spines, or if it now skips
-  a tier from a leaf and the groups are three tiers tall.
-- Three groups with one of them cut in half, such as three pairs of leaves with one pair's cable
-  gone, are also six groups with two strays, and aren't taken for three.
 - A leaf whose only uplink was moved to a shared switch is in no group, and its pod lacks a leaf.
 - Groups are as tall as they can be while the hall still divides into several. They're pods in a
   three-tier hall, and leaves or cabled pairs of leaves in a two-tier one. They aren't nested.
@@ -66,5 +60,6 @@
 - The picture stacks at most 12 sheets behind a card, and lists every copy below it. Where a panel
   has over 40 shared switches, those that are cabled alike share a box.
 - Each parallel cable has a line, but ten or more merge into a band. The report counts them.
-- Variants go from the most common to the least, and the cables that not all of them have are violet.
+- Variants go from the most common to the least, and the cables that not all of them have are
+  violet.
 - The picture is never saved over an input file.

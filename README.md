@@ -37,28 +37,53 @@ groups". Cables that touch no group, such as one between two spines, are listed 
 
 ## How sure it is
 
-**Proved:**
-- Given the stacks of groups, there's a pattern exactly when one stack has two or more groups and
-  over half of them all. Otherwise every stack is a variant, and there are no exceptions.
-- Given a group's cables, numbered by the pattern's places, the pattern less the missing cables and
-  with the extra ones is exactly those cables, counting parallel ones. No cable is called missing
-  where there are enough, or extra where there aren't too many.
+**Proved,** for every run that finishes:
+- Numbering the switches loses no cable. Between any two names, the program has as many cables as
+  the rows that it read.
+- There's a pattern exactly when one stack has two or more groups and over half of all the groups.
+  Otherwise every stack is a variant, and there are no exceptions.
+- An exception's missing cables are just what the cable list lacks of the pattern, and its extra
+  ones just what the list has beyond it, counting parallel cables. So between two named switches, a
+  cable to pull is there, and a cable to add wouldn't be one more than the pattern has.
 
-**Checked on every run,** before anything is written: the cable list is rebuilt from the pattern,
-copies, exceptions and other listed cables, and has to equal the input. The same check makes sure
-that each stacked group has just its stack's wiring. If it failed, the program would stop.
+The proofs begin after the files are read, and end before the text is written. They hold however the
+hall was divided, and don't say that it was divided well. In particular, a cable to an absent
+`[name]` always counts as lacking, even if the search has overlooked the switch that belongs there.
 
-**Only tested:** reading the files; finding the tiers and groups; that groups which are wired alike
-share a stack, whatever their names; that the order of the input changes nothing; and turning the
-checked result into the report and the picture. The tests rebuild the cable list from the report's
-text too. They also draw regular halls of many shapes, and check that one stray cable or one dead
-leaf gets no other cable called missing or extra. A hall of 131,072 cables takes a second or two.
+**Checked on every run,** before anything is written. If a check failed, the program would stop.
+- The cable list is rebuilt from the pattern, copies, exceptions and other listed cables, and has to
+  equal the input. Each group has to be there once, no switch in two places, and a stacked group
+  with just its stack's wiring.
+- If there's a picture, each card's solid lines have to be its group's cables, with just the
+  shortfall marked missing and just the surplus extra. That's checked before the boxes get their
+  positions.
+
+**Only tested:**
+- Reading the files, and that the order of the rows changes nothing.
+- That groups which are wired alike share a stack, whatever their names.
+- The report's text. Tests read it back, with odd names too, rebuild the cable list from it, and
+  count each missing and extra cable in that list.
+- The picture's layout and labels. Tests read the SVG back, and see which boxes each line touches.
+- Finding the tiers and groups. Tests draw regular halls of many shapes, and do one thing to each: a
+  stray cable, an unplugged one, a moved end, a dead leaf or a dead switch higher up. Apart from the
+  cases below, no other cable may be called missing or extra.
+- Speed. A hall of 131,072 cables takes a second or two.
+
+## Where the search can be misled
 
 Finding the groups, and which switch of an exception stands for which of the pattern's, are
 searches. A small or badly damaged hall may be divided otherwise than its builders meant, or get a
 longer list of departures than it needs. The output still gives back the cable list exactly.
-Where a stray leaves two switches cabled alike, only their names can say which cable is the stray.
+One fault can be enough in these cases:
 
-One stray cable can get good cables called extra if it runs from a group up to a core with few
-downlinks: half of the spines or fewer for a lone core, or else no more than half as many as each
-other core has. The cables are then just those of an extra switch in the group, and it's listed as one.
+- A stray runs from a group up to a core with few downlinks: half of the spines or fewer for a lone
+  core, or else no more than half as many as each other core has. The cables are then just those of
+  an extra switch in the group, so it can be listed as one, with all of its cables extra.
+- A stray leaves two switches cabled alike, or a switch loses all of its downlinks and is left
+  cabled like a core. Then only their names can tell them apart.
+- A switch dies under a lone core that has the same spines. The core is taken for it.
+- A moved cable was all that held its group together or to the spines, or it now skips a tier from a
+  leaf in groups that are three tiers tall.
+- One of just three groups is cut in half. The fault can then go unreported, if the halves use
+  separate spines.
+- The groups form a ring, and are only held together by cables like the ring's, as leaf pairs are.
