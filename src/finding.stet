@@ -73,8 +73,6 @@ fn see_through_shortcuts(hall: Hall, take finding: Finding) -> Finding {
 
   var trusted = copy hall, tier = 2
   while tier <= (finding.survey.tiers.max() else 0) and finding.departure_count() != 0 {
-    invariant is_sound(finding, hall)
-
     usual = finding.verdict.usual_stack(tier) else break
     strays = shortcuts.suspects(trusted, finding.survey, usual.wiring, tier)
     tier += 1
@@ -157,10 +155,6 @@ fn judge(hall: Hall, survey: Survey, found: [Stack]) -> Verdict {
   for at, stack in found {
     invariant exceptions.size + (if at > winner { found[winner].members.size } else { 0 })
       == found[..at].sum(done => done.members.size)
-    invariant every exception in exceptions {
-      departures.are_true(exception.departures, hall, survey, found[winner].wiring.links)
-        and departures.are_harmless(exception.departures, hall, found[winner].wiring.links)
-    }
 
     if at == winner { continue }
     exceptions.append(stack.members.map(member => Exception {

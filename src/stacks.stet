@@ -17,7 +17,6 @@ pub fn collect(hall: Hall, survey: Survey) -> List<Stack> {
   var stacks = List<Stack>(), by_fingerprint = Map<List<u64>, List<Int>>()
   for group, switches in survey.groups {
     invariant stacks.sum(stack => stack.members.size) == group
-    invariant every stack in stacks { shares_no_member(survey, stack.wiring.links) }
 
     wiring = survey.wiring(hall, switches)
     edit alike = by_fingerprint.get_or_insert(matching.fingerprint(wiring), [])

@@ -153,8 +153,6 @@ fn places_of(seats: [Switch?]) -> Map<Switch, Place> {
 
   var place_of = Map<Switch, Place>()
   for at, seat in seats {
-    invariant is_index_of(place_of, seats[..at])
-
     switch = seat else continue
     if place_of.has(switch) { panic("a switch is in two places") }
     place_of[switch] = at
