@@ -174,6 +174,30 @@ test "spare leaves with no cables don't outvote the groups" {
   expect report_of(sample).lines()[1] == "All 3 groups match the pattern."
 }
 
+test "nor do they outvote single leaves, or hide a fault in one" {
+  var sample = paired_leaves(4, 0).minus("leaf1", "spine2")
+  spares = each(2, 5)
+  for spare in 1..=spares { sample.customer_facing.push("spare{spare}") }
+  expect report_of(sample).starts_with("""
+    7 cables, {6 + spares} switches, 2 tiers, 4 groups
+    3 groups match the pattern, and 1 departs from it.
+    Not compared, being in no group: {spares} customer-facing switches.
+
+    Exception: 1 cable missing
+      group 1: leaf1
+      missing leaf1 -- spine2
+    """)
+}
+
+test "a customer list that matches no cable doesn't make a faultless hall" {
+  sample = Sample { ..paired_leaves(2, 0), customer_facing: ["LEAF1", "LEAF2"] }
+  expect report_of(sample).starts_with("""
+    4 cables, 6 switches, 1 tier, 0 groups
+    No customer-facing switch has a cable, so there's no pattern.
+    Not compared, being in no group: 4 cables and 2 customer-facing switches.
+    """)
+}
+
 // A pod's leaves are on two aggregation switches, each of which has two of the four spines.
 fn add_pod(edit sample: Sample, pod: Str, leaves: Int, spine_prefix: Str) {
   for leaf in 1..=leaves {
