@@ -92,6 +92,30 @@ test "in any regular hall, an unplugged cable is the only departure" (
   }
 }
 
+type SpareCount = Int where 0 <= it <= 20
+
+test "however many spare leaves there are, the cabled ones get the same repairs" (
+  plan: Blueprint,
+  which: u16,
+  spares: SpareCount,
+) {
+  cables = cables_to_damage(plan.built())
+  (a, b) = cables[which % cables.size]
+
+  if is_halved(plan, a, b) { return }
+
+  // This leaves a dead leaf, which is a spare itself.
+  if plan.unit == :leaf and plan.built().cables.count(((lower, _)) => lower == a) == 1 { return }
+
+  var damaged = plan.built().minus(a, b)
+  before = reading.read_report(report_of(damaged))
+  for spare in 1..=spares { damaged.customer_facing.push("spare{spare}") }
+  after = reading.read_report(report_of(damaged))
+  expect after.stacks == before.stacks
+  expect after.exceptions.filter(group => not group.places[0].contains("spare"))
+    == before.exceptions
+}
+
 fn three_of(unit: Unit, has_planes: Bool) -> Blueprint {
   Blueprint { unit, count: 3, spines: Layer { uplinks: 2, has_planes }, cores: none, summit: none }
 }
