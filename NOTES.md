@@ -54,9 +54,10 @@
 - A loopback is a cable like any other.
 - If most groups have a cable to another group, as in a ring of pods, that's part of the pattern.
   Which switch of which group it leads to isn't compared.
-- A dead leaf, which is a customer-facing switch with no cables, is kept. Where most groups are
-  single leaves, it's a group too, and so an exception. Elsewhere it's in no group and is counted
-  under "Not compared", since nothing says which pair or pod it belongs to.
+- A dead leaf, which is a customer-facing switch with no cables, is kept. Where the pattern is a
+  single leaf, it's a group too, and so an exception, unless there are so many that the pattern would
+  lose its majority. Otherwise it's in no group and is counted under "Not compared", since nothing
+  says which pair or pod it belongs to. If every leaf is dead, there are no groups.
 - The picture stacks at most 12 sheets behind a card, and lists every copy below it. Where a panel
   has over 40 shared switches, those that are cabled alike share a box.
 - Each parallel cable has a line, but ten or more merge into a band. The report counts them.

@@ -150,6 +150,11 @@ test "in any regular hall, a dead switch above the leaves calls for just the cab
     cables_to_damage(sample).map(((_, upper)) => copy upper).filter(name => not is_leaf(name))
   dead = uppers[which % uppers.size]
   damaged = sample.unplugged(dead)
+  if plan.unit == :leaf and not damaged.cables.any(((lower, _)) => is_leaf(lower)) {
+    expect report_of(damaged).contains(" 0 groups\nNo customer-facing switch has a cable")
+    return
+  }
+
   if not is_own(dead) { return expect_repairs(plan, damaged, 0, 0) }
   if plan.unit is :twig | :tree { return expect_group_lost(plan, damaged) }
 

@@ -145,13 +145,13 @@ fn join_by_design(hall: Hall, tiers: [Int], top: Int, blocks: [Group]) -> List<G
   // the rest is what dead leaves have left of others, or is a third one that a fault has cut apart.
   // Six equal blocks are left alone, since two strays among those look just the same.
   switch_count = blocks.sum(block => block.size)
+  live_leaves = hall.customer_facing.size - hall.dead_leaves.size
   is_by_design = joined.group_by(piece => piece.size).any((size, alike) => {
     rest = switch_count - size * alike.size
     leaves = alike[0].count(switch => tiers[switch] == 1)
     is_remains =
       rest <= hall.dead_leaves.size * (size - 1) and 3 * leaves <= hall.customer_facing.size
-    is_third =
-      3 * leaves == hall.customer_facing.size and blocks.any(block => 2 * block.size != size)
+    is_third = 3 * leaves == live_leaves and blocks.any(block => 2 * block.size != size)
     size * alike.size > rest
       and (alike.size > 2 or (alike.size == 2 and (rest == 0 or is_remains or is_third)))
   })

@@ -59,7 +59,7 @@ fn moved(shapes: Html, x: Int, y: Int) -> Html {
 
 fn legend(finding: Finding) -> List<Html> {
   keys: List<(Mark, Text)> = match finding.verdict {
-    :pattern(_, []) | :variants([_]) => []
+    :pattern(_, []) | :variants([]) | :variants([_]) => []
     :variants(_) => [(:plain, "in every variant"), (:varying, "not in every variant")]
     :pattern(_, _) => [(:plain, "as in the pattern"), (:missing, "missing"), (:extra, "extra")]
   }

@@ -123,7 +123,8 @@ fn expect_true_picture(sample: Sample) {
   told = reading.read_report(report.write(hall, found))
   page = viewing.look_at(svg(hall, found))
   cards = page.views.filter(view => view.card is not none)
-  expect cards.size == told.stacks.size + told.exceptions.size and cards.size >= 1
+  expect cards.size == told.stacks.size + told.exceptions.size
+  expect cards.is_empty() == (hall.dead_leaves == hall.customer_facing)
 
   for at, stack in told.stacks {
     expect_card_shows(cards[at], stack[0], told, sample)

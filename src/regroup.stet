@@ -22,11 +22,17 @@ pub fn mend(hall: Hall, survey: Survey) -> Survey {
   Survey(mended.tiers, untangled.sorted())
 }
 
-// Where most groups are single leaves, a dead leaf is a group too. Elsewhere nothing says which
-// group it belongs to, so it stays in none.
+// Where the pattern is a single leaf, a dead leaf is a group too, unless there are so many that
+// they'd cost it its majority. Elsewhere nothing says which group it belongs to, so it's in none.
 pub fn add_dead_leaves(hall: Hall, survey: Survey) -> Survey {
-  singles = survey.groups.count(group => group.size == 1)
-  if not survey.groups.is_empty() and 2 * singles <= survey.groups.size { return survey }
+  if hall.dead_leaves.is_empty() { return survey }
+
+  group_count = survey.groups.size + hall.dead_leaves.size
+  has_leaf_pattern = stacks.collect(hall, survey).any(stack => {
+    stack.wiring.size() == 1 and 2 * stack.members.size > group_count
+  })
+
+  if not has_leaf_pattern { return survey }
 
   dead: List<Group> = hall.dead_leaves.map(switch => [switch])
   Survey(survey.tiers, (survey.groups + dead).sorted())

@@ -29,6 +29,7 @@ pub fn conclusion(finding: Finding) -> Text {
       departing = exceptions.size.with_noun("departs", "depart")
       "{copies.members.size} groups match the pattern, and {departing} from it."
     }
+    :variants([]) => "No customer-facing switch has a cable, so there's no pattern."
     :variants([_]) => "No group is repeated, so there's no pattern."
     :variants(variants) => "No wiring has a majority. There are {variants.size} variants."
   }
