@@ -90,6 +90,12 @@ test "a dead leaf doesn't hide a fault in another pair" {
     """
 }
 
+test "the partners of two dead leaves aren't made into a pair" {
+  report = report_of(paired_leaves(16, 2).unplugged("leaf3").unplugged(each("leaf6", "leaf8")))
+  expect report.lines()[1] == "6 groups match the pattern, and 2 depart from it."
+  expect report.count("Exception: 1 switch missing, 4 cables missing\n") == 2
+}
+
 test "a pair that has only lost the cables between its leaves is one group" {
   expect report_of(paired_leaves(8, 2).minus("leaf3", "leaf4").minus("leaf3", "leaf4")) == """
     22 cables, 10 switches, 2 tiers, 4 groups
