@@ -162,7 +162,23 @@ test "in any regular hall, a dead leaf adds no group and calls for no more cable
   expect repairs(found) == (if is_lost { 0 } else { had }, 0)
 }
 
-test "that holds with just two whole groups, even if the dead leaf cuts the third apart" {
+test "nor do dead leaves in two groups remove one, or call for other cables" (
+  plan: Blueprint,
+  which: [u8; 2],
+) {
+  // These pods go with their only leaves.
+  if plan.unit is :twig | :fork { return }
+
+  larger = Blueprint { ..plan, count: max(plan.count, 5) }
+  sample = larger.built()
+  leaves = sample.customer_facing.size / larger.count
+  damaged = sample.unplugged("g2-l{which[0] % leaves + 1}").unplugged("g3-l{which[1] % leaves + 1}")
+  found = examine(damaged.hall())
+  expect found.survey.groups.size == larger.count
+  expect repairs(found) == (sample.cables.size - damaged.cables.size, 0)
+}
+
+test "rule 7 holds with just two whole groups, even if the dead leaf cuts the third apart" {
   spines = Layer { uplinks: each(1, 4), has_planes: each(false, true) }
   unit: Unit = each(:pair, :chain, :horseshoe, :zigzag, :double_pod)
   sample = Blueprint { unit, count: 3, spines, cores: spines, summit: none }.built()
