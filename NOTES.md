@@ -43,6 +43,8 @@
 - A switch that has lost all of its downlinks stays in its group. If it's cabled just like the
   cores, that takes a name that's closer to one in the group than to any other. Otherwise it's taken
   for a core, and the group lacks a switch.
+- Two part-groups that dead leaves could each complete stay apart. They're only taken for one that's
+  been cut if their leaves' names run on from each other, and don't have a dead leaf's on both sides.
 - A group whose leaves are all dead is no group. They're counted under "Not compared".
 - A leaf whose only uplink was moved to a shared switch is in no group, and its pod lacks a leaf.
 - Groups are as tall as they can be while the hall still divides into several. They're pods in a

@@ -40,13 +40,14 @@ pub fn add_dead_leaves(hall: Hall, survey: Survey) -> Survey {
 
 // The most common wiring, or the smallest of those that tie.
 fn usual_wiring(hall: Hall, found: [Stack]) -> Wiring? {
-  // If one more copy would account for every leaf, the rest is what a dead leaf left of that copy.
-  all_but_one = found.first_where(stack => {
-    copies = stack.members.size
-    copies >= 2 and (copies + 1) * width(stack.wiring.tiers, 1) == hall.customer_facing.size
+  // If a few more copies would account for every leaf, the rest is what dead leaves left of those.
+  all_but_few = found.first_where(stack => {
+    (copies, leaves) = (stack.members.size, width(stack.wiring.tiers, 1))
+    others = hall.customer_facing.size - copies * leaves
+    0 < others <= min(hall.dead_leaves.size, copies - 1) * leaves and others % leaves == 0
   })
 
-  if all_but_one is some(whole) and not hall.dead_leaves.is_empty() { return whole.wiring }
+  if all_but_few is some(whole) { return whole.wiring }
 
   tallest = try found.min_by(stack => (-stack.members.size, stack.wiring.size()))
 
@@ -144,8 +145,14 @@ fn completed(hall: Hall, survey: Survey, usual: Wiring, at: Int) -> Survey? {
       departures.find(hall, Survey(retiered(survey, piece), survey.groups), usual, whole)
     }
 
-    // Two groups that were built small always look better as one, so it has to be nearly whole.
-    if piece.is_group and not is_few(unexplained(hall, usual, found), usual) { continue }
+    // Two small groups always look better as one, even if they were built so or are what dead
+    // leaves have left of two. So that one has to be nearly whole.
+    if piece.is_group {
+      cuts = unexplained(hall, usual, found)
+      if not is_few(cuts, usual) { continue }
+      if cuts > 0 and may_be_survivors(hall, survey, usual, whole) { continue }
+    }
+
     if found.count() < fewest {
       best = piece
       fewest = found.count()
@@ -163,6 +170,20 @@ fn unexplained(hall: Hall, usual: Wiring, found: Departures) -> Int {
   absent = usual.places().filter(place => found.seats[place] is none and usual.tiers[place] == 1)
   if absent.size > hall.dead_leaves.size { return found.missing.size }
   found.missing.count(link => absent.all(place => link.from != place and link.to != :place(place)))
+}
+
+// Whether there are enough dead leaves to make two groups of these switches. The cables can't tell
+// that from one group and some spare leaves, so it's one if its leaves' names run on from each
+// other, and don't have a dead leaf's on both sides.
+fn may_be_survivors(hall: Hall, survey: Survey, usual: Wiring, switches: [Switch]) -> Bool {
+  leaves = switches.filter(switch => survey.tiers[switch] == 1).sorted()
+  if leaves.size + hall.dead_leaves.size < 2 * width(usual.tiers, 1) { return false }
+
+  positions = leaves.map(leaf => hall.customer_facing.partition_point(other => other < leaf))
+  (first, last) = (positions[0], positions[leaves.size - 1])
+  last - first >= leaves.size or [first - 1, last + 1].all(at => {
+    hall.customer_facing.get(at) is some(leaf) and hall.dead_leaves.has(leaf)
+  })
 }
 
 // A switch that's lost all of its downlinks seems to be above the spines. But if there are more up
