@@ -525,6 +525,18 @@ test "so it is in a ring of groups" (plan: Blueprint, from: u8, to: u16, seed: u
   expect repairs(found) == (0, touched) and found.survey.groups.size == plan.count
 }
 
+test "a pod's only leaf can die without the ring's cables being blamed" {
+  spines = Layer { uplinks: 2, has_planes: false }
+  ring = Blueprint { unit: :twig, count: 6, spines, cores: none, summit: none }.in_a_ring()
+  expect report_of(ring.unplugged("g2-l1")).contains("""
+    5 groups match the pattern, and 1 departs from it.
+    Not compared, being in no group: 1 customer-facing switch.
+
+    Exception: 1 switch missing, 1 cable missing
+      group 2: g2-a1 [g1-l1]
+    """)
+}
+
 test "a stray doesn't fuse two small pods that are neighbors in a ring" {
   planes = Layer { uplinks: 2, has_planes: true }
   ring =
