@@ -510,9 +510,13 @@ test "in any regular hall, one stray cable is the only departure, and moves no s
   }
 }
 
+// These groups are only held together by cables like the ring's, so a ring hides their edges.
+fn is_hidden_by_a_ring(unit: Unit) -> Bool {
+  unit is :pair | :doubled_pair | :triangle | :chain | :double_pod
+}
+
 test "so it is in a ring of groups" (plan: Blueprint, from: u8, to: u16, seed: u8) {
-  // These groups are only held together by cables like the ring's, so a ring hides their edges.
-  if plan.unit is :pair | :doubled_pair | :triangle | :chain | :double_pod { return }
+  if is_hidden_by_a_ring(plan.unit) { return }
 
   sample = plan.in_a_ring()
   names = sample.hall().names
@@ -523,6 +527,33 @@ test "so it is in a ring of groups" (plan: Blueprint, from: u8, to: u16, seed: u
 
   found = examine(sample.plus(own[from % own.size], far).scrambled(seed).hall())
   expect repairs(found) == (0, touched) and found.survey.groups.size == plan.count
+}
+
+test "in a ring too, a dead leaf adds no group, and only its own cables are called missing" (
+  plan: Blueprint,
+  which: u8,
+) {
+  // A single leaf is on the ring itself, so its death touches three groups.
+  if is_hidden_by_a_ring(plan.unit) or plan.unit == :leaf { return }
+
+  sample = plan.in_a_ring()
+  damaged = sample.unplugged(sample.customer_facing[which % sample.customer_facing.size])
+  found = examine(damaged.hall())
+
+  // What's left of one of three twigs is cabled to both of the others, as a spine is.
+  if plan.unit == :twig and plan.count == 3 {
+    expect found.survey.groups.size == 2 and repairs(found) == (0, 0)
+    return
+  }
+
+  expect found.survey.groups.size == plan.count
+  expect repairs(found) == (sample.cables.size - damaged.cables.size, 0)
+}
+
+test "a dead leaf is only counted once where most leaves are cabled to other leaves" {
+  cables: List<(Text, Text)> = [("s4", "s0"), ("s0", "s5"), ("s2", "s7"), ("s3", "s1")]
+  sample = Sample { cables, customer_facing: ["s0", "s1", "s2", "s3", "s4", "s5", "s6"] }
+  expect examine(sample.hall()).survey.groups.size == 7
 }
 
 test "a pod's only leaf can die without the ring's cables being blamed" {
