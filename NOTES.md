@@ -45,7 +45,8 @@
   for a core, and the group lacks a switch.
 - Two part-groups that dead leaves could each complete stay apart. They're only taken for one that's
   been cut if their leaves' names run on from each other, and don't have a dead leaf's on both sides.
-- A group whose leaves are all dead is no group. They're counted under "Not compared".
+- A group whose leaves are all dead is no group. They're counted under "Not compared". In a ring,
+  the rest of it stays a group, unless it's a switch with a cable to every other group.
 - A leaf whose only uplink was moved to a shared switch is in no group, and its pod lacks a leaf.
 - Groups are as tall as they can be while the hall still divides into several. They're pods in a
   three-tier hall, and leaves or cabled pairs of leaves in a two-tier one. They aren't nested.

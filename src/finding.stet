@@ -56,12 +56,26 @@ pub fn examine(hall: Hall) -> Finding {
   claim has_true_repairs(result.verdict, hall, result.survey)
   claim goes_by_majority(result.verdict, result.survey)
 
-  finding = see_through_shortcuts(hall, describe(hall, divide(hall)))
+  finding = see_through_shortcuts(hall, with_ring_closed(hall, divide(hall)))
   if not audit.reproduces(finding, hall.cables) {
     panic("the finding doesn't match the cable list")
   }
 
   finding
+}
+
+// Describes the hall. A group with no live leaf gets its place in a ring, if fewer cables depart.
+fn with_ring_closed(hall: Hall, divided: Survey) -> Finding {
+  claim is_sound(result, hall)
+
+  finding = describe(hall, divided)
+  if hall.dead_leaves.is_empty() or finding.between_groups.is_empty() { return finding }
+
+  other = describe(hall, regroup.with_remains(hall, divided) else return finding)
+  :pattern(copies, _) = other.verdict else return finding
+  count = other.departure_count() else panic("there's a pattern")
+  is_better = finding.departure_count().map(before => count < before) else true
+  if is_better and regroup.ring_ends(copies.wiring) > 0 { other } else { finding }
 }
 
 // Divides the hall again without the cables that seem to have pulled switches down, a tier at a

@@ -38,6 +38,24 @@ pub fn add_dead_leaves(hall: Hall, survey: Survey) -> Survey {
   Survey(survey.tiers, (survey.groups + dead).sorted())
 }
 
+// What's left of a group whose leaves are all dead is in no group. But in a ring, that would make
+// its neighbors' cables to it look wrong. This makes a group of the upper switches that are cabled
+// to one or two groups and not to all, if there are any.
+pub fn with_remains(hall: Hall, survey: Survey) -> Survey? {
+  var remains = List<Switch>(), tiers = copy survey.tiers
+  for switch, far_ends in hall.far_ends {
+    if survey.group_of.has(switch) or survey.tiers[switch] == 1 { continue }
+    grouped = far_ends.filter(far => survey.group_of.has(far))
+    neighbors = Set.of(grouped.map(far => survey.group_of[far])).size
+    if 1 <= neighbors <= 2 and neighbors < survey.groups.size and survey.tiers[grouped[0]] > 1 {
+      remains.push(switch)
+      tiers[switch] = survey.tiers[grouped[0]]
+    }
+  }
+
+  if remains.is_empty() { none } else { Survey(tiers, (survey.groups + [remains]).sorted()) }
+}
+
 // The most common wiring, or the smallest of those that tie.
 fn usual_wiring(hall: Hall, found: [Stack]) -> Wiring? {
   // If a few more copies would account for every leaf, the rest is what dead leaves left of those.
@@ -49,7 +67,15 @@ fn usual_wiring(hall: Hall, found: [Stack]) -> Wiring? {
 
   if all_but_few is some(whole) { return whole.wiring }
 
-  tallest = try found.min_by(stack => (-stack.members.size, stack.wiring.size()))
+  // In a ring, a switch that has dropped out of its group changes its neighbors' wiring too.
+  is_ring = found.all(stack => ring_ends(stack.wiring) > 0)
+  tallest = try found.min_by(stack => {
+    (-stack.members.size, if is_ring { -ring_ends(stack.wiring) } else { 0 }, stack.wiring.size())
+  })
+
+  // Then the leaves may call for just the groups that there are, though two of them look odd.
+  leaves = found.sum(stack => stack.members.size) * width(tallest.wiring.tiers, 1)
+  if is_ring and leaves == hall.customer_facing.size { return tallest.wiring }
 
   // Two that are alike may each be a pair that the same mistake has fused.
   half = found.first_where(stack => 2 * stack.wiring.size() == tallest.wiring.size())
@@ -59,6 +85,9 @@ fn usual_wiring(hall: Hall, found: [Stack]) -> Wiring? {
 
   tallest.wiring
 }
+
+// How many of the wiring's cables lead to other groups.
+pub fn ring_ends(wiring: Wiring) -> Int { wiring.links.count(link => link.to == :other_group) }
 
 fn is_fused(double: Stack, single: Stack) -> Bool {
   double.wiring.links.size >= 2 * single.wiring.links.size
