@@ -568,6 +568,17 @@ test "a pod's only leaf can die without the ring's cables being blamed" {
     """)
 }
 
+test "a stray doesn't draw a pair of leaves into another pod of a ring" {
+  var ring = Sample {}
+  for pod in 1..=6 {
+    add_pod(edit ring, "p{pod}", 4, "")
+    ring = ring.plus("p{pod}-leaf1", "p{pod}-leaf2").plus("p{pod}-leaf3", "p{pod}-leaf4")
+    ring = ring.plus("p{pod}-agg1", "p{pod % 6 + 1}-agg2")
+  }
+
+  expect repairs(examine(ring.plus("p1-leaf1", "p4-leaf1").hall())) == (0, 2)
+}
+
 test "a stray doesn't fuse two small pods that are neighbors in a ring" {
   planes = Layer { uplinks: 2, has_planes: true }
   ring =
