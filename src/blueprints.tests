@@ -16,6 +16,7 @@ pub table Unit | inside: Str                           | tops: Str {
   tiny_pod     | "l1-a1 l1-a2 l2-a1 l2-a2"             | "a1 a2"
   pod          | "l1-a1 l1-a2 l2-a1 l2-a2 l3-a1 l3-a2" | "a1 a2"
   peered_pod   | "l1-a1 l1-a2 l2-a1 l2-a2 l3-a1 l3-a2 a1-a2" | "a1 a2"
+  paired_pod   | "l1-a1 l1-a2 l2-a1 l2-a2 l3-a1 l3-a2 l4-a1 l4-a2 l1-l2 l3-l4" | "a1 a2"
   double_pod   | "l1-a1 l1-a2 l2-a1 l2-a2 l3-a3 l3-a4 l4-a3 l4-a4 a1-a3 a2-a4" | "a1 a2 a3 a4"
   superpod     | "l1-a1 l1-a2 l2-a1 l2-a2 l3-a3 l3-a4 l4-a3 l4-a4 a1-m1 a3-m1 a2-m2 a4-m2" | "m1 m2"
 }
