@@ -114,7 +114,7 @@ fn split(hall: Hall, survey: Survey, usual: Wiring, group: Group) -> List<Group>
 
   // One cable between two pods is a stray however small they are. Between leaves it may be a pair.
   // In a ring, neighbors have one more by design.
-  planned = if usual.links.any(link => link.to == :other_group) { 1 } else { 0 }
+  planned = min(ring_ends(usual), 1)
   cuts = cut_ends.ceil_div(2 * (copies - 1)) - planned
   are_strays = is_few(cuts, usual) or (cuts == 1 and usual.tiers.has(2))
   if have_every_tier and are_strays { parts } else { [group] }
@@ -305,16 +305,24 @@ fn retiered(survey: Survey, piece: Piece) -> List<Int> {
 }
 
 // Sorts the groups into sets that may have traded switches: those with cables between them, and
-// those whose size is odd. Most groups are alone in theirs.
+// those whose size is odd. Most groups are alone in theirs. All the groups of a ring have
+// cables between them, so there it's just those with too many or too few leaves.
 fn tangles(hall: Hall, survey: Survey, usual: Wiring) -> List<List<Group>> {
   var joined = graph.UnionFind.new()
-  for cable in hall.cables {
-    (some(a), some(b)) =
-      (survey.group_of.get(cable.low), survey.group_of.get(cable.high)) else continue
-    _ = joined.union(a, b)
+  is_ring = ring_ends(usual) > 0
+  if not is_ring {
+    for cable in hall.cables {
+      (some(a), some(b)) =
+        (survey.group_of.get(cable.low), survey.group_of.get(cable.high)) else continue
+      _ = joined.union(a, b)
+    }
   }
 
-  odd = survey.groups.filter(group => group.size != usual.size())
+  odd = survey.groups.filter(group => {
+    if not is_ring { return group.size != usual.size() }
+    group.count(switch => survey.tiers[switch] == 1) != width(usual.tiers, 1)
+  })
+
   for group in odd {
     _ = joined.union(survey.group_of[odd[0][0]], survey.group_of[group[0]])
   }
@@ -325,7 +333,7 @@ fn tangles(hall: Hall, survey: Survey, usual: Wiring) -> List<List<Group>> {
 // A switch may have followed a stray cable into the wrong group. So this seats all of a tangle's
 // switches afresh, and keeps that if fewer cables depart.
 fn untangle(hall: Hall, survey: Survey, usual: Wiring, tangle: [Group]) -> List<Group> {
-  if tangle.size == 1 or usual.links.any(link => link.to == :other_group) { return tangle }
+  if tangle.size == 1 { return tangle }
 
   parts = reseated(hall, survey, usual, tangle.flat_map(group => group), tangle.size)
   is_better = parts.size == tangle.size
