@@ -460,6 +460,24 @@ test "a switch that has lost all of its downlinks isn't called absent, though th
   expect report_of(alike).contains("Exception: 3 cables missing\n  group 2: g2-a1 g2-a2 ")
 }
 
+test "a pod that's cut off from its superpod isn't called absent" {
+  var sample = Sample {}
+  for unit in 1..=3 {
+    sample = sample.plus("u{unit}-top", "spine")
+    for pod in 1..=3 {
+      sample = sample.plus("u{unit}-p{pod}-agg", "u{unit}-top")
+      for leaf in 1..=4 {
+        sample = sample.plus("u{unit}-p{pod}-leaf{leaf}", "u{unit}-p{pod}-agg")
+        sample.customer_facing.push("u{unit}-p{pod}-leaf{leaf}")
+      }
+    }
+  }
+
+  report = report_of(sample.minus("u2-p3-agg", "u2-top"))
+  expect report.contains("Exception: 1 cable missing\n")
+  expect report.contains("  missing u2-p3-agg -- u2-top\n")
+}
+
 test "a leaf whose only uplink was moved to a core doesn't make a pod of the two" {
   report = report_of(with_cores(:tree).minus("g2-l3", "g2-a1").plus("g2-l3", "t1"))
   expect report.contains("4 tiers, 4 groups\n") and report.contains("  tier 4: t1 t2\n")
