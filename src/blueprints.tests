@@ -19,6 +19,8 @@ pub table Unit | inside: Str                           | tops: Str {
   paired_pod   | "l1-a1 l1-a2 l2-a1 l2-a2 l3-a1 l3-a2 l4-a1 l4-a2 l1-l2 l3-l4" | "a1 a2"
   double_pod   | "l1-a1 l1-a2 l2-a1 l2-a2 l3-a3 l3-a4 l4-a3 l4-a4 a1-a3 a2-a4" | "a1 a2 a3 a4"
   superpod     | "l1-a1 l1-a2 l2-a1 l2-a2 l3-a3 l3-a4 l4-a3 l4-a4 a1-m1 a3-m1 a2-m2 a4-m2" | "m1 m2"
+  daisy_pod    | "l1-a1 l1-a2 l2-a1 l2-a2 l2-l3 l3-l4" | "a1 a2"
+  tall_tree    | "l1-a1 l2-a1 l3-a2 l4-a2 a1-m1 a2-m1" | "m1"
 }
 
 type GroupCount = Int where 3 <= it <= 6

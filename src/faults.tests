@@ -24,12 +24,17 @@ fn repaired(sample: Sample, told: Reading) -> Sample {
   mended
 }
 
-// A leaf's empty place is filled by one that's in no group, and any other by a new switch.
+// Each leaf's empty place is filled by one that's in no group, and any other by a new switch.
 fn switch_at(sample: Sample, told: Reading, end: End) -> Text {
   if not reading.is_absent(end) { return reading.read_name(end) }
-  if not sample.customer_facing.has(reading.read_name(end[1..end.size - 1])) { return "new" }
-  sample.customer_facing.first_where(leaf => not told.grouped.has(reading.switch_end(leaf)))
-    else panic("a leaf is called absent, but all are in groups")
+  absent_leaves = told.exceptions.flat_map(group => group.places).filter(place => {
+    reading.is_absent(place)
+      and sample.customer_facing.has(reading.read_name(place[1..place.size - 1]))
+  })
+
+  at = absent_leaves.find_where(place => place == end) else return "new"
+  ungrouped = sample.customer_facing.filter(leaf => not told.grouped.has(reading.switch_end(leaf)))
+  ungrouped.get(at) else panic("a leaf is called absent, but all are in groups")
 }
 
 fn expect_repairs(plan: Blueprint, damaged: Sample, missing: Int, extra: Int) {
@@ -156,7 +161,8 @@ test "in any regular hall, a dead switch above the leaves calls for just the cab
   }
 
   if not is_own(dead) { return expect_repairs(plan, damaged, 0, 0) }
-  if plan.unit is :twig | :tree { return expect_group_lost(plan, damaged) }
+  is_only_top = plan.unit.tops == dead[3..]
+  if is_only_top { return expect_group_lost(plan, damaged) }
 
   // That core is cabled just as the dead switch would be if it had only lost its downlinks.
   if is_like_the_lone_core(sample, dead) {
@@ -221,7 +227,11 @@ test "in any regular hall, a moved end is one cable missing and one extra" (
 
     // In these two cases the list is true, but the search doesn't always find the shortest.
     if not holds_together(sample, unplugged) { continue }
-    if plan.unit == :superpod and (skips_a_tier(kept, far) or skips_a_tier(far, kept)) { continue }
+    if plan.unit is :superpod | :tall_tree
+        and (skips_a_tier(kept, far) or skips_a_tier(far, kept)) {
+      continue
+    }
+
     expect_repairs(plan, moved, 1, touched)
   }
 }
