@@ -17,7 +17,7 @@ pub fn find(hall: Hall, tiers: [Int]) -> List<Group> {
   for top in 1..=(tiers.max() else 0) {
     if top > 1 { blocks = add_tier(hall, blocks, by_tier[top]) }
 
-    blocks = join_by_design(hall, tiers, top, blocks)
+    blocks = join_daisy_chains(hall, tiers, top, join_by_design(hall, tiers, top, blocks))
     complete = blocks.filter(group => group.any(switch => tiers[switch] == top))
     if top == 1 or falls_apart(hall, tiers, top, complete) { found = complete }
   }
@@ -125,6 +125,38 @@ pub fn name_likeness(hall: Hall, switch: Switch, group: Group) -> Int {
   }
 
   longest
+}
+
+// Leaves that hang on other leaves have no uplinks to take them into a block of the top tier. If
+// most of those blocks have such a chain, each chain joins one that it has the most cables to.
+fn join_daisy_chains(hall: Hall, tiers: [Int], top: Int, blocks: [Group]) -> List<Group> {
+  var complete = blocks.filter(block => block.any(switch => tiers[switch] == top))
+  block_of = index(complete)
+  lower = blocks.filter(block => not block_of.has(block[0]))
+  var left = List<Group>(), hosts = Set<Int>()
+  for chain in connected_pieces(hall, lower.flat_map(block => block)) {
+    if most_cabled(hall, chain, block_of) is [host, ..] {
+      complete[host].extend(chain)
+      hosts.add(host)
+    } else {
+      left.push(chain)
+    }
+  }
+
+  if 2 * hosts.size > complete.size { complete + left } else { blocks }
+}
+
+// Divides the switches into the pieces that the cables among them hold together.
+pub fn connected_pieces(hall: Hall, switches: [Switch]) -> List<List<Switch>> {
+  among = Set.of(switches)
+  var joined = graph.UnionFind.new()
+  for switch in switches {
+    for far in hall.far_ends[switch] {
+      if among.has(far) { _ = joined.union(switch, far) }
+    }
+  }
+
+  switches.group_by(switch => joined.find(switch)).values()
 }
 
 // Cables between blocks are strays, unless they join most of the hall into pieces of one size, as

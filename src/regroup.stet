@@ -161,9 +161,10 @@ fn completed(hall: Hall, survey: Survey, usual: Wiring, at: Int) -> Survey? {
     Piece { switches: other, tiers: other.map(switch => survey.tiers[switch]), is_group: true }
   })
 
+  pieces = fragments + loose_pieces(hall, survey, usual, group) + stranded(hall, survey, usual)
   own_tiers = group.map(switch => survey.tiers[switch])
   var best: Piece? = none, fewest = departures.find(hall, survey, usual, group).count()
-  for piece in fragments + loose_pieces(hall, survey, usual, group) {
+  for piece in pieces {
     tiers = own_tiers[..] + piece.tiers
     if not piece.tiers.all(tier => width(tiers, tier) <= width(usual.tiers, tier)) { continue }
 
@@ -238,6 +239,19 @@ fn loose_pieces(hall: Hall, survey: Survey, usual: Wiring, group: Group) -> List
   }
 
   found
+}
+
+// What a fault has cut off from a group, if that's a leaf and more. Taken one at a time, none of
+// those switches would be an improvement, since its cables to the others would count as extra.
+fn stranded(hall: Hall, survey: Survey, usual: Wiring) -> List<Piece> {
+  groups.connected_pieces(hall, loose_switches(hall, survey, usual)).filter_map(switches => {
+    tiers = switches.map(switch => survey.tiers[switch])
+    if switches.size > 1 and tiers.has(1) {
+      Piece { switches, tiers, is_group: false }
+    } else {
+      none
+    }
+  })
 }
 
 // How many leaves the groups are short of, or else how many other switches.
