@@ -138,6 +138,11 @@ test "if it's cut in half, the halves are the groups, and the cable is missing f
     == ["g2-l1", "g2-l2"].map(leaf => (reading.switch_end(leaf), copy reading.another_group))
 }
 
+test "if the halves are on separate spines, it's still one of three" {
+  pairs = three_of(:pair, true)
+  expect_repairs(pairs, pairs.built().minus("g2-l1", "g2-l2"), 1, 0)
+}
+
 // Whether the hall has one switch above its spines, and that's cabled to just this one's spines.
 fn is_like_the_lone_core(sample: Sample, name: Str) -> Bool {
   to_cores = sample.cables.filter(((lower, _)) => not is_own(lower))
