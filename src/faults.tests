@@ -63,9 +63,30 @@ fn cables_to_damage(sample: Sample) -> List<(Text, Text)> {
   sample.cables.filter(((lower, _)) => lower.starts_with("g2-") or not is_own(lower))
 }
 
-// Three groups with one of them cut in half are also six groups with two strays.
+// Three groups with one of them cut into equal halves are also six groups with two strays.
 fn is_halved(plan: Blueprint, a: Str, b: Str) -> Bool {
-  plan.count == 3 and plan.unit is :pair | :horseshoe and is_leaf(a) and is_leaf(b)
+  has_equal_halves = plan.unit is :pair | :horseshoe and not plan.spines.has_planes
+  plan.count == 3 and has_equal_halves and is_leaf(a) and is_leaf(b)
+}
+
+test "in any three groups, an unplugged cable is called missing at its own ends" (
+  spines: Layer,
+  cores: Layer?,
+) {
+  sample = Blueprint { unit: each(Unit.all), count: 3, spines, cores, summit: none }.built()
+  for (a, b) in sample.cables.filter(
+    ((lower, upper)) => lower.starts_with("g2-") and is_own(upper)
+  ) {
+    // A dead leaf is in no group, so it goes by the pattern's name for it.
+    damaged = sample.minus(a, b)
+    if not damaged.hall().dead_leaves.is_empty() { continue }
+
+    told = reading.read_report(report_of(damaged))
+    ends = told.exceptions.flat_map(group => group.missing).flat_map(((near, far)) => [near, far])
+    expect ends.filter(end => end != reading.another_group).sorted()
+      == [a, b].map(name => reading.switch_end(name)).sorted()
+    expect told.exceptions.all(group => group.extra.is_empty())
+  }
 }
 
 // Whether it's the last cable that the upper switch has to a leaf.
