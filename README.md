@@ -84,6 +84,6 @@ One fault can be enough in these cases:
 - A switch dies under a lone core that has the same spines. The core is taken for it.
 - A moved cable was all that held its group together or to the spines, or it now skips a tier from a
   leaf in groups that are three tiers tall.
-- One of just three groups is cut in half. The fault can then go unreported, if the halves use
-  separate spines.
+- One of just three groups is cut into equal halves, which are then taken for the groups. In a ring
+  whose halves use separate spines, the fault can go unreported.
 - The groups form a ring, and are only held together by cables like the ring's, as leaf pairs are.

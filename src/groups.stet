@@ -175,7 +175,7 @@ fn join_by_design(hall: Hall, tiers: [Int], top: Int, blocks: [Group]) -> List<G
 
   // Two strays could make two pieces of one size by chance. So two only count if they're all, or if
   // the rest is what dead leaves have left of others, or is a third one that a fault has cut apart.
-  // Six equal blocks are left alone, since two strays among those look just the same.
+  // Six blocks that are alike are left alone, since two strays among those look just the same.
   switch_count = blocks.sum(block => block.size)
   live_leaves = hall.customer_facing.size - hall.dead_leaves.size
   is_by_design = joined.group_by(piece => piece.size).any((size, alike) => {
@@ -183,10 +183,22 @@ fn join_by_design(hall: Hall, tiers: [Int], top: Int, blocks: [Group]) -> List<G
     leaves = alike[0].count(switch => tiers[switch] == 1)
     is_remains =
       rest <= hall.dead_leaves.size * (size - 1) and 3 * leaves <= hall.customer_facing.size
-    is_third = 3 * leaves == live_leaves and blocks.any(block => 2 * block.size != size)
+    is_third = 3 * leaves == live_leaves
+      and (blocks.any(block => 2 * block.size != size) or join_two_planes(hall, tiers, top, pieces))
     size * alike.size > rest
       and (alike.size > 2 or (alike.size == 2 and (rest == 0 or is_remains or is_third)))
   })
 
   if is_by_design { pieces.map(piece => piece.flat_map(block => block)) } else { blocks }
+}
+
+// Whether the blocks are on two sets of higher switches, and each piece of several is on both.
+fn join_two_planes(hall: Hall, tiers: [Int], top: Int, pieces: [List<Group>]) -> Bool {
+  planes = pieces.map(piece => piece.map(block => {
+    Set.of(block.flat_map(switch => hall.far_ends[switch].filter(far => tiers[far] > top)))
+      .keys()
+      .sorted()
+  }))
+
+  Set.of(planes.flat_map(own => own)).size == 2 and planes.all(own => Set.of(own).size == own.size)
 }

@@ -90,8 +90,13 @@ fn usual_wiring(hall: Hall, found: [Stack]) -> Wiring? {
 pub fn ring_ends(wiring: Wiring) -> Int { wiring.links.count(link => link.to == :other_group) }
 
 fn is_fused(double: Stack, single: Stack) -> Bool {
-  double.wiring.links.size >= 2 * single.wiring.links.size
+  shared_switches(double.wiring) == shared_switches(single.wiring)
+    and double.wiring.links.size >= 2 * single.wiring.links.size
     and is_few(double.wiring.links.size - 2 * single.wiring.links.size, single.wiring)
+}
+
+fn shared_switches(wiring: Wiring) -> Set<Switch> {
+  Set.of(wiring.links.filter_map(link => if link.to is :shared(far) { far } else { none }))
 }
 
 // Whether this many cables could be faults in one group, and not a sign of another design.
@@ -302,11 +307,11 @@ fn hangs_on_one_leaf(wiring: Wiring) -> Bool {
 
 // The switches with cables that are in no group, and that the usual wiring doesn't lead to.
 pub fn loose_switches(hall: Hall, survey: Survey, usual: Wiring) -> List<Switch> {
-  used = Set.of(usual.links.map(link => link.to))
+  used = shared_switches(usual)
   List.filled_by(hall.names.size, switch => switch).filter(switch => {
     not hall.far_ends[switch].is_empty()
       and not survey.group_of.has(switch)
-      and not used.has(:shared(switch))
+      and not used.has(switch)
   })
 }
 
