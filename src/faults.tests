@@ -199,6 +199,14 @@ test "in any regular hall, a dead switch above the leaves calls for just the cab
   expect_repairs(plan, damaged, sample.cables.size - damaged.cables.size, 0)
 }
 
+test "two cores aren't taken for the dead switches of two pods" {
+  layer = Layer { uplinks: 2, has_planes: false }
+  plan = Blueprint { unit: :pod, count: 6, spines: layer, cores: layer, summit: none }
+  told = reading.read_report(report_of(plan.built().unplugged("g2-a1").unplugged("g5-a2")))
+  expect told.exceptions.map(group => group.places.count(end => reading.is_absent(end))) == [1, 1]
+  expect told.exceptions.map(group => group.missing.size) == [5, 5]
+}
+
 test "a core isn't taken for a dead switch if it has a tier above it" {
   (three, one) = (Layer { uplinks: 3, has_planes: false }, Layer { uplinks: 1, has_planes: false })
   plan = Blueprint { unit: :pod, count: 4, spines: three, cores: one, summit: one }
