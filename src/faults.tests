@@ -164,14 +164,6 @@ test "if the halves are on separate spines, it's still one of three" {
   expect_repairs(pairs, pairs.built().minus("g2-l1", "g2-l2"), 1, 0)
 }
 
-// Whether the hall has one switch above its spines, and that's cabled to just this one's spines.
-fn is_like_the_lone_core(sample: Sample, name: Str) -> Bool {
-  to_cores = sample.cables.filter(((lower, _)) => not is_own(lower))
-  spines = sample.cables.filter(((lower, upper)) => lower == name and not is_own(upper))
-  Set.of(to_cores.map(((_, core)) => copy core)).size == 1
-    and to_cores.map(((spine, _)) => copy spine) == spines.map(((_, spine)) => copy spine)
-}
-
 test "in any regular hall, a dead switch above the leaves calls for just the cables that it had" (
   plan: Blueprint,
   which: u16,
@@ -190,13 +182,22 @@ test "in any regular hall, a dead switch above the leaves calls for just the cab
   is_only_top = plan.unit.tops == dead[3..]
   if is_only_top { return expect_group_lost(plan, damaged) }
 
-  // That core is cabled just as the dead switch would be if it had only lost its downlinks.
-  if is_like_the_lone_core(sample, dead) {
-    below = sample.cables.count(((a, b)) => (a == dead or b == dead) and is_own(b))
-    return expect_repairs(plan, damaged, below, 0)
+  expect_repairs(plan, damaged, sample.cables.size - damaged.cables.size, 0)
+}
+
+test "whichever switches of the groups die, no shared one is put in a group" (
+  plan: Blueprint,
+  which: List<u8>,
+) {
+  var damaged = plan.built()
+  own = damaged.hall().names.filter(name => is_own(name) and not is_leaf(name))
+
+  // Most groups are left untouched.
+  for at in which.first_items(if own.is_empty() { 0 } else { (plan.count - 1) / 2 }) {
+    damaged = damaged.unplugged(own[at % own.size])
   }
 
-  expect_repairs(plan, damaged, sample.cables.size - damaged.cables.size, 0)
+  expect reading.read_report(report_of(damaged)).grouped.all(end => is_own(end))
 }
 
 test "two cores aren't taken for the dead switches of two pods" {
