@@ -42,7 +42,8 @@
   of a switch in that tier. Otherwise it's an extra switch.
 - A switch that has lost all of its downlinks stays in its group. If it's cabled just like the
   cores, that takes a name that's closer to one in the group than to any other. Otherwise it's taken
-  for a core, and the group lacks a switch.
+  for a core, and the group lacks a switch. So it is if the groups name that tier's switches alike but
+  for their numbers, and its name is of another form.
 - Two part-groups that dead leaves could each complete stay apart. They're only taken for one that's
   been cut if their leaves' names run on from each other, and don't have a dead leaf's on both sides.
 - A group whose leaves are all dead is no group. They're counted under "Not compared". In a ring,

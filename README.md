@@ -81,7 +81,8 @@ One fault can be enough in these cases:
   an extra switch in the group, so it can be listed as one, with all of its cables extra.
 - A stray leaves two switches cabled alike, or a switch loses all of its downlinks and is left
   cabled like a core. Then only their names can tell them apart.
-- A switch dies under a lone core that has the same spines. The core is taken for it.
+- Switches die under no more cores than that, on the same spines. The cores are taken for them, unless
+  the names show otherwise, as core1 beside p1-agg1 and p2-agg1 does.
 - A moved cable was all that held its group together or to the spines, or it now skips a tier from a
   leaf in groups that are three tiers tall.
 - One of just three groups is cut into equal halves, which are then taken for the groups. In a ring

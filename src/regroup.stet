@@ -227,6 +227,7 @@ fn may_be_survivors(hall: Hall, survey: Survey, usual: Wiring, switches: [Switch
 fn loose_pieces(hall: Hall, survey: Survey, usual: Wiring, group: Group) -> List<Piece> {
   may_have_orphan = not hall.dead_leaves.is_empty() and hangs_on_one_leaf(usual)
   rows = loose_switches(hall, survey, usual).group_by(switch => survey.tiers[switch])
+  forms = name_forms(hall, survey, usual)
   var found = List<Piece>()
   for row, loose in rows {
     // One that carries a whole tier is a core, even if it's the only one.
@@ -235,7 +236,15 @@ fn loose_pieces(hall: Hall, survey: Survey, usual: Wiring, group: Group) -> List
 
     is_real_tier = loose.size > empty_places(survey, usual, row == 1) and not may_have_orphan
     for switch in if is_real_tier { standing_out(hall, usual, loose, group) } else { loose } {
+      // Cores are cabled just like switches that have lost their downlinks, but aren't named so.
+      is_cut_off = row > 1 and not hall.far_ends[switch].any(far => group.has(far))
       for tier in Set.of(usual.tiers) {
+        if is_cut_off
+            and forms.get(tier) is some(usual_forms)
+            and not usual_forms.has(name_form(hall, switch)) {
+          continue
+        }
+
         if (tier == 1) == (survey.tiers[switch] == 1) {
           found.push(Piece { switches: [switch], tiers: [tier], is_group: false })
         }
@@ -257,6 +266,24 @@ fn stranded(hall: Hall, survey: Survey, usual: Wiring) -> List<Piece> {
       none
     }
   })
+}
+
+// A name without its digits.
+type NameForm = List<u8>
+
+fn name_form(hall: Hall, switch: Switch) -> NameForm {
+  hall.names[switch].bytes.filter(byte => not byte.is_digit())
+}
+
+// The forms of the groups' names in each tier, if that has no more of them than one group needs.
+fn name_forms(hall: Hall, survey: Survey, usual: Wiring) -> Map<Int, Set<NameForm>> {
+  var forms = Map<Int, Set<NameForm>>()
+  for switch, _ in survey.group_of {
+    forms.get_or_insert(survey.tiers[switch], Set()).add(name_form(hall, switch))
+  }
+
+  forms.retain((tier, own) => own.size <= width(usual.tiers, tier))
+  forms
 }
 
 // How many leaves the groups are short of, or else how many other switches.
