@@ -32,3 +32,7 @@ test "rows in any order, each either way round, make the same hall" (
   rng.shuffle(edit customers)
   expect Hall(read_cables(as_csv(mixed)), customers) == Hall(cables, names)
 }
+
+test "ignored columns may have the same name" {
+  expect read_cables("from,port,to,port\na,1,b,2\n") == [("a", "b")]
+}
