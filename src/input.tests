@@ -36,3 +36,27 @@ test "rows in any order, each either way round, make the same hall" (
 test "ignored columns may have the same name" {
   expect read_cables("from,port,to,port\na,1,b,2\n") == [("a", "b")]
 }
+
+const other_columns: List<Text> = ["port", "Port", " port ", "", "from port", "note"]
+
+test "other columns change nothing, whatever they're called and wherever they are" (
+  pairs: List<(u8, u8)>,
+  columns: List<(u8, u8)>,
+) {
+  var rows: List<List<Text>> = [["from", "to"]]
+  for (a, b) in named_by(pairs) { rows.push([a, b]) }
+  for (where_at, which) in columns {
+    for at, edit row in rows {
+      choices = if at == 0 { other_columns } else { names }
+      row.insert(where_at % (row.size + 1), choices[(which + at) % choices.size])
+    }
+  }
+
+  text = rows.map(row => row.map(value => cell(value)).join(",")).join("\n")
+  expect read_cables(text) == named_by(pairs)
+}
+
+test "a header that has from or to twice is refused, and so is a row of another length" {
+  text = each("from,to,From\na,b,c", "to,from, to\na,b,c", "from,to\na,b,c", "from,to,x\na,b")
+  expect read_cables(text) fails Invalid { .. }
+}
