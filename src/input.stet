@@ -11,17 +11,36 @@ pub fn read_cables(text: Str) -> List<(Text, Text)> {
 }
 
 fn read_rows(text: Str) -> List<(Text, Text)> {
-  var reader = csv.named_reader(text, ',')
-  reader.rename_columns(name => name.trim().lower_ascii())
-  (some(from), some(to)) = (reader.names.find("from"), reader.names.find("to"))
-    else fail Invalid { message: "the first row must name the columns \"from\" and \"to\"" }
+  // A named reader would refuse two ignored columns that have the same name.
+  var reader = csv.reader(text, ',')
+  header: List<Text> = if reader.next() {
+    reader.row.map(name => name.trim().lower_ascii())
+  } else {
+    []
+  }
+
+  (from, to) = (find_column(header, "from"), find_column(header, "to"))
 
   var cables = List<(Text, Text)>()
   while reader.next() {
+    if reader.row.size != header.size {
+      fail csv.ParseError { line: reader.line, kind: :wrong_cell_count }
+    }
+
     cables.push((read_name(reader.row[from], reader.line), read_name(reader.row[to], reader.line)))
   }
 
   cables
+}
+
+fn find_column(header: [Text], name: Str) -> Int {
+  at = header.find_where(column => column == name)
+    else fail Invalid { message: "the first row must name the columns \"from\" and \"to\"" }
+  if header.count(column => column == name) > 1 {
+    fail Invalid { message: "two columns are named \"{name}\"" }
+  }
+
+  at
 }
 
 // Reads a name from each line that isn't blank.
