@@ -60,3 +60,8 @@ test "a header that has from or to twice is refused, and so is a row of another 
   text = each("from,to,From\na,b,c", "to,from, to\na,b,c", "from,to\na,b,c", "from,to,x\na,b")
   expect read_cables(text) fails Invalid { .. }
 }
+
+test "a name is the same with an invisible character, or with its accent written apart" {
+  expect read_cables("from,to\nspine1\u{200b},e\u{301}1\n") == [("spine1", "é1")]
+  expect read_customer_facing("\u{feff}a\n\u{feff}b\n\u{feff}\n") == ["a", "b"]
+}
