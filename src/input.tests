@@ -1,4 +1,5 @@
 import random
+import unicode
 import ./hall { Hall }
 import ./samples { odd_names }
 
@@ -64,4 +65,36 @@ test "a header that has from or to twice is refused, and so is a row of another 
 test "a name is the same with an invisible character, or with its accent written apart" {
   expect read_cables("from,to\nspine1\u{200b},e\u{301}1\n") == [("spine1", "é1")]
   expect read_customer_facing("\u{feff}a\n\u{feff}b\n\u{feff}\n") == ["a", "b"]
+}
+
+// Characters that take up no room, and that editors and web pages leave in text.
+const unseen: List<Text> = [
+  "\u{ad}",
+  "\u{200b}",
+  "\u{200c}",
+  "\u{200d}",
+  "\u{2060}",
+  "\u{fe0f}",
+  "\u{feff}",
+]
+
+test "no two spellings that only differ invisibly make two switches, in either file" (
+  which: u8,
+  is_decomposed: Bool,
+  insertions: List<(u8, u8)>,
+) {
+  name = names[which % names.size]
+  spelled: Text = if is_decomposed { unicode.nfd(name) } else { name }
+  var parts = spelled.char_list().map(char => Text("{char}"))
+  for (at, kind) in insertions {
+    parts.insert(at % (parts.size + 1), unseen[kind % unseen.size])
+  }
+
+  written = parts.join("")
+  expect read_cables(as_csv([(written, written)])) == [(name, name)]
+  expect read_customer_facing(written) == [name]
+}
+
+test "a name with nothing visible, or with a mark that turns the line around, is refused" {
+  expect read_cables(as_csv([("a", each("\u{200b}", "b\u{202e}"))])) fails Invalid { .. }
 }
