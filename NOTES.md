@@ -52,7 +52,8 @@
 - Groups are as tall as they can be while the hall still divides into several. They're pods in a
   three-tier hall, and leaves or cabled pairs of leaves in a two-tier one. They aren't nested.
 - Names never decide whether two groups match. They set the order, with leaf2 before leaf10, and
-  break ties that the cables can't. They're case-sensitive, and spaces around them are dropped.
+  break ties that the cables can't. They're case-sensitive. Spaces around them and invisible
+  characters in them are dropped, and an accented letter is the same however it's encoded.
 - A name can't be empty or have a control character. One with a space, a quote or a bracket is
   shown in quotes.
 - A loopback is a cable like any other.

@@ -46,8 +46,8 @@ fn find_column(header: [Text], name: Str) -> Int {
 // Reads a name from each line that isn't blank.
 pub fn read_customer_facing(text: Str) -> List<Text> {
   var names = List<Text>()
-  for index, line in text.trim_prefix("\u{feff}").lines() {
-    if not unicode.trim(line).is_empty() { names.push(read_name(line, index + 1)) }
+  for index, line in text.lines() {
+    if not as_seen(line).is_empty() { names.push(read_name(line, index + 1)) }
   }
 
   if names.is_empty() { fail Invalid { message: "it names no switch" } }
@@ -55,7 +55,7 @@ pub fn read_customer_facing(text: Str) -> List<Text> {
 }
 
 fn read_name(written: Str, line: Int) -> Text {
-  name = unicode.trim(written)
+  name = as_seen(written)
   if name.is_empty() {
     fail Invalid { message: "line {line}: a switch has no name" }
   }
@@ -66,6 +66,19 @@ fn read_name(written: Str, line: Int) -> Text {
   }
 
   name
+}
+
+// Drops outer spaces and invisible characters, and spells each accented letter in one way. Marks
+// that could reorder a line are kept, so that they're refused.
+fn as_seen(written: Str) -> Text {
+  var visible = ""
+  for char in written.chars {
+    if char.is_unsafe_to_print() or not unicode.is_default_ignorable(char) {
+      visible.push_char(char)
+    }
+  }
+
+  unicode.nfc(unicode.trim(visible))
 }
 
 expect read_cables("id, To ,From\r\n1, b ,a\r\n\r\n2,\"c,d\",a\r\n") == [("a", "b"), ("a", "c,d")]
