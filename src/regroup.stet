@@ -56,7 +56,7 @@ pub fn with_remains(hall: Hall, survey: Survey) -> Survey? {
   if remains.is_empty() { none } else { Survey(tiers, (survey.groups + [remains]).sorted()) }
 }
 
-// The most common wiring, or the smallest of those that tie.
+// The most common wiring. Of those that tie, it's the smallest, or the most fully in a ring.
 fn usual_wiring(hall: Hall, found: [Stack]) -> Wiring? {
   // If a few more copies would account for every leaf, the rest is what dead leaves left of those.
   all_but_few = found.first_where(stack => {
@@ -215,7 +215,7 @@ fn may_be_survivors(hall: Hall, survey: Survey, usual: Wiring, switches: [Switch
   if leaves.size + hall.dead_leaves.size < 2 * width(usual.tiers, 1) { return false }
 
   positions = leaves.map(leaf => hall.customer_facing.partition_point(other => other < leaf))
-  (first, last) = (positions[0], positions[leaves.size - 1])
+  (some(first), some(last)) = (positions.first(), positions.last()) else return false
   last - first >= leaves.size or [first - 1, last + 1].all(at => {
     hall.customer_facing.get(at) is some(leaf) and hall.dead_leaves.has(leaf)
   })
@@ -351,8 +351,8 @@ fn retiered(survey: Survey, piece: Piece) -> List<Int> {
 }
 
 // Sorts the groups into sets that may have traded switches: those with cables between them, and
-// those whose size is odd. Most groups are alone in theirs. All the groups of a ring have
-// cables between them, so there it's just those with too many or too few leaves.
+// those whose size is odd. Most groups are alone in theirs. Cables join all the groups of a ring,
+// so there it's just those with too many or too few leaves.
 fn tangles(hall: Hall, survey: Survey, usual: Wiring) -> List<List<Group>> {
   var joined = graph.UnionFind.new()
   is_ring = ring_ends(usual) > 0
