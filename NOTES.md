@@ -8,7 +8,22 @@
 - **Where does a group end, in a ring of groups that are held together by cables like the ring's?**
   A ring of leaf pairs is just a ring of leaves. Such a hall may be divided by leaf or by plane,
   even with no fault. Should it count as regular? If so, rule 8 is still broken there: in a ring of
-  three chains of leaves on separate spines, a stray can get another cable called missing.
+  three chains of leaves on separate spines, a stray can get another cable called missing,
+  or leave no pattern.
+- **Should it be possible to leave switches out, or say what they're for?** Today each is taken as
+  part of the fabric, so a faultless hall can look wrong:
+  - A management switch that's cabled to every leaf fuses the pods. Each leaf is then a group,
+    there's a variant for each pod, and no fault is named.
+  - Border leaves on the cores become an exception, as does a spine that faces customers or a
+    service leaf with a cable to each pod. Their good cables are called extra.
+- **Is a switch that's cabled just like a leaf, but isn't in the customer list, a leaf?** Today it's
+  not. Its pod lacks a leaf, and its cables are called both missing, to `[name]`, and extra. That
+  goes against rule 5. The alternative is to seat it, and say that the list doesn't have it.
+- **Should two halls in one cable list be examined apart?** Today each is one group, so one fault
+  makes two variants and isn't named. A hall under a third the size of the other becomes exceptions.
+- **Should cables outside the groups, and the course of a ring, be compared?** Today a missing cable
+  from a spine to a core only changes a count under "Not compared". Two swapped cables that break a
+  ring in two still get "All groups match".
 
 ## Rules that must always hold
 1. The pattern, its copies and the listed exceptions give back my cable list exactly. No cable is
@@ -42,10 +57,11 @@
   of a switch in that tier. Otherwise it's an extra switch.
 - A switch that has lost all of its downlinks stays in its group. If it's cabled just like the
   cores, that takes a name that's closer to one in the group than to any other. Otherwise it's taken
-  for a core, and the group lacks a switch. So it is if the groups name that tier's switches alike but
-  for their numbers, and its name is of another form.
+  for a core, and the group lacks a switch. So it is if the groups name that tier's switches alike
+  but for their numbers, and its name is of another form.
 - Two part-groups that dead leaves could each complete stay apart. They're only taken for one that's
-  been cut if their leaves' names run on from each other, and don't have a dead leaf's on both sides.
+  been cut if their leaves' names run on from each other, and don't have a dead leaf's on both
+  sides.
 - A group whose leaves are all dead is no group. They're counted under "Not compared". In a ring,
   the rest of it stays a group, unless it's a switch with a cable to every other group.
 - A leaf whose only uplink was moved to a shared switch is in no group, and its pod lacks a leaf.
@@ -60,9 +76,9 @@
 - If most groups have a cable to another group, as in a ring of pods, that's part of the pattern.
   Which switch of which group it leads to isn't compared.
 - A dead leaf, which is a customer-facing switch with no cables, is kept. Where the pattern is a
-  single leaf, it's a group too, and so an exception, unless there are so many that the pattern would
-  lose its majority. Otherwise it's in no group and is counted under "Not compared", since nothing
-  says which pair or pod it belongs to. If every leaf is dead, there are no groups.
+  single leaf, it's a group too, and so an exception, unless there are so many that the pattern
+  would lose its majority. Otherwise it's in no group and is counted under "Not compared", since
+  nothing says which pair or pod it belongs to. If every leaf is dead, there are no groups.
 - The picture stacks at most 12 sheets behind a card, and lists every copy below it. Where a panel
   has over 40 shared switches, those that are cabled alike share a box.
 - Each parallel cable has a line, but ten or more merge into a band. The report counts them.

@@ -48,7 +48,8 @@ groups". Cables that touch no group, such as one between two spines, are listed 
 
 The proofs begin after the files are read, and end before the text is written. They hold however the
 hall was divided, and don't say that it was divided well. In particular, a cable to an absent
-`[name]` always counts as lacking, even if the search has overlooked the switch that belongs there.
+`[name]` or to "(another group)" can be called missing because the search has misplaced the switch
+at its far end. Naming the far end of an extra cable between groups is only tested.
 
 **Checked on every run,** before anything is written. If a check failed, the program would stop.
 - The cable list is rebuilt from the pattern, copies, exceptions and other listed cables, and has to
@@ -66,8 +67,9 @@ hall was divided, and don't say that it was divided well. In particular, a cable
 - The picture's layout and labels. Tests read the SVG back, and see which boxes each line touches.
 - Finding the tiers and groups. Tests draw regular halls of many shapes, and do one thing to each: a
   stray cable, an unplugged one, a moved end, a dead leaf or a dead switch higher up. Apart from the
-  cases below, no other cable may be called missing or extra.
-- Speed. A hall of 131,072 cables takes a second or two.
+  cases below, no other cable may be called missing or extra. They also add spare leaves and kill
+  two leaves at once, and give rings of groups a stray or a dead leaf.
+- Speed. A hall of 131,072 cables takes a second or two, or about five with a hundred faults.
 
 ## Where the search can be misled
 
@@ -81,10 +83,14 @@ One fault can be enough in these cases:
   an extra switch in the group, so it can be listed as one, with all of its cables extra.
 - A stray leaves two switches cabled alike, or a switch loses all of its downlinks and is left
   cabled like a core. Then only their names can tell them apart.
-- Switches die under no more cores than that, on the same spines. The cores are taken for them, unless
-  the names show otherwise, as core1 beside p1-agg1 and p2-agg1 does.
+- A switch dies under a lone core that has the same spines, or two die under two cores. The cores
+  are taken for them, unless their names are of another form, as core1 is beside p1-agg1 and
+  p2-agg1.
 - A moved cable was all that held its group together or to the spines, or it now skips a tier from a
-  leaf in groups that are three tiers tall.
+  leaf in groups that are three tiers tall. The hall can then lose its pattern.
 - One of just three groups is cut into equal halves, which are then taken for the groups. In a ring
   whose halves use separate spines, the fault can go unreported.
 - The groups form a ring, and are only held together by cables like the ring's, as leaf pairs are.
+
+Management switches, border leaves, a leaf that the customer list leaves out and a second hall in
+the same list can mislead it with no fault at all. NOTES.md has those as open questions.
