@@ -61,6 +61,11 @@ pub fn Blueprint.in_a_ring(self) -> Sample {
   sample
 }
 
+// These groups are only held together by cables like the ring's, so a ring hides their edges.
+pub fn is_hidden_by_a_ring(unit: Unit) -> Bool {
+  unit is :pair | :doubled_pair | :triangle | :chain | :double_pod
+}
+
 // Returns the names of the switches that the uplinks lead to.
 fn add_uplinks(edit sample: Sample, row: [Text], layer: Layer, prefix: Str) -> List<Text> {
   var above = List<Text>()

@@ -1,7 +1,11 @@
 // A mistake in the customer list mustn't get good cables called wrong.
+import ./blueprints { Blueprint, Layer, Unit, is_hidden_by_a_ring }
 import ./finding { examine }
+import ./picture
+import ./reading
 import ./report
-import ./samples { Sample }
+import ./samples { Design, Fault, Sample, pods }
+import ./viewing
 
 fn report_of(sample: Sample) -> Text { report.write(sample.hall(), examine(sample.hall())) }
 
@@ -216,4 +220,166 @@ test "border leaves that are left out of the list stay in no group" {
       tier 5: border1 border2
 
     """
+}
+
+const unlisted_heading = "Cabled as a leaf, but not in the customer list:"
+
+// Leaving these leaves out of the list may only add the line that names them.
+fn expect_as_if_listed(sample: Sample, left_out: [Text]) {
+  names = sample.hall().names.filter(name => left_out.has(name))
+  (summary, some(rest)) = report_of(sample).cut_text("\n\n") else panic("there's a group")
+  expect report_of(sample.not_listing(left_out))
+    == "{summary}\n{unlisted_heading} {names.join(" ")}\n\n{rest}"
+}
+
+fn pairs(count: Int) -> Sample {
+  var sample = two_tiers(2 * count)
+  for pair in 1..=count { sample = sample.plus("leaf{2 * pair - 1}", "leaf{2 * pair}") }
+  sample
+}
+
+// Without its only leaf, a group can't be told from cores.
+fn has_one_leaf(unit: Unit) -> Bool { unit is :leaf | :twig | :fork }
+
+test "in any regular hall of pods or pairs, leaving a leaf out only adds the line" (
+  plan: Blueprint,
+  which: u8,
+  seed: u8,
+) {
+  if has_one_leaf(plan.unit) { return }
+
+  sample = plan.built().scrambled(seed)
+  expect_as_if_listed(sample, [sample.customer_facing[which % sample.customer_facing.size]])
+}
+
+test "so it does in a ring of pods" (plan: Blueprint, which: u8, seed: u8) {
+  if has_one_leaf(plan.unit) or is_hidden_by_a_ring(plan.unit) { return }
+
+  sample = plan.in_a_ring().scrambled(seed)
+  expect_as_if_listed(sample, [sample.customer_facing[which % sample.customer_facing.size]])
+}
+
+test "and in the smallest halls, where the spines can be cabled just like leaves" {
+  spines = Layer { uplinks: each(1, 2), has_planes: each(false, true) }
+  sample = Blueprint { unit: each(Unit.all), count: 3, spines, cores: none, summit: none }.built()
+  leaves = sample.customer_facing.filter(leaf => leaf.starts_with("g2-"))
+  if leaves.size == 1 { return }
+
+  for leaf in leaves { expect_as_if_listed(sample, [leaf]) }
+}
+
+test "and in a hall of just two groups" {
+  expect_as_if_listed(pods(each(Design.all), 2), ["p2-l1"])
+  expect_as_if_listed(pairs(2), ["leaf3"])
+}
+
+test "any number may be left out if each is cabled like one that's listed" (
+  plan: Blueprint,
+  shape: u8,
+  which: List<u8>,
+) {
+  // In these pods, l1 stays listed.
+  unit = [Unit.tree, :pod, :peered_pod][shape % 3]
+  sample = Blueprint { ..plan, unit }.built()
+  others = sample.customer_facing.filter(leaf => not leaf.ends_with("-l1"))
+  expect_as_if_listed(sample, [others[0]] + which.map(at => copy others[at % others.size]))
+}
+
+test "leaves that aren't cabled alike may be left out of several groups" (which: [u8; 4]) {
+  sample = pods(each(:striped, :ring), 5)
+  expect_as_if_listed(sample, which.map(at => Text("p{at % 2 + 2}-l{at % 5 + 1}")))
+}
+
+test "an unlisted leaf that lacks an uplink gets the repair that it would if listed" (
+  plan: Blueprint,
+  shape: u8,
+  which: u8,
+) {
+  unit = [Unit.doubled_pair, :tiny_pod, :pod, :paired_pod, :superpod][shape % 5]
+  sample = Blueprint { ..plan, unit, count: max(plan.count, 4) }.built()
+  uplinks = sample.cables.filter(((lower, upper)) => lower == "g2-l2" and not upper.contains("-l"))
+  expect_as_if_listed(sample.minus("g2-l2", uplinks[which % uplinks.size].1), ["g2-l2"])
+}
+
+test "so does one of just three pairs" {
+  expect_as_if_listed(pairs(3).minus("leaf4", "spine2"), ["leaf4"])
+}
+
+test "an unlisted leaf doesn't hide a fault in another pod" (design: Design, which: u8) {
+  sample = pods(design, 5)
+  cables = sample.cables.filter(((lower, _)) => lower.starts_with("p4-"))
+  (a, b) = cables[which % cables.size]
+  expect_as_if_listed(sample.minus(a, b), ["p2-l2"])
+}
+
+test "a core isn't put in a dead leaf's place if that would lengthen the list" {
+  sample = small_pods(4, 2).under_cores().unplugged("p2-leaf2").plus("p2-agg1", "core1")
+  report = report_of(sample)
+  expect report.contains("Exception: 1 switch missing, 2 cables missing, 1 extra cable\n")
+  expect not report.contains(unlisted_heading)
+}
+
+test "nor does it take a leaf's partner, though a stray or a moved cable leaves it cabled so" {
+  sample = pairs(5).under_cores().plus("leaf4", "core1")
+  expect report_of(sample).contains("Exception: 1 extra cable\n  group 2: leaf3 leaf4\n")
+  expect report_of(sample.minus("leaf3", "leaf4"))
+    .contains("  missing leaf3 -- leaf4\n  extra leaf4 -- core1\n")
+}
+
+test "an unlisted leaf's partner isn't paired with a dead leaf's, or with another unlisted one's" {
+  expect_as_if_listed(pairs(6).unplugged("leaf5"), ["leaf3"])
+  expect_as_if_listed(pairs(6).minus("leaf5", "spine1"), ["leaf3", "leaf5"])
+}
+
+test "with every leaf listed, no other switch is called one, though a cable is unplugged" (
+  plan: Blueprint,
+  which: u16,
+) {
+  expect not report_of(plan.built().damaged([:unplug(which)])).contains(unlisted_heading)
+}
+
+fn picture_of(sample: Sample) -> Text { picture.svg(sample.hall(), examine(sample.hall())) }
+
+test "unlisted leaves are named in the usual order and quoted as usual, in the picture too" {
+  var sample = small_pods(3, 10).not_listing(["p1-leaf10", "p1-leaf2"])
+  sample = sample.with_switch("a <b>", ["p2-agg1", "p2-agg2"])
+  expect report_of(sample).lines()[2] == "{unlisted_heading} \"a <b>\" p1-leaf2 p1-leaf10"
+  expect picture_of(sample).contains(" list: &quot;a &lt;b&gt;&quot; p1-leaf2 p1-leaf10</text>")
+}
+
+test "the picture has the same cards as if they were listed, and wraps a long list of names" {
+  sample = small_pods(40, 8).minus("p2-agg1", "spine1")
+  left_out = sample.customer_facing.filter(leaf => not leaf.ends_with("-leaf1"))
+  drawn = picture_of(sample.not_listing(left_out))
+  (page, as_if_listed) = (viewing.look_at(drawn), viewing.look_at(picture_of(sample)))
+  expect page.views.map(view => (view.heading, view.items, view.boxes.map(box => box.label)))
+    == as_if_listed.views.map(view => (view.heading, view.items, view.boxes.map(box => box.label)))
+
+  lines = drawn.split_text("class='item note'")
+    .list()[1..]
+    .map(part => { (part.cut('>').1 else panic("the tag ends")).cut('<').0 })
+
+  expect lines.join(" ") == "{unlisted_heading} {left_out.join(" ")}"
+  expect page.area.right < 1500.0
+}
+
+// The numbers pick switches to add to the customer list, or to take out of it.
+test "whatever the customer list says, the report gives back the cable list" (
+  plan: Blueprint,
+  fault: Fault,
+  mistakes: [u8; 3],
+) {
+  var sample = plan.built().damaged([fault])
+  names = copy sample.hall().names
+  for name in mistakes.map(at => copy names[at % names.size]) {
+    if sample.customer_facing.has(name) {
+      sample = sample.not_listing([name])
+    } else {
+      sample.customer_facing.push(name)
+    }
+  }
+
+  told = reading.read_report(report_of(sample))
+  expect told.cables() == reading.lines_of(sample)
+  told.expect_true_repairs(sample)
 }

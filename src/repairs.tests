@@ -1,5 +1,5 @@
 // A hall with one thing wrong has to get a repair list with just that on it.
-import ./blueprints { Blueprint, Layer, Unit }
+import ./blueprints { Blueprint, Layer, Unit, is_hidden_by_a_ring }
 import ./finding { Finding, examine }
 import ./picture
 import ./report
@@ -526,11 +526,6 @@ test "in any regular hall, one stray cable is the only departure, and moves no s
     // Two switches that the stray leaves cabled alike may trade places, but no tier changes size.
     expect found.survey.tiers.sorted() == before.tiers.sorted()
   }
-}
-
-// These groups are only held together by cables like the ring's, so a ring hides their edges.
-fn is_hidden_by_a_ring(unit: Unit) -> Bool {
-  unit is :pair | :doubled_pair | :triangle | :chain | :double_pod
 }
 
 test "so it is in a ring of groups" (plan: Blueprint, from: u8, to: u16, seed: u8) {
