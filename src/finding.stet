@@ -7,6 +7,7 @@ import ./regroup
 import ./shortcuts
 import ./stacks { Stack }
 import ./tiers
+import ./unlisted
 import ./wiring { Survey, shares_no_member }
 
 pub data Exception { group: Int, departures: Departures }
@@ -46,7 +47,7 @@ pub spec fn goes_by_majority(verdict: Verdict, survey: Survey) -> Bool {
   }
 }
 
-spec fn is_sound(finding: Finding, hall: Hall) -> Bool {
+pub spec fn is_sound(finding: Finding, hall: Hall) -> Bool {
   has_true_repairs(finding.verdict, hall, finding.survey)
     and goes_by_majority(finding.verdict, finding.survey)
 }
@@ -56,12 +57,23 @@ pub fn examine(hall: Hall) -> Finding {
   claim has_true_repairs(result.verdict, hall, result.survey)
   claim goes_by_majority(result.verdict, result.survey)
 
-  finding = see_through_shortcuts(hall, with_ring_closed(hall, divide(hall)))
+  settled = unlisted.add_leaves(hall)
+  found = settled.outcome()
+
+  // If the list was changed, only the tiers and groups are taken from the hall that has that list.
+  finding = if settled.hall == hall { found } else { compare(hall, found.survey) }
   if not audit.reproduces(finding, hall.cables) {
     panic("the finding doesn't match the cable list")
   }
 
   finding
+}
+
+// What's found if the leaves are just the listed switches, before any shortcut is seen through.
+pub fn first_look(hall: Hall) -> Finding {
+  claim is_sound(result, hall)
+
+  with_ring_closed(hall, divide(hall))
 }
 
 // Describes the hall. A group with no live leaf gets its place in a ring, if fewer cables depart.
@@ -81,7 +93,7 @@ fn with_ring_closed(hall: Hall, divided: Survey) -> Finding {
 // Divides the hall again without the cables that seem to have pulled switches down, a tier at a
 // time. Each new finding is still of the whole hall, and is kept if it has a pattern and no more
 // departures.
-fn see_through_shortcuts(hall: Hall, take finding: Finding) -> Finding {
+pub fn see_through_shortcuts(hall: Hall, take finding: Finding) -> Finding {
   proved require is_sound(finding, hall)
   claim is_sound(result, hall)
 
@@ -114,7 +126,7 @@ fn Verdict.usual_stack(self, tier: Int) -> read Stack? {
 }
 
 // This is none if there's no pattern to depart from.
-fn Finding.departure_count(self) -> Int? {
+pub fn Finding.departure_count(self) -> Int? {
   :pattern(_, exceptions) = @verdict else return none
   exceptions.sum(exception => exception.departures.count())
 }
@@ -122,7 +134,12 @@ fn Finding.departure_count(self) -> Int? {
 fn describe(hall: Hall, divided: Survey) -> Finding {
   claim is_sound(result, hall)
 
-  survey = regroup.add_dead_leaves(hall, divided)
+  compare(hall, regroup.add_dead_leaves(hall, divided))
+}
+
+fn compare(hall: Hall, survey: Survey) -> Finding {
+  claim is_sound(result, hall)
+
   var between_groups = List<Cable>(), outside_groups = List<Cable>()
   for cable in hall.cables {
     match (survey.group_of.get(cable.low), survey.group_of.get(cable.high)) {
@@ -138,12 +155,16 @@ fn describe(hall: Hall, divided: Survey) -> Finding {
 
 fn divide(hall: Hall) -> Survey {
   // If the groups all match with every cable taken at face value, there's nothing to see through.
-  distances = tiers.by_distance(hall)
-  plain = Survey(distances, groups.find(hall, distances))
-  if plain.groups.size > 1 and stacks.collect(hall, plain).size == 1 { return plain }
+  plain = at_face_value(hall)
+  if stacks.all_match(hall, plain) { return plain }
 
   inferred = tiers.infer(hall)
   regroup.mend(hall, Survey(inferred, groups.find(hall, inferred)))
+}
+
+pub fn at_face_value(hall: Hall) -> Survey {
+  distances = tiers.by_distance(hall)
+  Survey(distances, groups.find(hall, distances))
 }
 
 fn judge(hall: Hall, survey: Survey, found: [Stack]) -> Verdict {

@@ -99,6 +99,11 @@ pub fn Hall.without(self, cables: [Cable]) -> Hall {
   assemble(@names, @cables.filter(cable => not left_out.has(cable)), @customer_facing)
 }
 
+// The same hall, with another customer list.
+pub fn Hall.facing(self, customers: [Switch]) -> Hall {
+  assemble(@names, @cables, customers.sorted())
+}
+
 fn assemble(names: [Text], cables: [Cable], customer_facing: [Switch]) -> Hall {
   claim result.names == names and result.cables == cables
 

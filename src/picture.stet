@@ -11,6 +11,7 @@ const style: Html = embed "style.html"
 const margin = 32
 const panel_gap = 40
 const header_height = 120
+const summary_baseline = 68
 const heading_height = 48
 const line_height = 17
 const narrowest_page = 640
@@ -25,8 +26,9 @@ pub fn svg(hall: Hall, finding: Finding) -> Text {
   row_width = max(widest, usual_row_width)
 
   summary = "{wording.totals(hall, finding)}. {wording.caveat(hall, finding) else ""}"
-  var right = max(narrowest_page, text_width(summary))
-  var placed = List<Html>(), bottom = header_height - panel_gap
+  unlisted = draw_paragraph(wording.unlisted_leaves(hall, finding), row_width)
+  var right = max(max(narrowest_page, text_width(summary)), unlisted.width)
+  var placed = List<Html>(), bottom = header_height + unlisted.height - panel_gap
   for section in sections {
     var x = 0, y = bottom + panel_gap
     for drawing in section {
@@ -47,8 +49,8 @@ pub fn svg(hall: Hall, finding: Finding) -> Text {
     <svg xmlns='http://www.w3.org/2000/svg' width='{width}' height='{height}' viewBox='0 0 {width} {height}'>
     {style}<rect class='page' width='{width}' height='{height}'/>
     <text class='title' x='{margin}' y='46'>{wording.conclusion(finding)}</text>
-    <text class='note' x='{margin}' y='68'>{summary}</text>
-    {legend(finding)}{placed}</svg>\n
+    <text class='note' x='{margin}' y='{summary_baseline}'>{summary}</text>
+    {unlisted.shapes}{legend(finding, unlisted.height)}{placed}</svg>\n
     """
   page.xml()
 }
@@ -57,7 +59,31 @@ fn moved(shapes: Html, x: Int, y: Int) -> Html {
   "<g transform='translate({x} {y})'>\n{shapes}</g>\n"
 }
 
-fn legend(finding: Finding) -> List<Html> {
+// Sets the words below the summary, on as many lines as it takes to fit the width.
+fn draw_paragraph(words: [Text], width: Int) -> Drawing {
+  var lines = List<Text>()
+  for word in words {
+    if lines.last() is some(last) and text_width("{last} {word}") <= width {
+      lines[lines.size - 1].add(" {word}")
+    } else {
+      lines.push(word)
+    }
+  }
+
+  var shapes = List<Html>()
+  for at, line in lines {
+    y = summary_baseline + (at + 1) * line_height
+    shapes.push("<text class='item note' x='{margin}' y='{y}'>{line}</text>\n")
+  }
+
+  Drawing {
+    width: lines.map(line => text_width(line)).max() else 0,
+    height: lines.size * line_height,
+    shapes: Html.join(shapes),
+  }
+}
+
+fn legend(finding: Finding, lowered_by: Int) -> List<Html> {
   keys: List<(Mark, Text)> = match finding.verdict {
     :pattern(_, []) | :variants([]) | :variants([_]) => []
     :variants(_) => [(:plain, "in every variant"), (:varying, "not in every variant")]
@@ -67,7 +93,7 @@ fn legend(finding: Finding) -> List<Html> {
   var shapes = List<Html>(), x = margin
   for (mark, meaning) in keys {
     key: Html = "<path class='cable {mark.name}' d='M0 0h34'/><text x='42' y='4'>{meaning}</text>"
-    shapes.push(moved(key, x, 90))
+    shapes.push(moved(key, x, 90 + lowered_by))
     x += text_width(meaning) + 66
   }
 

@@ -8,6 +8,8 @@ import ./wording
 pub fn write(hall: Hall, finding: Finding) -> Text {
   var out = "{wording.totals(hall, finding)}\n{wording.conclusion(finding)}\n"
   if wording.caveat(hall, finding) is some(caveat) { out.add("{caveat}\n") }
+  unlisted = wording.unlisted_leaves(hall, finding)
+  if not unlisted.is_empty() { out.add("{unlisted.join(" ")}\n") }
 
   match finding.verdict {
     :pattern(copies, exceptions) => {

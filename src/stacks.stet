@@ -31,6 +31,11 @@ pub fn collect(hall: Hall, survey: Survey) -> List<Stack> {
   stacks.sorted_by(stack => -stack.members.size)
 }
 
+// Whether there are several groups, and they're all wired alike.
+pub fn all_match(hall: Hall, survey: Survey) -> Bool {
+  survey.groups.size > 1 and collect(hall, survey).size == 1
+}
+
 // The first candidate stack that has this wiring, and the wiring's place for each of the stack's.
 fn first_match(stacks: [Stack], candidates: [Int], wiring: Wiring) -> (Int, List<Place>)? {
   for at in candidates {

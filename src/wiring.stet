@@ -60,6 +60,12 @@ pub fn Survey.new(tiers: [Int], found: [Group]) -> Survey {
   Survey { tiers, groups: found, group_of: groups.index(found) }
 }
 
+// Whether the switch has cables to over half of the groups, and to at least three.
+pub fn Survey.is_shared(self, hall: Hall, switch: Switch) -> Bool {
+  reached = Set.of(hall.far_ends[switch].filter_map(far => @group_of.get(far))).size
+  reached >= 3 and 2 * reached > @groups.size
+}
+
 // The wiring of these switches, with the first in place 0, and so on.
 pub fn Survey.wiring(self, hall: Hall, switches: [Switch]) -> Wiring {
   claim shares_no_member(self, result.links)

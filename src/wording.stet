@@ -54,6 +54,17 @@ pub fn strays(hall: Hall, finding: Finding) -> List<Text> {
   ungrouped.map(switch => name(hall, switch))
 }
 
+// A heading and then the names of the leaves that the customer list leaves out, if there are any.
+pub fn unlisted_leaves(hall: Hall, finding: Finding) -> List<Text> {
+  listed = Set.of(hall.customer_facing)
+  var words: List<Text> = ["Cabled as a leaf, but not in the customer list:"]
+  for switch, tier in finding.survey.tiers {
+    if tier == 1 and not listed.has(switch) { words.push(name(hall, switch)) }
+  }
+
+  if words.size == 1 { [] } else { words }
+}
+
 // Such as "2 cables missing, 1 extra cable".
 pub fn tally(exception: Exception, pattern: Stack) -> Text {
   found = exception.departures
