@@ -383,3 +383,76 @@ test "whatever the customer list says, the report gives back the cable list" (
   expect told.cables() == reading.lines_of(sample)
   told.expect_true_repairs(sample)
 }
+
+fn Sample.also_listing(self, names: [Text]) -> Sample {
+  Sample { ..self, customer_facing: @customer_facing + names }
+}
+
+test "a spine that faces customers is still shared" {
+  expect report_of(small_pods(4, 2).under_cores().also_listing(["spine1"])) == """
+    28 cables, 20 switches, 4 tiers, 4 groups
+    All 4 groups match the pattern.
+    Not compared, being in no group: 4 cables and 1 customer-facing switch.
+
+    Pattern: 4 groups
+      group 1: p1-agg1 p1-agg2 p1-leaf1 p1-leaf2
+      group 2: p2-agg1 p2-agg2 p2-leaf1 p2-leaf2
+      group 3: p3-agg1 p3-agg2 p3-leaf1 p3-leaf2
+      group 4: p4-agg1 p4-agg2 p4-leaf1 p4-leaf2
+      p1-agg1 -- p1-leaf1
+      p1-agg1 -- p1-leaf2
+      p1-agg1 -- spine1
+      p1-agg2 -- p1-leaf1
+      p1-agg2 -- p1-leaf2
+      p1-agg2 -- spine2
+
+    Cables outside the groups
+      core1 -- spine1
+      core1 -- spine2
+      core2 -- spine1
+      core2 -- spine2
+
+    Switches in no group
+      tier 3: spine1 spine2
+      tier 4: core1 core2
+
+    """
+}
+
+test "a service leaf's cables to the pods are compared as a spine's are" {
+  sample = small_pods(5, 2).with_switch("svc", ["p1-agg1", "p2-agg1", "p4-agg1", "p5-agg1"])
+  expect report_of(sample.also_listing(["svc"])) == """
+    34 cables, 23 switches, 3 tiers, 5 groups
+    4 groups match the pattern, and 1 departs from it.
+    Not compared, being in no group: 1 customer-facing switch.
+
+    Exception: 1 cable missing
+      group 3: p3-agg1 p3-agg2 p3-leaf1 p3-leaf2
+      missing p3-agg1 -- svc
+
+    Pattern: 4 groups
+      group 1: p1-agg1 p1-agg2 p1-leaf1 p1-leaf2
+      group 2: p2-agg1 p2-agg2 p2-leaf1 p2-leaf2
+      group 4: p4-agg1 p4-agg2 p4-leaf1 p4-leaf2
+      group 5: p5-agg1 p5-agg2 p5-leaf1 p5-leaf2
+      p1-agg1 -- p1-leaf1
+      p1-agg1 -- p1-leaf2
+      p1-agg1 -- spine1
+      p1-agg1 -- svc
+      p1-agg2 -- p1-leaf1
+      p1-agg2 -- p1-leaf2
+      p1-agg2 -- spine2
+
+    Switches in no group
+      tier 3: spine1 spine2 svc
+
+    """
+}
+
+test "a spine that faces customers is still shared in a hall of two tiers" {
+  expect report_of(two_tiers(3).also_listing(["spine1"])).starts_with("""
+    6 cables, 5 switches, 2 tiers, 3 groups
+    All 3 groups match the pattern.
+    Not compared, being in no group: 1 customer-facing switch.
+    """)
+}
