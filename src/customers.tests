@@ -4,7 +4,7 @@ import ./finding { examine }
 import ./picture
 import ./reading
 import ./report
-import ./samples { Design, Fault, Sample, pods }
+import ./samples { Design, Fault, Sample, named, pods }
 import ./viewing
 
 fn report_of(sample: Sample) -> Text { report.write(sample.hall(), examine(sample.hall())) }
@@ -455,4 +455,121 @@ test "a spine that faces customers is still shared in a hall of two tiers" {
     All 3 groups match the pattern.
     Not compared, being in no group: 1 customer-facing switch.
     """)
+}
+
+// Listing these switches may only add them to the count of what isn't compared.
+fn expect_as_if_unlisted(sample: Sample, shared: [Text]) {
+  before = report_of(sample)
+  var lines = before.lines().map(line => Text(line))
+  switches = shared.size.with_noun("customer-facing switch", "customer-facing switches")
+  if lines[2].starts_with("Not compared") {
+    lines[2] = "{lines[2].trim_suffix(".")} and {switches}."
+  } else {
+    lines.insert(2, "Not compared, being in no group: {switches}.")
+  }
+
+  expect report_of(sample.also_listing(shared)) == "{lines.join("\n")}\n"
+}
+
+fn spine_of(sample: Sample, which: u8) -> Text {
+  spines = sample.hall().names.filter(name => name.starts_with("s"))
+  spines[which % spines.size]
+}
+
+test "in any regular hall, listing a spine changes nothing but the count" (
+  plan: Blueprint,
+  which: u8,
+) {
+  expect_as_if_unlisted(plan.built(), [spine_of(plan.built(), which)])
+}
+
+test "nor does it in a ring" (plan: Blueprint, which: u8) {
+  // Three leaves in a ring and a listed spine are a mesh of four.
+  if is_hidden_by_a_ring(plan.unit) or (plan.unit == :leaf and plan.count == 3) { return }
+
+  expect_as_if_unlisted(plan.in_a_ring(), [spine_of(plan.built(), which)])
+}
+
+test "nor in pods that have a fault and an unlisted leaf" (design: Design, which: u8, spine: u8) {
+  sample = pods(design, 5).not_listing(["p2-l2"])
+  cables = sample.cables.filter(((lower, _)) => lower.starts_with("p4-a"))
+  (a, b) = cables[which % cables.size]
+  expect_as_if_unlisted(sample.minus(a, b), [spine_of(sample, spine)])
+}
+
+test "all of the spines may be listed" {
+  sample = each(two_tiers(3), two_tiers(7), pairs(3), small_pods(3, 2), small_pods(4, 3))
+  expect_as_if_unlisted(sample.under_cores(), ["spine1", "spine2"])
+  expect_as_if_unlisted(pods(:tiny, 4), ["s1", "s2", "s3", "s4"])
+}
+
+test "a service leaf is shared if it's on over half of the groups, and on at least three" {
+  (count, served) = (each(3..=7), each(2..=7))
+  if served > count { return }
+
+  (whole, near) = each(
+    (two_tiers(count), List.filled_by(served, at => Text("leaf{at + 1}"))),
+    (pairs(count), List.filled_by(served, at => Text("leaf{2 * at + 1}"))),
+    (small_pods(count, 2), List.filled_by(served, at => Text("p{at + 1}-agg1"))),
+  )
+
+  sample = whole.with_switch("svc", near)
+  if served >= 3 and 2 * served > count { return expect_as_if_unlisted(sample, ["svc"]) }
+
+  listed = sample.also_listing(["svc"]).hall()
+  expect examine(listed).survey.tiers[named(listed, "svc")] == 1
+}
+
+test "the picture is as if the spine weren't listed, but for the count" {
+  sample = small_pods(4, 2).minus("p2-agg1", "spine1")
+  counted = "Not compared, being in no group: 1 customer-facing switch."
+  drawn = picture_of(sample.also_listing(["spine1"]))
+  expect drawn.contains(counted)
+  expect viewing.look_at(drawn).views == viewing.look_at(picture_of(sample)).views
+}
+
+fn expect_all_are_leaves(sample: Sample) {
+  hall = sample.hall()
+  tiers = examine(hall).survey.tiers
+  expect hall.customer_facing.all(leaf => tiers[leaf] == 1)
+}
+
+test "in a mesh, no leaf is taken for a shared switch, though cables are missing" {
+  count = each(4..=7)
+  var mesh = two_tiers(count)
+  for a in 1..=count {
+    for b in 1..a { mesh = mesh.plus("leaf{a}", "leaf{b}") }
+  }
+
+  expect report_of(mesh).lines()[1] == "All {count} groups match the pattern."
+
+  // Each leaf keeps its cables to over half of the groups.
+  if count >= 6 { mesh = mesh.minus("leaf1", "leaf2").minus("leaf3", "leaf4") }
+  expect_all_are_leaves(mesh.minus("leaf{each(1..=count)}", "spine1"))
+}
+
+test "nor where a leaf of each pod is cabled to all the other pods" {
+  count = each(3, 4, 6)
+  var mesh = small_pods(count, 3)
+  for a in 1..=count {
+    for b in 1..=count {
+      if a != b { mesh = mesh.plus("p{a}-leaf1", "p{b}-agg1") }
+    }
+  }
+
+  expect_all_are_leaves(mesh)
+}
+
+test "nor in a ring of pods through their leaves, where a listed spine still is" {
+  count = each(3..=5)
+  var ring = small_pods(count, 3)
+  for pod in 1..=count { ring = ring.plus("p{pod}-leaf1", "p{pod % count + 1}-leaf1") }
+  expect report_of(ring).lines()[1] == "All {count} groups match the pattern."
+  expect_as_if_unlisted(ring, ["spine1"])
+}
+
+test "one stray doesn't make a leaf shared, though it then reaches most of a ring" {
+  var ring = two_tiers(5)
+  for leaf in 1..=5 { ring = ring.plus("leaf{leaf}", "leaf{leaf % 5 + 1}") }
+  expect_all_are_leaves(ring.plus("leaf1", "leaf3"))
 }
