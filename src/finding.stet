@@ -3,11 +3,11 @@ import ./audit
 import ./departures { Departures }
 import ./groups
 import ./hall { Cable, Hall }
+import ./hubs
 import ./regroup
 import ./shortcuts
 import ./stacks { Stack }
 import ./tiers
-import ./unlisted
 import ./wiring { Survey, shares_no_member }
 
 pub data Exception { group: Int, departures: Departures }
@@ -57,7 +57,7 @@ pub fn examine(hall: Hall) -> Finding {
   claim has_true_repairs(result.verdict, hall, result.survey)
   claim goes_by_majority(result.verdict, result.survey)
 
-  settled = unlisted.add_leaves(hall)
+  settled = hubs.correct_list(hall)
   found = settled.outcome()
 
   // If the list was changed, only the tiers and groups are taken from the hall that has that list.
@@ -158,10 +158,16 @@ fn divide(hall: Hall) -> Survey {
   plain = at_face_value(hall)
   if stacks.all_match(hall, plain) { return plain }
 
-  inferred = tiers.infer(hall)
-  regroup.mend(hall, Survey(inferred, groups.find(hall, inferred)))
+  regroup.mend(hall, unmended(hall))
 }
 
+// The groups as they first fall out, with any that faults have fused or broken.
+pub fn unmended(hall: Hall) -> Survey {
+  inferred = tiers.infer(hall)
+  Survey(inferred, groups.find(hall, inferred))
+}
+
+// The same, with tiers that go by distance alone.
 pub fn at_face_value(hall: Hall) -> Survey {
   distances = tiers.by_distance(hall)
   Survey(distances, groups.find(hall, distances))

@@ -102,7 +102,7 @@ fn cluster_by_neighbors(hall: Hall, blocks: [Group], uppers: [Switch]) -> List<G
 }
 
 // The clusters that the block has the most cables to. There are several if they tie.
-fn most_cabled(hall: Hall, block: Group, cluster_of: Map<Switch, Int>) -> List<Int> {
+pub fn most_cabled(hall: Hall, block: Group, cluster_of: Map<Switch, Int>) -> List<Int> {
   var cables = Map<Int, Int>()
   for switch in block {
     for far in hall.far_ends[switch] {

@@ -16,6 +16,7 @@ fn expect_reads_back(sample: Sample) {
 }
 
 test "a damaged hall's report gives back its cable list" (design: Design, faults: List<Fault>) {
+  set_time_limit(5m)  // Hundreds of faults can take the search many seconds.
   sample = pods(design, 7).damaged(faults)
   expect_reads_back(sample)
   expect_reads_back(sample.oddly_named(faults.size))

@@ -62,8 +62,12 @@ pub fn Survey.new(tiers: [Int], found: [Group]) -> Survey {
 
 // Whether the switch has cables to over half of the groups, and to at least three.
 pub fn Survey.is_shared(self, hall: Hall, switch: Switch) -> Bool {
-  reached = Set.of(hall.far_ends[switch].filter_map(far => @group_of.get(far))).size
+  reached = @groups_reached(hall, switch)
   reached >= 3 and 2 * reached > @groups.size
+}
+
+pub fn Survey.groups_reached(self, hall: Hall, switch: Switch) -> Int {
+  Set.of(hall.far_ends[switch].filter_map(far => @group_of.get(far))).size
 }
 
 // The wiring of these switches, with the first in place 0, and so on.

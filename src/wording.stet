@@ -38,7 +38,10 @@ pub fn conclusion(finding: Finding) -> Text {
 // Says what the conclusion leaves out, so that "all match" isn't taken for more than it is.
 pub fn caveat(hall: Hall, finding: Finding) -> Text? {
   cables = finding.outside_groups.size
-  switches = strays(hall, finding).size
+
+  // A listed switch that's above tier 1 is one that the groups share.
+  hubs = hall.customer_facing.count(switch => finding.survey.tiers[switch] != 1)
+  switches = strays(hall, finding).size + hubs
   var parts = List<Text>()
   if cables > 0 { parts.push(cables.with_noun("cable", "cables")) }
   if switches > 0 {
@@ -48,10 +51,14 @@ pub fn caveat(hall: Hall, finding: Finding) -> Text? {
   if parts.is_empty() { none } else { "Not compared, being in no group: {parts.join(" and ")}." }
 }
 
-// The names of the customer-facing switches that are in no group.
+// The names of the leaves that are in no group.
 pub fn strays(hall: Hall, finding: Finding) -> List<Text> {
-  ungrouped = hall.customer_facing.filter(switch => not finding.survey.group_of.has(switch))
-  ungrouped.map(switch => name(hall, switch))
+  var names = List<Text>()
+  for switch, tier in finding.survey.tiers {
+    if tier == 1 and not finding.survey.group_of.has(switch) { names.push(name(hall, switch)) }
+  }
+
+  names
 }
 
 // A heading and then the names of the leaves that the customer list leaves out, if there are any.

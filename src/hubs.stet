@@ -1,0 +1,152 @@
+// Finds the hubs: switches in the customer list that the groups share, as a service leaf is. While
+// one is listed the groups may not show at all, so each is judged in the hall without it listed.
+import ./finding { unmended }
+import ./groups
+import ./hall { Hall, Switch }
+import ./regroup { width }
+import ./trial { Trial }
+import ./unlisted
+
+// How many listed switches to measure distances from.
+const most_landmarks = 64
+
+// Takes the hubs off the customer list, and adds the leaves that it leaves out.
+pub fn correct_list(hall: Hall) -> Trial { without_hubs(hall, unlisted.add_leaves(hall)) }
+
+fn without_hubs(hall: Hall, take as_listed: Trial) -> Trial {
+  if not may_have_hub(as_listed) { return as_listed }
+
+  for suspects in [central(hall), cabled_to_leaves(hall)] {
+    (hubs, without) = confirmed(hall, screened(hall, suspects)) else continue
+    if are_just_strays(as_listed, without) or are_in_mesh(as_listed, hubs, without) { continue }
+
+    // A hub on fewer of the groups may only stand out once these are off the list.
+    return without_hubs(taken_off(hall, hubs), without)
+  }
+
+  as_listed
+}
+
+fn taken_off(hall: Hall, switches: [Switch]) -> Hall {
+  left_out = Set.of(switches)
+  hall.facing(hall.customer_facing.filter(switch => not left_out.has(switch)))
+}
+
+// A hub has cables to most groups. So there's none if most leaves are in copies of a pattern that
+// has no cable to another group or to a leaf.
+fn may_have_hub(trial: Trial) -> Bool {
+  :pattern(copies, _) = trial.finding.verdict else return true
+  live = trial.hall.customer_facing.size - trial.hall.dead_leaves.size
+  2 * copies.members.size * width(copies.wiring.tiers, 1) <= live
+    or copies.wiring.links.any(link => match link.to {
+      :place(_) => false
+      :shared(far) => trial.finding.survey.tiers[far] == 1
+      :other_group => true
+    })
+}
+
+// In two tiers, a hub on only some of the groups is no closer to the rest than a leaf is.
+fn cabled_to_leaves(hall: Hall) -> List<Switch> {
+  listed = Set.of(hall.customer_facing)
+  counts = Map.of(hall.customer_facing, switch => {
+    (switch, hall.neighbors(switch).count(far => listed.has(far)))
+  })
+
+  most = counts.values().max() else return []
+  hall.customer_facing.filter(switch => counts[switch] >= 3 and 2 * counts[switch] > most)
+}
+
+// The listed switches that are much closer to the others than is usual, as a hub is.
+fn central(hall: Hall) -> List<Switch> {
+  live = hall.customer_facing.filter(switch => not hall.far_ends[switch].is_empty())
+  var totals = List.filled(live.size, 0)
+  for turn in 0..min(live.size, most_landmarks) {
+    distances = distances_from(hall, live[turn * live.size / min(live.size, most_landmarks)])
+    for at, switch in live { totals[at] += distances[switch] }
+  }
+
+  least = totals.min() else return []
+  usual = totals.sorted()[totals.size / 2]
+  var found = List<Switch>()
+  for at, switch in live {
+    if 2 * totals[at] < least + usual and hall.neighbors(switch).size >= 3 { found.push(switch) }
+  }
+
+  found
+}
+
+// How many cables lie between the start and each switch. It's the hall's size if there's no path.
+fn distances_from(hall: Hall, start: Switch) -> List<Int> {
+  var distances = List.filled(hall.names.size, hall.names.size), waiting = Deque<Switch>()
+  distances[start] = 0
+  waiting.push_back(start)
+  while waiting.pop_front() is some(switch) {
+    for far in hall.far_ends[switch] {
+      if distances[far] <= distances[switch] + 1 { continue }
+      distances[far] = distances[switch] + 1
+      waiting.push_back(far)
+    }
+  }
+
+  distances
+}
+
+// The suspects that reach many groups in a quick division, since a whole trial is slow in a damaged
+// hall. Faults may have split those groups, so this asks less than the rule does.
+fn screened(hall: Hall, suspects: [Switch]) -> List<Switch> {
+  if suspects.is_empty() { return [] }
+
+  survey = unmended(taken_off(hall, suspects))
+  suspects.filter(switch => {
+    reached = survey.groups_reached(hall, switch)
+    reached >= 3 and 4 * reached > survey.groups.size
+  })
+}
+
+// The suspects that are shared once they're off the list, if any, and the trial without those.
+fn confirmed(hall: Hall, suspects: [Switch]) -> (List<Switch>, Trial)? {
+  if suspects.is_empty() { return none }
+
+  without = unlisted.add_leaves(taken_off(hall, suspects))
+  survey = without.outcome().survey
+  hubs =
+    suspects.filter(switch => not survey.group_of.has(switch) and survey.is_shared(hall, switch))
+  if hubs.size == suspects.size { (hubs, without) } else { confirmed(hall, hubs) }
+}
+
+// Whether the hall is a ring or has just one stray, and reads better as it's listed. One stray can
+// take a leaf to most of a few groups, and mustn't get its other cables called wrong.
+fn are_just_strays(as_listed: Trial, without: Trial) -> Bool {
+  found = as_listed.outcome()
+  :pattern(copies, _) = found.verdict else return false
+  count = found.departure_count() else panic("there's a pattern")
+  is_ring =
+    copies.wiring.links.any(link => link.to == :other_group and copies.wiring.tiers[link.from] == 1)
+
+  // A stray between two groups departs in both.
+  found.survey.groups.size >= 3
+    and (is_ring or count <= 2)
+    and (without.outcome().departure_count().map(after => count < after) else true)
+}
+
+// Whether the groups each have such a switch of their own.
+fn are_in_mesh(as_listed: Trial, hubs: [Switch], without: Trial) -> Bool {
+  (hall, before, after) = (as_listed.hall, as_listed.finding.survey, without.finding.survey)
+
+  // The leaves of a mesh of pods have more cables to their own pods than to any other.
+  homes = hubs.filter_map(hub => {
+    if groups.most_cabled(hall, [hub], after.group_of) is [home] { home } else { none }
+  })
+
+  if 2 * Set.of(homes).size > after.groups.size { return true }
+
+  // In a mesh of single leaves, these have uplinks as the others do. A spine has none of those.
+  has_uplinks = hubs.any(hub => {
+    hall.far_ends[hub].any(far => not after.group_of.has(far) and after.is_shared(hall, far))
+  })
+
+  has_uplinks and before.groups.all(group => group.any(switch => {
+    before.tiers[switch] == 1
+      and (hall.far_ends[switch].is_empty() or before.is_shared(hall, switch))
+  }))
+}
