@@ -503,6 +503,19 @@ test "all of the spines may be listed" {
   expect_as_if_unlisted(pods(:tiny, 4), ["s1", "s2", "s3", "s4"])
 }
 
+test "so may two spines with a cable between them, each under cores of its own" {
+  (spines, cores) =
+    (Layer { uplinks: 4, has_planes: false }, Layer { uplinks: 4, has_planes: true })
+  sample = Blueprint { unit: :pair, count: 3, spines, cores, summit: none }.built()
+  expect_as_if_unlisted(sample.plus("s1", "s2"), ["s1", "s2"])
+}
+
+test "or a spine on one leaf of each pair, and a service leaf on both" {
+  spines = Layer { uplinks: 3, has_planes: true }
+  sample = Blueprint { unit: :pair, count: 4, spines, cores: spines, summit: none }.built()
+  expect_as_if_unlisted(sample.with_switch("svc", sample.customer_facing), ["s1", "svc"])
+}
+
 test "a service leaf is shared if it's on over half of the groups, and on at least three" {
   (count, served) = (each(3..=7), each(2..=7))
   if served > count { return }
@@ -558,6 +571,15 @@ test "nor where a leaf of each pod is cabled to all the other pods" {
   }
 
   expect_all_are_leaves(mesh)
+}
+
+test "nor where one cable is missing from a mesh of pods through their leaves" {
+  var mesh = small_pods(4, 3)
+  for a in 1..=4 {
+    for b in 1..a { mesh = mesh.plus("p{a}-leaf1", "p{b}-leaf1") }
+  }
+
+  expect_all_are_leaves(mesh.minus("p1-leaf1", "p2-leaf1"))
 }
 
 test "nor in a ring of pods through their leaves, where a listed spine still is" {

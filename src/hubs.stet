@@ -53,7 +53,7 @@ fn cabled_to_leaves(hall: Hall) -> List<Switch> {
   })
 
   most = counts.values().max() else return []
-  hall.customer_facing.filter(switch => counts[switch] >= 3 and 2 * counts[switch] > most)
+  hall.customer_facing.filter(switch => counts[switch] >= 3 and 2 * counts[switch] >= most)
 }
 
 // The listed switches that are much closer to the others than is usual, as a hub is.
@@ -140,12 +140,12 @@ fn are_in_mesh(as_listed: Trial, hubs: [Switch], without: Trial) -> Bool {
 
   if 2 * Set.of(homes).size > after.groups.size { return true }
 
-  // In a mesh of single leaves, these have uplinks as the others do. A spine has none of those.
-  has_uplinks = hubs.any(hub => {
+  // In a mesh of single leaves, these were groups, and have uplinks as leaves do. A spine has none.
+  were_leaves = before.groups.size > after.groups.size and hubs.any(hub => {
     hall.far_ends[hub].any(far => not after.group_of.has(far) and after.is_shared(hall, far))
   })
 
-  has_uplinks and before.groups.all(group => group.any(switch => {
+  (were_leaves or not homes.is_empty()) and before.groups.all(group => group.any(switch => {
     before.tiers[switch] == 1
       and (hall.far_ends[switch].is_empty() or before.is_shared(hall, switch))
   }))
