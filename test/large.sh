@@ -52,3 +52,12 @@ grep -v -e 'pod30-agg4,' -e ',pod30-agg4$' -e ',pod40-agg6$' cored.csv > dead.cs
 test "$(grep -c '^  extra ' report)" = $((3 + 1))
 test "$(grep -c '^  missing ' report)" = $((2 + 32 + 64 + 32))
 test "$(grep -c '^  missing pod40-agg6 -- pod40-leaf' report)" = 32
+
+# With half of the leaves left out of the list and a spine in it, only the summary changes.
+"$PROGRAM" cables.csv customers.txt > report
+{ grep -v '[02468]$' customers.txt; echo spine1; } > mistaken.txt
+"$PROGRAM" cables.csv mistaken.txt --svg mistaken.svg > mistaken
+sed 3,4d mistaken | cmp - report
+test "$(sed -n 3p mistaken)" = "Not compared, being in no group: 1 customer-facing switch."
+test "$(sed -n 4p mistaken)" = \
+  "Cabled as a leaf, but not in the customer list: $(grep '[02468]$' customers.txt | paste -sd ' ')"
