@@ -1,29 +1,7 @@
 # Notes
 
 ## Open questions about the spec
-- **Is a switch with one cable to a leaf and a few to spines a core, or an extra switch?** The
-  cables are the same either way. It's taken for a core with a stray if it has over half as many
-  downlinks as some other core, or, where there's no other, cables to over half of the spines. So a
-  stray to a switch with fewer than that can get it called extra, with all of its cables.
-- **Where does a group end, in a ring of groups that are held together by cables like the ring's?**
-  A ring of leaf pairs is just a ring of leaves. Such a hall may be divided by leaf or by plane,
-  even with no fault. Should it count as regular? If so, rule 8 is still broken there: in a ring of
-  three chains of leaves on separate spines, a stray can get another cable called missing,
-  or leave no pattern.
-- **Should it be possible to leave switches out, or say what they're for?** Today each is taken as
-  part of the fabric, so a faultless hall can look wrong:
-  - A management switch that's cabled to every leaf fuses the pods. Each leaf is then a group,
-    there's a variant for each pod, and no fault is named.
-  - Border leaves on the cores become an exception, as does a spine that faces customers or a
-    service leaf with a cable to each pod. Their good cables are called extra.
-- **Is a switch that's cabled just like a leaf, but isn't in the customer list, a leaf?** Today it's
-  not. Its pod lacks a leaf, and its cables are called both missing, to `[name]`, and extra. That
-  goes against rule 5. The alternative is to seat it, and say that the list doesn't have it.
-- **Should two halls in one cable list be examined apart?** Today each is one group, so one fault
-  makes two variants and isn't named. A hall under a third the size of the other becomes exceptions.
-- **Should cables outside the groups, and the course of a ring, be compared?** Today a missing cable
-  from a spine to a core only changes a count under "Not compared". Two swapped cables that break a
-  ring in two still get "All groups match".
+None.
 
 ## Rules that must always hold
 1. The pattern, its copies and the listed exceptions give back my cable list exactly. No cable is
@@ -36,8 +14,16 @@
 7. In a regular hall where most groups are untouched, one dead leaf adds no group, and no more
    cables are called missing than it had. As always, a cable between two groups is listed in both.
 8. In such a hall, one stray cable, however many tiers it skips, gets no other cable called missing
-   or extra. That stops at the first open question: a switch above the spines is only safe if it has
-   over half as many downlinks as another there, or is alone there and on over half of the spines.
+   or extra. A switch above the spines is only safe from that if it has over half as many downlinks
+   as another there, or is alone there and on over half of the spines.
+9. In a regular hall of pods or pairs, leaving one leaf out of the customer list changes nothing in
+   the report but the line that names it. That takes another leaf in its group: without its only
+   one, a pod is cabled just like a border leaf on cores, which has to stay in no group.
+10. In a regular hall of three or more groups, listing a spine that all of them share gets no cable
+    called missing or extra.
+
+A ring of groups that are held together only by cables like the ring's isn't regular. Rules 7 and 8
+don't cover it, nor do 9 and 10, which ask for a regular hall too. The others do.
 
 ## Other rules
 - A majority is over half of the groups, and at least two. A wiring that is only the most common one
@@ -48,13 +34,28 @@
 - If there's a pattern, a smaller or larger group is an exception, even if it was built so on
   purpose.
 - Cables that touch no group are listed and not compared, so a missing one between two shared
-  switches isn't noticed.
-- Tier 1 faces customers, and a switch's tier is one more than its distance from there. A few cables
+  switches isn't noticed. Nor is a shared switch with no cables left, or the course of a ring.
+- One cable list is one hall, and every switch with cables in it is part of the fabric, even a
+  management switch. Listed border leaves on the cores are taken for a small pod.
+- Tier 1 is the leaves, and a switch's tier is one more than its distance from there. A few cables
   that skip tiers don't pull a switch down, though one between two shared switches may. A switch
-  that no customer can reach has no tier.
+  that no leaf can reach has no tier.
+- An unlisted switch is a twin only of a leaf with the very same far ends, so the two leaves of a
+  pair aren't twins. Any other has to fill a place in a pattern, and be joined to a known leaf of
+  that group. The other groups share it if it has cables to over half of the groups, and to three.
+- Rules 7 and 8 come before the rules for the customer list. So a core isn't taken for an unlisted
+  leaf if that would leave more exceptions, or more places empty than dead leaves account for. And a
+  listed switch that reaches most groups stays a leaf if the hall is a ring through its leaves, or
+  has just one stray, and fewer cables depart that way.
+- A listed switch's groups are counted as they'd be if it weren't listed. If it's shared, the
+  picture counts it under "Not compared", but doesn't list it with the leaves that are in no group.
+- The picture's line of unlisted leaves wraps. The report's doesn't.
 - A switch that a group has no place for, and has just a cable or a few to, belongs to a higher tier
   if it has over half of the downlinks that are called for there. So it does if the groups are short
   of a switch in that tier. Otherwise it's an extra switch.
+- A switch with one cable to a leaf and a few to spines is a core with a stray if it has over half
+  as many downlinks as some other core, or, where there's no other, cables to over half of the
+  spines. Otherwise it's an extra switch, and all of its cables are extra.
 - A switch that has lost all of its downlinks stays in its group. If it's cabled just like the
   cores, that takes a name that's closer to one in the group than to any other. Otherwise it's taken
   for a core, and the group lacks a switch. So it is if the groups name that tier's switches alike

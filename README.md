@@ -18,7 +18,10 @@ That saves the picture and prints a report, which begins:
 
 - The first file is CSV, with a row for each cable and a header that names the columns `from` and
   `to`. Other columns are ignored. Repeat a row for parallel cables.
-- The second file names the switches that face customers, one on each line.
+- One cable list is one hall, so run each hall apart. A management switch is part of the fabric if
+  its cables are in the list, so leave those out.
+- The second file names the switches that face customers, one on each line. Leave out border leaves
+  on the cores, since they can't be told from a small pod.
 - `--svg -` prints the picture in place of the report.
 - It exits with 0 whatever it finds, 1 for a mistake in a file, 2 for a wrong command line or a file
   that can't be read, and 3 if it can't write.
@@ -34,6 +37,37 @@ group's switches in the same order, so the third name in one group stands for th
 `(x2)` counts parallel cables, and `[name]` is a switch of the pattern that an exception lacks.
 A cable between two groups shows in the wiring of both, and is listed once under "Cables between
 groups". Cables that touch no group, such as one between two spines, are listed but not compared.
+
+## If the customer list is off
+
+An unlisted switch counts as a leaf if either holds:
+- It has just the cables of a listed leaf, and they all stay within that leaf's pod. Any number may
+  be left out so.
+- It has a cable to a group that lacks a leaf, the other groups don't share it, and putting it in
+  that place shortens the group's list of missing and extra cables.
+
+The report and the picture are then as if it were listed, and the summary ends with a line such as:
+
+    Cabled as a leaf, but not in the customer list: p1-leaf3 p2-leaf3
+
+A listed switch with cables to over half of the groups, and to at least three, is shared, as a spine
+or a service leaf is. The output is as if it weren't listed, except that it's counted under "Not
+compared". In a ring or a mesh, where each group has such a switch, they all stay leaves.
+
+These are simple rules for what the input can't always settle, and they have limits:
+- An unlisted switch that's cabled only to shared switches could be a core, and stays in no group.
+  So does a pod with none of its leaves listed, even if it has just one.
+- Any switch that meets the rules is called a leaf, such as a management switch that's cabled like
+  one, or a core with few cables that a moved cable has put in a leaf's place.
+- The second rule takes a pattern that has the leaf. If most groups lack it, it may be put in a
+  higher tier. It can also be missed in a hall of three or four pairs that has a fault too, and in
+  a hall of two groups whose cables form one loop.
+- A listed switch on half of the groups or fewer, or on just two, is a leaf, and its good cables can
+  be called extra. A real leaf with strays to most of the groups is taken for a shared switch.
+- Three leaves in a ring and a listed spine are a mesh of four, so the spine stays a leaf.
+- Shared switches are found by standing out from the other listed ones. They can be missed if
+  they're over a fifth of the list, in a small hall with faults too, or among groups of leaves alone
+  if they aren't all cabled to every group alike.
 
 ## How sure it is
 
@@ -69,7 +103,12 @@ at its far end. Naming the far end of an extra cable between groups is only test
   stray cable, an unplugged one, a moved end, a dead leaf or a dead switch higher up. Apart from the
   cases below, no other cable may be called missing or extra. They also add spare leaves and kill
   two leaves at once, and give rings of groups a stray or a dead leaf.
-- Speed. A hall of 131,072 cables takes a second or two, or about five with a hundred faults.
+- Finding unlisted leaves and listed switches that are shared. Tests leave a leaf out of regular
+  halls of many shapes, or list a spine, and expect just the summary to change. The proofs and checks
+  above hold whichever switches are taken for leaves.
+- Speed. A hall of 131,072 cables takes a second or two, or five to ten with a hundred faults. A
+  listed spine adds a few seconds, and dozens of them can add twenty. A small hall in which dozens
+  of cables are wrong can take minutes.
 
 ## Where the search can be misled
 
@@ -91,6 +130,17 @@ One fault can be enough in these cases:
 - One of just three groups is cut into equal halves, which are then taken for the groups. In a ring
   whose halves use separate spines, the fault can go unreported.
 - The groups form a ring, and are only held together by cables like the ring's, as leaf pairs are.
+  Such a hall isn't regular. Even with no fault it may be divided by leaf or by plane.
 
-Management switches, border leaves, a leaf that the customer list leaves out and a second hall in
-the same list can mislead it with no fault at all. NOTES.md has those as open questions.
+It can also be misled with no fault at all:
+
+- A management switch that's cabled to every leaf fuses the pods. Each leaf is then a group, there's
+  a variant for each pod, and no fault is named.
+- Border leaves on the cores become an exception if they're in the customer list.
+- Two halls in one list are each one group, so a fault in one isn't named. One that's under a third
+  the size of the other becomes exceptions.
+
+Some faults aren't noticed, since cables outside the groups and the course of a ring aren't
+compared. A missing cable from a spine to a core only changes a count under "Not compared", a shared
+switch with no cables left leaves no trace, and a ring that two swapped cables have broken in two
+still matches.
