@@ -66,8 +66,8 @@ These are simple rules for what the input can't always settle, and they have lim
   be called extra. A real leaf with strays to most of the groups is taken for a shared switch.
 - Three leaves in a ring and a listed spine are a mesh of four, so the spine stays a leaf.
 - Shared switches are found by standing out from the other listed ones. They can be missed if
-  they're over a fifth of the list, in a small hall with faults too, or among groups of leaves alone
-  if they aren't all cabled to every group alike.
+  they're a large part of the list, or in a small hall that has faults too. Where the groups are
+  leaves alone, so can one that's on just some of them, or beside another that has more cables.
 
 ## How sure it is
 
@@ -104,8 +104,8 @@ at its far end. Naming the far end of an extra cable between groups is only test
   cases below, no other cable may be called missing or extra. They also add spare leaves and kill
   two leaves at once, and give rings of groups a stray or a dead leaf.
 - Finding unlisted leaves and listed switches that are shared. Tests leave a leaf out of regular
-  halls of many shapes, or list a spine, and expect just the summary to change. The proofs and checks
-  above hold whichever switches are taken for leaves.
+  halls of many shapes, or list a spine, and expect just the summary to change. The proofs and
+  checks above hold whichever switches are taken for leaves.
 - Speed. A hall of 131,072 cables takes a second or two, or five to ten with a hundred faults. A
   listed spine adds a few seconds, and dozens of them can add twenty. A small hall in which dozens
   of cables are wrong can take minutes.

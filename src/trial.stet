@@ -11,7 +11,7 @@ pub fn Trial.new(hall: Hall, added: [Switch]) -> Trial {
   Trial { finding: first_look(listed), hall: listed }
 }
 
-// What would be reported with this list.
+// What would be reported with this list, once the shortcuts are seen through.
 pub fn Trial.outcome(self) -> Finding {
   claim is_sound(result, @hall)
 

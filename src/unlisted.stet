@@ -38,6 +38,7 @@ fn trouble(trial: Trial) -> (Bool, Int, Int, Int) {
   (false, ungrouped, exceptions.size, max(empty - hall.dead_leaves.size, 0))
 }
 
+// A stray can make a core the twin of a leaf, so each has to be in its pod once it's listed too.
 fn with_twins(hall: Hall) -> Trial {
   suspects = twins(hall)
   listed = Trial(hall, suspects)
