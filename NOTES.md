@@ -4,11 +4,12 @@
 None.
 
 ## Rules that must always hold
-1. The pattern, its copies and the listed exceptions give back my cable list exactly. No cable is
+1. The patterns, their copies and the listed exceptions give back my cable list exactly. No cable is
    lost or made up, and parallel cables each count.
-2. A group is stacked only when its wiring matches the pattern, so no fault hides in the stack.
+2. A group is stacked only when its wiring matches that pattern, so no fault hides in the stack.
 3. Groups that are wired alike are stacked together, whatever their switches are called.
-4. Nothing is called wrong unless more than half of the groups agree on a wiring.
+4. Nothing is called wrong unless more than half of the groups agree on a wiring, or I name a
+   reference.
 5. I'm never sent to add a cable that's there, or to pull one that isn't.
 6. The order of my cable list, and which end of a cable comes first, change nothing.
 7. In a regular hall where most groups are untouched, one dead leaf adds no group, and no more
@@ -21,18 +22,31 @@ None.
    one, a pod is cabled just like a border leaf on cores, which has to stay in no group.
 10. In a regular hall of three or more groups, listing a spine that all of them share gets no cable
     called missing or extra.
+11. A reference is never an exception, and an exception's missing and extra cables are just how it
+    differs from the pattern that it's listed against.
+12. Naming only groups that already match the majority's pattern changes nothing in the report but
+    the new Reference line.
+
+A reference's own faults become the pattern, so rules 7 and 8 only cover a fault that touches no
+reference.
 
 A ring of groups that are held together only by cables like the ring's isn't regular. Rules 7 and 8
 don't cover it, nor do 9 and 10, which ask for a regular hall too. The others do.
 
 ## Other rules
-- A majority is over half of the groups, and at least two. A wiring that is only the most common one
-  is shown as a variant.
+- A majority is over half of the groups, and at least two. With no reference, a wiring that is only
+  the most common one is shown as a variant.
 - Copies use the same shared switches. A group's own switches may have any names, but a cable to
   another spine is another wiring. So groups that are spread evenly over several sets of spines show
-  as variants.
+  as variants, or need a reference for each set.
 - If there's a pattern, a smaller or larger group is an exception, even if it was built so on
-  purpose.
+  purpose, unless a reference is wired like it.
+- References change no tier, group or correction to the customer list. Where a rule below finds
+  those by "the pattern", that's the majority's.
+- A dead leaf can't be a reference, even where it's a group. A name that no file could hold, such as
+  an empty one, is refused as being in neither file.
+- The counts in the second line and in "Check the reference" take commas. The numbers of groups and
+  patterns, as in "group 2000", don't.
 - Cables that touch no group are listed and not compared, so a missing one between two shared
   switches isn't noticed. Nor is a shared switch with no cables left, or the course of a ring.
 - One cable list is one hall, and every switch with cables in it is part of the fabric, even a
@@ -49,7 +63,7 @@ don't cover it, nor do 9 and 10, which ask for a regular hall too. The others do
   has just one stray, and fewer cables depart that way.
 - A listed switch's groups are counted as they'd be if it weren't listed. If it's shared, the
   picture counts it under "Not compared", but doesn't list it with the leaves that are in no group.
-- The picture's line of unlisted leaves wraps. The report's doesn't.
+- The picture's lines of unlisted leaves and of references wrap. The report's don't.
 - A switch that a group has no place for, and has just a cable or a few to, belongs to a higher tier
   if it has over half of the downlinks that are called for there. So it does if the groups are short
   of a switch in that tier. Otherwise it's an extra switch.
