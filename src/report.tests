@@ -97,3 +97,16 @@ test "what's in no group is counted at the top, even if every group matches" {
     Not compared, being in no group: 1 cable and 1 customer-facing switch.
     """
 }
+
+test "the second line's counts take commas" {
+  sample = leaf_spine(1001, 2)
+  expect report_of(sample).lines()[1] == "All 1,001 groups match the pattern."
+  expect report_of(sample.minus("l1", "s1")).lines()[1]
+    == "1,000 groups match the pattern, and 1 departs from it."
+
+  hall = leaf_spine(1, 2).hall()
+  found = examine(hall)
+  :variants([variant]) = found.verdict else panic("one group is no pattern")
+  expect wording.conclusion(Finding { ..found, verdict: :variants(List.filled(1000, variant)) })
+    == "No wiring has a majority. There are 1,000 variants."
+}

@@ -24,14 +24,16 @@ pub fn totals(hall: Hall, finding: Finding) -> Text {
 
 pub fn conclusion(finding: Finding) -> Text {
   match finding.verdict {
-    :pattern(copies, []) => "All {copies.members.size} groups match the pattern."
+    :pattern(copies, []) => "All {copies.members.size.with_commas()} groups match the pattern."
     :pattern(copies, exceptions) => {
       departing = exceptions.size.with_noun("departs", "depart")
-      "{copies.members.size} groups match the pattern, and {departing} from it."
+      "{copies.members.size.with_commas()} groups match the pattern, and {departing} from it."
     }
     :variants([]) => "No customer-facing switch has a cable, so there's no pattern."
     :variants([_]) => "No group is repeated, so there's no pattern."
-    :variants(variants) => "No wiring has a majority. There are {variants.size} variants."
+    :variants(variants) => {
+      "No wiring has a majority. There are {variants.size.with_commas()} variants."
+    }
   }
 }
 
