@@ -63,9 +63,10 @@ fn rebuild(finding: Finding) -> List<Cable>? {
 fn accounts_of(finding: Finding) -> List<Account>? {
   match finding.verdict {
     :variants(variants) => variants.flat_map(stack => stacked(stack))
-    :pattern(copies, exceptions) => {
-      var accounts = stacked(copies)
+    :patterns(patterns, exceptions) => {
+      var accounts = patterns.flat_map(stack => stacked(stack))
       for exception in exceptions {
+        copies = try patterns.get(exception.pattern)
         found = exception.departures
         if not without(found.missing, copies.wiring.links).is_empty() { return none }
         links = without(copies.wiring.links, found.missing) + found.extra

@@ -16,6 +16,7 @@ type Slip =
   | forgets_outside
   | misnumbers_a_copy
   | misnumbers_an_exception
+  | names_no_pattern
   | leaves_a_group_outside
 
 test "a finding with any slip in it is rejected" {
@@ -28,7 +29,7 @@ test "a finding with any slip in it is rejected" {
   var found = examine(hall)
   expect reproduces(found, hall.cables)
 
-  :pattern(all_copies, all_exceptions) = copy found.verdict else panic("six of nine pods match")
+  :patterns([all_copies], all_exceptions) = copy found.verdict else panic("six of nine pods match")
   var copies = all_copies, exceptions = all_exceptions
   match each(Slip.all) {
     :forgets_missing => exceptions[0].departures.missing.clear()
@@ -51,12 +52,13 @@ test "a finding with any slip in it is rejected" {
     :forgets_outside => found.outside_groups.clear()
     :misnumbers_a_copy => copies.members[0].group = copies.members[1].group
     :misnumbers_an_exception => exceptions[0].group = 8
+    :names_no_pattern => exceptions[0].pattern = 1
     :leaves_a_group_outside => {
       _ = exceptions.remove(0)
       found.outside_groups += hall.cables.filter(cable => found.survey.groups[0].has(cable.low))
     }
   }
 
-  found.verdict = :pattern(copies, exceptions)
+  found.verdict = :patterns([copies], exceptions)
   expect not reproduces(found, hall.cables)
 }

@@ -23,12 +23,12 @@ pub fn are_true(diagrams: [Diagram], hall: Hall, finding: Finding) -> Bool {
 fn subjects_of(finding: Finding) -> List<Subject> {
   match finding.verdict {
     :variants(variants) => variants.map(variant => front_of(variant))
-    :pattern(copies, exceptions) => {
-      var subjects: List<Subject> = [front_of(copies)]
+    :patterns(patterns, exceptions) => {
+      var subjects = patterns.map(pattern => front_of(pattern))
       for exception in exceptions {
         subjects.push(Subject {
           seats: exception.departures.seats,
-          planned: copies.wiring.links,
+          planned: patterns[exception.pattern].wiring.links,
           copies: 0,
         })
       }

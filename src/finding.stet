@@ -10,10 +10,11 @@ import ./stacks { Stack }
 import ./tiers
 import ./wiring { Survey, shares_no_member }
 
-pub data Exception { group: Int, departures: Departures }
+// `pattern` is the position of the one that the group departs from.
+pub data Exception { group: Int, pattern: Int, departures: Departures }
 
 // Variants hold no departures, so there's no way to call one of them wrong.
-pub type Verdict = pattern(copies: Stack, exceptions: List<Exception>) | variants(List<Stack>)
+pub type Verdict = patterns(List<Stack>, exceptions: List<Exception>) | variants(List<Stack>)
 
 pub data Finding {
   survey: Survey,
@@ -26,18 +27,22 @@ pub data Finding {
 
 // Whether each exception's missing and extra cables are true to the cable list.
 pub spec fn has_true_repairs(verdict: Verdict, hall: Hall, survey: Survey) -> Bool {
-  if verdict is :pattern(copies, exceptions) {
-    every exception in exceptions {
-      departures.are_true(exception.departures, hall, survey, copies.wiring.links)
-        and departures.are_harmless(exception.departures, hall, copies.wiring.links)
-    }
+  if verdict is :patterns(patterns, exceptions) {
+    every exception in exceptions { is_true(exception, patterns, hall, survey) }
   }
+}
+
+pub spec fn is_true(exception: Exception, patterns: [Stack], hall: Hall, survey: Survey) -> Bool {
+  copies = patterns.get(exception.pattern) else return false
+  departures.are_true(exception.departures, hall, survey, copies.wiring.links)
+    and departures.are_harmless(exception.departures, hall, copies.wiring.links)
 }
 
 // Whether there is a pattern just when a stack has over half of all the groups in the hall.
 pub spec fn goes_by_majority(verdict: Verdict, survey: Survey) -> Bool {
   match verdict {
-    :pattern(copies, exceptions) => copies.members.size >= 2
+    :patterns(patterns, exceptions) => patterns is [copies]
+      and copies.members.size >= 2
       and 2 * copies.members.size > survey.groups.size
       and copies.members.size + exceptions.size == survey.groups.size
     :variants(variants) => variants.sum(stack => stack.members.size) == survey.groups.size
@@ -84,7 +89,7 @@ fn with_ring_closed(hall: Hall, divided: Survey) -> Finding {
   if hall.dead_leaves.is_empty() or finding.between_groups.is_empty() { return finding }
 
   other = describe(hall, regroup.with_remains(hall, divided) else return finding)
-  :pattern(copies, _) = other.verdict else return finding
+  :patterns([copies], _) = other.verdict else return finding
   count = other.departure_count() else panic("there's a pattern")
   is_better = finding.departure_count().map(before => count < before) else true
   if is_better and regroup.ring_ends(copies.wiring) > 0 { other } else { finding }
@@ -118,7 +123,7 @@ pub fn see_through_shortcuts(hall: Hall, take finding: Finding) -> Finding {
 // The pattern, or else the most common variant. Of those that tie, it's the narrowest in this tier.
 fn Verdict.usual_stack(self, tier: Int) -> read Stack? {
   match self {
-    :pattern(copies, _) => copies
+    :patterns(patterns, _) => patterns.first()
     :variants(variants) => {
       variants.min_by(stack => (-stack.members.size, regroup.width(stack.wiring.tiers, tier)))
     }
@@ -127,7 +132,7 @@ fn Verdict.usual_stack(self, tier: Int) -> read Stack? {
 
 // This is none if there's no pattern to depart from.
 pub fn Finding.departure_count(self) -> Int? {
-  :pattern(_, exceptions) = @verdict else return none
+  :patterns(_, exceptions) = @verdict else return none
   exceptions.sum(exception => exception.departures.count())
 }
 
@@ -178,13 +183,14 @@ fn judge(hall: Hall, survey: Survey, found: [Stack]) -> Verdict {
 
   // There's a pattern exactly when a wiring has a majority. Otherwise every stack is a variant.
   claim match result {
-    :pattern(copies, _) => found.has(copies) and stacks.is_majority(copies.members.size, found)
+    :patterns(patterns, _) =>
+      patterns is [copies] and found.has(copies) and stacks.is_majority(copies.members.size, found)
     :variants(shown) => shown == found
       and every stack in found { not stacks.is_majority(stack.members.size, found) }
   }
 
   // Those that are called wrong are always outnumbered, and no group is left out of the count.
-  claim if result is :pattern(copies, exceptions) {
+  claim if result is :patterns([copies], exceptions) {
     exceptions.size < copies.members.size
       and copies.members.size + exceptions.size == found.sum(stack => stack.members.size)
   }
@@ -200,9 +206,10 @@ fn judge(hall: Hall, survey: Survey, found: [Stack]) -> Verdict {
     if at == winner { continue }
     exceptions.append(stack.members.map(member => Exception {
       group: member.group,
+      pattern: 0,
       departures: departures.find(hall, survey, found[winner].wiring, survey.groups[member.group]),
     }))
   }
 
-  :pattern(found[winner], exceptions.sorted_by(exception => exception.group))
+  :patterns([found[winner]], exceptions.sorted_by(exception => exception.group))
 }

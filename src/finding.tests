@@ -4,7 +4,8 @@ import ./samples { Design, Sample, leaf_spine, pods }
 fn outline(sample: Sample) -> Text {
   match examine(sample.hall()).verdict {
     :variants(variants) => "variants {variants.map(variant => variant.members.size)}"
-    :pattern(copies, exceptions) => {
+    :patterns(patterns, exceptions) => {
+      [copies] = patterns else panic("only one wiring can have a majority")
       counts = exceptions.map(e => "-{e.departures.missing.size}+{e.departures.extra.size}")
       "{copies.members.size} copies {counts.sorted().join(" ")}".trim()
     }
@@ -62,7 +63,7 @@ test "two faults anywhere show as no more cables than were changed" (
   }
 
   found = examine(sample.hall())
-  :pattern(copies, exceptions) = found.verdict else panic("most pods are untouched")
+  :patterns([copies], exceptions) = found.verdict else panic("most pods are untouched")
   expect copies.wiring.size() == design.leaves + design.aggs and copies.members.size >= 7
 
   // A cable between groups is listed at both ends.

@@ -35,7 +35,7 @@ fn taken_off(hall: Hall, switches: [Switch]) -> Hall {
 // A hub has cables to most groups. So there's none if most leaves are in copies of a pattern that
 // has no cable to another group or to a leaf.
 fn may_have_hub(trial: Trial) -> Bool {
-  :pattern(copies, _) = trial.finding.verdict else return true
+  :patterns([copies], _) = trial.finding.verdict else return true
   live = trial.hall.customer_facing.size - trial.hall.dead_leaves.size
   2 * copies.members.size * width(copies.wiring.tiers, 1) <= live
     or copies.wiring.links.any(link => match link.to {
@@ -118,7 +118,7 @@ fn confirmed(hall: Hall, suspects: [Switch]) -> (List<Switch>, Trial)? {
 // take a leaf to most of a few groups, and mustn't get its other cables called wrong.
 fn are_just_strays(as_listed: Trial, without: Trial) -> Bool {
   found = as_listed.outcome()
-  :pattern(copies, _) = found.verdict else return false
+  :patterns([copies], _) = found.verdict else return false
   count = found.departure_count() else panic("there's a pattern")
   is_ring =
     copies.wiring.links.any(link => link.to == :other_group and copies.wiring.tiers[link.from] == 1)

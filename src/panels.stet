@@ -37,9 +37,9 @@ pub fn diagrams_in(all: [List<Panel>]) -> List<Diagram> {
 
 fn unchecked_sections(hall: Hall, finding: Finding) -> List<List<Panel>> {
   var all: List<List<Panel>> = match finding.verdict {
-    :pattern(copies, exceptions) => [
-      [stack_panel(hall, finding, "Pattern", copies, [])],
-      exceptions.map(exception => exception_panel(hall, finding, exception, copies)),
+    :patterns(patterns, exceptions) => [
+      patterns.map(copies => stack_panel(hall, finding, "Pattern", copies, [])),
+      exceptions.map(exception => exception_panel(hall, finding, exception, patterns)),
     ]
     :variants(variants) => [variant_panels(hall, finding, variants)]
   }
@@ -102,7 +102,8 @@ fn span(hall: Hall, switches: [Switch]) -> Text {
 }
 
 // An exception's switches are in the pattern's places, so the two diagrams line up.
-fn exception_panel(hall: Hall, finding: Finding, exception: Exception, pattern: Stack) -> Panel {
+fn exception_panel(hall: Hall, finding: Finding, exception: Exception, patterns: [Stack]) -> Panel {
+  pattern = patterns[exception.pattern]
   found = exception.departures
   names = wording.seat_names(hall, exception, pattern)
   nodes = List.filled_by(names.size, place => match found.seats[place] {

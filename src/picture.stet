@@ -85,9 +85,9 @@ fn draw_paragraph(words: [Text], width: Int) -> Drawing {
 
 fn legend(finding: Finding, lowered_by: Int) -> List<Html> {
   keys: List<(Mark, Text)> = match finding.verdict {
-    :pattern(_, []) | :variants([]) | :variants([_]) => []
+    :patterns(_, []) | :variants([]) | :variants([_]) => []
     :variants(_) => [(:plain, "in every variant"), (:varying, "not in every variant")]
-    :pattern(_, _) => [(:plain, "as in the pattern"), (:missing, "missing"), (:extra, "extra")]
+    :patterns(_, _) => [(:plain, "as in the pattern"), (:missing, "missing"), (:extra, "extra")]
   }
 
   var shapes = List<Html>(), x = margin

@@ -9,7 +9,7 @@ fn report_of(sample: Sample) -> Text { report.write(sample.hall(), examine(sampl
 
 // How many cables are called missing, and how many extra.
 fn repairs(found: Finding) -> (Int, Int) {
-  :pattern(_, exceptions) = found.verdict else panic("most groups are untouched")
+  :patterns(_, exceptions) = found.verdict else panic("most groups are untouched")
   (exceptions.sum(e => e.departures.missing.size), exceptions.sum(e => e.departures.extra.size))
 }
 

@@ -12,9 +12,9 @@ pub fn write(hall: Hall, finding: Finding) -> Text {
   if not unlisted.is_empty() { out.add("{unlisted.join(" ")}\n") }
 
   match finding.verdict {
-    :pattern(copies, exceptions) => {
-      for exception in exceptions { add_exception(edit out, hall, finding, exception, copies) }
-      add_stack(edit out, hall, "Pattern", copies)
+    :patterns(patterns, exceptions) => {
+      for exception in exceptions { add_exception(edit out, hall, finding, exception, patterns) }
+      for copies in patterns { add_stack(edit out, hall, "Pattern", copies) }
     }
     :variants(variants) => for at, variant in variants {
       add_stack(edit out, hall, "Variant {at + 1}", variant)
@@ -36,8 +36,9 @@ fn add_exception(
   hall: Hall,
   finding: Finding,
   exception: Exception,
-  pattern: Stack,
+  patterns: [Stack],
 ) {
+  pattern = patterns[exception.pattern]
   names = wording.seat_names(hall, exception, pattern)
   group = wording.group_name(exception.group)
   missing = wording.link_lines(hall, names, exception.departures.missing)

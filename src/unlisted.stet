@@ -28,7 +28,7 @@ pub fn add_leaves(hall: Hall) -> Trial {
 // in no group, the fewest exceptions, and the fewest empty places that no dead leaf accounts for.
 fn trouble(trial: Trial) -> (Bool, Int, Int, Int) {
   (hall, found) = (trial.hall, trial.outcome())
-  :pattern(copies, exceptions) = found.verdict else return (true, 0, 0, 0)
+  :patterns([copies], exceptions) = found.verdict else return (true, 0, 0, 0)
   ungrouped = hall.customer_facing.count(leaf => {
     not hall.far_ends[leaf].is_empty() and not found.survey.group_of.has(leaf)
   })
@@ -102,7 +102,7 @@ fn look(hall: Hall, switch: Switch) -> List<Int> {
 
 // A leaf with a fault looks like no other, but its good cables are called extra in an exception.
 fn stand_ins(hall: Hall, found: Finding) -> List<Switch> {
-  :pattern(copies, exceptions) = found.verdict else return []
+  :patterns([copies], exceptions) = found.verdict else return []
   switches = exceptions.flat_map(exception => {
     stand_ins_for(hall, found.survey, copies.wiring, exception.departures)
   })
@@ -156,7 +156,7 @@ fn confirmed(trial: Trial, suspects: [Switch]) -> Trial? {
   if suspects.is_empty() { return none }
 
   listed = Trial(trial.hall, suspects)
-  :pattern(copies, _) = listed.finding.verdict else return none
+  :patterns([copies], _) = listed.finding.verdict else return none
 
   // A place that only suspects fill is no leaf's, or the spines could be dealt out to the pods.
   newcomers = Set.of(suspects)
@@ -169,7 +169,7 @@ fn confirmed(trial: Trial, suspects: [Switch]) -> Trial? {
 // Whether the leaf is cabled into a group which without it would lack a leaf and depart more.
 fn fills_a_place(listed: Trial, newcomers: Set<Switch>, leaf: Switch) -> Bool {
   (hall, survey) = (listed.hall, listed.finding.survey)
-  :pattern(copies, exceptions) = listed.finding.verdict else return false
+  :patterns([copies], exceptions) = listed.finding.verdict else return false
   at = survey.group_of.get(leaf) else return false
 
   // Its cables have to lead to a known leaf, since cores and what's above them can look like a pod.

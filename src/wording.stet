@@ -24,10 +24,14 @@ pub fn totals(hall: Hall, finding: Finding) -> Text {
 
 pub fn conclusion(finding: Finding) -> Text {
   match finding.verdict {
-    :pattern(copies, []) => "All {copies.members.size.with_commas()} groups match the pattern."
-    :pattern(copies, exceptions) => {
+    :patterns(patterns, exceptions) => {
+      copies = patterns.sum(pattern => pattern.members.size)
+      if exceptions.is_empty() {
+        return "All {copies.with_commas()} groups match the pattern."
+      }
+
       departing = exceptions.size.with_noun("departs", "depart")
-      "{copies.members.size.with_commas()} groups match the pattern, and {departing} from it."
+      "{copies.with_commas()} groups match the pattern, and {departing} from it."
     }
     :variants([]) => "No customer-facing switch has a cable, so there's no pattern."
     :variants([_]) => "No group is repeated, so there's no pattern."
