@@ -4,36 +4,10 @@ import ./finding { examine }
 import ./picture
 import ./reading
 import ./report
-import ./samples { Design, Fault, Sample, named, pods }
+import ./samples { Design, Fault, Sample, named, pods, small_pods, two_tiers }
 import ./viewing
 
 fn report_of(sample: Sample) -> Text { report.write(sample.hall(), examine(sample.hall())) }
-
-// Each pod's leaves are on two aggregation switches, and each of those has a spine.
-fn small_pods(count: Int, leaves: Int) -> Sample {
-  var sample = Sample {}
-  for pod in 1..=count {
-    for leaf in 1..=leaves {
-      name = "p{pod}-leaf{leaf}"
-      sample.customer_facing.push(name)
-      sample = sample.plus(name, "p{pod}-agg1").plus(name, "p{pod}-agg2")
-    }
-
-    sample = sample.plus("p{pod}-agg1", "spine1").plus("p{pod}-agg2", "spine2")
-  }
-
-  sample
-}
-
-fn two_tiers(leaves: Int) -> Sample {
-  var sample = Sample {}
-  for leaf in 1..=leaves {
-    sample.customer_facing.push("leaf{leaf}")
-    sample = sample.plus("leaf{leaf}", "spine1").plus("leaf{leaf}", "spine2")
-  }
-
-  sample
-}
 
 // Adds a switch with a cable to each of the others.
 fn Sample.with_switch(self, name: Str, others: [Text]) -> Sample {

@@ -13,6 +13,10 @@ pub data Departures {
 
 pub fn Departures.count(self) -> Int { @missing.size + @extra.size }
 
+pub fn Departures.missing_switches(self) -> Int { @seats.count(seat => seat is none) }
+
+pub fn Departures.extra_switches(self, pattern: Wiring) -> Int { @seats.size - pattern.size() }
+
 // Whether just the shortfall is called missing and just the surplus extra, going by the cable list.
 pub spec fn are_true(found: Departures, hall: Hall, survey: Survey, planned: [Link]) -> Bool {
   every link: Link {

@@ -23,6 +23,8 @@ pub data Finding {
   between_groups: List<Cable>,
   // The cables that touch no group, such as one between two spines.
   outside_groups: List<Cable>,
+  // The groups that the user knows are right, in order. With none, the majority decides.
+  references: List<Int> = [],
 }
 
 // Whether each exception's missing and extra cables are true to the cable list.

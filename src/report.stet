@@ -8,13 +8,16 @@ import ./wording
 pub fn write(hall: Hall, finding: Finding) -> Text {
   var out = "{wording.totals(hall, finding)}\n{wording.conclusion(finding)}\n"
   if wording.caveat(hall, finding) is some(caveat) { out.add("{caveat}\n") }
-  unlisted = wording.unlisted_leaves(hall, finding)
-  if not unlisted.is_empty() { out.add("{unlisted.join(" ")}\n") }
+  for words in [wording.unlisted_leaves(hall, finding), wording.references(finding)] {
+    if not words.is_empty() { out.add("{words.join(" ")}\n") }
+  }
 
   match finding.verdict {
     :patterns(patterns, exceptions) => {
       for exception in exceptions { add_exception(edit out, hall, finding, exception, patterns) }
-      for copies in patterns { add_stack(edit out, hall, "Pattern", copies) }
+      for at, copies in patterns {
+        add_stack(edit out, hall, wording.pattern_title(patterns, at), copies)
+      }
     }
     :variants(variants) => for at, variant in variants {
       add_stack(edit out, hall, "Variant {at + 1}", variant)
@@ -47,7 +50,8 @@ fn add_exception(
   var lines: List<Text> = ["{group}: {names.join(" ")}"]
   lines += missing.map(line => "missing {line}")
   lines += extra.map(line => "extra {line}")
-  add_section(edit out, "Exception: {wording.tally(exception, pattern)}", lines)
+  title = wording.exception_title(patterns, exception)
+  add_section(edit out, "{title}: {wording.tally(exception, pattern)}", lines)
 }
 
 // The cables are written with the first group's names, and each group's switches in the same order.

@@ -168,3 +168,29 @@ pub fn ring_of_pods(count: Int) -> Sample {
   for pod in 1..=count { sample = sample.plus("p{pod}-a1", "p{pod % count + 1}-a2") }
   sample
 }
+
+// Each pod's leaves are on two aggregation switches, and each of those has a spine.
+pub fn small_pods(count: Int, leaves: Int) -> Sample {
+  var sample = Sample {}
+  for pod in 1..=count {
+    for leaf in 1..=leaves {
+      name = "p{pod}-leaf{leaf}"
+      sample.customer_facing.push(name)
+      sample = sample.plus(name, "p{pod}-agg1").plus(name, "p{pod}-agg2")
+    }
+
+    sample = sample.plus("p{pod}-agg1", "spine1").plus("p{pod}-agg2", "spine2")
+  }
+
+  sample
+}
+
+pub fn two_tiers(leaves: Int) -> Sample {
+  var sample = Sample {}
+  for leaf in 1..=leaves {
+    sample.customer_facing.push("leaf{leaf}")
+    sample = sample.plus("leaf{leaf}", "spine1").plus("leaf{leaf}", "spine2")
+  }
+
+  sample
+}

@@ -25,13 +25,7 @@ pub fn totals(hall: Hall, finding: Finding) -> Text {
 pub fn conclusion(finding: Finding) -> Text {
   match finding.verdict {
     :patterns(patterns, exceptions) => {
-      copies = patterns.sum(pattern => pattern.members.size)
-      if exceptions.is_empty() {
-        return "All {copies.with_commas()} groups match the pattern."
-      }
-
-      departing = exceptions.size.with_noun("departs", "depart")
-      "{copies.with_commas()} groups match the pattern, and {departing} from it."
+      match_counts(patterns.sum(pattern => pattern.members.size), patterns.size, exceptions.size)
     }
     :variants([]) => "No customer-facing switch has a cable, so there's no pattern."
     :variants([_]) => "No group is repeated, so there's no pattern."
@@ -39,6 +33,26 @@ pub fn conclusion(finding: Finding) -> Text {
       "No wiring has a majority. There are {variants.size.with_commas()} variants."
     }
   }
+}
+
+fn match_counts(copies: Int, patterns: Int, exceptions: Int) -> Text {
+  if copies + exceptions == 1 { return "The only group is the reference." }
+
+  matching = copies.with_noun("group matches", "groups match")
+  named: Text = if patterns == 1 { "the pattern" } else { "the {patterns.with_commas()} patterns" }
+  if exceptions == 0 { return "All {matching} {named}." }
+
+  departing = exceptions.with_noun("departs", "depart")
+  "{matching} {named}, and {departing} from {if patterns == 1 { "it" } else { "them" }}."
+}
+
+// A pattern only has a number if there are several.
+pub fn pattern_title(patterns: [Stack], at: Int) -> Text {
+  if patterns.size == 1 { "Pattern" } else { "Pattern {at + 1}" }
+}
+
+pub fn exception_title(patterns: [Stack], exception: Exception) -> Text {
+  if patterns.size == 1 { "Exception" } else { "Exception to pattern {exception.pattern + 1}" }
 }
 
 // Says what the conclusion leaves out, so that "all match" isn't taken for more than it is.
@@ -78,11 +92,22 @@ pub fn unlisted_leaves(hall: Hall, finding: Finding) -> List<Text> {
   if words.size == 1 { [] } else { words }
 }
 
+// A heading and then the references, if there are any.
+pub fn references(finding: Finding) -> List<Text> {
+  last = finding.references.last() else return []
+  var words: List<Text> = ["Reference:"]
+  for group in finding.references {
+    words.push(if group == last { group_name(group) } else { "{group_name(group)}," })
+  }
+
+  words
+}
+
 // Such as "2 cables missing, 1 extra cable".
 pub fn tally(exception: Exception, pattern: Stack) -> Text {
   found = exception.departures
-  lacking = found.seats.count(seat => seat is none)
-  spare = found.seats.size - pattern.wiring.size()
+  lacking = found.missing_switches()
+  spare = found.extra_switches(pattern.wiring)
   var parts = List<Text>()
   if lacking > 0 {
     parts.push(lacking.with_noun("switch missing", "switches missing"))

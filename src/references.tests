@@ -1,0 +1,224 @@
+import ./finding { examine }
+import ./report
+import ./samples { Sample, leaf_spine, named, small_pods, two_tiers }
+
+fn report_of(sample: Sample, names: [Str]) -> Text {
+  hall = sample.hall()
+  found = examine(hall)
+  chosen = Set.of(names.map(name => found.survey.group_of[named(hall, name)]))
+  report.write(hall, compare(hall, found, chosen))
+}
+
+// The same hall, as if it had been built without these leaves.
+fn Sample.built_without(self, leaves: [Text]) -> Sample {
+  Sample {
+    cables: @cables.filter(((leaf, _)) => not leaves.has(leaf)),
+    customer_facing: @customer_facing.filter(leaf => not leaves.has(leaf)),
+  }
+}
+
+test "a reference gives a repair list where no wiring has a majority" {
+  sample = small_pods(3, 2).minus("p1-leaf2", "p1-agg1").plus("p3-agg2", "spine1")
+  expect report_of(sample, ["p2-leaf1"]) == """
+    18 cables, 14 switches, 3 tiers, 3 groups
+    1 group matches the pattern, and 2 depart from it.
+    Reference: group 2
+
+    Exception: 1 cable missing
+      group 1: p1-agg1 p1-agg2 p1-leaf1 p1-leaf2
+      missing p1-agg1 -- p1-leaf2
+
+    Exception: 1 extra cable
+      group 3: p3-agg1 p3-agg2 p3-leaf1 p3-leaf2
+      extra p3-agg2 -- spine1
+
+    Pattern: 1 group
+      group 2: p2-agg1 p2-agg2 p2-leaf1 p2-leaf2
+      p2-agg1 -- p2-leaf1
+      p2-agg1 -- p2-leaf2
+      p2-agg1 -- spine1
+      p2-agg2 -- p2-leaf1
+      p2-agg2 -- p2-leaf2
+      p2-agg2 -- spine2
+
+    Switches in no group
+      tier 3: spine1 spine2
+
+    """
+}
+
+test "the pattern has its first copy's names, though another is the reference" {
+  sample = small_pods(5, 3).unplugged("p1-leaf3").plus("p3-leaf1", "p4-agg2")
+  expect report_of(sample, ["p5-agg1"]) == """
+    39 cables, 27 switches, 3 tiers, 5 groups
+    2 groups match the pattern, and 3 depart from it.
+    Not compared, being in no group: 1 customer-facing switch.
+    Reference: group 5
+
+    Exception: 1 switch missing, 2 cables missing
+      group 1: p1-agg1 p1-agg2 p1-leaf1 p1-leaf2 [p2-leaf3]
+      missing p1-agg1 -- [p2-leaf3]
+      missing p1-agg2 -- [p2-leaf3]
+
+    Exception: 1 extra cable
+      group 3: p3-agg1 p3-agg2 p3-leaf1 p3-leaf2 p3-leaf3
+      extra p3-leaf1 -- p4-agg2
+
+    Exception: 1 extra cable
+      group 4: p4-agg1 p4-agg2 p4-leaf1 p4-leaf2 p4-leaf3
+      extra p4-agg2 -- p3-leaf1
+
+    Pattern: 2 groups
+      group 2: p2-agg1 p2-agg2 p2-leaf1 p2-leaf2 p2-leaf3
+      group 5: p5-agg1 p5-agg2 p5-leaf1 p5-leaf2 p5-leaf3
+      p2-agg1 -- p2-leaf1
+      p2-agg1 -- p2-leaf2
+      p2-agg1 -- p2-leaf3
+      p2-agg1 -- spine1
+      p2-agg2 -- p2-leaf1
+      p2-agg2 -- p2-leaf2
+      p2-agg2 -- p2-leaf3
+      p2-agg2 -- spine2
+
+    Cables between groups
+      p3-leaf1 -- p4-agg2
+
+    Switches in no group
+      tier 1: p1-leaf3
+      tier 3: spine1 spine2
+
+    """
+}
+
+test "each design is a pattern, and each exception goes with the closest" {
+  sample = small_pods(5, 3)
+    .built_without(["p1-leaf3", "p4-leaf3", "p5-leaf3"])
+    .minus("p3-leaf3", "p3-agg2")
+    .minus("p5-leaf1", "p5-agg1")
+  expect report_of(sample, ["p2-leaf3", "p4-leaf1"]) == """
+    32 cables, 24 switches, 3 tiers, 5 groups
+    3 groups match the 2 patterns, and 2 depart from them.
+    Reference: group 2, group 4
+
+    Exception to pattern 2: 1 cable missing
+      group 3: p3-agg1 p3-agg2 p3-leaf1 p3-leaf2 p3-leaf3
+      missing p3-agg2 -- p3-leaf3
+
+    Exception to pattern 1: 1 cable missing
+      group 5: p5-agg1 p5-agg2 p5-leaf1 p5-leaf2
+      missing p5-agg1 -- p5-leaf1
+
+    Pattern 1: 2 groups
+      group 1: p1-agg1 p1-agg2 p1-leaf1 p1-leaf2
+      group 4: p4-agg1 p4-agg2 p4-leaf1 p4-leaf2
+      p1-agg1 -- p1-leaf1
+      p1-agg1 -- p1-leaf2
+      p1-agg1 -- spine1
+      p1-agg2 -- p1-leaf1
+      p1-agg2 -- p1-leaf2
+      p1-agg2 -- spine2
+
+    Pattern 2: 1 group
+      group 2: p2-agg1 p2-agg2 p2-leaf1 p2-leaf2 p2-leaf3
+      p2-agg1 -- p2-leaf1
+      p2-agg1 -- p2-leaf2
+      p2-agg1 -- p2-leaf3
+      p2-agg1 -- spine1
+      p2-agg2 -- p2-leaf1
+      p2-agg2 -- p2-leaf2
+      p2-agg2 -- p2-leaf3
+      p2-agg2 -- spine2
+
+    Switches in no group
+      tier 3: spine1 spine2
+
+    """
+}
+
+test "references that are wired alike give one pattern, and a tie goes to the lower number" {
+  var sample = two_tiers(7).plus("leaf7", "spine1")
+  for leaf in ["leaf1", "leaf2"] { sample = sample.plus(leaf, "spine1").plus(leaf, "spine2") }
+  expect report_of(sample, ["leaf5", "leaf2", "leaf3", "leaf5"]) == """
+    19 cables, 9 switches, 2 tiers, 7 groups
+    6 groups match the 2 patterns, and 1 departs from them.
+    Reference: group 2, group 3, group 5
+
+    Exception to pattern 1: 1 cable missing
+      group 7: leaf7
+      missing leaf7 -- spine2
+
+    Pattern 1: 2 groups
+      group 1: leaf1
+      group 2: leaf2
+      leaf1 -- spine1 (x2)
+      leaf1 -- spine2 (x2)
+
+    Pattern 2: 4 groups
+      group 3: leaf3
+      group 4: leaf4
+      group 5: leaf5
+      group 6: leaf6
+      leaf3 -- spine1
+      leaf3 -- spine2
+
+    Switches in no group
+      tier 2: spine1 spine2
+
+    """
+}
+
+test "a leaf that's left out of the customer list can name a reference" {
+  var sample = small_pods(3, 2).minus("p2-leaf2", "p2-agg2")
+  _ = sample.customer_facing.pop()
+  expect report_of(sample, ["p3-leaf2"]) == """
+    17 cables, 14 switches, 3 tiers, 3 groups
+    2 groups match the pattern, and 1 departs from it.
+    Cabled as a leaf, but not in the customer list: p3-leaf2
+    Reference: group 3
+
+    Exception: 1 cable missing
+      group 2: p2-agg1 p2-agg2 p2-leaf1 p2-leaf2
+      missing p2-agg2 -- p2-leaf2
+
+    Pattern: 2 groups
+      group 1: p1-agg1 p1-agg2 p1-leaf1 p1-leaf2
+      group 3: p3-agg1 p3-agg2 p3-leaf1 p3-leaf2
+      p1-agg1 -- p1-leaf1
+      p1-agg1 -- p1-leaf2
+      p1-agg1 -- spine1
+      p1-agg2 -- p1-leaf1
+      p1-agg2 -- p1-leaf2
+      p1-agg2 -- spine2
+
+    Switches in no group
+      tier 3: spine1 spine2
+
+    """
+}
+
+test "a tie in cables goes to the pattern with the fewest missing and extra switches" {
+  // Pod 3 is a leaf and its cable over pod 1, and a cable short of pod 2.
+  sample = small_pods(4, 4).built_without(["p1-leaf4"]).minus("p3-leaf4", "p3-agg2")
+  expect report_of(sample, ["p1-leaf1", "p2-leaf1"])
+    .contains("Exception to pattern 2: 1 cable missing\n  group 3:")
+
+  // Pod 3 is a leaf and its cable short of pod 1, and a cable over pod 2.
+  other = small_pods(4, 4)
+    .built_without(["p2-leaf4", "p3-leaf4"])
+    .minus("p1-leaf4", "p1-agg2")
+    .plus("p1-agg1", "spine2")
+    .plus("p3-agg1", "spine2")
+  expect report_of(other, ["p1-leaf1", "p2-leaf1"])
+    .contains("Exception to pattern 2: 1 extra cable\n  group 3:")
+}
+
+test "the second line has a form for each number of groups, patterns and exceptions" {
+  sample = leaf_spine(4, 3).minus("l1", "s1")
+  expect report_of(sample, ["l1", "l2"]).lines()[1] == "All 4 groups match the 2 patterns."
+  expect report_of(leaf_spine(2, 2), ["l2"]).lines()[1] == "All 2 groups match the pattern."
+  expect report_of(leaf_spine(1, 2), ["l1"]).lines()[1] == "The only group is the reference."
+  expect report_of(leaf_spine(2, 2).minus("l1", "s1"), ["l2"]).lines()[1]
+    == "1 group matches the pattern, and 1 departs from it."
+  expect report_of(leaf_spine(2000, 2).minus("l1", "s1"), ["l1", "l2000"]).lines()[1..3].join("\n")
+    == "All 2,000 groups match the 2 patterns.\nReference: group 1, group 2000"
+}
