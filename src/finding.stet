@@ -25,6 +25,8 @@ pub data Finding {
   outside_groups: List<Cable>,
   // The groups that the user knows are right, in order. With none, the majority decides.
   references: List<Int> = [],
+  // How many groups have the majority's wiring, if no reference has it.
+  overruled: Int? = none,
 }
 
 // Whether each exception's missing and extra cables are true to the cable list.

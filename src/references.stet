@@ -18,6 +18,7 @@ pub fn compare(hall: Hall, found: Finding, chosen: Set<Int>) -> Finding {
     ..found,
     verdict: :patterns(patterns, exceptions.sorted_by(exception => exception.group)),
     references: chosen.keys().sorted(),
+    overruled: overruled(all, chosen),
   }
 
   if not audit.reproduces(judged, hall.cables) { panic("the finding doesn't match the cable list") }
@@ -26,6 +27,11 @@ pub fn compare(hall: Hall, found: Finding, chosen: Set<Int>) -> Finding {
 
 fn has_any(stack: Stack, groups: Set<Int>) -> Bool {
   stack.members.any(member => groups.has(member.group))
+}
+
+fn overruled(all: [Stack], chosen: Set<Int>) -> Int? {
+  majority = all[try stacks.majority(all)]
+  if has_any(majority, chosen) { none } else { majority.members.size }
 }
 
 // Lists the group against the pattern that it departs from in the fewest cables, and then switches.

@@ -222,3 +222,44 @@ test "the second line has a form for each number of groups, patterns and excepti
   expect report_of(leaf_spine(2000, 2).minus("l1", "s1"), ["l1", "l2000"]).lines()[1..3].join("\n")
     == "All 2,000 groups match the 2 patterns.\nReference: group 1, group 2000"
 }
+
+test "a reference that most groups disagree with still decides, with a warning" {
+  expect report_of(two_tiers(4).plus("leaf3", "spine1"), ["leaf3"]) == """
+    9 cables, 6 switches, 2 tiers, 4 groups
+    1 group matches the pattern, and 3 depart from it.
+    Reference: group 3
+    Check the reference: 3 of the 4 groups share a wiring that no reference has.
+
+    Exception: 1 cable missing
+      group 1: leaf1
+      missing leaf1 -- spine1
+
+    Exception: 1 cable missing
+      group 2: leaf2
+      missing leaf2 -- spine1
+
+    Exception: 1 cable missing
+      group 4: leaf4
+      missing leaf4 -- spine1
+
+    Pattern: 1 group
+      group 3: leaf3
+      leaf3 -- spine1 (x2)
+      leaf3 -- spine2
+
+    Switches in no group
+      tier 2: spine1 spine2
+
+    """
+}
+
+test "the warning takes over half of the groups, and a wiring that no reference has" {
+  sample = leaf_spine(5, 3).minus("l1", "s1").minus("l2", "s2")
+  expect report_of(sample, ["l1", "l2"]).contains("\nCheck the reference: 3 of the 5 groups ")
+  expect not report_of(sample, ["l1", "l5"]).contains("Check")
+
+  half = leaf_spine(4, 3).minus("l1", "s1").minus("l2", "s2")
+  expect not report_of(half, ["l1"]).contains("Check")
+  expect report_of(leaf_spine(1001, 2).minus("l1", "s1"), ["l1"]).lines()[3]
+    == "Check the reference: 1,000 of the 1,001 groups share a wiring that no reference has."
+}

@@ -12,6 +12,8 @@ pub fn write(hall: Hall, finding: Finding) -> Text {
     if not words.is_empty() { out.add("{words.join(" ")}\n") }
   }
 
+  if wording.warning(finding) is some(warning) { out.add("{warning}\n") }
+
   match finding.verdict {
     :patterns(patterns, exceptions) => {
       for exception in exceptions { add_exception(edit out, hall, finding, exception, patterns) }

@@ -103,6 +103,13 @@ pub fn references(finding: Finding) -> List<Text> {
   words
 }
 
+// Says that most groups disagree with the references, if they do.
+pub fn warning(finding: Finding) -> Text? {
+  share =
+    "{(try finding.overruled).with_commas()} of the {finding.survey.groups.size.with_commas()}"
+  "Check the reference: {share} groups share a wiring that no reference has."
+}
+
 // Such as "2 cables missing, 1 extra cable".
 pub fn tally(exception: Exception, pattern: Stack) -> Text {
   found = exception.departures
