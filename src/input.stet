@@ -70,7 +70,7 @@ fn read_name(written: Str, line: Int) -> Text {
 
 // Drops outer spaces and invisible characters, and spells each accented letter in one way. Marks
 // that could reorder a line are kept, so that they're refused.
-fn as_seen(written: Str) -> Text {
+pub fn as_seen(written: Str) -> Text {
   var visible = ""
   for char in written.chars {
     if char.is_unsafe_to_print() or not unicode.is_default_ignorable(char) {

@@ -2,21 +2,26 @@
 import cli
 import io
 import system
-import ./finding
 import ./hall { Hall }
 import ./input
 import ./picture
+import ./references
 import ./report
+import ./wording
 
 // Finds the pattern in a switching hall's cabling, and the cables that depart from it.
 data Options {
-  cables: cli.File,      // a CSV file with the columns "from" and "to", and a row for each cable
-  customers: cli.File,   // the switches that face customers, one on each line
+  cables: cli.File,  // a CSV file with the columns "from" and "to", and a row for each cable
+  customers: cli.File,  // the switches that face customers, one on each line
   svg: cli.FileOrDash?,  // where to write the picture
+  references: List<cli.AnyText>,  // compare the hall with the group that holds this switch
 }
 
 Options is cli.Cli {
-  cables as "CABLES", customers as "CUSTOMERS", svg as "--svg FILE"
+  cables as "CABLES",
+  customers as "CUSTOMERS",
+  svg as "--svg FILE",
+  references as "--reference SWITCH"
 }
 
 // The ways that a run can fail. Each one holds the message for the user.
@@ -45,7 +50,13 @@ fn run(options: Options) {
   }
 
   hall = Hall(cables, customer_facing)
-  found = finding.examine(hall)
+  names = options.references.map(name => input.as_seen(name.text()))
+  found = references.examine(hall, names) catch e {
+    fail Failure.usage(
+      "--reference {wording.quoted_if_odd(e.name)}: the switch {e.problem.message}"
+    )
+  }
+
   if options.svg is some(out) {
     write(out.path(), picture.svg(hall, found))
     if out.path() is none { return }

@@ -4,7 +4,14 @@ import server/scenarios { CommandResult, read_file, run_command }
 const cables = "from,to\na,s\na,t\nb,s\nb,t\nc,s\nc,s\n"
 
 fn with_tool(scene: fn()) {
-  files = [("cables", cables), ("customers", "a\nb\nc\n"), ("short", "from,to\na,s\nb\n")]
+  files = [
+    ("cables", cables),
+    ("customers", "a\nb\nc\n"),
+    ("short", "from,to\na,s\nb\n"),
+    ("with_dead", "a\nb\nc\nd\n"),
+    ("odd_cables", "from,to\ncaf\u{e9} 1,s\n-b,s\n"),
+    ("odd_customers", "caf\u{e9} 1\n-b\n"),
+  ]
   scenarios.run(main, autostart: false, files: files.map(x => (x.0, x.1.bytes)), scene)
 }
 
@@ -69,5 +76,45 @@ test "the picture never overwrites an input" with scenarios {
 test "a picture that can't be saved is a failure" with scenarios {
   with_tool(() => {
     expect run_command("cables customers --svg no/such.svg").exit_code == 3
+  })
+}
+
+test "references may be named in any order, and more than once" with scenarios {
+  with_tool(() => {
+    stdout = expected_report.replace("from it.\n", "from it.\nReference: group 1, group 2\n")
+    for arguments in [
+      "cables customers --reference a --reference b",
+      "--reference b cables --reference=a customers --reference b",
+    ] {
+      expect run_command(arguments) == CommandResult { stdout }
+    }
+  })
+}
+
+test "a reference's name is read as those in the files are" with scenarios {
+  with_tool(() => {
+    for (written, group) in [("' cafe\u{301}\u{200b} 1\u{a0}'", 2), ("-b", 1)] {
+      result = run_command("odd_cables odd_customers --reference {written}")
+      expect result.stdout.contains("\nReference: group {group}\n")
+    }
+  })
+}
+
+test "a switch that can't name a reference is refused, and nothing is written" with scenarios {
+  with_tool(() => {
+    for (written, message) in [
+      ("A", "A: the switch is in neither file"),
+      ("''", `"": the switch is in neither file`),
+      ("a\u{1b}", `a\x1b: the switch is in neither file`),
+      ("d", "d: the switch has no cables"),
+      ("s", "s: the switch is in no group"),
+    ] {
+      for out in ["hall.svg", "-"] {
+        expect run_command("cables with_dead --reference a --reference {written} --svg {out}")
+          == CommandResult { exit_code: 2, stderr: "fabric: --reference {message}\n" }
+      }
+    }
+
+    expect read_file("hall.svg") is none
   })
 }

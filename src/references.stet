@@ -2,14 +2,42 @@
 import ./audit
 import ./departures
 import ./finding { Exception, Finding }
-import ./hall { Hall }
+import ./hall { Hall, Switch }
 import ./stacks { Stack }
 import ./wiring { Survey }
 
-// Judges the same groups again, with the wirings of the chosen ones as the patterns.
-pub fn compare(hall: Hall, found: Finding, chosen: Set<Int>) -> Finding {
-  require not chosen.is_empty()
+pub table Problem | message: Str {
+  unknown         | "is in neither file"
+  uncabled        | "has no cables"
+  ungrouped       | "is in no group"
+}
 
+// A switch that can't name a reference.
+pub data Refused { name: Text, problem: Problem }
+
+// Examines the hall, with the group of each named switch as a reference.
+pub fn examine(hall: Hall, names: [Text]) -> Finding {
+  // The search can be slow, so a mistyped name is refused first.
+  switches = names.map(name => cabled_switch(hall, name))
+  found = finding.examine(hall)
+  if switches.is_empty() { return found }
+
+  chosen = switches.map(switch => {
+    found.survey.group_of.get(switch)
+      else fail Refused { name: hall.names[switch], problem: :ungrouped }
+  })
+
+  compare(hall, found, Set.of(chosen))
+}
+
+fn cabled_switch(hall: Hall, name: Text) -> Switch {
+  switch = hall.names.find(name) else fail Refused { name, problem: :unknown }
+  if hall.far_ends[switch].is_empty() { fail Refused { name, problem: :uncabled } }
+  switch
+}
+
+// Judges the same groups again, with the wirings of the chosen ones as the patterns.
+fn compare(hall: Hall, found: Finding, chosen: Set<Int>) -> Finding {
   all = stacks.collect(hall, found.survey)
   patterns = all.filter(stack => has_any(stack, chosen)).sorted_by(stack => stack.members[0].group)
   others = all.filter(stack => not has_any(stack, chosen)).flat_map(stack => stack.members)

@@ -1,12 +1,8 @@
-import ./finding { examine }
 import ./report
-import ./samples { Sample, leaf_spine, named, small_pods, two_tiers }
+import ./samples { Sample, leaf_spine, small_pods, two_tiers }
 
-fn report_of(sample: Sample, names: [Str]) -> Text {
-  hall = sample.hall()
-  found = examine(hall)
-  chosen = Set.of(names.map(name => found.survey.group_of[named(hall, name)]))
-  report.write(hall, compare(hall, found, chosen))
+fn report_of(sample: Sample, names: [Text]) -> Text {
+  report.write(sample.hall(), examine(sample.hall(), names))
 }
 
 // The same hall, as if it had been built without these leaves.
@@ -262,4 +258,25 @@ test "the warning takes over half of the groups, and a wiring that no reference 
   expect not report_of(half, ["l1"]).contains("Check")
   expect report_of(leaf_spine(1001, 2).minus("l1", "s1"), ["l1"]).lines()[3]
     == "Check the reference: 1,000 of the 1,001 groups share a wiring that no reference has."
+}
+
+test "a switch that's in no group can't name a reference, even if it's in the customer list" {
+  var sample = small_pods(3, 2)
+  if each(false, true) { sample.customer_facing.push("spine2") }
+  expect examine(sample.hall(), ["p1-leaf1", "spine2"]) fails Refused {
+    name: "spine2",
+    problem: :ungrouped,
+  }
+}
+
+test "nor can a dead leaf, whether or not it's a group" {
+  expect examine(two_tiers(4).unplugged("leaf3").hall(), ["leaf3"]) fails Refused {
+    name: "leaf3",
+    problem: :uncabled,
+  }
+
+  expect examine(small_pods(3, 2).unplugged("p1-leaf2").hall(), ["p1-leaf2"]) fails Refused {
+    name: "p1-leaf2",
+    problem: :uncabled,
+  }
 }

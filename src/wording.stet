@@ -6,9 +6,10 @@ import ./stacks { Stack }
 import ./wiring { End, Link }
 
 // A switch's name, in quotes if it could be taken for anything else in a line of text.
-pub fn name(hall: Hall, switch: Switch) -> Text {
-  written = hall.names[switch]
-  is_plain = written != "--"
+pub fn name(hall: Hall, switch: Switch) -> Text { quoted_if_odd(hall.names[switch]) }
+
+pub fn quoted_if_odd(written: Str) -> Text {
+  is_plain = written is not "" | "--"
     and not written.chars.any(char => char.is_space() or char is '"' | '(' | ')' | '[' | ']')
   if is_plain { written } else { json.quote(written) }
 }

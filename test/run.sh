@@ -23,6 +23,12 @@ printf 'a\nb\n' > customers.txt
 expect_exit 0 "$PROGRAM" cables.csv customers.txt
 expect_text out 'All 2 groups match the pattern.'
 
+expect_exit 0 "$PROGRAM" --reference b cables.csv customers.txt
+expect_text out 'Reference: group 2'
+
+expect_exit 2 "$PROGRAM" cables.csv customers.txt --reference s
+expect_text err 's: the switch is in no group'
+
 expect_exit 2 "$PROGRAM" missing customers.txt
 expect_text err 'no such file or folder'
 
