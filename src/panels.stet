@@ -38,7 +38,9 @@ pub fn diagrams_in(all: [List<Panel>]) -> List<Diagram> {
 fn unchecked_sections(hall: Hall, finding: Finding) -> List<List<Panel>> {
   var all: List<List<Panel>> = match finding.verdict {
     :patterns(patterns, exceptions) => [
-      patterns.map(copies => stack_panel(hall, finding, "Pattern", copies, [])),
+      List.filled_by(patterns.size, at => {
+        stack_panel(hall, finding, wording.pattern_title(patterns, at), patterns[at], [])
+      }),
       exceptions.map(exception => exception_panel(hall, finding, exception, patterns)),
     ]
     :variants(variants) => [variant_panels(hall, finding, variants)]
@@ -89,7 +91,8 @@ fn stack_panel(hall: Hall, finding: Finding, title: Str, stack: Stack, varying: 
 fn member_line(hall: Hall, finding: Finding, member: Member) -> Text {
   switches = member.switches.sorted_by(switch => (finding.survey.tiers[switch], switch))
   lowest = switches.chunks_by(switch => finding.survey.tiers[switch])[0]
-  "{wording.group_name(member.group)}: {span(hall, lowest)}"
+  remark = if finding.references.has(member.group) { " (reference)" } else { "" }
+  "{wording.group_name(member.group)}: {span(hall, lowest)}{remark}"
 }
 
 fn span(hall: Hall, switches: [Switch]) -> Text {
@@ -123,7 +126,7 @@ fn exception_panel(hall: Hall, finding: Finding, exception: Exception, patterns:
     + marked(found.missing, :missing)
     + marked(extra, :extra)
   Panel {
-    heading: "Exception: {wording.group_name(exception.group)}",
+    heading: "{wording.exception_title(patterns, exception)}: {wording.group_name(exception.group)}",
     note: wording.tally(exception, pattern),
     diagram: wired(hall, finding, nodes, links),
     items: items(wording.link_lines(hall, names, found.missing), "missing ", :missing)

@@ -14,6 +14,7 @@ const header_height = 120
 const summary_baseline = 68
 const heading_height = 48
 const line_height = 17
+const banner_height = 28
 const narrowest_page = 640
 const usual_row_width = 1400
 
@@ -26,9 +27,14 @@ pub fn svg(hall: Hall, finding: Finding) -> Text {
   row_width = max(widest, usual_row_width)
 
   summary = "{wording.totals(hall, finding)}. {wording.caveat(hall, finding) else ""}"
-  unlisted = draw_paragraph(wording.unlisted_leaves(hall, finding), row_width)
-  var right = max(max(narrowest_page, text_width(summary)), unlisted.width)
-  var placed = List<Html>(), bottom = header_height + unlisted.height - panel_gap
+  remarks = draw_remarks(hall, finding, row_width)
+  var right = max(max(narrowest_page, text_width(summary)), remarks.width)
+
+  // Several patterns make a long title. Its font is about twice as wide as the one that's measured.
+  title = wording.conclusion(finding)
+  if finding.verdict is :patterns([_, _, ..], _) { right = max(right, 2 * text_width(title)) }
+
+  var placed = List<Html>(), bottom = header_height + remarks.height - panel_gap
   for section in sections {
     var x = 0, y = bottom + panel_gap
     for drawing in section {
@@ -48,9 +54,9 @@ pub fn svg(hall: Hall, finding: Finding) -> Text {
   page: Html = """
     <svg xmlns='http://www.w3.org/2000/svg' width='{width}' height='{height}' viewBox='0 0 {width} {height}'>
     {style}<rect class='page' width='{width}' height='{height}'/>
-    <text class='title' x='{margin}' y='46'>{wording.conclusion(finding)}</text>
+    <text class='title' x='{margin}' y='46'>{title}</text>
     <text class='note' x='{margin}' y='{summary_baseline}'>{summary}</text>
-    {unlisted.shapes}{legend(finding, unlisted.height)}{placed}</svg>\n
+    {remarks.shapes}{legend(finding, remarks.height)}{placed}</svg>\n
     """
   page.xml()
 }
@@ -59,8 +65,33 @@ fn moved(shapes: Html, x: Int, y: Int) -> Html {
   "<g transform='translate({x} {y})'>\n{shapes}</g>\n"
 }
 
+// The lines that follow the summary, in the report's order.
+fn draw_remarks(hall: Hall, finding: Finding, width: Int) -> Drawing {
+  unlisted = draw_paragraph(wording.unlisted_leaves(hall, finding), width, 0)
+  references = draw_paragraph(wording.references(finding), width, unlisted.height)
+  height = unlisted.height + references.height
+  warning = wording.warning(finding).map(text => draw_banner(text, height))
+    else Drawing { width: 0, height: 0, shapes: "" }
+  Drawing {
+    width: max(max(unlisted.width, references.width), warning.width),
+    height: height + warning.height,
+    shapes: "{unlisted.shapes}{references.shapes}{warning.shapes}",
+  }
+}
+
+// The banner has a heading's font, which is about half as wide again as the one that's measured.
+// Its colors aren't in the style sheet, so they add nothing to a picture that has no warning.
+fn draw_banner(text: Str, lowered_by: Int) -> Drawing {
+  (top, width) = (summary_baseline + lowered_by + 10, text_width(text) * 3 / 2)
+  shapes: Html = """
+    <rect class='banner' x='{margin}' y='{top}' width='{width}' height='{banner_height}' rx='4' fill='#ffe08a' stroke='#9a6700'/>
+    <text class='warning heading' x='{margin + 12}' y='{top + 19}'>{text}</text>\n
+    """
+  Drawing { width, height: banner_height + 10, shapes }
+}
+
 // Sets the words below the summary, on as many lines as it takes to fit the width.
-fn draw_paragraph(words: [Text], width: Int) -> Drawing {
+fn draw_paragraph(words: [Text], width: Int, lowered_by: Int) -> Drawing {
   var lines = List<Text>()
   for word in words {
     if lines.last() is some(last) and text_width("{last} {word}") <= width {
@@ -72,7 +103,7 @@ fn draw_paragraph(words: [Text], width: Int) -> Drawing {
 
   var shapes = List<Html>()
   for at, line in lines {
-    y = summary_baseline + (at + 1) * line_height
+    y = summary_baseline + lowered_by + (at + 1) * line_height
     shapes.push("<text class='item note' x='{margin}' y='{y}'>{line}</text>\n")
   }
 

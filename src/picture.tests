@@ -1,6 +1,7 @@
 import ./blueprints { Blueprint }
 import ./finding { examine }
 import ./reading { End, Group, Line, Reading, line_between, words_in }
+import ./references
 import ./report
 import ./samples { Design, Fault, Sample, leaf_spine, pods, ring_of_pods, undesigned }
 import ./viewing { SwitchBox, View }
@@ -117,9 +118,13 @@ fn listed(view: View, prefix: Str) -> List<Line> {
   lines.flat_map(item => reading.read_cables(words_in(item.trim_prefix(prefix))))
 }
 
-fn expect_true_picture(sample: Sample) {
+fn numbered(told: Reading, prefix: Str, pattern: Int) -> Text {
+  if told.stacks.size == 1 { "" } else { "{prefix}{pattern + 1}" }
+}
+
+fn expect_true_picture(sample: Sample, names: List<Text> = []) {
   hall = sample.hall()
-  found = examine(hall)
+  found = references.examine(hall, names)
   told = reading.read_report(report.write(hall, found))
   page = viewing.look_at(svg(hall, found))
   cards = page.views.filter(view => view.card is not none)
@@ -131,12 +136,24 @@ fn expect_true_picture(sample: Sample) {
     expect cards[at].sheets == min(stack.size - 1, 12)
     expect cards[at].items[..stack.size].map(item => Text(item.cut(':').0))
       == stack.map(g => g.name)
-    expect cables_drawn(cards[at], ["plain"]).size == cables_drawn(cards[0], ["plain"]).size
+    marked = cards[at].items.filter(item => item.ends_with(" (reference)"))
+    expect marked.map(item => Text(item.cut(':').0))
+      == stack.map(g => g.name).filter(name => told.references.has(name))
+
+    // Variants have their plain lines in common, but a pattern has no other kind.
+    if names.is_empty() {
+      expect cables_drawn(cards[at], ["plain"]).size == cables_drawn(cards[0], ["plain"]).size
+    } else {
+      expect cards[at].strokes.all(stroke => stroke.mark == "plain")
+      expect cards[at].heading.starts_with("Pattern{numbered(told, " ", at)}: ")
+    }
   }
 
   for at, exception in told.exceptions {
-    expect_card_shows(cards[1 + at], exception, told, sample)
-    expect cards[1 + at].heading == "Exception: {exception.name}"
+    card = cards[told.stacks.size + at]
+    expect_card_shows(card, exception, told, sample)
+    expect card.heading
+      == "Exception{numbered(told, " to pattern ", exception.pattern)}: {exception.name}"
   }
 
   for (title, cables) in [("between groups", told.between), ("outside the groups", told.outside)] {
@@ -196,4 +213,43 @@ test "a plain cable that skips a tier isn't hidden by the switch that it passes"
 test "a viewer is told to keep a name's spaces, which may be all that sets it apart" {
   picture = picture_of(leaf_spine(2, 1).plus("l1", "a b").plus("l1", "a  b"))
   expect picture.contains(".item, .switch text \{ white-space: pre }") and picture.contains("a  b")
+}
+
+test "with references, each pattern has a stack, and each exception's card names its own" (
+  plan: Blueprint,
+  faults: [Fault; 3],
+  picks: [u16; 3],
+) {
+  sample = plan.built().damaged(faults)
+  expect_true_picture(sample, sample.picked(picks))
+}
+
+test "so it is in a hall with no design" (pairs: List<(u8, u8)>, leaves: u8, picks: [u16; 2]) {
+  sample = undesigned(pairs, leaves)
+  expect_true_picture(sample, sample.picked(picks))
+}
+
+test "the summary has the references, and a warning is on a banner above the panels" {
+  hall = leaf_spine(5, 3).minus("l1", "s1").minus("l2", "s2").hall()
+  picture = svg(hall, references.examine(hall, ["l2", "l1"]))
+  for line in [
+    "2 groups match the 2 patterns, and 3 depart from them.",
+    "Reference: group 1, group 2",
+    "Check the reference: 3 of the 5 groups share a wiring that no reference has.",
+  ] {
+    expect picture.contains(">{line}<")
+  }
+
+  page = viewing.look_at(picture)
+  banner = page.banner else panic("there's a warning")
+  expect page.area.covers(banner)
+  expect page.views.all(view => view.boxes.all(box => box.area.top > banner.bottom))
+  expect viewing.look_at(svg(hall, references.examine(hall, ["l1", "l3"]))).banner is none
+}
+
+test "a long line of references wraps" {
+  sample = leaf_spine(200, 2)
+  picture = svg(sample.hall(), references.examine(sample.hall(), sample.customer_facing))
+  expect viewing.look_at(picture).area.right <= 1400.0 + 2.0 * 32.0
+  expect picture.contains(">Reference: group 1, group 2, ") and picture.contains(" group 200<")
 }

@@ -34,10 +34,13 @@ pub data Group {
   planned: List<Line>,
   missing: List<Line> = [],
   extra: List<Line> = [],
+  // The position of the pattern that an exception is listed against.
+  pattern: Int = 0,
 }
 
 pub data Reading {
-  // The pattern's copies, or the groups of each variant.
+  references: List<Text> = [],
+  // Each pattern's copies, or the groups of each variant.
   stacks: List<List<Group>> = [],
   exceptions: List<Group> = [],
   between: List<Line> = [],
@@ -48,13 +51,26 @@ pub data Reading {
 
 pub fn read_report(report: Str) -> Reading {
   var reading = Reading {}
+  for line in report.cut_text("\n\n").0.lines() {
+    if line.strip_prefix("Reference: ") is some(groups) {
+      reading.references = groups.split_text(", ").map(group => Text(group))
+    }
+  }
 
   // The exceptions are printed first, but can't be read without the pattern.
   for section in reverse report.split_text("\n\n").list()[1..] {
     rows = section.lines()[1..].map(line => words_in(line))
     match section.lines()[0].cut(':').0.words().list() {
-      ["Pattern"] | ["Variant", _] => reading.stacks.insert(0, read_stack(rows))
-      ["Exception"] => reading.exceptions.insert(0, read_exception(rows, reading.stacks[0][0]))
+      ["Pattern"] | ["Pattern", _] | ["Variant", _] => reading.stacks.insert(0, read_stack(rows))
+      ["Exception"] => {
+        expect reading.stacks.size == 1
+        reading.exceptions.insert(0, read_exception(rows, reading.stacks[0][0]))
+      }
+      ["Exception", "to", "pattern", number] => {
+        pattern = (number.to_int() else panic("a pattern has a number")) - 1
+        exception = read_exception(rows, reading.stacks[pattern][0])
+        reading.exceptions.insert(0, Group { ..exception, pattern })
+      }
       ["Cables", "between", "groups"] => reading.between = rows.flat_map(row => read_cables(row))
       ["Cables", "outside", ..] => reading.outside = rows.flat_map(row => read_cables(row))
       ["Switches", "in", "no", "group"] => {}

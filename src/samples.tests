@@ -1,5 +1,6 @@
 // Halls for the tests to start from, and ways to damage them.
 import random
+import ./finding
 import ./hall { Hall, Switch }
 
 pub data Sample { cables: List<(Text, Text)> = [], customer_facing: List<Text> = [] }
@@ -106,6 +107,18 @@ fn Sample.renamed(self, new_names: Map<Text, Text>) -> Sample {
 
 pub fn named(hall: Hall, name: Str) -> Switch {
   hall.names.find_where(each_name => each_name == name) else panic("there's no such switch")
+}
+
+// For each number, the name of a switch that can name a reference, if the hall has any.
+pub fn Sample.picked(self, picks: [u16]) -> List<Text> {
+  hall = @hall()
+  grouped = finding.examine(hall).survey.group_of.keys()
+  cabled = grouped.filter(switch => not hall.far_ends[switch].is_empty())
+  if cabled.is_empty() {
+    []
+  } else {
+    picks.map(pick => copy hall.names[cabled[pick % cabled.size]])
+  }
 }
 
 // Each of the leaves l1, l2… is cabled to each of the spines s1, s2…

@@ -33,13 +33,13 @@ pub data View {
 }
 
 // There's a view for each heading. The legend comes before the first one, and is left out.
-pub data Page { area: Area, views: List<View> }
+pub data Page { area: Area, views: List<View>, banner: Area? }
 
 // An element that's still open, and where its coordinates start on the page.
 data Open { class: Text, origin: Point }
 
 pub fn look_at(svg: Str) -> Page {
-  var page: Area? = none
+  var page: Area? = none, banner: Area? = none
   var views = List<View>()
   var open = [Open { class: "", origin: (0.0, 0.0) }].list()
   for token in html.tokens(svg) {
@@ -49,6 +49,7 @@ pub fn look_at(svg: Str) -> Page {
         class = tag.get("class") else ""
         if class == "heading" { views.push(View {}) }
         if tag.name == "svg" { page = area_of(tag, parent.origin) }
+        if class == "banner" { banner = area_of(tag, parent.origin) }
         if not views.is_empty() { views[views.size - 1].add_shape(tag, parent) }
         if not tag.is_self_closing { open.push(entered(tag, parent)) }
       }
@@ -59,7 +60,7 @@ pub fn look_at(svg: Str) -> Page {
   }
 
   expect open.size == 1
-  Page { area: page else panic("it's an SVG file"), views }
+  Page { area: page else panic("it's an SVG file"), views, banner }
 }
 
 fn entered(tag: html.Tag, parent: Open) -> Open {
