@@ -1,5 +1,11 @@
+import random
+import ./blueprints { Blueprint }
+import ./closest as model
+import ./reading { lines_of, read_report, switch_end }
 import ./report
-import ./samples { Sample, leaf_spine, small_pods, two_tiers }
+import ./samples {
+  Design, Fault, Sample, leaf_spine, pods, ring_of_pods, small_pods, two_tiers, undesigned,
+}
 
 fn report_of(sample: Sample, names: [Text]) -> Text {
   report.write(sample.hall(), examine(sample.hall(), names))
@@ -279,4 +285,123 @@ test "nor can a dead leaf, whether or not it's a group" {
     name: "p1-leaf2",
     problem: :uncabled,
   }
+}
+
+// The report has to give back the cable list, with true repairs, and with no reference among them.
+fn expect_reads_back(sample: Sample, picks: [u16]) {
+  names = sample.picked(picks)
+  if names.is_empty() { return }
+
+  written = report_of(sample, names)
+  told = read_report(written)
+  expect told.cables() == lines_of(sample)
+  told.expect_true_repairs(sample)
+  expect told.exceptions.all(group => group.missing.size + group.extra.size > 0)
+  expect written == report_of(sample, names.reversed() + names)
+
+  holders = told.groups().filter(group => names.any(name => group.places.has(switch_end(name))))
+  expect told.references.sorted() == holders.map(group => group.name).sorted()
+  expect not told.exceptions.any(group => told.references.has(group.name))
+  expect told.stacks.all(stack => stack.any(group => told.references.has(group.name)))
+
+  // Each group has the number and the switches that it has without the option.
+  expect members(told) == members(read_report(report_of(sample, [])))
+}
+
+fn members(told: reading.Reading) -> Map<Text, Set<Text>> {
+  Map.of(told.groups(), group => {
+    (copy group.name, Set.of(group.places.filter(end => not reading.is_absent(end))))
+  })
+}
+
+test "whatever the references, the report gives back the cable list" (
+  plan: Blueprint,
+  faults: [Fault; 3],
+  picks: [u16; 3],
+) {
+  expect_reads_back(plan.built().damaged(faults), picks)
+}
+
+test "so it does in a ring, and with odd names" (faults: [Fault; 2], picks: [u16; 2], first: u8) {
+  expect_reads_back(ring_of_pods(7).damaged(faults).oddly_named(first), picks)
+}
+
+test "and in a hall with no design at all" (pairs: List<(u8, u8)>, leaves: u8, picks: [u16; 2]) {
+  expect_reads_back(undesigned(pairs, leaves), picks)
+}
+
+test "naming copies of the majority's pattern only adds the Reference line" (
+  design: Design,
+  faults: [Fault; 2],
+  picks: [u8; 2],
+) {
+  sample = pods(design, 7).damaged(faults)
+  hall = sample.hall()
+  :patterns([copies], _) = finding.examine(hall).verdict else return
+  chosen = picks.map(pick => copies.members[pick % copies.members.size])
+  names = chosen.map(member => copy hall.names[member.switches[0]])
+  numbers = Set.of(chosen.map(member => member.group + 1)).keys().sorted()
+  line: Text = "Reference: {numbers.map(number => Text("group {number}")).join(", ")}"
+
+  plain = report_of(sample, [])
+  summary = plain.cut_text("\n\n").0
+  expect report_of(sample, names) == "{summary}\n{line}{plain[summary.size..]}"
+}
+
+// The model tries every pairing, so it's too slow for groups that faults have fused.
+const largest_for_model = 7
+
+test "each exception goes with the pattern that a slow model finds closest" (
+  faults: [Fault; 4],
+  picks: [u16; 3],
+) {
+  sample = small_pods(7, 3).built_without(["p2-leaf3", "p3-leaf3", "p7-leaf3"]).damaged(faults)
+  hall = sample.hall()
+  found = examine(hall, sample.picked(picks))
+  if found.survey.groups.any(group => group.size > largest_for_model) { return }
+
+  :patterns(patterns, exceptions) = found.verdict else panic("references leave no variants")
+  firsts = patterns.map(pattern => pattern.members[0].group)
+  expect firsts.is_sorted() and exceptions.map(exception => exception.group).is_sorted()
+  for exception in exceptions {
+    distances = firsts.map(first => model.distance(hall, found.survey, first, exception.group))
+    expect distances.find_min_by(distance => distance) == exception.pattern
+    expect exception.departures.count() == distances[exception.pattern].0
+  }
+
+  for at, first in firsts {
+    expect firsts[..at].all(other => model.distance(hall, found.survey, other, first) != (0, 0))
+  }
+}
+
+test "in eight pods of 160 cables, a good one shows just the six wrong cables" (seed: u16) {
+  var sample = Sample {}, rng = random.new(seed)
+  for pod in 1..=8 {
+    for leaf in 1..=32 {
+      sample.customer_facing.push("p{pod}-leaf{leaf}")
+      for agg in 1..=4 { sample.cables.push(("p{pod}-leaf{leaf}", "p{pod}-agg{agg}")) }
+    }
+
+    for spine in 0..32 {
+      sample.cables.push(("p{pod}-agg{spine / 8 + 1}", "spine{spine + 1}"))
+    }
+  }
+
+  // Each of six pods has a cable unplugged or doubled.
+  var missing = List<reading.Line>(), extra = List<reading.Line>(), damaged = copy sample
+  for pod in 0..6 {
+    (a, b) = sample.cables[160 * pod + rng.below(160)]
+    line = reading.line_between(switch_end(a), switch_end(b))
+    if rng.below(2) == 0 {
+      damaged = damaged.minus(a, b)
+      missing.push(line)
+    } else {
+      damaged = damaged.plus(a, b)
+      extra.push(line)
+    }
+  }
+
+  told = read_report(report_of(damaged, ["p8-agg2"]))
+  expect told.exceptions.flat_map(group => group.missing) == missing
+  expect told.exceptions.flat_map(group => group.extra) == extra
 }

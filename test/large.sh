@@ -61,3 +61,16 @@ sed 3,4d mistaken | cmp - report
 test "$(sed -n 3p mistaken)" = "Not compared, being in no group: 1 customer-facing switch."
 test "$(sed -n 4p mistaken)" = \
   "Cabled as a leaf, but not in the customer list: $(grep '[02468]$' customers.txt | paste -sd ' ')"
+
+# With 16 pods built smaller and an uplink missing in 40, two references give just those 40 cables.
+grep -v -E -e '^pod(49|5.|6.)-leaf3[012],' \
+  -e '^pod([12].|3[0-7]|5.|6[01])-agg2,spine33$' cables.csv > mixed.csv
+grep -v -E '^pod(49|5.|6.)-leaf3[012]$' customers.txt > mixed.txt
+"$PROGRAM" mixed.csv mixed.txt --reference pod64-agg1 --reference pod2-leaf1 --svg mixed.svg > report
+test "$(sed -n 2p report)" = "21 groups match the 2 patterns, and 43 depart from them."
+test "$(sed -n 3p report)" = "Reference: group 2, group 64"
+test "$(grep -c '^Exception to pattern 2: 1 cable missing$' report)" = 12
+test "$(grep -c '^  missing pod.*-agg2 -- spine33$' report)" = 40
+test "$(grep -c '^  missing ' report)" = $((2 + 40))
+test "$(grep -c '^  extra ' report)" = 3
+test "$(grep -c "class='card'" mixed.svg)" = $((2 + 43))
