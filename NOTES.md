@@ -45,6 +45,8 @@ don't cover it, nor do 9 and 10, which ask for a regular hall too. The others do
   those by "the pattern", that's the majority's.
 - A dead leaf can't be a reference, even where it's a group. A name that no file could hold, such as
   an empty one, is refused as being in neither file.
+- An exception's card names its pattern in its heading, and a reference has "(reference)" after its
+  line in the list of copies.
 - The counts in the second line and in "Check the reference" take commas. The numbers of groups and
   patterns, as in "group 2000", don't.
 - Cables that touch no group are listed and not compared, so a missing one between two shared

@@ -23,6 +23,7 @@ That saves the picture and prints a report, which begins:
 - The second file names the switches that face customers, one on each line. Leave out border leaves
   on the cores, since they can't be told from a small pod.
 - `--svg -` prints the picture in place of the report.
+- `--reference SWITCH` compares the hall with a group that you know is right. See below.
 - It exits with 0 whatever it finds, 1 for a mistake in a file, 2 for a wrong command line or a file
   that can't be read, and 3 if it can't write.
 
@@ -30,13 +31,44 @@ That saves the picture and prints a report, which begins:
 
 The picture draws one group on a card, with its copies stacked behind it and the switches that they
 share above it. Each exception has a card of its own, with missing cables in dashed red and extra
-ones in orange. If no wiring has a majority, each variant gets a stack, and nothing is called wrong.
+ones in orange. If no wiring has a majority and you name no reference, each variant gets a stack, and
+nothing is called wrong.
 
 The report is complete. It writes the pattern's cables with the first copy's names, and lists every
 group's switches in the same order, so the third name in one group stands for the third in another.
 `(x2)` counts parallel cables, and `[name]` is a switch of the pattern that an exception lacks.
 A cable between two groups shows in the wiring of both, and is listed once under "Cables between
 groups". Cables that touch no group, such as one between two spines, are listed but not compared.
+
+## Comparing with groups that you know are right
+
+A few faults can cost a hall its majority, and a majority calls a pod wrong that was built smaller
+on purpose. So check one group of each design by hand, and name any switch in it:
+
+    tmp/fabric cables.csv customers.txt --reference p1-leaf1 --reference p7-agg2
+
+Each reference's wiring is then a pattern, and there are no others and no variants. A group that's
+wired like a pattern is stacked with it. Any other is an exception to the pattern for which it has
+the fewest missing and extra cables. Ties go to the fewest missing and extra switches, and then to
+the lower-numbered pattern. The tiers, the groups and their numbers are as without the option.
+
+    3 groups match the 2 patterns, and 1 departs from them.
+    Reference: group 1, group 7
+
+    Exception to pattern 2: 1 cable missing
+
+The picture has a stack for each pattern, and marks the references in its list of copies. If over
+half of the groups, and at least two, share a wiring that no reference has, your references still
+decide, but a line says "Check the reference", on a yellow banner in the picture. A switch that's in
+neither file, has no cables or is in no group is refused with exit code 2, and nothing is written.
+
+The limits are these:
+- A reference's own faults become the pattern, and so does a stray cable to it from another group.
+  Good groups are then told to copy the fault, and there's no warning unless they have a majority.
+- A damaged group can match a smaller design, as a pod with a dead leaf does one that was built with
+  a leaf fewer. It's then stacked with that, and the leaf is only counted under "Not compared".
+- A hall with no majority is more easily divided wrongly, and references don't help to divide it.
+  So see that each reference's line in the report has the switches that you checked.
 
 ## If the customer list is off
 
@@ -74,11 +106,13 @@ These are simple rules for what the input can't always settle, and they have lim
 **Proved,** for every run that finishes:
 - Numbering the switches loses no cable. Between any two names, the program has as many cables as
   the rows that it read.
-- There's a pattern exactly when one stack has two or more groups and over half of all the groups.
-  Otherwise every stack is a variant, and there are no exceptions.
-- An exception's missing cables are just what the cable list lacks of the pattern, and its extra
-  ones just what the list has beyond it, counting parallel cables. So between two named switches, a
-  cable to pull is there, and a cable to add wouldn't be one more than the pattern has.
+- With no reference, there's a pattern exactly when one stack has two or more groups and over half
+  of all the groups. Otherwise every stack is a variant, and there are no exceptions.
+- A group that you name as a reference is never an exception, and there are then no variants.
+- An exception's missing cables are just what the cable list lacks of the pattern that it's listed
+  against, and its extra ones just what the list has beyond that, counting parallel cables. So
+  between two named switches, a cable to pull is there, and a cable to add wouldn't be one more than
+  the pattern has.
 
 The proofs begin after the files are read, and end before the text is written. They hold however the
 hall was divided, and don't say that it was divided well. In particular, a cable to an absent
@@ -86,7 +120,7 @@ hall was divided, and don't say that it was divided well. In particular, a cable
 at its far end. Naming the far end of an extra cable between groups is only tested.
 
 **Checked on every run,** before anything is written. If a check failed, the program would stop.
-- The cable list is rebuilt from the pattern, copies, exceptions and other listed cables, and has to
+- The cable list is rebuilt from the patterns, copies, exceptions and other listed cables, and has to
   equal the input. Each group has to be there once, no switch in two places, and a stacked group
   with just its stack's wiring.
 - If there's a picture, each card's solid lines have to be its group's cables, with just the
@@ -96,6 +130,10 @@ at its far end. Naming the far end of an extra cable between groups is only test
 **Only tested:**
 - Reading the files, and that the order of the rows changes nothing.
 - That groups which are wired alike share a stack, whatever their names.
+- That an exception goes with the closest pattern. Tests compare that with a slow model, which tries
+  every pairing of switches in small pods.
+- Which names are refused, when the warning is given, and that naming copies of the majority's
+  pattern only adds the Reference line.
 - The report's text. Tests read it back, with odd names too, rebuild the cable list from it, and
   count each missing and extra cable in that list.
 - The picture's layout and labels. Tests read the SVG back, and see which boxes each line touches.
@@ -108,13 +146,15 @@ at its far end. Naming the far end of an extra cable between groups is only test
   checks above hold whichever switches are taken for leaves.
 - Speed. A hall of 131,072 cables takes a second or two, or five to ten with a hundred faults. A
   listed spine adds a few seconds, and dozens of them can add twenty. A small hall in which dozens
-  of cables are wrong can take minutes.
+  of cables are wrong can take minutes. Each exception is compared with each pattern, so in that
+  large hall, two designs add a second or two, and 32 patterns with 31 exceptions add over twenty.
 
 ## Where the search can be misled
 
 Finding the groups, and which switch of an exception stands for which of the pattern's, are
 searches. A small or badly damaged hall may be divided otherwise than its builders meant, or get a
-longer list of departures than it needs. The output still gives back the cable list exactly.
+longer list of departures than it needs. With several patterns, that can also put an exception with
+one that isn't the closest. The output still gives back the cable list exactly.
 One fault can be enough in these cases:
 
 - A stray runs from a group up to a core with few downlinks: half of the spines or fewer for a lone
