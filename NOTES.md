@@ -27,8 +27,8 @@ None.
 12. Naming only groups that already match the majority's pattern changes nothing in the report but
     the new Reference line.
 
-A reference's own faults become the pattern, so rules 7 and 8 only cover a fault that touches no
-reference.
+A reference's own faults become the pattern, so rules 7, 8 and 10 take untouched references.
+A hall of several designs isn't regular: a group with a stray may be closer to another design.
 
 A ring of groups that are held together only by cables like the ring's isn't regular. Rules 7 and 8
 don't cover it, nor do 9 and 10, which ask for a regular hall too. The others do.
