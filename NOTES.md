@@ -1,11 +1,15 @@
 # Notes
 
 ## Open questions about the spec
-None.
+- Should a group be an exception if I ignore one of its own switches? Groups are found without an
+  ignored switch, so the group lacks one, and cables to an absent `[name]` or to "(another group)"
+  are called missing, though they may run to the ignored switch. Rule 5 is taken to be about the
+  switches that are checked. No repair names an ignored switch, and the report lists its cables.
 
 ## Rules that must always hold
-1. The patterns, their copies and the listed exceptions give back my cable list exactly. No cable is
-   lost or made up, and parallel cables each count.
+1. The patterns, their copies, the exceptions and the other listed cables give back my cable list
+   exactly. No cable is lost or made up, parallel cables each count, and each ignored cable is in
+   the report once.
 2. A group is stacked only when its wiring matches that pattern, so no fault hides in the stack.
 3. Groups that are wired alike are stacked together, whatever their switches are called.
 4. Nothing is called wrong unless more than half of the groups agree on a wiring, or I name a
@@ -26,7 +30,10 @@ None.
     differs from the pattern that it's listed against.
 12. Naming only groups that already match the majority's pattern changes nothing in the report but
     the new Reference line.
+13. Ignoring a switch, such as a management switch, gives the groups and the repair list that I'd
+    get by deleting its rows from both files.
 
+Rules 2 to 5 and 7 to 12 are about the hall that's left without the ignored switches.
 A reference's own faults become the pattern, so rules 7, 8 and 10 take untouched references.
 A hall of several designs isn't regular: a group with a stray may be closer to another design.
 
@@ -45,6 +52,12 @@ don't cover it, nor do 9 and 10, which ask for a regular hall too. The others do
   those by "the pattern", that's the majority's.
 - A dead leaf can't be a reference, even where it's a group. A name that no file could hold, such as
   an empty one, is refused as being in neither file.
+- An ignored switch that's named as a reference is refused as being in no group, even if it has no
+  cables. One whose cables all go to ignored switches is refused as having no cables. A wrong name
+  after `--ignore` is reported before a wrong reference.
+- If every customer-facing switch is ignored, there are no groups, and that isn't an error.
+- The Ignored line comes after "Check the reference". It counts a cable between two ignored switches
+  once, and says "0 cables" if there are none. The picture has no list of the ignored cables.
 - An exception's card names its pattern in its heading, and a reference has "(reference)" after its
   line in the list of copies.
 - The counts in the second line and in "Check the reference" take commas. The numbers of groups and
@@ -52,7 +65,8 @@ don't cover it, nor do 9 and 10, which ask for a regular hall too. The others do
 - Cables that touch no group are listed and not compared, so a missing one between two shared
   switches isn't noticed. Nor is a shared switch with no cables left, or the course of a ring.
 - One cable list is one hall, and every switch with cables in it is part of the fabric, even a
-  management switch. Listed border leaves on the cores are taken for a small pod.
+  management switch, unless it's ignored. Listed border leaves on the cores are taken for a small
+  pod.
 - Tier 1 is the leaves, and a switch's tier is one more than its distance from there. A few cables
   that skip tiers don't pull a switch down, though one between two shared switches may. A switch
   that no leaf can reach has no tier.
@@ -65,7 +79,7 @@ don't cover it, nor do 9 and 10, which ask for a regular hall too. The others do
   has just one stray, and fewer cables depart that way.
 - A listed switch's groups are counted as they'd be if it weren't listed. If it's shared, the
   picture counts it under "Not compared", but doesn't list it with the leaves that are in no group.
-- The picture's lines of unlisted leaves and of references wrap. The report's don't.
+- The picture's lines of unlisted leaves, references and ignored switches wrap. The report's don't.
 - A switch that a group has no place for, and has just a cable or a few to, belongs to a higher tier
   if it has over half of the downlinks that are called for there. So it does if the groups are short
   of a switch in that tier. Otherwise it's an extra switch.
