@@ -1,3 +1,5 @@
+import ./references
+import ./report
 import ./samples { Sample, small_pods, two_tiers }
 
 // The same hall, with a cable from each leaf to this switch.
@@ -35,4 +37,234 @@ test "a name has to be in one of the files" {
   sample = two_tiers(3).unplugged("leaf2")
   expect sample.ignoring(["leaf2", "spine1"]).1.names == ["leaf2", "spine1"]
   expect sample.ignoring(["spine1", "Leaf1"]) fails Unknown { name: "Leaf1" }
+}
+
+fn report_of(sample: Sample, names: [Text], trusted: List<Text> = []) -> Text {
+  (hall, ignored) = sample.ignoring(names)
+  report.write(hall, references.examine(hall, trusted), ignored)
+}
+
+test "without the management switch, the pods are found and the fault is named" {
+  sample = small_pods(3, 2).minus("p2-leaf2", "p2-agg1").managed_by("mgmt1")
+  expect report_of(sample, ["mgmt1"]) == """
+    17 cables, 14 switches, 3 tiers, 3 groups
+    2 groups match the pattern, and 1 departs from it.
+    Ignored: mgmt1 (6 cables)
+
+    Exception: 1 cable missing
+      group 2: p2-agg1 p2-agg2 p2-leaf1 p2-leaf2
+      missing p2-agg1 -- p2-leaf2
+
+    Pattern: 2 groups
+      group 1: p1-agg1 p1-agg2 p1-leaf1 p1-leaf2
+      group 3: p3-agg1 p3-agg2 p3-leaf1 p3-leaf2
+      p1-agg1 -- p1-leaf1
+      p1-agg1 -- p1-leaf2
+      p1-agg1 -- spine1
+      p1-agg2 -- p1-leaf1
+      p1-agg2 -- p1-leaf2
+      p1-agg2 -- spine2
+
+    Switches in no group
+      tier 3: spine1 spine2
+
+    Cables of ignored switches
+      mgmt1 -- p1-leaf1
+      mgmt1 -- p1-leaf2
+      mgmt1 -- p2-leaf1
+      mgmt1 -- p2-leaf2
+      mgmt1 -- p3-leaf1
+      mgmt1 -- p3-leaf2
+
+    """
+}
+
+test "a cable between two ignored switches is set aside once, and isn't under Not compared" {
+  var sample = two_tiers(4).plus("spine1", "spine2").plus("spine1", "mgmt2")
+  sample.cables += [
+    ("leaf1", "mgmt2"),
+    ("mgmt2", "leaf2"),
+    ("leaf3", "mgmt10"),
+    ("leaf4", "mgmt10"),
+  ]
+  sample.cables += [("mgmt2", "mgmt10"), ("mgmt10", "mgmt2")]
+  expect report_of(sample, ["mgmt10", "mgmt2", "mgmt10"]) == """
+    9 cables, 6 switches, 2 tiers, 4 groups
+    All 4 groups match the pattern.
+    Not compared, being in no group: 1 cable.
+    Ignored: mgmt2 mgmt10 (7 cables)
+
+    Pattern: 4 groups
+      group 1: leaf1
+      group 2: leaf2
+      group 3: leaf3
+      group 4: leaf4
+      leaf1 -- spine1
+      leaf1 -- spine2
+
+    Cables outside the groups
+      spine1 -- spine2
+
+    Switches in no group
+      tier 2: spine1 spine2
+
+    Cables of ignored switches
+      leaf1 -- mgmt2
+      leaf2 -- mgmt2
+      leaf3 -- mgmt10
+      leaf4 -- mgmt10
+      mgmt2 -- mgmt10 (x2)
+      mgmt2 -- spine1
+
+    """
+}
+
+test "a listed switch can be ignored, and a reference named" {
+  var sample =
+    small_pods(3, 2).minus("p2-leaf2", "p2-agg1").plus("p3-agg2", "spine1").managed_by("oob1")
+  sample.customer_facing.push("oob1")
+  expect report_of(sample, ["oob1"], ["p1-leaf1"]) == """
+    18 cables, 14 switches, 3 tiers, 3 groups
+    1 group matches the pattern, and 2 depart from it.
+    Reference: group 1
+    Ignored: oob1 (6 cables)
+
+    Exception: 1 cable missing
+      group 2: p2-agg1 p2-agg2 p2-leaf1 p2-leaf2
+      missing p2-agg1 -- p2-leaf2
+
+    Exception: 1 extra cable
+      group 3: p3-agg1 p3-agg2 p3-leaf1 p3-leaf2
+      extra p3-agg2 -- spine1
+
+    Pattern: 1 group
+      group 1: p1-agg1 p1-agg2 p1-leaf1 p1-leaf2
+      p1-agg1 -- p1-leaf1
+      p1-agg1 -- p1-leaf2
+      p1-agg1 -- spine1
+      p1-agg2 -- p1-leaf1
+      p1-agg2 -- p1-leaf2
+      p1-agg2 -- spine2
+
+    Switches in no group
+      tier 3: spine1 spine2
+
+    Cables of ignored switches
+      oob1 -- p1-leaf1
+      oob1 -- p1-leaf2
+      oob1 -- p2-leaf1
+      oob1 -- p2-leaf2
+      oob1 -- p3-leaf1
+      oob1 -- p3-leaf2
+
+    """
+}
+
+test "a leaf with only an ignored cable is reported as dead" {
+  sample = two_tiers(4).unplugged("leaf3").managed_by("mgmt1").plus("pdu1", "mgmt1")
+  expect report_of(sample, ["mgmt1"]) == """
+    6 cables, 6 switches, 2 tiers, 4 groups
+    3 groups match the pattern, and 1 departs from it.
+    Ignored: mgmt1 (5 cables)
+
+    Exception: 2 cables missing
+      group 3: leaf3
+      missing leaf3 -- spine1
+      missing leaf3 -- spine2
+
+    Pattern: 3 groups
+      group 1: leaf1
+      group 2: leaf2
+      group 4: leaf4
+      leaf1 -- spine1
+      leaf1 -- spine2
+
+    Switches in no group
+      tier 2: spine1 spine2
+
+    Cables of ignored switches
+      leaf1 -- mgmt1
+      leaf2 -- mgmt1
+      leaf3 -- mgmt1
+      leaf4 -- mgmt1
+      mgmt1 -- pdu1
+
+    """
+}
+
+test "one ignored cable is counted in the singular" {
+  expect report_of(two_tiers(4).plus("tester", "leaf2"), ["tester"]) == """
+    8 cables, 6 switches, 2 tiers, 4 groups
+    All 4 groups match the pattern.
+    Ignored: tester (1 cable)
+
+    Pattern: 4 groups
+      group 1: leaf1
+      group 2: leaf2
+      group 3: leaf3
+      group 4: leaf4
+      leaf1 -- spine1
+      leaf1 -- spine2
+
+    Switches in no group
+      tier 2: spine1 spine2
+
+    Cables of ignored switches
+      leaf2 -- tester
+
+    """
+}
+
+test "an ignored switch with no cables adds no section" {
+  var sample = two_tiers(4)
+  sample.customer_facing.push("spare")
+  expect report_of(sample, ["spare"]) == """
+    8 cables, 6 switches, 2 tiers, 4 groups
+    All 4 groups match the pattern.
+    Ignored: spare (0 cables)
+
+    Pattern: 4 groups
+      group 1: leaf1
+      group 2: leaf2
+      group 3: leaf3
+      group 4: leaf4
+      leaf1 -- spine1
+      leaf1 -- spine2
+
+    Switches in no group
+      tier 2: spine1 spine2
+
+    """
+}
+
+test "the Ignored line ends the summary, quotes an odd name, and has commas in its count" {
+  sample = two_tiers(2000).plus("leaf1", "spine1").managed_by("mgmt (old)")
+  expect report_of(sample, ["mgmt (old)"], ["leaf1"]).cut_text("\n\n").0.lines()[2..].join("\n")
+    == """
+      Reference: group 1
+      Check the reference: 1,999 of the 2,000 groups share a wiring that no reference has.
+      Ignored: "mgmt (old)" (2,000 cables)
+      """
+}
+
+test "every leaf can be ignored, and so can every switch" {
+  expect report_of(two_tiers(1).plus("spine1", "spine2"), ["leaf1"]) == """
+    1 cable, 2 switches, 0 tiers, 0 groups
+    No customer-facing switch has a cable, so there's no pattern.
+    Not compared, being in no group: 1 cable.
+    Ignored: leaf1 (2 cables)
+
+    Cables outside the groups
+      spine1 -- spine2
+
+    Switches in no group
+      no tier: spine1 spine2
+
+    Cables of ignored switches
+      leaf1 -- spine1
+      leaf1 -- spine2
+
+    """
+  expect report_of(two_tiers(1), ["leaf1", "spine1", "spine2"])
+    .starts_with("0 cables, 0 switches, 0 tiers, 0 groups\n")
 }

@@ -1,11 +1,12 @@
 // Writes a finding as text. It's complete: a reader could rebuild the cable list from it.
 import ./finding { Exception, Finding }
 import ./hall { Hall }
+import ./ignoring { Ignored }
 import ./stacks { Stack }
 import ./tiers
 import ./wording
 
-pub fn write(hall: Hall, finding: Finding) -> Text {
+pub fn write(hall: Hall, finding: Finding, ignored: Ignored = ignoring.nothing) -> Text {
   var out = "{wording.totals(hall, finding)}\n{wording.conclusion(finding)}\n"
   if wording.caveat(hall, finding) is some(caveat) { out.add("{caveat}\n") }
   for words in [wording.unlisted_leaves(hall, finding), wording.references(finding)] {
@@ -13,6 +14,7 @@ pub fn write(hall: Hall, finding: Finding) -> Text {
   }
 
   if wording.warning(finding) is some(warning) { out.add("{warning}\n") }
+  if not ignored.names.is_empty() { out.add("{wording.ignored_switches(ignored).join(" ")}\n") }
 
   match finding.verdict {
     :patterns(patterns, exceptions) => {
@@ -33,6 +35,11 @@ pub fn write(hall: Hall, finding: Finding) -> Text {
     wording.cable_lines(hall, finding.outside_groups),
   )
   add_section(edit out, "Switches in no group", ungrouped_lines(hall, finding))
+  add_section(
+    edit out,
+    "Cables of ignored switches",
+    wording.cable_lines(ignored.rows, ignored.rows.cables),
+  )
   out
 }
 

@@ -2,6 +2,7 @@
 import json
 import ./finding { Exception, Finding }
 import ./hall { Cable, Hall, Switch }
+import ./ignoring { Ignored }
 import ./stacks { Stack }
 import ./wiring { End, Link }
 
@@ -109,6 +110,16 @@ pub fn warning(finding: Finding) -> Text? {
   share =
     "{(try finding.overruled).with_commas()} of the {finding.survey.groups.size.with_commas()}"
   "Check the reference: {share} groups share a wiring that no reference has."
+}
+
+// A heading, the ignored switches if there are any, and the number of their cables.
+pub fn ignored_switches(ignored: Ignored) -> List<Text> {
+  if ignored.names.is_empty() { return [] }
+
+  var words: List<Text> = ["Ignored:"]
+  words += ignored.names.map(written => quoted_if_odd(written))
+  words.push("({ignored.rows.cables.size.with_noun("cable", "cables")})")
+  words
 }
 
 // Such as "2 cables missing, 1 extra cable".
