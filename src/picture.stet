@@ -3,6 +3,7 @@ import markup
 import ./diagram { Drawing, Mark, Role, text_width }
 import ./finding { Finding }
 import ./hall { Hall }
+import ./ignoring { Ignored }
 import ./panels { Item, Panel }
 import ./wording
 
@@ -18,7 +19,7 @@ const banner_height = 28
 const narrowest_page = 640
 const usual_row_width = 1400
 
-pub fn svg(hall: Hall, finding: Finding) -> Text {
+pub fn svg(hall: Hall, finding: Finding, ignored: Ignored = ignoring.nothing) -> Text {
   contents = panels.sections(hall, finding)
   var sections = contents.map(section => section.map(panel => draw_panel(panel)))
   notes = footnotes(contents)
@@ -27,7 +28,7 @@ pub fn svg(hall: Hall, finding: Finding) -> Text {
   row_width = max(widest, usual_row_width)
 
   summary = "{wording.totals(hall, finding)}. {wording.caveat(hall, finding) else ""}"
-  remarks = draw_remarks(hall, finding, row_width)
+  remarks = draw_remarks(hall, finding, ignored, row_width)
   var right = max(max(narrowest_page, text_width(summary)), remarks.width)
 
   // Several patterns make a long title. Its font is about twice as wide as the one that's measured.
@@ -66,16 +67,17 @@ fn moved(shapes: Html, x: Int, y: Int) -> Html {
 }
 
 // The lines that follow the summary, in the report's order.
-fn draw_remarks(hall: Hall, finding: Finding, width: Int) -> Drawing {
+fn draw_remarks(hall: Hall, finding: Finding, ignored: Ignored, width: Int) -> Drawing {
   unlisted = draw_paragraph(wording.unlisted_leaves(hall, finding), width, 0)
   references = draw_paragraph(wording.references(finding), width, unlisted.height)
   height = unlisted.height + references.height
   warning = wording.warning(finding).map(text => draw_banner(text, height))
     else Drawing { width: 0, height: 0, shapes: "" }
+  left_out = draw_paragraph(wording.ignored_switches(ignored), width, height + warning.height)
   Drawing {
-    width: max(max(unlisted.width, references.width), warning.width),
-    height: height + warning.height,
-    shapes: "{unlisted.shapes}{references.shapes}{warning.shapes}",
+    width: max(max(unlisted.width, references.width), max(warning.width, left_out.width)),
+    height: height + warning.height + left_out.height,
+    shapes: "{unlisted.shapes}{references.shapes}{warning.shapes}{left_out.shapes}",
   }
 }
 

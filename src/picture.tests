@@ -1,5 +1,6 @@
 import ./blueprints { Blueprint }
 import ./finding { examine }
+import ./ignoring { set_aside }
 import ./reading { End, Group, Line, Reading, line_between, words_in }
 import ./references
 import ./report
@@ -252,4 +253,30 @@ test "a long line of references wraps" {
   picture = svg(sample.hall(), references.examine(sample.hall(), sample.customer_facing))
   expect viewing.look_at(picture).area.right <= 1400.0 + 2.0 * 32.0
   expect picture.contains(">Reference: group 1, group 2, ") and picture.contains(" group 200<")
+}
+
+test "the summary ends with the ignored switches, and their cables aren't drawn or listed" {
+  plain = leaf_spine(5, 3).minus("l1", "s1")
+  sample = plain.plus("l1", "<m>").plus("l2", "<m>").plus("pdu1", "<m>")
+  (hall, ignored) = set_aside(sample.cables, sample.customer_facing, ["<m>"])
+  picture = svg(hall, references.examine(hall, ["l1"]), ignored)
+
+  // The banner runs from 95 to 123, and the legend's lines are at 162.
+  expect picture.contains("<rect class='banner' x='32' y='95' ")
+  expect picture.contains(
+    " y='140'>Ignored: &lt;m&gt; (3 cables)</text>\n<g transform='translate(32 162)'>"
+  )
+  expect picture.count("&lt;m&gt;") == 1 and not picture.contains("pdu1")
+
+  without = viewing.look_at(svg(plain.hall(), references.examine(plain.hall(), ["l1"])))
+  expect viewing.look_at(picture).views.map(view => (view.heading, view.items, view.strokes.size))
+    == without.views.map(view => (view.heading, view.items, view.strokes.size))
+}
+
+test "a long line of ignored switches wraps" {
+  sample = leaf_spine(400, 2)
+  (hall, ignored) = set_aside(sample.cables, sample.customer_facing, sample.customer_facing[2..])
+  picture = svg(hall, examine(hall), ignored)
+  expect 1300.0 < viewing.look_at(picture).area.right <= 1400.0 + 2.0 * 32.0
+  expect picture.contains(">Ignored: l3 l4 ") and picture.contains(" l400 (796 cables)<")
 }
