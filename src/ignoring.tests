@@ -41,7 +41,7 @@ test "a name has to be in one of the files" {
 
 fn report_of(sample: Sample, names: [Text], trusted: List<Text> = []) -> Text {
   (hall, ignored) = sample.ignoring(names)
-  report.write(hall, references.examine(hall, trusted), ignored)
+  report.write(hall, references.examine(hall, trusted, ignored), ignored)
 }
 
 test "without the management switch, the pods are found and the fault is named" {

@@ -2,7 +2,7 @@
 import cli
 import io
 import system
-import ./hall { Hall }
+import ./ignoring
 import ./input
 import ./picture
 import ./references
@@ -15,13 +15,15 @@ data Options {
   customers: cli.File,  // the switches that face customers, one on each line
   svg: cli.FileOrDash?,  // where to write the picture
   references: List<cli.AnyText>,  // compare the hall with the group that holds this switch
+  ignored: List<cli.AnyText>,  // leave this switch and its cables out of the check
 }
 
 Options is cli.Cli {
   cables as "CABLES",
   customers as "CUSTOMERS",
   svg as "--svg FILE",
-  references as "--reference SWITCH"
+  references as "--reference SWITCH",
+  ignored as "--ignore SWITCH"
 }
 
 // The ways that a run can fail. Each one holds the message for the user.
@@ -41,6 +43,14 @@ fn refuse_to_overwrite(out: cli.File, source: cli.File) {
   if is_same { fail Failure.usage("--svg would overwrite {source.text()}") }
 }
 
+fn read_names(arguments: [cli.AnyText]) -> List<Text> {
+  arguments.map(name => input.as_seen(name.text()))
+}
+
+fn refusal(option: Str, name: Str, problem: references.Problem) -> Failure {
+  :usage("{option} {wording.quoted_if_odd(name)}: the switch {problem.message}")
+}
+
 fn run(options: Options) {
   cables = read_input(options.cables, input.read_cables)
   customer_facing = read_input(options.customers, input.read_customer_facing)
@@ -49,20 +59,24 @@ fn run(options: Options) {
     refuse_to_overwrite(out, options.customers)
   }
 
-  hall = Hall(cables, customer_facing)
-  names = options.references.map(name => input.as_seen(name.text()))
-  found = references.examine(hall, names) catch e {
-    fail Failure.usage(
-      "--reference {wording.quoted_if_odd(e.name)}: the switch {e.problem.message}"
-    )
+  (hall, ignored) = ignoring.set_aside(
+    cables,
+    customer_facing,
+    read_names(options.ignored),
+  ) catch e {
+    fail refusal("--ignore", e.name, :unknown)
+  }
+
+  found = references.examine(hall, read_names(options.references), ignored) catch e {
+    fail refusal("--reference", e.name, e.problem)
   }
 
   if options.svg is some(out) {
-    write(out.path(), picture.svg(hall, found))
+    write(out.path(), picture.svg(hall, found, ignored))
     if out.path() is none { return }
   }
 
-  write(none, report.write(hall, found))
+  write(none, report.write(hall, found, ignored))
 }
 
 fn report_error(exit_code: u8, message: Str) -> u8 {

@@ -7,6 +7,7 @@ fn with_tool(scene: fn()) {
   files = [
     ("cables", cables),
     ("customers", "a\nb\nc\n"),
+    ("managed", "{cables}a,m2\nm10,b\nc,m2\nd,m2\npdu,m10\n"),
     ("short", "from,to\na,s\nb\n"),
     ("with_dead", "a\nb\nc\nd\n"),
     ("odd_cables", "from,to\ncaf\u{e9} 1,s\n-b,s\n"),
@@ -112,6 +113,55 @@ test "a switch that can't name a reference is refused, and nothing is written" w
       for out in ["hall.svg", "-"] {
         expect run_command("cables with_dead --reference a --reference {written} --svg {out}")
           == CommandResult { exit_code: 2, stderr: "fabric: --reference {message}\n" }
+      }
+    }
+
+    expect read_file("hall.svg") is none
+  })
+}
+
+test "switches may be ignored in any order, more than once, and with a reference" with scenarios {
+  with_tool(() => {
+    stdout = expected_report.replace(
+      "it.\n",
+      "it.\nReference: group 1\nIgnored: m2 m10 (5 cables)\n",
+    ) + "\nCables of ignored switches\n  a -- m2\n  b -- m10\n  c -- m2\n  d -- m2\n  m10 -- pdu\n"
+    for arguments in [
+      "managed customers --ignore m2 --ignore m10 --reference a",
+      "--ignore m10 managed --reference a --ignore=m2 customers --ignore m10",
+    ] {
+      expect run_command("{arguments} --svg hall.svg") == CommandResult { stdout }
+      saved = read_file("hall.svg") else panic("it was saved")
+      expect saved.contains(">Ignored: m2 m10 (5 cables)<")
+    }
+  })
+}
+
+test "an ignored switch's name is read as those in the files are" with scenarios {
+  with_tool(() => {
+    for (written, shown) in [("' cafe\u{301}\u{200b} 1\u{a0}'", "\"caf\u{e9} 1\""), ("-b", "-b")] {
+      result = run_command("odd_cables odd_customers --ignore {written}")
+      expect result.stdout.contains("\nIgnored: {shown} (1 cable)\n")
+    }
+  })
+}
+
+test "an unknown name or an ignored reference is refused, and nothing is written" with scenarios {
+  with_tool(() => {
+    for (arguments, message) in [
+      ("--ignore m9", "--ignore m9: the switch is in neither file"),
+      ("--ignore ''", `--ignore "": the switch is in neither file`),
+      ("--reference x --ignore M2", "--ignore M2: the switch is in neither file"),
+      ("--reference x", "--reference x: the switch is in neither file"),
+      ("--reference m2", "--reference m2: the switch is in no group"),
+      ("--reference a --ignore a", "--reference a: the switch is in no group"),
+      ("--reference d --ignore d", "--reference d: the switch is in no group"),
+      ("--reference d", "--reference d: the switch has no cables"),
+      ("--reference pdu", "--reference pdu: the switch has no cables"),
+    ] {
+      for out in ["hall.svg", "-"] {
+        expect run_command("managed with_dead --ignore m2 --ignore m10 {arguments} --svg {out}")
+          == CommandResult { exit_code: 2, stderr: "fabric: {message}\n" }
       }
     }
 

@@ -3,6 +3,7 @@ import ./audit
 import ./departures
 import ./finding { Exception, Finding, goes_by_majority, has_true_repairs, is_true }
 import ./hall { Hall, Switch }
+import ./ignoring { Ignored }
 import ./stacks { Stack }
 import ./wiring { Survey, shares_no_member }
 
@@ -31,7 +32,7 @@ spec fn is_trusted(finding: Finding, switch: Switch) -> Bool {
 }
 
 // Examines the hall, with the group of each named switch as a reference.
-pub fn examine(hall: Hall, names: [Text]) -> Finding {
+pub fn examine(hall: Hall, names: [Text], ignored: Ignored = ignoring.nothing) -> Finding {
   claim if succeeds { audit.reproduces(result, hall.cables) }
   claim if succeeds { has_true_repairs(result.verdict, hall, result.survey) }
   claim if names.is_empty() { succeeds and goes_by_majority(result.verdict, result.survey) }
@@ -42,7 +43,7 @@ pub fn examine(hall: Hall, names: [Text]) -> Finding {
   }
 
   // The search can be slow, so a mistyped name is refused first.
-  switches = names.map(name => cabled_switch(hall, name))
+  switches = names.map(name => cabled_switch(hall, ignored, name))
   found = finding.examine(hall)
   if switches.is_empty() { return found }
 
@@ -59,10 +60,17 @@ pub fn examine(hall: Hall, names: [Text]) -> Finding {
   compare(hall, found, Set.of(chosen))
 }
 
-fn cabled_switch(hall: Hall, name: Text) -> Switch {
+fn cabled_switch(hall: Hall, ignored: Ignored, name: Text) -> Switch {
   claim if succeeds { hall.names.find(name) == result }
 
-  switch = hall.names.find(name) else fail Refused { name, problem: :unknown }
+  if ignored.names.has(name) { fail Refused { name, problem: :ungrouped } }
+
+  // A switch whose cables were all set aside may not be in the hall, though it's in a file.
+  switch = hall.names.find(name) else fail Refused {
+    name,
+    problem: if ignored.rows.names.has(name) { :uncabled } else { :unknown },
+  }
+
   if hall.far_ends[switch].is_empty() { fail Refused { name, problem: :uncabled } }
   switch
 }

@@ -29,6 +29,12 @@ expect_text out 'Reference: group 2'
 expect_exit 2 "$PROGRAM" cables.csv customers.txt --reference s
 expect_text err 's: the switch is in no group'
 
+expect_exit 0 "$PROGRAM" cables.csv customers.txt --ignore b
+expect_text out 'Ignored: b (1 cable)'
+
+expect_exit 2 "$PROGRAM" cables.csv customers.txt --ignore m
+expect_text err 'm: the switch is in neither file'
+
 expect_exit 2 "$PROGRAM" missing customers.txt
 expect_text err 'no such file or folder'
 
