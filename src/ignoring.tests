@@ -1,6 +1,8 @@
+import ./blueprints { Blueprint }
+import ./reading { lines_of, read_name, read_report, words_in }
 import ./references
 import ./report
-import ./samples { Sample, small_pods, two_tiers }
+import ./samples { Fault, Sample, ring_of_pods, small_pods, two_tiers, undesigned }
 
 // The same hall, with a cable from each leaf to this switch.
 fn Sample.managed_by(self, name: Str) -> Sample {
@@ -267,4 +269,76 @@ test "every leaf can be ignored, and so can every switch" {
     """
   expect report_of(two_tiers(1), ["leaf1", "spine1", "spine2"])
     .starts_with("0 cables, 0 switches, 0 tiers, 0 groups\n")
+}
+
+// The files as a person would leave them, after deleting each row that has one of these names.
+fn Sample.edited_by_hand(self, names: [Text]) -> Sample {
+  var sample = copy self
+  for name in names {
+    sample = sample.unplugged(name)
+    sample.customer_facing.retain(listed => listed != name)
+  }
+
+  sample
+}
+
+// The report has to give back the whole cable list, and to be that of the edited files but for the
+// Ignored line and the last section. The numbers pick the ignored switches and the references.
+fn expect_as_if_deleted(sample: Sample, picks: [u16], trusted_picks: [u16]) {
+  all = sample.hall().names
+  names = picks.map(pick => copy all[pick % all.size])
+  edited = sample.edited_by_hand(names)
+  trusted = edited.picked(trusted_picks)
+  written = report_of(sample, names, trusted)
+  told = read_report(written)
+  expect told.cables() == lines_of(sample)
+  told.expect_true_repairs(edited)
+
+  summary = written.cut_text("\n\n").0.lines()
+  last = summary[summary.size - 1]
+  words = words_in(last)
+  expect words[0] == "Ignored:"
+  expect words[1..words.size - 1].map(word => read_name(word))
+    == all.filter(name => names.has(name))
+  count = sample.cables.size - edited.cables.size
+  expect words.last() == "({count.with_noun("cable", "cables")})" and told.ignored.size == count
+
+  rest = written.cut_text("\nCables of ignored switches\n").0.replace("{last}\n", "")
+  expect rest == report.write(edited.hall(), references.examine(edited.hall(), trusted))
+
+  turned = Sample { ..sample, cables: sample.cables.reversed().map(((a, b)) => (b, a)) }
+  expect report_of(turned, names.reversed() + names, trusted) == written
+}
+
+test "ignoring a management switch is like deleting its rows" (
+  plan: Blueprint,
+  faults: [Fault; 2],
+  is_listed: Bool,
+  trusted_pick: u16?,
+) {
+  // Its name sorts first, so 0 picks it.
+  var sample = plan.built().damaged(faults).managed_by("admin").plus("pdu", "admin")
+  if is_listed { sample.customer_facing.push("admin") }
+  expect_as_if_deleted(sample, [0], if trusted_pick is some(pick) { [pick] } else { [] })
+}
+
+test "so is ignoring any other switches" (plan: Blueprint, fault: Fault, picks: [u16; 2]) {
+  expect_as_if_deleted(plan.built().damaged([fault]), picks, [])
+}
+
+test "so it is in a ring, and with odd names" (picks: [u16; 3], trusted_pick: u16, first: u8) {
+  expect_as_if_deleted(ring_of_pods(7).oddly_named(first), picks, [trusted_pick])
+}
+
+test "and in a hall with no design at all" (pairs: List<(u8, u8)>, leaves: u8, picks: [u16; 3]) {
+  expect_as_if_deleted(undesigned(pairs, leaves), picks, [])
+}
+
+test "a pod lacks a switch of its own that's ignored, and no repair names that switch" {
+  expect report_of(small_pods(3, 3), ["p2-leaf3"]).contains("""
+    Exception: 1 switch missing, 2 cables missing
+      group 2: p2-agg1 p2-agg2 p2-leaf1 p2-leaf2 [p1-leaf3]
+      missing p2-agg1 -- [p1-leaf3]
+      missing p2-agg2 -- [p1-leaf3]
+    """)
 }

@@ -45,6 +45,7 @@ pub data Reading {
   exceptions: List<Group> = [],
   between: List<Line> = [],
   outside: List<Line> = [],
+  ignored: List<Line> = [],
   // Every switch that's in a group.
   grouped: Set<End> = Set(),
 }
@@ -73,6 +74,8 @@ pub fn read_report(report: Str) -> Reading {
       }
       ["Cables", "between", "groups"] => reading.between = rows.flat_map(row => read_cables(row))
       ["Cables", "outside", ..] => reading.outside = rows.flat_map(row => read_cables(row))
+      ["Cables", "of", "ignored", "switches"] =>
+        reading.ignored = rows.flat_map(row => read_cables(row))
       ["Switches", "in", "no", "group"] => {}
       else => panic("the section is unknown")
     }
@@ -185,7 +188,7 @@ pub fn Group.touches(self, line: Line) -> Bool { @places.has(line.0) or @places.
 // Rebuilds the cable list. A cable between groups is taken from the list of those, and the wirings
 // at both of its ends have to agree with that.
 pub fn Reading.cables(self) -> List<Line> {
-  var cables = @between + @outside
+  var cables = @between + @outside + @ignored
   for group in @groups() {
     var own = group.planned + group.extra.map(line => @seen_from(group, line))
     for line in group.missing {

@@ -62,6 +62,16 @@ test "$(sed -n 3p mistaken)" = "Not compared, being in no group: 1 customer-faci
 test "$(sed -n 4p mistaken)" = \
   "Cabled as a leaf, but not in the customer list: $(grep '[02468]$' customers.txt | paste -sd ' ')"
 
+# Ignoring two management switches on every leaf only adds a line and a section to the report.
+{ cat cables.csv; sed 's/.*/&,mgmt1\nmgmt2,&/' customers.txt; } > managed.csv
+"$PROGRAM" managed.csv customers.txt --ignore mgmt2 --ignore mgmt1 --svg managed.svg > managed
+{
+  sed '2a Ignored: mgmt1 mgmt2 (4,096 cables)' report
+  printf '\nCables of ignored switches\n'
+  for switch in mgmt1 mgmt2; do sed "s/^/  $switch -- /" customers.txt; done
+} | cmp - managed
+test "$(grep -c mgmt managed.svg)" = 1
+
 # With 16 pods built smaller and an uplink missing in 40, two references give just those 40 cables.
 grep -v -E -e '^pod(49|5.|6.)-leaf3[012],' \
   -e '^pod([12].|3[0-7]|5.|6[01])-agg2,spine33$' cables.csv > mixed.csv
