@@ -40,8 +40,17 @@ pub fn Hall.new(named_cables: [(Text, Text)], customer_names: [Text]) -> Hall {
       == named_cables.count(ends => joins(ends.0, ends.1, a, b))
   }
 
+  // Its switches are just those that either list names.
+  claim every name: Text {
+    result.names.has(name) == is_named(named_cables, customer_names, name)
+  }
+
   var known = Set.of(customer_names)
-  for (a, b) in named_cables {
+  for at, (a, b) in named_cables {
+    invariant every name: Text {
+      known.has(name) == is_named(named_cables[..at], customer_names, name)
+    }
+
     known.add(a)
     known.add(b)
   }
@@ -68,11 +77,15 @@ pub fn Hall.new(named_cables: [(Text, Text)], customer_names: [Text]) -> Hall {
   assemble(names, cables, customer_facing)
 }
 
-spec fn joins(from: Str, to: Str, a: Str, b: Str) -> Bool {
+pub spec fn is_named(cables: [(Text, Text)], customers: [Text], name: Text) -> Bool {
+  customers.has(name) or any ends in cables { ends.0 == name or ends.1 == name }
+}
+
+pub spec fn joins(from: Str, to: Str, a: Str, b: Str) -> Bool {
   (from == a and to == b) or (from == b and to == a)
 }
 
-spec fn runs_between(names: [Text], cable: Cable, a: Str, b: Str) -> Bool {
+pub spec fn runs_between(names: [Text], cable: Cable, a: Str, b: Str) -> Bool {
   0 <= cable.low and cable.high < names.size and joins(names[cable.low], names[cable.high], a, b)
 }
 
