@@ -18,12 +18,12 @@ That saves the picture and prints a report, which begins:
 
 - The first file is CSV, with a row for each cable and a header that names the columns `from` and
   `to`. Other columns are ignored. Repeat a row for parallel cables.
-- One cable list is one hall, so run each hall apart. A management switch is part of the fabric if
-  its cables are in the list, so leave those out.
+- One cable list is one hall, so run each hall apart.
 - The second file names the switches that face customers, one on each line. Leave out border leaves
   on the cores, since they can't be told from a small pod.
 - `--svg -` prints the picture in place of the report.
 - `--reference SWITCH` compares the hall with a group that you know is right. See below.
+- `--ignore SWITCH` leaves a switch out of the check, such as a management switch. See below.
 - It exits with 0 whatever it finds, 1 for a mistake in a file, 2 for a wrong command line or a file
   that can't be read, and 3 if it can't write.
 
@@ -70,6 +70,27 @@ The limits are these:
 - A hall with no majority is more easily divided wrongly, and references don't help to divide it.
   So see that each reference's line in the report has the switches that you checked.
 
+## Leaving a switch out
+
+Every switch in the cable list is taken for part of the fabric, so a management switch can hide the
+pattern. Name each one that you don't want checked, with or without `--reference`:
+
+    tmp/fabric cables.csv customers.txt --ignore mgmt1 --ignore mgmt2
+
+The tiers, groups, repairs and counts are then those that you'd get by deleting its rows from both
+files. Another switch whose cables all go to ignored ones is a dead leaf if it's in the customer
+list, and otherwise isn't counted. The summary ends with this line, in the picture too:
+
+    Ignored: mgmt1 mgmt2 (13 cables)
+
+The report lists those cables last, under "Cables of ignored switches", so it's still complete. The
+picture doesn't draw them. A name that's in neither file, or a reference that's also ignored, is
+refused with exit code 2, and nothing is written.
+
+If you ignore one of a group's own switches, the group is taken to lack it. Cables to an absent
+`[name]` or to "(another group)" can then be called missing, though they run to the ignored switch.
+So look in the last section before you add one.
+
 ## If the customer list is off
 
 An unlisted switch counts as a leaf if either holds:
@@ -104,8 +125,10 @@ These are simple rules for what the input can't always settle, and they have lim
 ## How sure it is
 
 **Proved,** for every run that finishes:
-- Numbering the switches loses no cable. Between any two names, the program has as many cables as
-  the rows that it read.
+- Numbering the switches and setting some aside loses no cable. Between any two names, the program
+  has as many cables as the rows that it read. They're all set aside if either switch is ignored,
+  and otherwise they're all in the hall that's checked.
+- That hall has no ignored switch. `--ignore` is refused just when a name is in neither file.
 - With no reference, there's a pattern exactly when one stack has two or more groups and over half
   of all the groups. Otherwise every stack is a variant, and there are no exceptions.
 - A group that you name as a reference is never an exception, and there are then no variants.
@@ -113,6 +136,8 @@ These are simple rules for what the input can't always settle, and they have lim
   against, and its extra ones just what the list has beyond that, counting parallel cables. So
   between two named switches, a cable to pull is there, and a cable to add wouldn't be one more than
   the pattern has.
+
+In that last point, and in the checks below, the cable list is what's left without ignored cables.
 
 The proofs begin after the files are read, and end before the text is written. They hold however the
 hall was divided, and don't say that it was divided well. In particular, a cable to an absent
@@ -132,8 +157,10 @@ at its far end. Naming the far end of an extra cable between groups is only test
 - That groups which are wired alike share a stack, whatever their names.
 - That an exception goes with the closest pattern. Tests compare that with a slow model, which tries
   every pairing of switches in small pods.
-- Which names are refused, when the warning is given, and that naming copies of the majority's
+- Which references are refused, when the warning is given, and that naming copies of the majority's
   pattern only adds the Reference line.
+- That ignoring a switch gives the report that deleting its rows does, apart from the Ignored line
+  and the last section, and that the section has each ignored cable once.
 - The report's text. Tests read it back, with odd names too, rebuild the cable list from it, and
   count each missing and extra cable in that list.
 - The picture's layout and labels. Tests read the SVG back, and see which boxes each line touches.
@@ -174,8 +201,8 @@ One fault can be enough in these cases:
 
 It can also be misled with no fault at all:
 
-- A management switch that's cabled to every leaf fuses the pods. Each leaf is then a group, there's
-  a variant for each pod, and no fault is named.
+- A management switch that's cabled to every leaf fuses the pods, unless you `--ignore` it. Each
+  leaf is then a group, there's a variant for each pod, and no fault is named.
 - Border leaves on the cores become an exception if they're in the customer list.
 - Two halls in one list are each one group, so a fault in one isn't named. One that's under a third
   the size of the other becomes exceptions.
