@@ -125,28 +125,31 @@ These are simple rules for what the input can't always settle, and they have lim
 ## How sure it is
 
 **Proved,** for every run that finishes:
-- Numbering the switches and setting some aside loses no cable. Between any two names, the program
-  has as many cables as the rows that it read. They're all set aside if either switch is ignored,
-  and otherwise they're all in the hall that's checked.
-- That hall has no ignored switch. `--ignore` is refused just when a name is in neither file.
+- Every cable that's read is kept, and none is made up. A cable is set aside just when one of its
+  switches is ignored. The rest make up the hall that's checked, which has no ignored switch.
+- `--ignore` is refused just when a name is in neither file.
 - With no reference, there's a pattern exactly when one stack has two or more groups and over half
   of all the groups. Otherwise every stack is a variant, and there are no exceptions.
 - A group that you name as a reference is never an exception, and there are then no variants.
-- An exception's missing cables are just what the cable list lacks of the pattern that it's listed
-  against, and its extra ones just what the list has beyond that, counting parallel cables. So
-  between two named switches, a cable to pull is there, and a cable to add wouldn't be one more than
-  the pattern has.
+- Once an exception's switches are paired with its pattern's, its missing and extra cables are
+  exactly how the two differ, counting parallel cables. So between two named switches, a cable to
+  pull is really there, and a cable is only called missing if they have fewer than the pattern does.
 
-In that last point, and in the checks below, the cable list is what's left without ignored cables.
+**It isn't proved that a repair is the right one, or that every fault is named.** A search finds the
+groups and pairs their switches, and the proofs and checks hold even if it goes wrong. Then:
+- A good cable can be called extra, and one that was never planned can be called missing.
+- A cable to an absent `[name]` or to "(another group)" can be called missing though it's there.
+- A miscabled group can be stacked with good ones, since a cable to "(another group)" matches
+  wherever it leads.
 
-The proofs begin after the files are read, and end before the text is written. They hold however the
-hall was divided, and don't say that it was divided well. In particular, a cable to an absent
-`[name]` or to "(another group)" can be called missing because the search has misplaced the switch
-at its far end. Naming the far end of an extra cable between groups is only tested.
+[REVIEWS.md](REVIEWS.md) and the next section have halls in which the search goes wrong.
+
+The proofs begin after the files and the names on the command line are read, and end before the text
+is written. So naming the far end of an extra cable between groups is only tested.
 
 **Checked on every run,** before anything is written. If a check failed, the program would stop.
-- The cable list is rebuilt from the patterns, copies, exceptions and other listed cables, and has to
-  equal the input. Each group has to be there once, no switch in two places, and a stacked group
+- The patterns, copies, exceptions and other listed cables have to give back the cable list, less
+  any ignored cables. Each group has to be there once, no switch in two places, and a stacked group
   with just its stack's wiring.
 - If there's a picture, each card's solid lines have to be its group's cables, with just the
   shortfall marked missing and just the surplus extra. That's checked before the boxes get their
