@@ -114,3 +114,117 @@ Others:
 - A management switch that isn't ignored, or a second hall in the list, gives variants and names no
   fault. Nothing in the output suggests `--ignore`, or running the halls apart.
 - A hall of 196 cables with 60 of them moved took 24 seconds.
+
+## 2027-01-09, a second look, at 1124a47
+
+Five more bugs were found. Four are wrong answers, and one is minutes of work on an ordinary hall.
+None loses a cable or stops the program. The code is the same as in the review above.
+
+### What was tried
+That review's halls were mostly leaves, aggs and spines, so this one added what else a hall holds.
+- Pods with a firewall pair, probe or management switch of their own, a service switch that they all
+  share, and customers' equipment on the leaves.
+- About 80,000 draws with bundles of parallel cables and cables within each tier, against known
+  answers: one fault, two of different kinds, or the same mistake in several pods. Loopbacks, moved
+  bundles and mistakes in the customer list were among them.
+- Rules 7 to 10 on 18 more designs, and rings, meshes, tori, chains of leaves and four-tier halls.
+- Exports that are cut short, list cables from both ends or spell names two ways; quotes in the CSV;
+  and odd options. Three more pictures were looked at in a browser, and nothing was wrong in them.
+
+### Bugs, worst first
+The inputs use the shell functions above, and this one, for pairs of leaves with two cables each.
+
+    pairs() {
+      leaves "$(seq -f leaf%g $((2 * $1)))" "$(spines 2)"
+      for i in $(seq 1 2 $((2 * $1))); do cables "leaf$i leaf$i" leaf$((i + 1)); done
+    }
+
+**5. A switch that's cabled to one leaf in each pod hides the pattern, or gets its good cables called
+extra.**
+
+    new; pods 1 8 4 2 2; cables "$(seq -f p%g-leaf1 8)" clock
+    fabric c.csv l.txt
+    unplug p5-leaf1 clock
+    fabric c.csv l.txt
+
+- Right: "All 8 groups match the pattern", since the pods are wired alike (rule 3) and share `clock`
+  as they do the spines. Then pod 5 is the one exception, with `p5-leaf1 -- clock` missing.
+- Seen: the faultless hall has 32 groups and 16 variants, and an unplugged uplink isn't named. With
+  the clock's cable unplugged, pod 1 has "1 extra switch, 1 cable missing, 7 extra cables". Those 7
+  are all of the clock's good cables, and `p1-leaf1 -- (another group)` is called missing though
+  p1-leaf1 has its cable (rule 5). Pod 5's missing cable doesn't name the clock.
+- It also happens with 32 pods of 16 leaves. README.md only warns of a switch on every leaf.
+  `--ignore clock` gets around it, but then the clock's cables aren't checked.
+
+**6. Pods that each have their own switches on the aggs never match, and a reference has them all
+recabled to its own.**
+
+    new; pods 1 8 4 2 2
+    for p in $(seq 8); do
+      cables "p$p-agg1 p$p-agg2" "p$p-fw1 p$p-fw2"; cables p$p-fw1 p$p-fw2
+    done
+    fabric c.csv l.txt
+    fabric c.csv l.txt --reference p1-leaf1
+
+- Right: "All 8 groups match the pattern." The pods differ only in their names (rule 3), and each
+  firewall pair is cabled to one pod alone. NOTES.md says that a group's own switches may have any
+  names.
+- Seen: "No wiring has a majority. There are 8 variants", and an unplugged cable isn't named. With
+  the reference, each of the 7 other pods has 4 cables missing and 4 extra, such as `missing p2-agg1
+  -- p1-fw1` and `extra p2-agg1 -- p2-fw1`. There's no warning.
+- It also happens with one probe on one agg of each pod. A lone firewall that's cabled just like a
+  leaf is fine.
+
+**7. Among four pairs, two swapped cables are passed as good.**
+
+    new; pairs 4; unplug leaf1 leaf2; unplug leaf3 leaf4; cables "leaf1 leaf3" "leaf2 leaf4"
+    fabric c.csv l.txt
+    fabric c.csv l.txt --reference leaf7
+
+- One of leaf1's two cables to leaf2 now goes to leaf4, and one of leaf3's goes to leaf2.
+- Right: four pairs, of which two are miswired (rule 2). That's two against two, so the first run
+  shows variants. The second names the two missing cables and the two extra ones, as a hall of five
+  pairs does with no reference.
+- Seen: "All 8 groups match the pattern", both times. Each leaf is a group, with two cables to
+  "(another group)". Before the swap it says "All 4 groups match the pattern."
+- It also happens with three pairs. README.md says that a cable to "(another group)" matches
+  wherever it leads, and that a broken ring goes unnoticed, but this hall is no ring and has no such
+  cable by design. Among four pairs, one stray also makes 8 groups, and its far end isn't named.
+
+**8. A pair's two cables, both plugged into the wrong leaf, get a good pair broken up.**
+
+    new; pairs 32; unplug leaf13 leaf14; cables leaf13 "leaf23 leaf23"
+    fabric c.csv l.txt
+
+- Right: 32 groups, with `leaf13 -- leaf14 (x2)` missing and `leaf13 -- leaf23 (x2)` extra.
+- Seen: 33 groups, and neither is named. leaf13 and leaf23 are taken for a pair, and the good cables
+  `leaf23 -- leaf24 (x2)` are called extra. leaf14 and leaf24 each lack a switch, with 8 cables
+  missing in all, though no leaf is dead and every uplink is there (rule 5).
+- It also happens with 16 pairs. It may have bug 4's cause, but here good cables are to be pulled.
+
+**9. Customers' equipment on the leaves makes a run take minutes.**
+
+    new; pods 1 32 32 2 2; n=0
+    for leaf in $(cat l.txt); do
+      n=$((n + 1)); cables $leaf "$(seq -f $leaf-cpe%g $((n % 7 + 1)))"
+    done
+    time fabric c.csv l.txt
+
+- Right: an answer in a second or two. The hall has 6,269 cables and no fault, and its leaves just
+  have from one to seven customers each. With four on each leaf it takes under a second.
+- Seen: 204 seconds, with no output meanwhile, to say that there are 7 variants. It's 78 seconds for
+  16 such pods, and 25 for 8 pods of 16 leaves, which is 797 cables.
+- README.md only warns of minutes for a small hall in which dozens of cables are wrong.
+
+### For the owner to decide
+These follow from README.md or NOTES.md. Each was seen, and could hurt.
+- **A hall of two blocks under cores can't name any fault.** With 8 pods in each block, the groups
+  are the two blocks. One unplugged cable gives "2 variants", though 15 of the 16 pods agree. A
+  reference in a good pod of the faulty block then gets the other block's good cable called extra.
+  Should pods be compared where the taller groups have no majority?
+- A pod with none of its leaves in the customer list isn't checked. With half of the pods left out,
+  it says "All 8 groups match the pattern", and only the count under "Not compared" shows it.
+- If one leaf of a pair is unlisted and its cable to the other is unplugged, its uplinks are called
+  missing, under a name in brackets, though they're there.
+- Two ditto marks (`"`) typed in a notes column make one quoted cell, as CSV has it. The rows after
+  the first, up to the second, are then dropped with no warning.
