@@ -4,23 +4,10 @@ import ./finding { examine }
 import ./picture
 import ./reading
 import ./report
-import ./samples { Design, Fault, Sample, named, pods, small_pods, two_tiers }
+import ./samples { Design, Fault, Sample, named, pairs, pods, small_pods, two_tiers }
 import ./viewing
 
 fn report_of(sample: Sample) -> Text { report.write(sample.hall(), examine(sample.hall())) }
-
-// Adds a switch with a cable to each of the others.
-fn Sample.with_switch(self, name: Str, others: [Text]) -> Sample {
-  Sample { ..self, cables: @cables + others.map(other => (Text(name), copy other)) }
-}
-
-fn Sample.under_cores(self) -> Sample {
-  @with_switch("core1", ["spine1", "spine2"]).with_switch("core2", ["spine1", "spine2"])
-}
-
-fn Sample.not_listing(self, names: [Text]) -> Sample {
-  Sample { ..self, customer_facing: @customer_facing.filter(name => not names.has(name)) }
-}
 
 test "a leaf that's left out of the list keeps its place in its pod" {
   expect report_of(small_pods(3, 2).not_listing(["p2-leaf2"])) == """
@@ -206,12 +193,6 @@ fn expect_as_if_listed(sample: Sample, left_out: [Text]) {
     == "{summary}\n{unlisted_heading} {names.join(" ")}\n\n{rest}"
 }
 
-fn pairs(count: Int) -> Sample {
-  var sample = two_tiers(2 * count)
-  for pair in 1..=count { sample = sample.plus("leaf{2 * pair - 1}", "leaf{2 * pair}") }
-  sample
-}
-
 // Without its only leaf, a group can't be told from cores.
 fn has_one_leaf(unit: Unit) -> Bool { unit is :leaf | :twig | :fork }
 
@@ -356,10 +337,6 @@ test "whatever the customer list says, the report gives back the cable list" (
   told = reading.read_report(report_of(sample))
   expect told.cables() == reading.lines_of(sample)
   told.expect_true_repairs(sample)
-}
-
-fn Sample.also_listing(self, names: [Text]) -> Sample {
-  Sample { ..self, customer_facing: @customer_facing + names }
 }
 
 test "a spine that faces customers is still shared" {

@@ -7,7 +7,7 @@ import ./reading { End, Reading }
 import ./report
 import ./samples { Sample, named }
 
-fn report_of(sample: Sample) -> Text { report.write(sample.hall(), examine(sample.hall())) }
+pub fn report_of(sample: Sample) -> Text { report.write(sample.hall(), examine(sample.hall())) }
 
 fn repaired(sample: Sample, told: Reading) -> Sample {
   var mended = copy sample
@@ -37,7 +37,7 @@ fn switch_at(sample: Sample, told: Reading, end: End) -> Text {
   ungrouped.get(at) else panic("a leaf is called absent, but all are in groups")
 }
 
-fn expect_repairs(plan: Blueprint, damaged: Sample, missing: Int, extra: Int) {
+pub fn expect_repairs(plan: Blueprint, damaged: Sample, missing: Int, extra: Int) {
   told = reading.read_report(report_of(damaged))
   expect told.groups().size == plan.count
   expect told.exceptions.sum(group => group.missing.size) == missing
@@ -54,9 +54,9 @@ fn expect_group_lost(plan: Blueprint, damaged: Sample) {
 }
 
 // Whether the switch is one of a group's, and not a shared one.
-fn is_own(name: Str) -> Bool { name.contains("-") }
+pub fn is_own(name: Str) -> Bool { name.contains("-") }
 
-fn is_leaf(name: Str) -> Bool { name.contains("-l") }
+pub fn is_leaf(name: Str) -> Bool { name.contains("-l") }
 
 // The cables that touch the second group, or no group.
 fn cables_to_damage(sample: Sample) -> List<(Text, Text)> {

@@ -26,6 +26,23 @@ pub fn Sample.unplugged(self, name: Str) -> Sample {
   Sample { ..self, cables: @cables.filter(((a, b)) => a != name and b != name) }
 }
 
+// Adds a switch with a cable to each of the others.
+pub fn Sample.with_switch(self, name: Str, others: [Text]) -> Sample {
+  Sample { ..self, cables: @cables + others.map(other => (Text(name), copy other)) }
+}
+
+pub fn Sample.under_cores(self) -> Sample {
+  @with_switch("core1", ["spine1", "spine2"]).with_switch("core2", ["spine1", "spine2"])
+}
+
+pub fn Sample.not_listing(self, names: [Text]) -> Sample {
+  Sample { ..self, customer_facing: @customer_facing.filter(name => not names.has(name)) }
+}
+
+pub fn Sample.also_listing(self, names: [Text]) -> Sample {
+  Sample { ..self, customer_facing: @customer_facing + names }
+}
+
 // The numbers pick a cable or a switch. A cable may also be plugged into a new switch.
 pub type Fault = unplug(u16) | plug(u16, u16) | move_end(u16, u16) | kill(u16)
 
@@ -205,5 +222,12 @@ pub fn two_tiers(leaves: Int) -> Sample {
     sample = sample.plus("leaf{leaf}", "spine1").plus("leaf{leaf}", "spine2")
   }
 
+  sample
+}
+
+// leaf1 is paired with leaf2, and so on.
+pub fn pairs(count: Int) -> Sample {
+  var sample = two_tiers(2 * count)
+  for pair in 1..=count { sample = sample.plus("leaf{2 * pair - 1}", "leaf{2 * pair}") }
   sample
 }
