@@ -1,5 +1,7 @@
 // Leaves that are straight on the spines mustn't change what's said of the pods.
-import ./faults { report_of }
+import ./blueprints { Blueprint }
+import ./faults { is_own, report_of }
+import ./reading { lines_of, read_report }
 import ./samples { Sample, small_pods }
 
 // Adds the listed leaves edge1, edge2…, each with a cable to each of these spines.
@@ -39,4 +41,34 @@ test "beside eight edge leaves, a miscabled pod is the one exception" {
       tier 3: spine1 spine2
 
     """)
+}
+
+// The numbers pick how many edge leaves there are, how many spines they're on, and a cable to move.
+test "while most leaves are in pods, edge leaves change no group and no repair" (
+  plan: Blueprint,
+  count: u8,
+  spread: u8,
+  which: u8,
+  are_paired: Bool,
+) {
+  // The other units aren't pods, or have a tier of their own where the spines would be.
+  if not plan.unit.tops.starts_with("a") { return }
+
+  sound = plan.built()
+  spines = sound.hall().names.filter(name => name.starts_with("s"))
+  uplinks = sound.cables.filter(((lower, upper)) => lower.starts_with("g2-") and not is_own(upper))
+  (agg, spine) = uplinks[which % uplinks.size]
+  pods = each(sound, sound.plus(agg, spine), sound.minus(agg, spine).plus(agg, spines[0]))
+
+  edges = 1 + count % (pods.customer_facing.size - 1)
+  var sample = pods.with_edges(edges, spines[..1 + spread % spines.size])
+  if are_paired {
+    for edge in 1..edges by 2 { sample = sample.plus("edge{edge}", "edge{edge + 1}") }
+  }
+
+  written = report_of(sample)
+  (told, alone) = (read_report(written), read_report(report_of(pods)))
+  expect told.stacks == alone.stacks and told.exceptions == alone.exceptions
+  expect told.cables() == lines_of(sample)
+  expect written.lines()[2].contains(" and {edges} customer-facing switch")
 }
