@@ -32,6 +32,8 @@
     the new Reference line.
 13. Ignoring a switch, such as a management switch, gives the groups and the repair list that I'd
     get by deleting its rows from both files.
+14. So long as most listed leaves are in pods, leaves that are straight on the spines change no
+    group. They're in no group, and are counted under "Not compared".
 
 Rules 2 to 5 and 7 to 12 are about the hall that's left without the ignored switches.
 A reference's own faults become the pattern, so rules 7, 8 and 10 take untouched references.
@@ -70,6 +72,8 @@ don't cover it, nor do 9 and 10, which ask for a regular hall too. The others do
 - Tier 1 is the leaves, and a switch's tier is one more than its distance from there. A few cables
   that skip tiers don't pull a switch down, though one between two shared switches may. A switch
   that no leaf can reach has no tier.
+- An edge leaf's cable to a pod is extra in that pod. A leaf with as many uplinks to a pod as to the
+  spines is the pod's, and one on a superpod's own spines is the superpod's.
 - An unlisted switch is a twin only of a leaf with the very same far ends, so the two leaves of a
   pair aren't twins. Any other has to fill a place in a pattern, and be joined to a known leaf of
   that group. The other groups share it if it has cables to over half of the groups, and to three.

@@ -91,6 +91,19 @@ If you ignore one of a group's own switches, the group is taken to lack it. Cabl
 `[name]` or to "(another group)" can then be called missing, though they run to the ignored switch.
 So look in the last section before you add one.
 
+## What else a hall holds
+
+The cables can't always settle what a switch is for, so each of these has one rule, with its limits.
+
+**Edge leaves.** A listed leaf with over half of its uplinks on the pods' spines is in no group, so
+long as most listed leaves are in pods. It stays in tier 1, and is counted under "Not compared", so
+a fault in its uplinks isn't named.
+- With half of the listed leaves or more on the spines, those and the spines can become a group, and
+  good cables are then called extra. Take the edge leaves off the list, or `--ignore` them.
+- Spines are told from a pod's switches by joining more pods, and at least three, or two in a hall
+  of two or three. That can fail in a ring of three or four pods, or where the edge leaves are
+  spread over more sets of spines than there are pods.
+
 ## If the customer list is off
 
 An unlisted switch counts as a leaf if either holds:

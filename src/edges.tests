@@ -1,5 +1,5 @@
 // Leaves that are straight on the spines mustn't change what's said of the pods.
-import ./blueprints { Blueprint }
+import ./blueprints { Blueprint, Layer }
 import ./faults { is_own, report_of }
 import ./reading { lines_of, read_report }
 import ./samples { Sample, small_pods }
@@ -71,4 +71,44 @@ test "while most leaves are in pods, edge leaves change no group and no repair" 
   expect told.stacks == alone.stacks and told.exceptions == alone.exceptions
   expect told.cables() == lines_of(sample)
   expect written.lines()[2].contains(" and {edges} customer-facing switch")
+}
+
+test "so it is with two pods, in a ring, and with each edge leaf on one spine" {
+  var ring = small_pods(4, 3)
+  for pod in 1..=4 { ring = ring.plus("p{pod}-agg1", "p{pod % 4 + 1}-agg2") }
+  pods = each(small_pods(2, 6), small_pods(4, 3).under_cores(), ring)
+  var sample = copy pods
+  for edge in 1..=11 {
+    sample = sample.with_switch("edge{edge}", ["spine{1 + edge % 2}"]).also_listing(["edge{edge}"])
+  }
+
+  expect read_report(report_of(sample)).stacks == read_report(report_of(pods)).stacks
+}
+
+test "an edge leaf's stray to a pod is the only departure, and its customer stays in tier 2" {
+  sample = small_pods(4, 4).with_edges(8, ["spine1", "spine2"]).plus("edge2", "router")
+  written = report_of(sample.plus("edge1", "p2-agg1"))
+  expect written.contains("3 groups match the pattern, and 1 departs from it.\n")
+  expect written.contains("p2-leaf4\n  extra p2-agg1 -- edge1\n\n")
+  expect written.ends_with("  tier 2: router\n  tier 3: spine1 spine2\n")
+}
+
+test "a listed spine is still shared beside edge leaves" {
+  sample = small_pods(4, 4).with_edges(8, ["spine1", "spine2"]).also_listing(["spine1"])
+  expect report_of(sample).starts_with("""
+    56 cables, 34 switches, 3 tiers, 4 groups
+    All 4 groups match the pattern.
+    Not compared, being in no group: 16 cables and 9 customer-facing switches.
+    """)
+}
+
+test "a leaf on a superpod's own spines is in that superpod" {
+  spines = Layer { uplinks: 2, has_planes: false }
+  var sample = Blueprint { unit: :superpod, count: 3, spines, cores: none, summit: none }.built()
+  for group in 1..=3 {
+    sample =
+      sample.with_switch("e{group}", ["g{group}-m1", "g{group}-m2"]).also_listing(["e{group}"])
+  }
+
+  expect report_of(sample).contains("All 3 groups match the pattern.\n\nPattern: 3 groups\n")
 }

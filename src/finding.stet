@@ -1,6 +1,7 @@
 // All that the program finds in a hall. The report and the picture only show this.
 import ./audit
 import ./departures { Departures }
+import ./edges
 import ./groups
 import ./hall { Cable, Hall }
 import ./hubs
@@ -66,11 +67,17 @@ pub fn examine(hall: Hall) -> Finding {
   claim has_true_repairs(result.verdict, hall, result.survey)
   claim goes_by_majority(result.verdict, result.survey)
 
-  settled = hubs.correct_list(hall)
+  edge_leaves = edges.find(hall)
+  settled = hubs.correct_list(edges.left_out(hall, edge_leaves))
   found = settled.outcome()
 
-  // If the list was changed, only the tiers and groups are taken from the hall that has that list.
-  finding = if settled.hall == hall { found } else { compare(hall, found.survey) }
+  // If the hall was changed, only the tiers and groups are taken from the changed one.
+  finding = if settled.hall == hall {
+    found
+  } else {
+    compare(hall, edges.put_back(hall, found.survey))
+  }
+
   if not audit.reproduces(finding, hall.cables) {
     panic("the finding doesn't match the cable list")
   }

@@ -10,8 +10,7 @@ pub type Group = List<Switch>
 // Returns the groups, in order of their first switches. No switch is in two of them, and a dead
 // leaf is in none.
 pub fn find(hall: Hall, tiers: [Int]) -> List<Group> {
-  live_leaves = hall.customer_facing.filter(switch => not hall.far_ends[switch].is_empty())
-  var blocks: List<Group> = live_leaves.map(switch => [switch])
+  var blocks: List<Group> = hall.live_leaves().map(switch => [switch])
   var found = List<Group>()
   by_tier = List.filled_by(tiers.size, switch => switch).group_by(switch => tiers[switch])
   for top in 1..=(tiers.max() else 0) {
@@ -23,6 +22,13 @@ pub fn find(hall: Hall, tiers: [Int]) -> List<Group> {
   }
 
   found.map(group => group.sorted()).sorted()
+}
+
+// The pods that the two lowest tiers make. No cable within tier 2 joins them, even by design.
+pub fn lowest_pods(hall: Hall, tiers: [Int]) -> List<Group> {
+  leaves: List<Group> = hall.live_leaves().map(switch => [switch])
+  uppers = List.filled_by(tiers.size, switch => switch).filter(switch => tiers[switch] == 2)
+  join_daisy_chains(hall, tiers, 2, add_tier(hall, join_by_design(hall, tiers, 1, leaves), uppers))
 }
 
 // Says which group each switch is in.

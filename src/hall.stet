@@ -112,9 +112,20 @@ pub fn Hall.without(self, cables: [Cable]) -> Hall {
   assemble(@names, @cables.filter(cable => not left_out.has(cable)), @customer_facing)
 }
 
+// The same switches, with no cable left on any of these.
+pub fn Hall.unplugged(self, switches: [Switch]) -> Hall {
+  @without(switches.flat_map(switch => @far_ends[switch].map(far => Cable.between(switch, far))))
+}
+
 // The same hall, with another customer list.
 pub fn Hall.facing(self, customers: [Switch]) -> Hall {
   assemble(@names, @cables, customers.sorted())
+}
+
+// The same hall, with these switches off the customer list.
+pub fn Hall.not_facing(self, switches: [Switch]) -> Hall {
+  left_out = Set.of(switches)
+  @facing(@customer_facing.filter(switch => not left_out.has(switch)))
 }
 
 fn assemble(names: [Text], cables: [Cable], customer_facing: [Switch]) -> Hall {
@@ -134,6 +145,11 @@ fn assemble(names: [Text], cables: [Cable], customer_facing: [Switch]) -> Hall {
 
   dead_leaves = customer_facing.filter(switch => far_ends[switch].is_empty())
   Hall { names, cables, customer_facing, far_ends, dead_leaves }
+}
+
+// The switches that face customers and have cables, sorted.
+pub fn Hall.live_leaves(self) -> List<Switch> {
+  @customer_facing.filter(switch => not @far_ends[switch].is_empty())
 }
 
 // The other switches that this one is cabled to, each once.

@@ -21,15 +21,10 @@ fn without_hubs(hall: Hall, take as_listed: Trial) -> Trial {
     if are_just_strays(as_listed, without) or are_in_mesh(as_listed, hubs, without) { continue }
 
     // A hub on fewer of the groups may only stand out once these are off the list.
-    return without_hubs(taken_off(hall, hubs), without)
+    return without_hubs(hall.not_facing(hubs), without)
   }
 
   as_listed
-}
-
-fn taken_off(hall: Hall, switches: [Switch]) -> Hall {
-  left_out = Set.of(switches)
-  hall.facing(hall.customer_facing.filter(switch => not left_out.has(switch)))
 }
 
 // A hub has cables to most groups. So there's none if most leaves are in copies of a pattern that
@@ -58,7 +53,7 @@ fn cabled_to_leaves(hall: Hall) -> List<Switch> {
 
 // The listed switches that are much closer to the others than is usual, as a hub is.
 fn central(hall: Hall) -> List<Switch> {
-  live = hall.customer_facing.filter(switch => not hall.far_ends[switch].is_empty())
+  live = hall.live_leaves()
   var totals = List.filled(live.size, 0)
   for turn in 0..min(live.size, most_landmarks) {
     distances = distances_from(hall, live[turn * live.size / min(live.size, most_landmarks)])
@@ -96,7 +91,7 @@ fn distances_from(hall: Hall, start: Switch) -> List<Int> {
 fn screened(hall: Hall, suspects: [Switch]) -> List<Switch> {
   if suspects.is_empty() { return [] }
 
-  survey = unmended(taken_off(hall, suspects))
+  survey = unmended(hall.not_facing(suspects))
   suspects.filter(switch => {
     reached = survey.groups_reached(hall, switch)
     reached >= 3 and 4 * reached > survey.groups.size
@@ -107,7 +102,7 @@ fn screened(hall: Hall, suspects: [Switch]) -> List<Switch> {
 fn confirmed(hall: Hall, suspects: [Switch]) -> (List<Switch>, Trial)? {
   if suspects.is_empty() { return none }
 
-  without = unlisted.add_leaves(taken_off(hall, suspects))
+  without = unlisted.add_leaves(hall.not_facing(suspects))
   survey = without.outcome().survey
   hubs =
     suspects.filter(switch => not survey.group_of.has(switch) and survey.is_shared(hall, switch))

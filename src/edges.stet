@@ -1,0 +1,95 @@
+// Finds the edge leaves: listed leaves that are straight on the spines, beside the pods. By
+// distance they'd pull the spines down among the pods' own switches, and make a pod of them.
+import ./finding { unmended }
+import ./groups
+import ./hall { Hall, Switch }
+import ./tiers as tier_rules
+import ./wiring { Survey }
+
+// Returns none of them unless most of the listed leaves are in pods.
+pub fn find(hall: Hall) -> List<Switch> {
+  distances = tier_rules.by_distance(hall)
+  pods = Survey(distances, groups.lowest_pods(hall, distances))
+  leaves = pods.groups.map(pod => pod.count(switch => distances[switch] == 1))
+
+  // Counting pods fails if the spines make many, and counting leaves fails in a ring.
+  suspects = [leaves.map(_ => 1), leaves]
+    .map(weights => leaves_on(hall, find_spines(hall, pods, weights)))
+    .filter(found => 2 * found.size < hall.customer_facing.size)
+  confirmed(hall, suspects.max_by(found => found.size) else return [])
+}
+
+// Keeps the suspects whose spines are in no group without them. A superpod has spines of its own.
+fn confirmed(hall: Hall, suspects: [Switch]) -> List<Switch> {
+  if suspects.is_empty() { return [] }
+
+  survey = unmended(left_out(hall, suspects))
+  enough = if survey.groups.size <= 3 { 2 } else { 3 }
+  suspects.filter(leaf => hall.neighbors(leaf).any(far => {
+    not survey.group_of.has(far) and survey.groups_reached(hall, far) >= enough
+  }))
+}
+
+// The spines and their edge leaves look like one more pod. But a spine joins more of the others
+// than most of its neighbors do. `weights` says how much each pod counts for.
+fn find_spines(hall: Hall, pods: Survey, weights: [Int]) -> Set<Switch> {
+  joined = Map.of(pods.group_of.keys(), switch => (switch, pods_joined(hall, pods, switch)))
+  reach = Map.of(joined.keys(), switch => (switch, joined[switch].sum(pod => weights[pod])))
+  Set.of(joined.keys().filter(switch => {
+    if joined[switch].size < 2 or has_their_spines(hall, pods, switch, joined[switch]) {
+      return false
+    }
+
+    beside = hall.neighbors(switch).filter(far => pods.tiers[far] == 2)
+    2 * beside.count(far => reach[far] < reach[switch]) > beside.size
+  }))
+}
+
+// The other pods in which the switch has a cable to tier 2.
+fn pods_joined(hall: Hall, pods: Survey, switch: Switch) -> List<Int> {
+  beside = hall.neighbors(switch).filter(far => pods.tiers[far] == 2)
+  Set.of(beside.map(far => pods.group_of[far])).keys().filter(pod => pod != pods.group_of[switch])
+}
+
+// A pod's own switch may join a few others too, in a ring or by strays. But it shares their spines.
+fn has_their_spines(hall: Hall, pods: Survey, switch: Switch, joined: [Int]) -> Bool {
+  if joined.size > 3 and pods.is_shared(hall, switch) { return false }
+  hall.neighbors(switch).filter(far => pods.tiers[far] > 2).any(above => {
+    served = Set.of(hall.far_ends[above].filter_map(far => pods.group_of.get(far)))
+    2 * joined.count(pod => served.has(pod)) >= joined.size
+  })
+}
+
+// The leaves with most of their uplinks on these spines. A pod's leaf may have a stray to one.
+fn leaves_on(hall: Hall, spines: Set<Switch>) -> List<Switch> {
+  suspects = hall.customer_facing.filter(leaf => {
+    not spines.has(leaf) and hall.far_ends[leaf].any(far => spines.has(far))
+  })
+
+  // Neither a partner nor a customer's own switch is an uplink.
+  partners = Set.of(suspects)
+  suspects.filter(leaf => {
+    uplinks = hall.neighbors(leaf).filter(far => {
+      not partners.has(far) and hall.far_ends[far].any(next => next != leaf)
+    })
+
+    2 * uplinks.count(far => spines.has(far)) > uplinks.size
+  })
+}
+
+// The hall as if it had been built without them. They keep their numbers.
+pub fn left_out(hall: Hall, edges: [Switch]) -> Hall { hall.unplugged(edges).not_facing(edges) }
+
+// Gives their tiers to the edge leaves, and to what can only be reached through them.
+pub fn put_back(hall: Hall, survey: Survey) -> Survey {
+  distances = tier_rules.by_distance(hall)
+  tiers = List.filled_by(distances.size, switch => {
+    if survey.tiers[switch] == tier_rules.unreached {
+      distances[switch]
+    } else {
+      survey.tiers[switch]
+    }
+  })
+
+  Survey(tiers, survey.groups)
+}
