@@ -1,6 +1,7 @@
 // A switch that serves one group alone, such as a firewall or a probe, is one of that group's.
-import ./reading { read_report }
-import ./faults { report_of }
+import ./blueprints { Blueprint }
+import ./faults { expect_repairs, report_of }
+import ./reading { read_report, switch_end }
 import ./references
 import ./report
 import ./samples { Sample, small_pods }
@@ -49,4 +50,50 @@ test "no pod is told to use the reference's firewalls, and a firewall can name t
   hall = with_firewalls(8).hall()
   told = read_report(report.write(hall, references.examine(hall, [each("p1-leaf1", "p1-fw2")])))
   expect told.exceptions.is_empty() and told.references == ["group 1"]
+}
+
+// What each group has of its own. t1 and t2 are the first and last of the switches with uplinks.
+table Kit | cables: Str {
+  probe   | "t1-f1"
+  pair    | "t1-f1 t1-f2 t2-f1 t2-f2 f1-f2"
+  bridge  | "t1-f1 t2-f2 f1-f2"
+  chain   | "t1-f1 f1-f2"
+}
+
+// On a single aggregation switch, a probe is cabled just like a leaf, and is called one.
+fn is_called_a_leaf(plan: Blueprint, kit: Kit) -> Bool {
+  kit == :probe and plan.unit is :twig | :tree | :zigzag
+}
+
+fn Kit.in_group(self, plan: Blueprint, group: Int) -> List<(Text, Text)> {
+  tops = plan.unit.tops.words().list()
+  @cables.words().map(cable => {
+    near = match cable[..2] {
+      "t1" => tops[0]
+      "t2" => tops[tops.size - 1]
+      else => cable[..2]
+    }
+
+    (Text("g{group}-{near}"), Text("g{group}-{cable[3..]}"))
+  })
+}
+
+fn fitted(plan: Blueprint, kit: Kit) -> Sample {
+  var sample = plan.built()
+  for group in 1..=plan.count { sample.cables += kit.in_group(plan, group) }
+  sample
+}
+
+test "groups that differ only in their own switches' names are stacked together" (
+  plan: Blueprint,
+  kit: Kit,
+  seed: u8,
+) {
+  sample = fitted(plan, kit)
+  expect_repairs(plan, sample.scrambled(seed), 0, 0)
+
+  written = report_of(sample)
+  expect written.contains("Cabled as a leaf") == is_called_a_leaf(plan, kit)
+  own = sample.hall().names.filter(name => name.starts_with("g2-")).map(name => switch_end(name))
+  expect read_report(written).groups()[1].places.sorted() == own.sorted()
 }
