@@ -11,7 +11,8 @@
    exactly. No cable is lost or made up, parallel cables each count, and each ignored cable is in
    the report once.
 2. A group is stacked only when its wiring matches that pattern, so no fault hides in the stack.
-3. Groups that are wired alike are stacked together, whatever their switches are called.
+3. Groups that are wired alike are stacked together, whatever their switches are called. That
+   includes their own firewalls and probes.
 4. Nothing is called wrong unless more than half of the groups agree on a wiring, or I name a
    reference.
 5. I'm never sent to add a cable that's there, or to pull one that isn't.

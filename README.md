@@ -104,6 +104,14 @@ a fault in its uplinks isn't named.
   of two or three. That can fail in a ring of three or four pods, or where the edge leaves are
   spread over more sets of spines than there are pods.
 
+**A group's own switches.** Unlisted switches whose cables lead only to one group or to each other,
+such as a pod's firewalls or probes, are that group's own if two or more groups have such switches.
+They're in its line and on its card, are compared whatever their names, and keep their tiers.
+- If only one group has any, they stay in no group, and its cables to them are extra.
+- One that's cabled just like a leaf of its pod is called a leaf, as the next section says.
+- A switch that's meant to have a cable to a spine too, or to serve two groups, isn't a group's own.
+  Groups that each have such a switch show as variants, unless you `--ignore` them all.
+
 ## If the customer list is off
 
 An unlisted switch counts as a leaf if either holds:

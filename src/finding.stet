@@ -5,6 +5,7 @@ import ./edges
 import ./groups
 import ./hall { Cable, Hall }
 import ./hubs
+import ./owned
 import ./regroup
 import ./shortcuts
 import ./stacks { Stack }
@@ -178,15 +179,20 @@ fn divide(hall: Hall) -> Survey {
 }
 
 // The groups as they first fall out, with any that faults have fused or broken.
-pub fn unmended(hall: Hall) -> Survey {
-  inferred = tiers.infer(hall)
-  Survey(inferred, groups.find(hall, inferred))
-}
+pub fn unmended(hall: Hall) -> Survey { with_own_switches(hall, bare(hall, tiers.infer)) }
 
 // The same, with tiers that go by distance alone.
 pub fn at_face_value(hall: Hall) -> Survey {
-  distances = tiers.by_distance(hall)
-  Survey(distances, groups.find(hall, distances))
+  with_own_switches(hall, bare(hall, tiers.by_distance))
+}
+
+fn with_own_switches(hall: Hall, survey: Survey) -> Survey {
+  owned.adopted(hall, survey) else survey
+}
+
+fn bare(hall: Hall, find_tiers: fn(Hall) -> List<Int>) -> Survey {
+  found = find_tiers(hall)
+  Survey(found, groups.find(hall, found))
 }
 
 fn judge(hall: Hall, survey: Survey, found: [Stack]) -> Verdict {
