@@ -75,6 +75,11 @@ don't cover it, nor do 9 and 10, which ask for a regular hall too. The others do
   that no leaf can reach has no tier.
 - An edge leaf's cable to a pod is extra in that pod. A leaf with as many uplinks to a pod as to the
   spines is the pod's, and one on a superpod's own spines is the superpod's.
+- Rule 5 comes before the rule for twins. A firewall that a fault has left cabled just like a leaf
+  isn't called one, if its pod would then have a leaf too many and lack a firewall.
+- A group's own switch that a fault has moved to another tier, cut off or cabled to something else
+  too keeps its usual place and tier, if fewer cables depart that way.
+- A group's own switches count in the order of the groups, which goes by their first switches.
 - An unlisted switch is a twin only of a leaf with the very same far ends, so the two leaves of a
   pair aren't twins. Any other has to fill a place in a pattern, and be joined to a known leaf of
   that group. The other groups share it if it has cables to over half of the groups, and to three.

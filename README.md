@@ -108,7 +108,10 @@ a fault in its uplinks isn't named.
 such as a pod's firewalls or probes, are that group's own if two or more groups have such switches.
 They're in its line and on its card, are compared whatever their names, and keep their tiers.
 - If only one group has any, they stay in no group, and its cables to them are extra.
-- One that's cabled just like a leaf of its pod is called a leaf, as the next section says.
+- One that's cabled just like a leaf of its pod is called a leaf, as the next section says, unless
+  the pod would then have more leaves than most, and fewer switches of its own.
+- With a stray or an unplugged cable it keeps its usual place. But a fault that cuts a group in two,
+  cuts it off from the spines or takes a switch's last downlink can get good cables called wrong.
 - A switch that's meant to have a cable to a spine too, or to serve two groups, isn't a group's own.
   Groups that each have such a switch show as variants, unless you `--ignore` them all.
 

@@ -175,21 +175,16 @@ fn divide(hall: Hall) -> Survey {
   plain = at_face_value(hall)
   if stacks.all_match(hall, plain) { return plain }
 
-  regroup.mend(hall, unmended(hall))
+  owned.mend(hall, bare(hall, tiers.infer))
 }
 
 // The groups as they first fall out, with any that faults have fused or broken.
-pub fn unmended(hall: Hall) -> Survey { with_own_switches(hall, bare(hall, tiers.infer)) }
+pub fn unmended(hall: Hall) -> Survey { owned.adopted(hall, bare(hall, tiers.infer)) }
 
 // The same, with tiers that go by distance alone.
-pub fn at_face_value(hall: Hall) -> Survey {
-  with_own_switches(hall, bare(hall, tiers.by_distance))
-}
+pub fn at_face_value(hall: Hall) -> Survey { owned.adopted(hall, bare(hall, tiers.by_distance)) }
 
-fn with_own_switches(hall: Hall, survey: Survey) -> Survey {
-  owned.adopted(hall, survey) else survey
-}
-
+// The tiers, and the groups without their own switches.
 fn bare(hall: Hall, find_tiers: fn(Hall) -> List<Int>) -> Survey {
   found = find_tiers(hall)
   Survey(found, groups.find(hall, found))

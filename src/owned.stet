@@ -1,31 +1,98 @@
 // Gives each group the switches above it that serve it alone, such as its firewalls. Left outside,
 // they'd be taken for shared ones, and no two groups would match.
+import ./departures
 import ./groups
 import ./hall { Hall, Switch }
-import ./wiring { Survey }
+import ./regroup { width }
+import ./seating
+import ./stacks
+import ./tiers as tier_rules
+import ./wiring { Survey, Wiring }
 
-// Adds the unlisted switches whose cables lead only to one group or to each other. That's none
-// unless two groups or more have some.
-pub fn adopted(hall: Hall, survey: Survey) -> Survey? {
-  outside = List
-    .filled_by(hall.names.size, switch => switch)
-    .filter(switch => not survey.group_of.has(switch))
-  var grown = copy survey.groups, owners = Set<Int>()
-  for piece in groups.connected_pieces(hall, outside) {
-    [owner] = groups_next_to(hall, survey, piece) else continue
-    if piece.any(switch => survey.tiers[switch] == 1) { continue }
-    grown[owner].extend(piece)
-    owners.add(owner)
-  }
+// Switches that are cabled to each other and to no leaf outside the groups, and the groups that
+// their other cables lead to.
+data Piece { switches: List<Switch>, served: List<Int> }
 
-  if owners.size < 2 {
-    none
-  } else {
-    Survey(survey.tiers, grown.map(group => group.sorted()).sorted())
-  }
+fn pieces_of(hall: Hall, survey: Survey, switches: [Switch]) -> List<Piece> {
+  groups.connected_pieces(hall, switches).filter_map(piece => {
+    if piece.any(switch => survey.tiers[switch] == 1) { return none }
+    far_ends = piece.flat_map(switch => hall.far_ends[switch])
+    Piece {
+      switches: piece,
+      served: Set.of(far_ends.filter_map(far => survey.group_of.get(far))).keys(),
+    }
+  })
 }
 
-fn groups_next_to(hall: Hall, survey: Survey, piece: [Switch]) -> List<Int> {
-  far_ends = piece.flat_map(switch => hall.far_ends[switch])
-  Set.of(far_ends.filter_map(far => survey.group_of.get(far))).keys()
+fn pieces_outside(hall: Hall, survey: Survey) -> List<Piece> {
+  all = List.filled_by(hall.names.size, switch => switch)
+  pieces_of(hall, survey, all.filter(switch => not survey.group_of.has(switch)))
+}
+
+// Those that serve one group are its own, if two groups or more have some.
+fn own_among(pieces: [Piece]) -> List<Piece> {
+  own = pieces.filter(piece => piece.served.size == 1)
+  if Set.of(own.map(piece => piece.served[0])).size >= 2 { own } else { [] }
+}
+
+pub fn adopted(hall: Hall, bare: Survey) -> Survey {
+  var grown = copy bare.groups
+  for piece in own_among(pieces_outside(hall, bare)) { grown[piece.served[0]] += piece.switches }
+  Survey(bare.tiers, grown.map(group => group.sorted()).sorted())
+}
+
+// Mends the groups without their own switches, and then gives them those. One that a fault has
+// moved to another tier, or cabled to something else too, gets its usual place.
+pub fn mend(hall: Hall, bare: Survey) -> Survey {
+  pieces = pieces_outside(hall, bare)
+  if own_among(pieces).is_empty() { return regroup.mend(hall, bare) }
+
+  // If a group has been cut in two, its own switches may serve both parts.
+  hanging = pieces.filter(piece => piece.served.size <= min(2, bare.groups.size - 1))
+  var survey =
+    adopted(hall, regroup.mend(hall.unplugged(hanging.flat_map(piece => piece.switches)), bare))
+
+  top = bare.group_of.map((switch, _) => bare.tiers[switch]).max() else panic("there are groups")
+  usual = stacks.collect(hall, survey)[0].wiring
+  for at in 0..survey.groups.size {
+    tiers = survey.groups[at].map(switch => survey.tiers[switch])
+    is_short = usual.tiers.any(tier => tier > top and width(tiers, tier) < width(usual.tiers, tier))
+    if is_short and reseated(hall, survey, usual, at) is some(better) { survey = better }
+  }
+
+  Survey(survey.tiers, survey.groups.sorted())
+}
+
+// Seats the switches above a group's leaves afresh, whatever their tiers, with any that are loose
+// nearby. That's none unless fewer cables then depart.
+fn reseated(hall: Hall, survey: Survey, usual: Wiring, at: Int) -> Survey? {
+  nearby = pieces_of(hall, survey, regroup.loose_switches(hall, survey, usual)).filter(piece => {
+    piece.served.has(at) or survey.tiers[piece.switches[0]] == tier_rules.unreached
+  })
+
+  pool = survey.groups[at] + nearby.flat_map(piece => piece.switches)
+  seats = seating.arrange(flattened(usual), flattened(survey.wiring(hall, pool)))
+  var tiers = copy survey.tiers, grown = copy survey.groups
+  for place, tier in usual.tiers {
+    switch = pool[seats[place] else continue]
+
+    // One cable can pull a switch down. With more, the group is of another design.
+    was = survey.tiers[switch]
+    if tier > was and hall.neighbors(switch).count(far => survey.tiers[far] < was) > 1 {
+      return none
+    }
+
+    tiers[switch] = tier
+    grown[at].push_unique(switch)
+  }
+
+  grown[at].sort()
+  better = Survey(tiers, grown)
+  before = departures.find(hall, survey, usual, survey.groups[at]).count()
+  if departures.find(hall, better, usual, grown[at]).count() < before { better } else { none }
+}
+
+// The same cables, with all but the leaves in one tier.
+fn flattened(wiring: Wiring) -> Wiring {
+  Wiring(wiring.tiers.map(tier => if tier == 1 { 1 } else { 2 }), wiring.links)
 }

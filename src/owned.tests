@@ -97,3 +97,55 @@ test "groups that differ only in their own switches' names are stacked together"
   own = sample.hall().names.filter(name => name.starts_with("g2-")).map(name => switch_end(name))
   expect read_report(written).groups()[1].places.sorted() == own.sorted()
 }
+
+// A fault can move such a switch up a tier, cut it off, or leave it cabled just like a leaf.
+test "an unplugged cable is the only departure in groups with switches of their own" (
+  plan: Blueprint,
+  kit: Kit,
+  which: u8,
+  seed: u8,
+) {
+  // A switch that loses its only cable is gone from the list.
+  if kit == :probe { return }
+
+  cables = kit.in_group(plan, 2)
+  (a, b) = cables[which % cables.size]
+  expect_repairs(plan, fitted(plan, kit).minus(a, b).scrambled(seed), 1, 0)
+}
+
+test "so is a stray from one of them to a spine, or to another group's" (
+  plan: Blueprint,
+  kit: Kit,
+) {
+  if is_called_a_leaf(plan, kit) { return }
+
+  larger = Blueprint { ..plan, count: max(plan.count, 5) }
+  expect_repairs(larger, fitted(larger, kit).plus("g2-f1", "s1"), 0, 1)
+  expect_repairs(larger, fitted(larger, kit).plus("g2-f1", "g4-f1"), 0, 2)
+}
+
+test "a firewall pair isn't called leaves when the cable between them is out" {
+  written = report_of(with_firewalls(3).minus("p2-fw1", "p2-fw2"))
+  expect written.contains("""
+    2 groups match the pattern, and 1 departs from it.
+
+    Exception: 1 cable missing
+      group 2: p2-agg1 p2-agg2 p2-fw1 p2-fw2 p2-leaf1 p2-leaf2
+      missing p2-fw1 -- p2-fw2
+    """)
+}
+
+test "but an unlisted leaf beside them still is one" {
+  sample = each(with_firewalls(3), with_firewalls(3).minus("p2-fw1", "p2-fw2"))
+  (summary, some(rest)) = report_of(sample).cut_text("\n\n") else panic("there's a group")
+  expect report_of(sample.not_listing(["p2-leaf2"]))
+    == "{summary}\nCabled as a leaf, but not in the customer list: p2-leaf2\n\n{rest}"
+}
+
+test "a probe that only one pod has stays in no group" {
+  one = small_pods(5, 2).plus("p2-agg1", "probe2")
+  expect report_of(one).contains("Exception: 1 extra cable\n")
+  expect report_of(one.plus("p4-agg1", "probe4"))
+      .count("Exception: 1 extra switch, 1 extra cable\n")
+    == 2
+}

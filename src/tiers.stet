@@ -55,4 +55,4 @@ fn next_tier(candidates: [Candidate]) -> List<Switch> {
   })
 }
 
-fn median(numbers: [Int]) -> Int { numbers.sorted()[(numbers.size - 1) / 2] }
+pub fn median(numbers: [Int]) -> Int { numbers.sorted()[(numbers.size - 1) / 2] }

@@ -6,6 +6,7 @@ import ./groups { Group }
 import ./hall { Hall, Switch }
 import ./regroup { width }
 import ./stacks
+import ./tiers { median }
 import ./trial { Trial }
 import ./wiring { Survey, Wiring }
 
@@ -58,7 +59,33 @@ fn twins(hall: Hall) -> List<Switch> {
   // Mending the groups would be slow and misleading while many of them are short of leaves.
   plain = at_face_value(hall)
   in_pods = models.filter(leaf => stays_in_group(hall, plain, leaf))
-  Set.of(in_pods.map(leaf => hall.far_ends[leaf])).keys().flat_map(ends => by_cables[ends])
+  found = Set.of(in_pods.map(leaf => hall.far_ends[leaf])).keys().flat_map(ends => by_cables[ends])
+  mistaken = Set.of(own_switches_among(hall, plain, Set.of(found)))
+  found.filter(switch => not mistaken.has(switch))
+}
+
+// A firewall that has lost its cable to the other is cabled just like a leaf, too. So this returns
+// the twins that give a pod more leaves than is usual, while it's short of switches above tier 2.
+// Those whose names are least like its listed leaves' go first.
+fn own_switches_among(hall: Hall, plain: Survey, found: Set<Switch>) -> List<Switch> {
+  if found.is_empty() { return [] }
+
+  leaves = plain.groups.map(pod => pod.count(own => plain.tiers[own] == 1 or found.has(own)))
+  high = plain.groups.map(pod => pod.count(own => plain.tiers[own] > 2 and not found.has(own)))
+  (usual_leaves, usual_high) = (median(leaves), median(high))
+  var mistaken = List<Switch>()
+  for at, pod in plain.groups {
+    count = min(leaves[at] - usual_leaves, usual_high - high[at])
+    if count <= 0 { continue }
+
+    listed = pod.filter(own => plain.tiers[own] == 1)
+    suspects = pod.filter(own => found.has(own))
+    mistaken.extend(
+      suspects.sorted_by(own => groups.name_likeness(hall, own, listed)).first_items(count)
+    )
+  }
+
+  mistaken
 }
 
 fn stays_in_group(hall: Hall, survey: Survey, leaf: Switch) -> Bool {
