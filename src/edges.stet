@@ -12,11 +12,11 @@ pub fn find(hall: Hall) -> List<Switch> {
   pods = Survey(distances, groups.lowest_pods(hall, distances))
   leaves = pods.groups.map(pod => pod.count(switch => distances[switch] == 1))
 
-  // Counting pods fails if the spines make many, and counting leaves fails in a ring.
-  suspects = [leaves.map(_ => 1), leaves]
-    .map(weights => leaves_on(hall, find_spines(hall, pods, weights)))
-    .filter(found => 2 * found.size < hall.customer_facing.size)
-  confirmed(hall, suspects.max_by(found => found.size) else return [])
+  // Counting pods misses spines that make many of them. Counting leaves finds those, but can be
+  // misled by cables between pods.
+  by_pods = leaves_on(hall, find_spines(hall, pods, leaves.map(_ => 1)))
+  by_leaves = leaves_on(hall, find_spines(hall, pods, leaves))
+  confirmed(hall, if Set.of(by_leaves).has_all(Set.of(by_pods)) { by_leaves } else { by_pods })
 }
 
 // Keeps the suspects whose spines are in no group without them. A superpod has spines of its own.
@@ -35,14 +35,21 @@ fn confirmed(hall: Hall, suspects: [Switch]) -> List<Switch> {
 fn find_spines(hall: Hall, pods: Survey, weights: [Int]) -> Set<Switch> {
   joined = Map.of(pods.group_of.keys(), switch => (switch, pods_joined(hall, pods, switch)))
   reach = Map.of(joined.keys(), switch => (switch, joined[switch].sum(pod => weights[pod])))
-  Set.of(joined.keys().filter(switch => {
-    if joined[switch].size < 2 or has_their_spines(hall, pods, switch, joined[switch]) {
-      return false
-    }
+  joining = joined.keys().filter(switch => {
+    joined[switch].size >= 2 and not has_their_spines(hall, pods, switch, joined[switch])
+  })
 
+  standing_out = joining.filter(switch => {
     beside = hall.neighbors(switch).filter(far => pods.tiers[far] == 2)
     2 * beside.count(far => reach[far] < reach[switch]) > beside.size
-  }))
+  })
+
+  // A spine that has lost some cables goes with the others that serve the same edge leaves. A pod's
+  // switch shares a leaf with one after a stray, but is cabled to it.
+  homes = Set.of(standing_out.map(switch => pods.group_of[switch]))
+  below = Set.of(standing_out.flat_map(switch => hall.neighbors(switch)))
+  alongside = joining.filter(switch => homes.has(pods.group_of[switch]) and not below.has(switch))
+  Set.of(standing_out + alongside)
 }
 
 // The other pods in which the switch has a cable to tier 2.
@@ -61,6 +68,7 @@ fn has_their_spines(hall: Hall, pods: Survey, switch: Switch, joined: [Int]) -> 
 }
 
 // The leaves with most of their uplinks on these spines. A pod's leaf may have a stray to one.
+// There are none if that's half of the list or more.
 fn leaves_on(hall: Hall, spines: Set<Switch>) -> List<Switch> {
   suspects = hall.customer_facing.filter(leaf => {
     not spines.has(leaf) and hall.far_ends[leaf].any(far => spines.has(far))
@@ -68,13 +76,15 @@ fn leaves_on(hall: Hall, spines: Set<Switch>) -> List<Switch> {
 
   // Neither a partner nor a customer's own switch is an uplink.
   partners = Set.of(suspects)
-  suspects.filter(leaf => {
+  found = suspects.filter(leaf => {
     uplinks = hall.neighbors(leaf).filter(far => {
       not partners.has(far) and hall.far_ends[far].any(next => next != leaf)
     })
 
     2 * uplinks.count(far => spines.has(far)) > uplinks.size
   })
+
+  if 2 * found.size < hall.customer_facing.size { found } else { [] }
 }
 
 // The hall as if it had been built without them. They keep their numbers.

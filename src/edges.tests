@@ -112,3 +112,24 @@ test "a leaf on a superpod's own spines is in that superpod" {
 
   expect report_of(sample).contains("All 3 groups match the pattern.\n\nPattern: 3 groups\n")
 }
+
+test "half of each pod isn't taken for spines, though it has more leaves next to it than they do" {
+  spines = Layer { uplinks: 2, has_planes: true }
+  pods = Blueprint { unit: :double_pod, count: 5, spines, cores: none, summit: none }.built()
+  expect report_of(pods.with_edges(9, ["s1", "s2", "s3"])).lines()[1]
+    == "All 5 groups match the pattern."
+}
+
+test "a spine that's left on just two pods is still one" {
+  spines = Layer { uplinks: 1, has_planes: true }
+  pods = Blueprint { unit: :double_pod, count: 3, spines, cores: none, summit: none }.built()
+  written = report_of(pods.minus("g2-a2", "s2").plus("g2-a2", "s1").with_edges(8, ["s1", "s2"]))
+  expect written.contains("\n  missing g2-a2 -- s2\n  extra g2-a2 -- s1\n\nPattern: 2 groups\n")
+}
+
+test "a stray to the only spine doesn't make an edge leaf of a pod's only leaf" {
+  spines = Layer { uplinks: 1, has_planes: false }
+  plan = Blueprint { unit: :twig, count: 6, spines, cores: none, summit: none }
+  expect report_of(plan.in_a_ring().plus("g2-l1", "s1"))
+    .contains("\n  extra g2-l1 -- s1\n\nPattern: 5")
+}
