@@ -1,5 +1,6 @@
 // A switch on one leaf of each pod, such as a clock, is shared as a spine is.
-import ./faults { report_of }
+import ./blueprints { Blueprint }
+import ./faults { expect_repairs, report_of }
 import ./samples { Sample, small_pods }
 
 fn with_clock(count: Int) -> Sample {
@@ -42,4 +43,34 @@ test "a missing cable to the clock is named with both ends" {
 
     Pattern: 4 groups
     """)
+}
+
+// The numbers pick the leaf that has the clock, and the one that has a second clock, if any does.
+test "in any hall of pods, a clock on most of them is shared, and just its missing cables are named" (
+  plan: Blueprint,
+  which: u8,
+  second: u8?,
+  has_uplink: Bool,
+  lacking: u8,
+  seed: u8,
+) {
+  var sample = plan.built()
+  per_group = sample.customer_facing.size / plan.count
+
+  // It stays on over half of the pods, and on three.
+  missing = lacking % (plan.count - max(3, plan.count / 2 + 1) + 1)
+  on_leaf = List.filled_by(plan.count, at => Text("g{at + 1}-l{which % per_group + 1}"))
+  sample = sample.with_switch("clock", on_leaf[missing..])
+  if second is some(other) {
+    sample = sample.with_switch(
+      "clock2",
+      List.filled_by(plan.count, at => Text("g{at + 1}-l{other % per_group + 1}")),
+    )
+  }
+
+  if has_uplink { sample = sample.plus("clock", "antenna") }
+
+  expect report_of(sample).cut_text("\nSwitches in no group\n").1 is some(rest)
+    and rest.starts_with("  tier 2: clock")
+  expect_repairs(plan, sample.scrambled(seed), missing, 0)
 }
