@@ -80,6 +80,8 @@ don't cover it, nor do 9 and 10, which ask for a regular hall too. The others do
 - A group's own switch that a fault has moved to another tier, cut off or cabled to something else
   too keeps its usual place and tier, if fewer cables depart that way.
 - A group's own switches count in the order of the groups, which goes by their first switches.
+- A clock that's in the customer list is shared too, and is counted under "Not compared". Where the
+  groups are blocks of several pods, a clock has to reach over half of the blocks and three, or all.
 - An unlisted switch is a twin only of a leaf with the very same far ends, so the two leaves of a
   pair aren't twins. Any other has to fill a place in a pattern, and be joined to a known leaf of
   that group. The other groups share it if it has cables to over half of the groups, and to three.

@@ -115,6 +115,15 @@ They're in its line and on its card, are compared whatever their names, and keep
 - A switch that's meant to have a cable to a spine too, or to serve two groups, isn't a group's own.
   Groups that each have such a switch show as variants, unless you `--ignore` them all.
 
+**Clocks.** A switch that's cabled to one leaf in each of over half of the pods, and of three at
+least, is shared, as a spine is. It's in no group and stays in tier 2, and its cables are part of the
+pattern.
+- On fewer pods, or on two leaves or more of most of them, it's taken for a pod's own switch, and
+  can fuse the pods as a management switch does. Good cables can then be called wrong, so `--ignore`
+  it. Among three pods, one cable out or one stray is enough for that.
+- It's found by its leaves having no aggregation switch in common. So it can be missed where most of
+  a pod's own leaves have none either.
+
 ## If the customer list is off
 
 An unlisted switch counts as a leaf if either holds:

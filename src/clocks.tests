@@ -74,3 +74,26 @@ test "in any hall of pods, a clock on most of them is shared, and just its missi
     and rest.starts_with("  tier 2: clock")
   expect_repairs(plan, sample.scrambled(seed), missing, 0)
 }
+
+test "a clock is shared beside edge leaves and firewalls, and with a listed spine, or if it's listed" {
+  var sample = with_clock(5).minus("p3-leaf1", "clock").under_cores()
+  for pod in 1..=5 { sample = sample.plus("p{pod}-agg1", "p{pod}-probe") }
+  for edge in 1..=each(0, 8) {
+    sample = sample.with_switch("edge{edge}", ["spine1", "spine2"]).also_listing(["edge{edge}"])
+  }
+
+  written = report_of(sample.also_listing([each("p1-leaf1", "spine1", "clock")]))
+  expect written.contains("""
+    Exception: 1 cable missing
+      group 3: p3-agg1 p3-agg2 p3-leaf1 p3-leaf2 p3-probe
+      missing p3-leaf1 -- clock
+
+    Pattern: 4 groups
+    """)
+}
+
+test "a stray to the clock is extra" {
+  written = report_of(with_clock(4).plus("p2-leaf2", "clock"))
+  expect written.contains("Exception: 1 extra cable\n")
+    and written.contains(" -- clock\n\nPattern: 3")
+}

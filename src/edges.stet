@@ -1,29 +1,39 @@
 // Finds the edge leaves: listed leaves that are straight on the spines, beside the pods. By
 // distance they'd pull the spines down among the pods' own switches, and make a pod of them.
+import ./clocks
 import ./finding { unmended }
 import ./groups
 import ./hall { Hall, Switch }
+import ./hubs
 import ./tiers as tier_rules
 import ./wiring { Survey }
 
 // Returns none of them unless most of the listed leaves are in pods.
-pub fn find(hall: Hall) -> List<Switch> {
+pub fn find(whole: Hall) -> List<Switch> {
+  // A listed spine or a clock would fuse the pods.
+  trimmed = whole.not_facing(hubs.cabled_to_leaves(whole))
+  hall = trimmed.unplugged(clocks.suspects(trimmed))
   distances = tier_rules.by_distance(hall)
   pods = Survey(distances, groups.lowest_pods(hall, distances))
   leaves = pods.groups.map(pod => pod.count(switch => distances[switch] == 1))
 
   // Counting pods misses spines that make many of them. Counting leaves finds those, but can be
   // misled by cables between pods.
-  by_pods = leaves_on(hall, find_spines(hall, pods, leaves.map(_ => 1)))
-  by_leaves = leaves_on(hall, find_spines(hall, pods, leaves))
-  confirmed(hall, if Set.of(by_leaves).has_all(Set.of(by_pods)) { by_leaves } else { by_pods })
+  by_pods = find_spines(hall, pods, leaves.map(_ => 1))
+  by_leaves = find_spines(hall, pods, leaves)
+  has_more = Set.of(leaves_on(hall, by_leaves)).has_all(Set.of(leaves_on(hall, by_pods)))
+  spines = if has_more { by_leaves } else { by_pods }
+  confirmed(whole.not_facing(spines.keys()), leaves_on(hall, spines))
 }
 
-// Keeps the suspects whose spines are in no group without them. A superpod has spines of its own.
+// Keeps the suspects if the hall has pods without them, and their spines are in none. A superpod
+// has spines of its own.
 fn confirmed(hall: Hall, suspects: [Switch]) -> List<Switch> {
   if suspects.is_empty() { return [] }
 
   survey = unmended(left_out(hall, suspects))
+  if survey.group_of.all((switch, _) => survey.tiers[switch] == 1) { return [] }
+
   enough = if survey.groups.size <= 3 { 2 } else { 3 }
   suspects.filter(leaf => hall.neighbors(leaf).any(far => {
     not survey.group_of.has(far) and survey.groups_reached(hall, far) >= enough
@@ -89,17 +99,3 @@ fn leaves_on(hall: Hall, spines: Set<Switch>) -> List<Switch> {
 
 // The hall as if it had been built without them. They keep their numbers.
 pub fn left_out(hall: Hall, edges: [Switch]) -> Hall { hall.unplugged(edges).not_facing(edges) }
-
-// Gives their tiers to the edge leaves, and to what can only be reached through them.
-pub fn put_back(hall: Hall, survey: Survey) -> Survey {
-  distances = tier_rules.by_distance(hall)
-  tiers = List.filled_by(distances.size, switch => {
-    if survey.tiers[switch] == tier_rules.unreached {
-      distances[switch]
-    } else {
-      survey.tiers[switch]
-    }
-  })
-
-  Survey(tiers, survey.groups)
-}

@@ -95,6 +95,7 @@ test "an edge leaf's stray to a pod is the only departure, and its customer stay
 
 test "a listed spine is still shared beside edge leaves" {
   sample = small_pods(4, 4).with_edges(8, ["spine1", "spine2"]).also_listing(["spine1"])
+  expect report_of(sample.under_cores()).lines()[1] == "All 4 groups match the pattern."
   expect report_of(sample).starts_with("""
     56 cables, 34 switches, 3 tiers, 4 groups
     All 4 groups match the pattern.

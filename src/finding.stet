@@ -1,8 +1,8 @@
 // All that the program finds in a hall. The report and the picture only show this.
 import ./audit
+import ./clocks
 import ./departures { Departures }
 import ./edges
-import ./groups
 import ./hall { Cable, Hall }
 import ./hubs
 import ./owned
@@ -76,7 +76,7 @@ pub fn examine(hall: Hall) -> Finding {
   finding = if settled.hall == hall {
     found
   } else {
-    compare(hall, edges.put_back(hall, found.survey))
+    compare(hall, Survey(tiers.filled_in(hall, found.survey.tiers), found.survey.groups))
   }
 
   if not audit.reproduces(finding, hall.cables) {
@@ -175,19 +175,15 @@ fn divide(hall: Hall) -> Survey {
   plain = at_face_value(hall)
   if stacks.all_match(hall, plain) { return plain }
 
-  owned.mend(hall, bare(hall, tiers.infer))
+  owned.mend(hall, clocks.survey(hall, tiers.infer))
 }
 
 // The groups as they first fall out, with any that faults have fused or broken.
-pub fn unmended(hall: Hall) -> Survey { owned.adopted(hall, bare(hall, tiers.infer)) }
+pub fn unmended(hall: Hall) -> Survey { owned.adopted(hall, clocks.survey(hall, tiers.infer)) }
 
 // The same, with tiers that go by distance alone.
-pub fn at_face_value(hall: Hall) -> Survey { owned.adopted(hall, bare(hall, tiers.by_distance)) }
-
-// The tiers, and the groups without their own switches.
-fn bare(hall: Hall, find_tiers: fn(Hall) -> List<Int>) -> Survey {
-  found = find_tiers(hall)
-  Survey(found, groups.find(hall, found))
+pub fn at_face_value(hall: Hall) -> Survey {
+  owned.adopted(hall, clocks.survey(hall, tiers.by_distance))
 }
 
 fn judge(hall: Hall, survey: Survey, found: [Stack]) -> Verdict {

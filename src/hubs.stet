@@ -1,5 +1,6 @@
 // Finds the hubs: switches in the customer list that the groups share, as a service leaf is. While
 // one is listed the groups may not show at all, so each is judged in the hall without it listed.
+import ./clocks
 import ./finding { unmended }
 import ./groups
 import ./hall { Hall, Switch }
@@ -16,7 +17,7 @@ pub fn correct_list(hall: Hall) -> Trial { without_hubs(hall, unlisted.add_leave
 fn without_hubs(hall: Hall, take as_listed: Trial) -> Trial {
   if not may_have_hub(as_listed) { return as_listed }
 
-  for suspects in [central(hall), cabled_to_leaves(hall)] {
+  for suspects in [central(hall), cabled_to_leaves(hall), central_but_for_clocks(hall)] {
     (hubs, without) = confirmed(hall, screened(hall, suspects)) else continue
     if are_just_strays(as_listed, without) or are_in_mesh(as_listed, hubs, without) { continue }
 
@@ -41,7 +42,7 @@ fn may_have_hub(trial: Trial) -> Bool {
 }
 
 // In two tiers, a hub on only some of the groups is no closer to the rest than a leaf is.
-fn cabled_to_leaves(hall: Hall) -> List<Switch> {
+pub fn cabled_to_leaves(hall: Hall) -> List<Switch> {
   listed = Set.of(hall.customer_facing)
   counts = Map.of(hall.customer_facing, switch => {
     (switch, hall.neighbors(switch).count(far => listed.has(far)))
@@ -68,6 +69,12 @@ fn central(hall: Hall) -> List<Switch> {
   }
 
   found
+}
+
+// A clock brings its leaves close to each other, and then a hub may not stand out.
+fn central_but_for_clocks(hall: Hall) -> List<Switch> {
+  shortcuts = clocks.suspects(hall)
+  if shortcuts.is_empty() { [] } else { central(hall.unplugged(shortcuts)) }
 }
 
 // How many cables lie between the start and each switch. It's the hall's size if there's no path.

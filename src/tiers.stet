@@ -17,6 +17,17 @@ pub fn by_distance(hall: Hall) -> List<Int> {
   count_up(hall, candidates => candidates.map(candidate => candidate.switch))
 }
 
+// Goes by distance for the switches that were left out when these tiers were found, and for what
+// can only be reached through them.
+pub fn filled_in(hall: Hall, tiers: [Int]) -> List<Int> {
+  distances = by_distance(hall)
+  List.filled_by(tiers.size, switch => if tiers[switch] == unreached {
+    distances[switch]
+  } else {
+    tiers[switch]
+  })
+}
+
 fn count_up(hall: Hall, choose: fn([Candidate]) -> List<Switch>) -> List<Int> {
   var tiers = List.filled(hall.names.size, unreached)
   var joining = copy hall.customer_facing, waiting = Set<Switch>(), tier = 1
