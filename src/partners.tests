@@ -1,5 +1,6 @@
 // A pair of leaves stays a pair, whichever of its cables are out.
-import ./faults { report_of }
+import ./blueprints { Blueprint, Unit }
+import ./faults { expect_repairs, report_of }
 import ./samples { pairs }
 
 test "a pair with its own cable and an uplink out is one exception" {
@@ -14,4 +15,30 @@ test "a pair with its own cable and an uplink out is one exception" {
 
     Pattern: 31 groups
     """)
+}
+
+// The numbers pick the pairs that are cut, and how many uplinks each of their leaves loses.
+test "while no leaf is dead, cut pairs get just their own cables called missing" (
+  drawn: Blueprint,
+  is_doubled: Bool,
+  cuts: [(u8, u8, u8); 2],
+) {
+  unit = if is_doubled { Unit.doubled_pair } else { Unit.pair }
+  plan = Blueprint { ..drawn, unit }
+  sound = plan.built()
+  var damaged = copy sound
+
+  // Most pairs are left whole.
+  for group, (_, first, second) in Map.of(
+    cuts.first_items((plan.count - 1) / 2),
+    cut => (cut.0 % plan.count + 1, cut),
+  ) {
+    damaged.cables.retain(((a, b)) => a != "g{group}-l1" or b != "g{group}-l2")
+    for (leaf, lost) in [(1, first), (2, second)] {
+      uplinks = damaged.cables.filter(((lower, _)) => lower == "g{group}-l{leaf}")
+      for (a, b) in uplinks.last_items(lost % uplinks.size) { damaged = damaged.minus(a, b) }
+    }
+  }
+
+  expect_repairs(plan, damaged, sound.cables.size - damaged.cables.size, 0)
 }
