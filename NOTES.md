@@ -105,6 +105,8 @@ don't cover it, nor do 9 and 10, which ask for a regular hall too. The others do
 - Two part-groups that dead leaves could each complete stay apart. They're only taken for one that's
   been cut if their leaves' names run on from each other, and don't have a dead leaf's on both
   sides.
+- A cut pair is joined by its names only where pairs are the groups, two or more are whole, and
+  those have more leaves than are left alone.
 - A group whose leaves are all dead is no group. They're counted under "Not compared". In a ring,
   the rest of it stays a group, unless it's a switch with a cable to every other group.
 - A leaf whose only uplink was moved to a shared switch is in no group, and its pod lacks a leaf.

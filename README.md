@@ -124,6 +124,13 @@ pattern.
 - It's found by its leaves having no aggregation switch in common. So it can be missed where most of
   a pod's own leaves have none either.
 
+**Pairs that have been cut.** Where most leaves are in pairs and none is dead, two leaves that each
+lack a partner are one pair if their names run on from each other, whatever uplinks are out too.
+- Names run on if no other leaf's comes between them. So two single leaves that were built so are
+  taken for a pair, and three in a row are paired from the first.
+- Otherwise they're only a pair if a third of its cables or fewer are out. If they stay apart, each
+  is said to lack a switch, and the other's uplinks are called missing under a name in brackets.
+
 ## If the customer list is off
 
 An unlisted switch counts as a leaf if either holds:
@@ -230,8 +237,9 @@ One fault can be enough in these cases:
   p2-agg1.
 - A moved cable was all that held its group together or to the spines, or it now skips a tier from a
   leaf in groups that are three tiers tall. The hall can then lose its pattern.
-- One of just three groups is cut into equal halves, which are then taken for the groups. In a ring
-  whose halves use separate spines, the fault can go unreported.
+- One of just three groups is cut into equal halves, which are then taken for the groups, unless
+  they're leaves whose names run on. In a ring whose halves use separate spines, the fault can go
+  unreported.
 - The groups form a ring, and are only held together by cables like the ring's, as leaf pairs are.
   Such a hall isn't regular. Even with no fault it may be divided by leaf or by plane.
 

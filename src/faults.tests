@@ -152,15 +152,15 @@ test "a group that's cut apart is still one of three" {
 }
 
 test "if it's cut in half, the halves are the groups, and the cable is missing from both" {
-  plan = three_of(each(:pair, :horseshoe), false)
+  plan = three_of(:horseshoe, false)
   told = reading.read_report(report_of(plan.built().minus("g2-l1", "g2-l2")))
   expect told.groups().size == 6 and told.exceptions.all(group => group.extra.is_empty())
   expect told.exceptions.flat_map(group => group.missing)
     == ["g2-l1", "g2-l2"].map(leaf => (reading.switch_end(leaf), copy reading.another_group))
 }
 
-test "if the halves are on separate spines, it's still one of three" {
-  pairs = three_of(:pair, true)
+test "if the halves are leaves whose names run on, or are on separate spines, it's one of three" {
+  pairs = three_of(:pair, each(false, true))
   expect_repairs(pairs, pairs.built().minus("g2-l1", "g2-l2"), 1, 0)
 }
 

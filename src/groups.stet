@@ -10,7 +10,16 @@ pub type Group = List<Switch>
 // Returns the groups, in order of their first switches. No switch is in two of them, and a dead
 // leaf is in none.
 pub fn find(hall: Hall, tiers: [Int]) -> List<Group> {
-  var blocks: List<Group> = hall.live_leaves().map(switch => [switch])
+  // In a hall of pods, two leaves that lack partners may well be in different ones.
+  if with_cut_pairs(hall) is some(pairs) {
+    found = grown_from(hall, tiers, pairs)
+    if found.all(group => group.all(switch => tiers[switch] == 1)) { return found }
+  }
+
+  grown_from(hall, tiers, hall.live_leaves().map(switch => [switch]))
+}
+
+fn grown_from(hall: Hall, tiers: [Int], take blocks: List<Group>) -> List<Group> {
   var found = List<Group>()
   by_tier = List.filled_by(tiers.size, switch => switch).group_by(switch => tiers[switch])
   for top in 1..=(tiers.max() else 0) {
@@ -22,6 +31,26 @@ pub fn find(hall: Hall, tiers: [Int]) -> List<Group> {
   }
 
   found.map(group => group.sorted()).sorted()
+}
+
+// Puts the leaves together in a hall of pairs with no dead leaf. There, two leaves that lack
+// partners and are next to each other in the order of names are a pair, whatever else they've lost.
+// That's none if there are no such two.
+fn with_cut_pairs(hall: Hall) -> List<Group>? {
+  pieces = connected_pieces(hall, hall.customer_facing)
+  pairs = pieces.count(piece => piece.size == 2)
+  alone = Set.of(pieces.filter(piece => piece.size == 1).map(piece => piece[0]))
+  larger = pieces.size - pairs - alone.size
+  if not hall.dead_leaves.is_empty() or pairs < 2 or 2 * pairs <= alone.size or pairs <= larger {
+    return none
+  }
+
+  var joined = pieces.filter(piece => piece.size > 1)
+  for run in hall.customer_facing.chunks_by(leaf => alone.has(leaf)) {
+    if alone.has(run[0]) { joined += run.chunks(2).map(pair => copy pair) }
+  }
+
+  if joined.size < pieces.size { joined } else { none }
 }
 
 // The pods that the two lowest tiers make. No cable within tier 2 joins them, even by design.

@@ -1,7 +1,7 @@
 // A pair of leaves stays a pair, whichever of its cables are out.
 import ./blueprints { Blueprint, Unit }
 import ./faults { expect_repairs, report_of }
-import ./samples { pairs }
+import ./samples { pairs, small_pods }
 
 test "a pair with its own cable and an uplink out is one exception" {
   expect report_of(pairs(32).minus("leaf17", "leaf18").minus("leaf18", "spine2")).starts_with("""
@@ -41,4 +41,19 @@ test "while no leaf is dead, cut pairs get just their own cables called missing"
   }
 
   expect_repairs(plan, damaged, sound.cables.size - damaged.cables.size, 0)
+}
+
+test "two cut pairs in a row aren't mixed up" {
+  damaged = pairs(6).minus("leaf3", "leaf4").minus("leaf5", "leaf6").minus("leaf3", "spine1")
+  written = report_of(damaged.minus("leaf6", "spine2"))
+  expect written.contains("group 2: leaf3 leaf4\n") and written.contains("group 3: leaf5 leaf6\n")
+}
+
+test "leaves of two pods aren't paired, though their names run on" {
+  var sample = small_pods(3, 6)
+  for pod in 1..=3 {
+    sample = sample.plus("p{pod}-leaf2", "p{pod}-leaf3").plus("p{pod}-leaf4", "p{pod}-leaf5")
+  }
+
+  expect report_of(sample).lines()[1] == "All 3 groups match the pattern."
 }
