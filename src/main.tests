@@ -1,5 +1,6 @@
 // These tests run the real main on a simulated machine.
-import server/scenarios { CommandResult, read_file, run_command }
+import server/scenarios { CommandResult, read_file, run_command, write_file }
+import ./samples { Sample, pairs, ring_of_pods, small_pods }
 
 const cables = "from,to\na,s\na,t\nb,s\nb,t\nc,s\nc,s\n"
 
@@ -166,5 +167,37 @@ test "an unknown name or an ignored reference is refused, and nothing is written
     }
 
     expect read_file("hall.svg") is none
+  })
+}
+
+fn expect_refused(sample: Sample, arguments: Str, name: Str) {
+  rows = sample.cables.map(((a, b)) => Text("{a},{b}\n")).join("")
+  write_file("cables", "from,to\n{rows}")
+  write_file("customers", sample.customer_facing.join("\n"))
+  for out in ["hall.svg", "-"] {
+    expect run_command("cables customers {arguments} --svg {out}") == CommandResult {
+      exit_code: 2,
+      stderr: "fabric: --ignore {name}: the switch is part of a group\n",
+    }
+  }
+
+  expect read_file("hall.svg") is none
+}
+
+test "ignoring a group's own switch is refused, and nothing is written" with scenarios {
+  with_tool(() => {
+    expect_refused(small_pods(4, 3), "--ignore p2-agg1", "p2-agg1")
+    expect_refused(ring_of_pods(5), "--ignore p2-a1", "p2-a1")
+
+    pods = small_pods(4, 3)
+    managed = pods.with_switch("mgmt1", pods.customer_facing)
+    expect_refused(managed, "--ignore mgmt1 --ignore p2-leaf3 --reference p2-leaf1", "p2-leaf3")
+
+    var doubled = pairs(8)
+    for pair in 1..=8 {
+      doubled = doubled.plus("leaf{2 * pair - 1}", "leaf{2 * pair}")
+    }
+
+    expect_refused(doubled, "--ignore leaf4 --ignore leaf9", "leaf4")
   })
 }
