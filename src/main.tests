@@ -1,5 +1,6 @@
 // These tests run the real main on a simulated machine.
 import server/scenarios { CommandResult, read_file, run_command, write_file }
+import ./blueprints { Blueprint, is_hidden_by_a_ring }
 import ./samples { Sample, pairs, ring_of_pods, small_pods }
 
 const cables = "from,to\na,s\na,t\nb,s\nb,t\nc,s\nc,s\n"
@@ -170,10 +171,14 @@ test "an unknown name or an ignored reference is refused, and nothing is written
   })
 }
 
-fn expect_refused(sample: Sample, arguments: Str, name: Str) {
+fn write_hall(sample: Sample) {
   rows = sample.cables.map(((a, b)) => Text("{a},{b}\n")).join("")
   write_file("cables", "from,to\n{rows}")
   write_file("customers", sample.customer_facing.join("\n"))
+}
+
+fn expect_refused(sample: Sample, arguments: Str, name: Str) {
+  write_hall(sample)
   for out in ["hall.svg", "-"] {
     expect run_command("cables customers {arguments} --svg {out}") == CommandResult {
       exit_code: 2,
@@ -199,5 +204,41 @@ test "ignoring a group's own switch is refused, and nothing is written" with sce
     }
 
     expect_refused(doubled, "--ignore leaf4 --ignore leaf9", "leaf4")
+  })
+}
+
+// Whether a user who knows the plan would say that ignoring these leaves some group short.
+fn leaves_a_gap(plan: Blueprint, is_ring: Bool, all: [Text], names: [Text]) -> Bool {
+  kept = List.filled_by(plan.count, at => {
+    all.count(name => name.starts_with("g{at + 1}-") and not names.has(name))
+  })
+
+  kept.any(own => if own == 0 { is_ring } else { kept.any(other => other > own) })
+}
+
+// Two picks can't touch all of three groups. A management switch may be ignored as well.
+test "whatever is ignored in a sound hall, the run is refused or calls for no repair" (
+  plan: Blueprint,
+  wants_ring: Bool,
+  is_managed: Bool,
+  picks: [u8; 2],
+) with scenarios {
+  is_ring = wants_ring and not is_hidden_by_a_ring(plan.unit)
+  sample = if is_ring { plan.in_a_ring() } else { plan.built() }
+  all = sample.hall().names
+  own = all.filter(name => name.starts_with("g"))
+  names = picks.map(pick => copy own[pick % own.size])
+  with_tool(() => {
+    write_hall(if is_managed { sample.with_switch("mgmt", sample.customer_facing) } else { sample })
+    more = if is_managed { " --ignore mgmt" } else { "" }
+    result = run_command("cables customers --ignore {names[0]} --ignore {names[1]}{more}")
+    if leaves_a_gap(plan, is_ring, all, names) {
+      expect result.exit_code == 2 and result.stdout == ""
+      expect names.any(
+        name => result.stderr == "fabric: --ignore {name}: the switch is part of a group\n"
+      )
+    } else {
+      expect result.exit_code == 0 and not result.stdout.contains("Exception")
+    }
   })
 }
