@@ -1,10 +1,9 @@
 # Notes
 
 ## Open questions about the spec
-- Should a group be an exception if I ignore one of its own switches? Groups are found without an
-  ignored switch, so the group lacks one, and cables to an absent `[name]` or to "(another group)"
-  are called missing, though they may run to the ignored switch. Rule 5 is taken to be about the
-  switches that are checked. No repair names an ignored switch, and the report lists its cables.
+- Is a firewall pair called leaves once the cable between them is out? Each then has just the cables
+  of a listed leaf, and the rules for unlisted leaves are to stay as they are. But their cables to
+  the pod would be called missing, so rule 5 is taken to come first, and they stay firewalls.
 
 ## Rules that must always hold
 1. The patterns, their copies, the exceptions and the other listed cables give back my cable list
@@ -15,7 +14,8 @@
    includes their own firewalls and probes.
 4. Nothing is called wrong unless more than half of the groups agree on a wiring, or I name a
    reference.
-5. I'm never sent to add a cable that's there, or to pull one that isn't.
+5. I'm never sent to add a cable that's there, even one of an ignored switch, or to pull one that
+   isn't.
 6. The order of my cable list, and which end of a cable comes first, change nothing.
 7. In a regular hall where most groups are untouched, one dead leaf adds no group, and no more
    cables are called missing than it had. As always, a cable between two groups is listed in both.
@@ -32,11 +32,12 @@
 12. Naming only groups that already match the majority's pattern changes nothing in the report but
     the new Reference line.
 13. Ignoring a switch, such as a management switch, gives the groups and the repair list that I'd
-    get by deleting its rows from both files.
+    get by deleting its rows from both files. If it would leave a group short of a switch that other
+    groups have, or short of a ring's cable, the run is refused instead.
 14. So long as most listed leaves are in pods, leaves that are straight on the spines change no
     group. They're in no group, and are counted under "Not compared".
 
-Rules 2 to 5 and 7 to 12 are about the hall that's left without the ignored switches.
+Rules 2 to 4, 7 to 12 and 14 are about the hall that's left without the ignored switches.
 A reference's own faults become the pattern, so rules 7, 8 and 10 take untouched references.
 A hall of several designs isn't regular: a group with a stray may be closer to another design.
 
@@ -58,6 +59,10 @@ don't cover it, nor do 9 and 10, which ask for a regular hall too. The others do
 - An ignored switch that's named as a reference is refused as being in no group, even if it has no
   cables. One whose cables all go to ignored switches is refused as having no cables. A wrong name
   after `--ignore` is reported before a wrong reference.
+- A group is short of what the majority or a reference has, or what two more that are wired like it
+  have. With no pattern, it's short of what any other has. Ignoring just a pod's leaves is refused,
+  but a group counts as wholly ignored if no leaf can reach what's left of it. That refusal comes
+  after those for a wrong name or reference.
 - If every customer-facing switch is ignored, there are no groups, and that isn't an error.
 - The Ignored line comes after "Check the reference". It counts a cable between two ignored switches
   once, and says "0 cables" if there are none. The picture has no list of the ignored cables.

@@ -87,9 +87,20 @@ The report lists those cables last, under "Cables of ignored switches", so it's 
 picture doesn't draw them. A name that's in neither file, or a reference that's also ignored, is
 refused with exit code 2, and nothing is written.
 
-If you ignore one of a group's own switches, the group is taken to lack it. Cables to an absent
-`[name]` or to "(another group)" can then be called missing, though they run to the ignored switch.
-So look in the last section before you add one.
+If ignoring a switch that has cables would leave a group short of a switch that other groups have,
+or short of a ring's cable, its cables would be called missing. So that's refused too, with exit
+code 2 and the name of one such switch:
+
+    fabric: --ignore p2-agg1: the switch is part of a group
+
+You can still ignore a management switch, a spine, an extra switch, the same switch in every pod, a
+whole group outside a ring, or every leaf. To tell which it is, the hall is examined a second time,
+with each ignored switch put back that's named or cabled like one that's left, unless the groups
+share it. That has limits:
+- A management switch or a tester that's named or cabled like a group's own can be refused, mostly
+  where its group lacks a switch anyway. Delete its rows instead.
+- A group's own switch can get through if it has a fault and its name is of another form than the
+  others', or if the hall is divided wrongly even with it. Its cables can then be called missing.
 
 ## What else a hall holds
 

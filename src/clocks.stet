@@ -52,7 +52,7 @@ pub fn suspects(hall: Hall) -> List<Switch> {
   tiers = tier_rules.by_distance(hall)
   neighbors = List.filled_by(tiers.size, switch => hall.neighbors(switch))
   has_uplink = neighbors.map(own => own.any(far => tiers[far] > 1 and neighbors[far].size > 1))
-  List.filled_by(tiers.size, switch => switch).filter(switch => {
+  hall.switches().filter(switch => {
     if tiers[switch] != 2 { return false }
 
     leaves = neighbors[switch].filter(far => tiers[far] == 1)

@@ -31,7 +31,7 @@ pub fn find(whole: Hall) -> List<Switch> {
 fn confirmed(hall: Hall, suspects: [Switch]) -> List<Switch> {
   if suspects.is_empty() { return [] }
 
-  survey = unmended(left_out(hall, suspects))
+  survey = unmended(hall.built_without(suspects))
   if survey.group_of.all((switch, _) => survey.tiers[switch] == 1) { return [] }
 
   enough = if survey.groups.size <= 3 { 2 } else { 3 }
@@ -96,6 +96,3 @@ fn leaves_on(hall: Hall, spines: Set<Switch>) -> List<Switch> {
 
   if 2 * found.size < hall.customer_facing.size { found } else { [] }
 }
-
-// The hall as if it had been built without them. They keep their numbers.
-pub fn left_out(hall: Hall, edges: [Switch]) -> Hall { hall.unplugged(edges).not_facing(edges) }

@@ -68,8 +68,7 @@ pub fn examine(hall: Hall) -> Finding {
   claim has_true_repairs(result.verdict, hall, result.survey)
   claim goes_by_majority(result.verdict, result.survey)
 
-  edge_leaves = edges.find(hall)
-  settled = hubs.correct_list(edges.left_out(hall, edge_leaves))
+  settled = hubs.correct_list(hall.built_without(edges.find(hall)))
   found = settled.outcome()
 
   // If the hall was changed, only the tiers and groups are taken from the changed one.

@@ -56,7 +56,7 @@ fn with_cut_pairs(hall: Hall) -> List<Group>? {
 // The pods that the two lowest tiers make. No cable within tier 2 joins them, even by design.
 pub fn lowest_pods(hall: Hall, tiers: [Int]) -> List<Group> {
   leaves: List<Group> = hall.live_leaves().map(switch => [switch])
-  uppers = List.filled_by(tiers.size, switch => switch).filter(switch => tiers[switch] == 2)
+  uppers = hall.switches().filter(switch => tiers[switch] == 2)
   join_daisy_chains(hall, tiers, 2, add_tier(hall, join_by_design(hall, tiers, 1, leaves), uppers))
 }
 

@@ -128,6 +128,11 @@ pub fn Hall.not_facing(self, switches: [Switch]) -> Hall {
   @facing(@customer_facing.filter(switch => not left_out.has(switch)))
 }
 
+// The hall as if it had been built without these switches. They keep their numbers.
+pub fn Hall.built_without(self, switches: [Switch]) -> Hall {
+  @unplugged(switches).not_facing(switches)
+}
+
 fn assemble(names: [Text], cables: [Cable], customer_facing: [Switch]) -> Hall {
   claim result.names == names and result.cables == cables
 
@@ -146,6 +151,8 @@ fn assemble(names: [Text], cables: [Cable], customer_facing: [Switch]) -> Hall {
   dead_leaves = customer_facing.filter(switch => far_ends[switch].is_empty())
   Hall { names, cables, customer_facing, far_ends, dead_leaves }
 }
+
+pub fn Hall.switches(self) -> List<Switch> { List.filled_by(@names.size, switch => switch) }
 
 // The switches that face customers and have cables, sorted.
 pub fn Hall.live_leaves(self) -> List<Switch> {

@@ -333,12 +333,3 @@ test "so it is in a ring, and with odd names" (picks: [u16; 3], trusted_pick: u1
 test "and in a hall with no design at all" (pairs: List<(u8, u8)>, leaves: u8, picks: [u16; 3]) {
   expect_as_if_deleted(undesigned(pairs, leaves), picks, [])
 }
-
-test "a pod lacks a switch of its own that's ignored, and no repair names that switch" {
-  expect report_of(small_pods(3, 3), ["p2-leaf3"]).contains("""
-    Exception: 1 switch missing, 2 cables missing
-      group 2: p2-agg1 p2-agg2 p2-leaf1 p2-leaf2 [p1-leaf3]
-      missing p2-agg1 -- [p1-leaf3]
-      missing p2-agg2 -- [p1-leaf3]
-    """)
-}

@@ -2,6 +2,7 @@
 import cli
 import io
 import system
+import ./gaps
 import ./ignoring
 import ./input
 import ./picture
@@ -70,6 +71,8 @@ fn run(options: Options) {
   found = references.examine(hall, read_names(options.references), ignored) catch e {
     fail refusal("--reference", e.name, e.problem)
   }
+
+  if gaps.culprit(hall, found, ignored) is some(name) { fail refusal("--ignore", name, :grouped) }
 
   if options.svg is some(out) {
     write(out.path(), picture.svg(hall, found, ignored))

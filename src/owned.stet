@@ -25,8 +25,7 @@ fn pieces_of(hall: Hall, survey: Survey, switches: [Switch]) -> List<Piece> {
 }
 
 fn pieces_outside(hall: Hall, survey: Survey) -> List<Piece> {
-  all = List.filled_by(hall.names.size, switch => switch)
-  pieces_of(hall, survey, all.filter(switch => not survey.group_of.has(switch)))
+  pieces_of(hall, survey, hall.switches().filter(switch => not survey.group_of.has(switch)))
 }
 
 // Those that serve one group are its own, if two groups or more have some.

@@ -7,10 +7,12 @@ import ./ignoring { Ignored }
 import ./stacks { Stack }
 import ./wiring { Survey, shares_no_member }
 
+// Why a switch that the command line names is refused.
 pub table Problem | message: Str {
   unknown         | "is in neither file"
   uncabled        | "has no cables"
   ungrouped       | "is in no group"
+  grouped         | "is part of a group"
 }
 
 // A switch that can't name a reference.

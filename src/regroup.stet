@@ -269,9 +269,9 @@ fn stranded(hall: Hall, survey: Survey, usual: Wiring) -> List<Piece> {
 }
 
 // A name without its digits.
-type NameForm = List<u8>
+pub type NameForm = List<u8>
 
-fn name_form(hall: Hall, switch: Switch) -> NameForm {
+pub fn name_form(hall: Hall, switch: Switch) -> NameForm {
   hall.names[switch].bytes.filter(byte => not byte.is_digit())
 }
 

@@ -123,7 +123,8 @@ fn lookalikes(hall: Hall, survey: Survey) -> List<Switch> {
   non_leaves(survey).filter(switch => looks.has(look(hall, switch)))
 }
 
-fn look(hall: Hall, switch: Switch) -> List<Int> {
+// How many cables the switch at the far end of each of its cables has.
+pub fn look(hall: Hall, switch: Switch) -> List<Int> {
   hall.far_ends[switch].map(far => hall.far_ends[far].size).sorted()
 }
 
