@@ -84,3 +84,38 @@ test "$(grep -c '^  missing pod.*-agg2 -- spine33$' report)" = 40
 test "$(grep -c '^  missing ' report)" = $((2 + 40))
 test "$(grep -c '^  extra ' report)" = 3
 test "$(grep -c "class='card'" mixed.svg)" = $((2 + 43))
+
+# With firewalls in each pod, a clock and 512 edge leaves, the repairs are the same but for the two
+# of those cables that are out.
+{
+  cat cables.csv
+  awk 'BEGIN {
+    for (pod = 1; pod <= 64; pod++) {
+      p = "pod" pod
+      if (pod != 50) print p "-leaf1,clock"
+      if (pod != 60) print p "-fw1," p "-fw2"
+      for (i = 1; i <= 2; i++) for (j = 1; j <= 2; j++) print p "-agg" i "," p "-fw" j
+    }
+    for (edge = 1; edge <= 512; edge++) for (i = 1; i <= 8; i++) print "edge" edge ",spine" i
+  }'
+} > fitted.csv
+{ cat customers.txt; seq -f edge%g 512; } > fitted.txt
+"$PROGRAM" fitted.csv fitted.txt --svg fitted.svg > report
+{
+  echo "135,550 cables, 5,761 switches, 3 tiers, 64 groups"
+  echo "59 groups match the pattern, and 5 depart from it."
+  tail -n +3 expected
+  echo "  missing pod50-leaf1 -- clock"
+  echo "  missing pod60-fw1 -- pod60-fw2"
+} > fitted
+{ head -n 2 report; grep -E '^  (missing|extra) ' report; } | diff fitted -
+test "$(sed -n 3p report)" = \
+  "Not compared, being in no group: 4,096 cables and 512 customer-facing switches."
+
+# Ignoring one pod's own switch is refused there, beside the management switches.
+code=0
+"$PROGRAM" managed.csv customers.txt --ignore mgmt1 --ignore mgmt2 --ignore pod20-agg7 \
+  > report 2> error || code=$?
+test "$code" = 2
+test ! -s report
+test "$(cat error)" = "fabric: --ignore pod20-agg7: the switch is part of a group"
