@@ -135,6 +135,12 @@ test "a firewall pair isn't called leaves when the cable between them is out" {
     """)
 }
 
+test "nor is it in one of just two pods, with the other as the reference" {
+  hall = with_firewalls(2).minus("p2-fw1", "p2-fw2").hall()
+  written = report.write(hall, references.examine(hall, ["p1-leaf1"]))
+  expect written.contains(" p2-leaf2\n  missing p2-fw1 -- p2-fw2\n\nPattern: 1 group\n")
+}
+
 test "but an unlisted leaf beside them still is one" {
   sample = each(with_firewalls(3), with_firewalls(3).minus("p2-fw1", "p2-fw2"))
   (summary, some(rest)) = report_of(sample).cut_text("\n\n") else panic("there's a group")

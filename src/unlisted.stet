@@ -72,7 +72,9 @@ fn own_switches_among(hall: Hall, plain: Survey, found: Set<Switch>) -> List<Swi
 
   leaves = plain.groups.map(pod => pod.count(own => plain.tiers[own] == 1 or found.has(own)))
   high = plain.groups.map(pod => pod.count(own => plain.tiers[own] > 2 and not found.has(own)))
-  (usual_leaves, usual_high) = (median(leaves), median(high))
+
+  // If the pods are evenly split, those with the firewalls are the usual ones.
+  (usual_leaves, usual_high) = (median(leaves), high.sorted()[high.size / 2])
   var mistaken = List<Switch>()
   for at, pod in plain.groups {
     count = min(leaves[at] - usual_leaves, usual_high - high[at])
