@@ -52,13 +52,15 @@ pub fn suspects(hall: Hall) -> List<Switch> {
   tiers = tier_rules.by_distance(hall)
   neighbors = List.filled_by(tiers.size, switch => hall.neighbors(switch))
   has_uplink = neighbors.map(own => own.any(far => tiers[far] > 1 and neighbors[far].size > 1))
+
+  // How many of one switch's leaves each other switch has. A list is much quicker than a map here.
+  var leaves_shared = List.filled(tiers.size, 0)
   hall.switches().filter(switch => {
     if tiers[switch] != 2 { return false }
 
     leaves = neighbors[switch].filter(far => tiers[far] == 1)
-    var leaves_shared = Map<Switch, Int>()
     for leaf in leaves {
-      for far in neighbors[leaf] { leaves_shared.increment(far) }
+      for far in neighbors[leaf] { leaves_shared[far] += 1 }
     }
 
     // A leaf is in another pod if it leads on to a switch that none of the others do. That has to
@@ -70,6 +72,10 @@ pub fn suspects(hall: Hall) -> List<Switch> {
         and not neighbors[switch].has(far)
         and (not has_uplink[switch] or (tiers[far] == 2 and has_uplink[far]))
     }))
+
+    for leaf in leaves {
+      for far in neighbors[leaf] { leaves_shared[far] = 0 }
+    }
 
     elsewhere >= 3 and 3 * elsewhere > leaves.size
   })
