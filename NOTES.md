@@ -75,9 +75,9 @@ don't cover it, nor do 9 and 10, which ask for a regular hall too. The others do
 - One cable list is one hall, and every switch with cables in it is part of the fabric, even a
   management switch, unless it's ignored. Listed border leaves on the cores are taken for a small
   pod.
-- Tier 1 is the leaves, and a switch's tier is one more than its distance from there. A few cables
-  that skip tiers don't pull a switch down, though one between two shared switches may. A switch
-  that no leaf can reach has no tier.
+- Tier 1 is the leaves, and a switch's tier is one more than its distance from there. Edge leaves,
+  clocks and a few cables that skip tiers don't pull a switch down, though a cable between two
+  shared switches may. A switch that no leaf can reach has no tier.
 - An edge leaf's cable to a pod is extra in that pod. A leaf with as many uplinks to a pod as to the
   spines is the pod's, and one on a superpod's own spines is the superpod's.
 - Rule 5 comes before the rule for twins. A firewall that a fault has left cabled just like a leaf
@@ -116,7 +116,8 @@ don't cover it, nor do 9 and 10, which ask for a regular hall too. The others do
   the rest of it stays a group, unless it's a switch with a cable to every other group.
 - A leaf whose only uplink was moved to a shared switch is in no group, and its pod lacks a leaf.
 - Groups are as tall as they can be while the hall still divides into several. They're pods in a
-  three-tier hall, and leaves or cabled pairs of leaves in a two-tier one. They aren't nested.
+  three-tier hall, and leaves or cabled pairs of leaves in a two-tier one. They aren't nested. Any
+  of those can have switches of its own above it, as a leaf may have its customers' equipment.
 - Names never decide whether two groups match. They set the order, with leaf2 before leaf10, and
   break ties that the cables can't. They're case-sensitive. Spaces around them and invisible
   characters in them are dropped, and an accented letter is the same however it's encoded.

@@ -178,7 +178,7 @@ These are simple rules for what the input can't always settle, and they have lim
 **Proved,** for every run that finishes:
 - Every cable that's read is kept, and none is made up. A cable is set aside just when one of its
   switches is ignored. The rest make up the hall that's checked, which has no ignored switch.
-- `--ignore` is refused just when a name is in neither file.
+- `--ignore` is refused as unknown just when a name is in neither file.
 - With no reference, there's a pattern exactly when one stack has two or more groups and over half
   of all the groups. Otherwise every stack is a variant, and there are no exceptions.
 - A group that you name as a reference is never an exception, and there are then no variants.
@@ -193,7 +193,8 @@ groups and pairs their switches, and the proofs and checks hold even if it goes 
 - A miscabled group can be stacked with good ones, since a cable to "(another group)" matches
   wherever it leads.
 
-[REVIEWS.md](REVIEWS.md) and the next section have halls in which the search goes wrong.
+The limits above and the next section have halls in which the search goes wrong. So does
+[REVIEWS.md](REVIEWS.md), though its bugs 1, 4, 5 and 6 have been fixed.
 
 The proofs begin after the files and the names on the command line are read, and end before the text
 is written. So naming the far end of an extra cable between groups is only tested.
@@ -215,6 +216,8 @@ is written. So naming the far end of an extra cable between groups is only teste
   pattern only adds the Reference line.
 - That ignoring a switch gives the report that deleting its rows does, apart from the Ignored line
   and the last section, and that the section has each ignored cable once.
+- That ignoring is refused when it leaves a group short. Tests ignore switches in sound halls and
+  rings of many shapes, and expect a refusal just where the plan has a gap, and otherwise no repair.
 - The report's text. Tests read it back, with odd names too, rebuild the cable list from it, and
   count each missing and extra cable in that list.
 - The picture's layout and labels. Tests read the SVG back, and see which boxes each line touches.
@@ -225,10 +228,13 @@ is written. So naming the far end of an extra cable between groups is only teste
 - Finding unlisted leaves and listed switches that are shared. Tests leave a leaf out of regular
   halls of many shapes, or list a spine, and expect just the summary to change. The proofs and
   checks above hold whichever switches are taken for leaves.
+- Finding edge leaves, a group's own switches, clocks and cut pairs. Tests add each to regular halls
+  of many shapes, with and without a fault, and expect just that fault to be named.
 - Speed. A hall of 131,072 cables takes a second or two, or five to ten with a hundred faults. A
-  listed spine adds a few seconds, and dozens of them can add twenty. A small hall in which dozens
-  of cables are wrong can take minutes. Each exception is compared with each pattern, so in that
-  large hall, two designs add a second or two, and 32 patterns with 31 exceptions add over twenty.
+  listed spine adds a few seconds, and dozens of them can add twenty. Ignoring a switch that could
+  be a group's own takes up to twice as long. A small hall in which dozens of cables are wrong can
+  take minutes. Each exception is compared with each pattern, so in that large hall, two designs add
+  a second or two, and 32 patterns with 31 exceptions add over twenty.
 
 ## Where the search can be misled
 
@@ -256,8 +262,8 @@ One fault can be enough in these cases:
 
 It can also be misled with no fault at all:
 
-- A management switch that's cabled to every leaf fuses the pods, unless you `--ignore` it. Each
-  leaf is then a group, there's a variant for each pod, and no fault is named.
+- A management switch that's cabled to every leaf fuses pods of several leaves, unless you
+  `--ignore` it. Each leaf is then a group, there's a variant for each pod, and no fault is named.
 - Border leaves on the cores become an exception if they're in the customer list.
 - Two halls in one list are each one group, so a fault in one isn't named. One that's under a third
   the size of the other becomes exceptions.

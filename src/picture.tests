@@ -181,6 +181,17 @@ test "and in a ring of pods" (faults: [Fault; 2]) {
   expect_true_picture(ring_of_pods(9).damaged(faults))
 }
 
+test "and with probes on the cards, and a clock and edge leaves off them" (faults: [Fault; 2]) {
+  var sample = pods(:tiny, 6)
+  for pod in 1..=6 {
+    sample = sample.plus("p{pod}-a1", "p{pod}-probe").plus("p{pod}-l1", "clock")
+    sample = sample.with_switch("edge{pod}", ["s1", "s3"]).also_listing(["edge{pod}"])
+  }
+
+  expect drawn(picture_of(sample), "switch member") == 5
+  expect_true_picture(sample.damaged(faults))
+}
+
 test "and where the shared switches are bundled" (faults: [Fault; 2]) {
   expect_true_picture(leaf_spine(5, 42).damaged(faults))
 }
