@@ -127,8 +127,8 @@ They're in its line and on its card, are compared whatever their names, and keep
   Groups that each have such a switch show as variants, unless you `--ignore` them all.
 
 **Clocks.** A switch that's cabled to one leaf in each of over half of the pods, and of three at
-least, is shared, as a spine is. It's in no group and stays in tier 2, and its cables are part of the
-pattern.
+least, is shared, as a spine is. It's in no group and stays in tier 2, and its cables are part of
+the pattern.
 - On fewer pods, or on two leaves or more of most of them, it's taken for a pod's own switch, and
   can fuse the pods as a management switch does. Good cables can then be called wrong, so `--ignore`
   it. Among three pods, one cable out or one stray is enough for that.
@@ -159,6 +159,7 @@ or a service leaf is. The output is as if it weren't listed, except that it's co
 compared". In a ring or a mesh, where each group has such a switch, they all stay leaves.
 
 These are simple rules for what the input can't always settle, and they have limits:
+- A firewall that a fault has left cabled like a leaf isn't called one, as described above.
 - An unlisted switch that's cabled only to shared switches could be a core, and stays in no group.
   So does a pod with none of its leaves listed, even if it has just one.
 - Any switch that meets the rules is called a leaf, such as a management switch that's cabled like
