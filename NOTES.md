@@ -79,7 +79,8 @@ don't cover it, nor do 9 and 10, which ask for a regular hall too. The others do
   clocks and a few cables that skip tiers don't pull a switch down, though a cable between two
   shared switches may. A switch that no leaf can reach has no tier.
 - An edge leaf's cable to a pod is extra in that pod. A leaf with as many uplinks to a pod as to the
-  spines is the pod's, and one on a superpod's own spines is the superpod's.
+  spines is the pod's, and one on a superpod's own spines is the superpod's. Leaves that could be a
+  ring's pod stay in the groups if fewer cables depart that way, and no more than one stray's.
 - Rule 5 comes before the rule for twins. A firewall that a fault has left cabled just like a leaf
   isn't called one, if its pod would then have a leaf too many and lack a firewall.
 - A group's own switch that a fault has moved to another tier, cut off or cabled to something else

@@ -40,6 +40,15 @@ fn confirmed(hall: Hall, suspects: [Switch]) -> List<Switch> {
   }))
 }
 
+// Whether these could be the leaves of a pod in a ring. Its switches reach two other pods, or three
+// after a stray, and a ring has no more than a couple of them in each.
+pub fn are_in_doubt(hall: Hall, survey: Survey, edge_leaves: [Switch]) -> Bool {
+  edge_leaves.any(leaf => {
+    uplinks = hall.neighbors(leaf).filter(far => survey.tiers[far] > 1)
+    uplinks.size <= 2 and uplinks.any(far => survey.groups_reached(hall, far) <= 3)
+  })
+}
+
 // The spines and their edge leaves look like one more pod. But a spine joins more of the others
 // than most of its neighbors do. `weights` says how much each pod counts for.
 fn find_spines(hall: Hall, pods: Survey, weights: [Int]) -> Set<Switch> {

@@ -134,3 +134,12 @@ test "a stray to the only spine doesn't make an edge leaf of a pod's only leaf" 
   expect report_of(plan.in_a_ring().plus("g2-l1", "s1"))
     .contains("\n  extra g2-l1 -- s1\n\nPattern: 5")
 }
+
+test "a pod in a ring of four isn't taken for a spine, after a stray or with the spine listed" {
+  spines = Layer { uplinks: 1, has_planes: false }
+  ring =
+    Blueprint { unit: each(:twig, :tree), count: 4, spines, cores: none, summit: none }.in_a_ring()
+  expect report_of(ring.also_listing(["s1"])).lines()[1] == "All 4 groups match the pattern."
+  expect report_of(ring.plus("g1-l1", "s1"))
+    .contains("\n  extra g1-l1 -- s1\n\nPattern: 3 groups\n")
+}

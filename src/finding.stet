@@ -3,7 +3,7 @@ import ./audit
 import ./clocks
 import ./departures { Departures }
 import ./edges
-import ./hall { Cable, Hall }
+import ./hall { Cable, Hall, Switch }
 import ./hubs
 import ./owned
 import ./regroup
@@ -68,14 +68,15 @@ pub fn examine(hall: Hall) -> Finding {
   claim has_true_repairs(result.verdict, hall, result.survey)
   claim goes_by_majority(result.verdict, result.survey)
 
-  settled = hubs.correct_list(hall.built_without(edges.find(hall)))
-  found = settled.outcome()
+  edge_leaves = edges.find(hall)
+  var finding = leaving_out(hall, edge_leaves)
 
-  // If the hall was changed, only the tiers and groups are taken from the changed one.
-  finding = if settled.hall == hall {
-    found
-  } else {
-    compare(hall, Survey(tiers.filled_in(hall, found.survey.tiers), found.survey.groups))
+  // Doubtful ones stay in the groups if the hall then reads better, and has one stray at most. A
+  // stray between two groups departs in both.
+  if finding.departure_count() != 0 and edges.are_in_doubt(hall, finding.survey, edge_leaves) {
+    as_listed = leaving_out(hall, [])
+    to_beat = min(finding.departure_count() else 3, 3)
+    if as_listed.departure_count() is some(count) and count < to_beat { finding = as_listed }
   }
 
   if not audit.reproduces(finding, hall.cables) {
@@ -83,6 +84,18 @@ pub fn examine(hall: Hall) -> Finding {
   }
 
   finding
+}
+
+// What's found if these leaves are in no group.
+fn leaving_out(hall: Hall, edge_leaves: [Switch]) -> Finding {
+  claim is_sound(result, hall)
+
+  settled = hubs.correct_list(hall.built_without(edge_leaves))
+  found = settled.outcome()
+  if settled.hall == hall { return found }
+
+  // Only the tiers and groups are taken from the hall that was changed.
+  compare(hall, Survey(tiers.filled_in(hall, found.survey.tiers), found.survey.groups))
 }
 
 // What's found if the leaves are just the listed switches, before any shortcut is seen through.
