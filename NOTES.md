@@ -1,10 +1,5 @@
 # Notes
 
-## Open questions about the spec
-- Is a firewall pair called leaves once the cable between them is out? Each then has just the cables
-  of a listed leaf, and the rules for unlisted leaves are to stay as they are. But their cables to
-  the pod would be called missing, so rule 5 is taken to come first, and they stay firewalls.
-
 ## Rules that must always hold
 1. The patterns, their copies, the exceptions and the other listed cables give back my cable list
    exactly. No cable is lost or made up, parallel cables each count, and each ignored cable is in
@@ -81,8 +76,8 @@ don't cover it, nor do 9 and 10, which ask for a regular hall too. The others do
 - An edge leaf's cable to a pod is extra in that pod. A leaf with as many uplinks to a pod as to the
   spines is the pod's, and one on a superpod's own spines is the superpod's. Leaves that could be a
   ring's pod stay in the groups if fewer cables depart that way, and no more than one stray's.
-- Rule 5 comes before the rule for twins. A firewall that a fault has left cabled just like a leaf
-  isn't called one, if its pod would then have a leaf too many and lack a firewall.
+- A firewall pair with its own cable out stays firewalls, though each is then cabled just like a
+  leaf. So does any firewall whose pod would otherwise have a leaf too many and lack a firewall.
 - A group's own switch that a fault has moved to another tier, cut off or cabled to something else
   too keeps its usual place and tier, if fewer cables depart that way.
 - A group's own switches count in the order of the groups, which goes by their first switches.
