@@ -194,6 +194,28 @@ test "a leaf with only an ignored cable is reported as dead" {
     """
 }
 
+test "an ignored spine takes its missing cable with it" {
+  expect report_of(two_tiers(3).minus("leaf2", "spine2"), ["spine2"]) == """
+    3 cables, 4 switches, 2 tiers, 3 groups
+    All 3 groups match the pattern.
+    Ignored: spine2 (2 cables)
+
+    Pattern: 3 groups
+      group 1: leaf1
+      group 2: leaf2
+      group 3: leaf3
+      leaf1 -- spine1
+
+    Switches in no group
+      tier 2: spine1
+
+    Cables of ignored switches
+      leaf1 -- spine2
+      leaf3 -- spine2
+
+    """
+}
+
 test "one ignored cable is counted in the singular" {
   expect report_of(two_tiers(4).plus("tester", "leaf2"), ["tester"]) == """
     8 cables, 6 switches, 2 tiers, 4 groups

@@ -57,6 +57,50 @@ test "a file that's invalid or missing is named" with scenarios {
   })
 }
 
+test "the columns may be in any order and case, and a loopback is a cable" with scenarios {
+  with_tool(() => {
+    write_file(
+      "racks",
+      """
+        label,To,From
+        A1,spine,rack 1
+        A2,rack 2,spine
+        A3,spine,"rack 10"
+        A4,rack 2,rack 2
+
+        """,
+    )
+    write_file("listed", "rack 10\nrack 2\nrack 1\n")
+    stdout = """
+      4 cables, 4 switches, 2 tiers, 3 groups
+      2 groups match the pattern, and 1 departs from it.
+
+      Exception: 1 extra cable
+        group 2: "rack 2"
+        extra "rack 2" -- "rack 2"
+
+      Pattern: 2 groups
+        group 1: "rack 1"
+        group 3: "rack 10"
+        "rack 1" -- spine
+
+      Switches in no group
+        tier 2: spine
+
+      """
+    expect run_command("racks listed") == CommandResult { stdout }
+  })
+}
+
+test "a cable with a blank end is refused" with scenarios {
+  with_tool(() => {
+    write_file("blank", "from,to\nleaf1,spine1\nleaf2, \n")
+    write_file("listed", "leaf1\nleaf2\n")
+    expect run_command("blank listed")
+      == CommandResult { exit_code: 1, stderr: "fabric: blank: line 3: a switch has no name\n" }
+  })
+}
+
 test "the picture is saved beside the report, or printed in its place" with scenarios {
   with_tool(() => {
     expect run_command("cables customers --svg hall.svg")

@@ -125,14 +125,33 @@ test "so is a stray from one of them to a spine, or to another group's" (
 }
 
 test "a firewall pair isn't called leaves when the cable between them is out" {
-  written = report_of(with_firewalls(3).minus("p2-fw1", "p2-fw2"))
-  expect written.contains("""
+  expect report_of(with_firewalls(3).minus("p2-fw1", "p2-fw2")) == """
+    32 cables, 20 switches, 3 tiers, 3 groups
     2 groups match the pattern, and 1 departs from it.
 
     Exception: 1 cable missing
       group 2: p2-agg1 p2-agg2 p2-fw1 p2-fw2 p2-leaf1 p2-leaf2
       missing p2-fw1 -- p2-fw2
-    """)
+
+    Pattern: 2 groups
+      group 1: p1-agg1 p1-agg2 p1-fw1 p1-fw2 p1-leaf1 p1-leaf2
+      group 3: p3-agg1 p3-agg2 p3-fw1 p3-fw2 p3-leaf1 p3-leaf2
+      p1-agg1 -- p1-fw1
+      p1-agg1 -- p1-fw2
+      p1-agg1 -- p1-leaf1
+      p1-agg1 -- p1-leaf2
+      p1-agg1 -- spine1
+      p1-agg2 -- p1-fw1
+      p1-agg2 -- p1-fw2
+      p1-agg2 -- p1-leaf1
+      p1-agg2 -- p1-leaf2
+      p1-agg2 -- spine2
+      p1-fw1 -- p1-fw2
+
+    Switches in no group
+      tier 3: spine1 spine2
+
+    """
 }
 
 test "nor is it in one of just two pods, with the other as the reference" {

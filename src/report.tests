@@ -1,7 +1,10 @@
 import ./blueprints { Blueprint }
 import ./finding { examine }
 import ./reading { lines_of, read_report }
-import ./samples { Design, Fault, Sample, leaf_spine, odd_names, pods, ring_of_pods, undesigned }
+import ./samples {
+  Design, Fault, Sample, leaf_spine, odd_names, pods, ring_of_pods, small_pods, two_tiers,
+  undesigned,
+}
 
 fn report_of(sample: Sample) -> Text { write(sample.hall(), examine(sample.hall())) }
 
@@ -109,4 +112,131 @@ test "the second line's counts take commas" {
   :variants([variant]) = found.verdict else panic("one group is no pattern")
   expect wording.conclusion(Finding { ..found, verdict: :variants(List.filled(1000, variant)) })
     == "No wiring has a majority. There are 1,000 variants."
+}
+
+test "variants go from the most common to the least, and half of the groups is no majority" {
+  sample = two_tiers(6).minus("leaf4", "spine2").minus("leaf5", "spine2").minus("leaf6", "spine1")
+  expect report_of(sample) == """
+    9 cables, 8 switches, 2 tiers, 6 groups
+    No wiring has a majority. There are 3 variants.
+
+    Variant 1: 3 groups
+      group 1: leaf1
+      group 2: leaf2
+      group 3: leaf3
+      leaf1 -- spine1
+      leaf1 -- spine2
+
+    Variant 2: 2 groups
+      group 4: leaf4
+      group 5: leaf5
+      leaf4 -- spine1
+
+    Variant 3: 1 group
+      group 6: leaf6
+      leaf6 -- spine2
+
+    Switches in no group
+      tier 2: spine1 spine2
+
+    """
+}
+
+test "a stray between two pods is extra in both, and is listed once between groups" {
+  expect report_of(small_pods(5, 2).plus("p4-agg1", "p2-leaf2")) == """
+    31 cables, 22 switches, 3 tiers, 5 groups
+    3 groups match the pattern, and 2 depart from it.
+
+    Exception: 1 extra cable
+      group 2: p2-agg1 p2-agg2 p2-leaf1 p2-leaf2
+      extra p2-leaf2 -- p4-agg1
+
+    Exception: 1 extra cable
+      group 4: p4-agg1 p4-agg2 p4-leaf1 p4-leaf2
+      extra p4-agg1 -- p2-leaf2
+
+    Pattern: 3 groups
+      group 1: p1-agg1 p1-agg2 p1-leaf1 p1-leaf2
+      group 3: p3-agg1 p3-agg2 p3-leaf1 p3-leaf2
+      group 5: p5-agg1 p5-agg2 p5-leaf1 p5-leaf2
+      p1-agg1 -- p1-leaf1
+      p1-agg1 -- p1-leaf2
+      p1-agg1 -- spine1
+      p1-agg2 -- p1-leaf1
+      p1-agg2 -- p1-leaf2
+      p1-agg2 -- spine2
+
+    Cables between groups
+      p2-leaf2 -- p4-agg1
+
+    Switches in no group
+      tier 3: spine1 spine2
+
+    """
+}
+
+test "a ring's cables are part of the pattern, and are listed with both ends" {
+  var ring = small_pods(4, 2)
+  for pod in 1..=4 { ring = ring.plus("p{pod}-agg1", "p{pod % 4 + 1}-agg2") }
+  expect report_of(ring) == """
+    28 cables, 18 switches, 3 tiers, 4 groups
+    All 4 groups match the pattern.
+
+    Pattern: 4 groups
+      group 1: p1-agg1 p1-agg2 p1-leaf1 p1-leaf2
+      group 2: p2-agg1 p2-agg2 p2-leaf1 p2-leaf2
+      group 3: p3-agg1 p3-agg2 p3-leaf1 p3-leaf2
+      group 4: p4-agg1 p4-agg2 p4-leaf1 p4-leaf2
+      p1-agg1 -- p1-leaf1
+      p1-agg1 -- p1-leaf2
+      p1-agg1 -- (another group)
+      p1-agg1 -- spine1
+      p1-agg2 -- p1-leaf1
+      p1-agg2 -- p1-leaf2
+      p1-agg2 -- (another group)
+      p1-agg2 -- spine2
+
+    Cables between groups
+      p1-agg1 -- p2-agg2
+      p1-agg2 -- p4-agg1
+      p2-agg1 -- p3-agg2
+      p3-agg1 -- p4-agg2
+
+    Switches in no group
+      tier 3: spine1 spine2
+
+    """
+}
+
+test "a leaf too many is an extra switch, and switches that no leaf reaches have no tier" {
+  sample = small_pods(4, 2).with_switch("p3-leaf3", ["p3-agg1", "p3-agg2"]).plus("lab1", "lab2")
+  expect report_of(sample.also_listing(["p3-leaf3"])) == """
+    27 cables, 21 switches, 3 tiers, 4 groups
+    3 groups match the pattern, and 1 departs from it.
+    Not compared, being in no group: 1 cable.
+
+    Exception: 1 extra switch, 2 extra cables
+      group 3: p3-agg1 p3-agg2 p3-leaf1 p3-leaf2 p3-leaf3
+      extra p3-agg1 -- p3-leaf3
+      extra p3-agg2 -- p3-leaf3
+
+    Pattern: 3 groups
+      group 1: p1-agg1 p1-agg2 p1-leaf1 p1-leaf2
+      group 2: p2-agg1 p2-agg2 p2-leaf1 p2-leaf2
+      group 4: p4-agg1 p4-agg2 p4-leaf1 p4-leaf2
+      p1-agg1 -- p1-leaf1
+      p1-agg1 -- p1-leaf2
+      p1-agg1 -- spine1
+      p1-agg2 -- p1-leaf1
+      p1-agg2 -- p1-leaf2
+      p1-agg2 -- spine2
+
+    Cables outside the groups
+      lab1 -- lab2
+
+    Switches in no group
+      no tier: lab1 lab2
+      tier 3: spine1 spine2
+
+    """
 }
