@@ -1,7 +1,7 @@
 // Finds the edge leaves: listed leaves that are straight on the spines, beside the pods. By
 // distance they'd pull the spines down among the pods' own switches, and make a pod of them.
 import ./clocks
-import ./finding { unmended }
+import ./dividing
 import ./groups
 import ./hall { Hall, Switch }
 import ./hubs
@@ -31,7 +31,7 @@ pub fn find(whole: Hall) -> List<Switch> {
 fn confirmed(hall: Hall, suspects: [Switch]) -> List<Switch> {
   if suspects.is_empty() { return [] }
 
-  survey = unmended(hall.built_without(suspects))
+  survey = dividing.by_inferred_tiers(hall.built_without(suspects))
   if survey.group_of.all((switch, _) => survey.tiers[switch] == 1) { return [] }
 
   enough = if survey.groups.size <= 3 { 2 } else { 3 }

@@ -1,11 +1,10 @@
 // All that the program finds in a hall. The report and the picture only show this.
 import ./audit
-import ./clocks
 import ./departures { Departures }
+import ./dividing
 import ./edges
 import ./hall { Cable, Hall, Switch }
 import ./hubs
-import ./owned
 import ./regroup
 import ./shortcuts
 import ./stacks { Stack }
@@ -102,7 +101,7 @@ fn leaving_out(hall: Hall, edge_leaves: [Switch]) -> Finding {
 pub fn first_look(hall: Hall) -> Finding {
   claim is_sound(result, hall)
 
-  with_ring_closed(hall, divide(hall))
+  with_ring_closed(hall, dividing.with_mending(hall))
 }
 
 // Describes the hall. A group with no live leaf gets its place in a ring, if fewer cables depart.
@@ -134,7 +133,7 @@ pub fn see_through_shortcuts(hall: Hall, take finding: Finding) -> Finding {
     if strays.is_empty() { continue }
 
     trimmed = trusted.without(strays)
-    other = describe(hall, divide(trimmed))
+    other = describe(hall, dividing.with_mending(trimmed))
     count = other.departure_count() else continue
     if finding.departure_count() is some(before) and before < count { continue }
     finding = other
@@ -180,22 +179,6 @@ fn compare(hall: Hall, survey: Survey) -> Finding {
 
   verdict = judge(hall, survey, stacks.collect(hall, survey))
   Finding { survey, verdict, between_groups, outside_groups }
-}
-
-fn divide(hall: Hall) -> Survey {
-  // If the groups all match with every cable taken at face value, there's nothing to see through.
-  plain = at_face_value(hall)
-  if stacks.all_match(hall, plain) { return plain }
-
-  owned.mend(hall, clocks.survey(hall, tiers.infer))
-}
-
-// The groups as they first fall out, with any that faults have fused or broken.
-pub fn unmended(hall: Hall) -> Survey { owned.adopted(hall, clocks.survey(hall, tiers.infer)) }
-
-// The same, with tiers that go by distance alone.
-pub fn at_face_value(hall: Hall) -> Survey {
-  owned.adopted(hall, clocks.survey(hall, tiers.by_distance))
 }
 
 fn judge(hall: Hall, survey: Survey, found: [Stack]) -> Verdict {

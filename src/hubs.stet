@@ -1,7 +1,7 @@
 // Finds the hubs: switches in the customer list that the groups share, as a service leaf is. While
 // one is listed the groups may not show at all, so each is judged in the hall without it listed.
 import ./clocks
-import ./finding { unmended }
+import ./dividing
 import ./groups
 import ./hall { Hall, Switch }
 import ./regroup { width }
@@ -98,7 +98,7 @@ fn distances_from(hall: Hall, start: Switch) -> List<Int> {
 fn screened(hall: Hall, suspects: [Switch]) -> List<Switch> {
   if suspects.is_empty() { return [] }
 
-  survey = unmended(hall.not_facing(suspects))
+  survey = dividing.by_inferred_tiers(hall.not_facing(suspects))
   suspects.filter(switch => {
     reached = survey.groups_reached(hall, switch)
     reached >= 3 and 4 * reached > survey.groups.size

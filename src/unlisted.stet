@@ -1,7 +1,8 @@
 // Finds the leaves that the customer list leaves out. Such a leaf can upset the groups around it,
 // so most are only suspected at first, and are judged in the hall that listing them would make.
 import ./departures { Departures }
-import ./finding { Finding, at_face_value }
+import ./dividing
+import ./finding { Finding }
 import ./groups { Group }
 import ./hall { Hall, Switch }
 import ./regroup { width }
@@ -57,7 +58,7 @@ fn twins(hall: Hall) -> List<Switch> {
   if models.is_empty() { return [] }
 
   // Mending the groups would be slow and misleading while many of them are short of leaves.
-  plain = at_face_value(hall)
+  plain = dividing.by_distance(hall)
   in_pods = models.filter(leaf => stays_in_group(hall, plain, leaf))
   found = Set.of(in_pods.map(leaf => hall.far_ends[leaf])).keys().flat_map(ends => by_cables[ends])
   mistaken = Set.of(own_switches_among(hall, plain, Set.of(found)))
@@ -111,7 +112,7 @@ fn with_more_leaves(trial: Trial) -> Trial? {
   // In a small hall, one leaf can upset all the groups, and the spines can look like leaves too.
   for switch in alike.first_items(effort / (hall.cables.size + 1)) {
     listed = hall.facing(copy hall.customer_facing + [switch])
-    if not stacks.all_match(listed, at_face_value(listed)) { continue }
+    if not stacks.all_match(listed, dividing.by_distance(listed)) { continue }
     if confirmed(trial, [switch]) is some(regular) { return regular }
   }
 
