@@ -30,6 +30,32 @@ pub data Finding {
   overruled: Int? = none,
 }
 
+// The exceptions' missing and extra cables in all. That's none if there's no pattern.
+fn Finding.departure_count(self) -> Int? {
+  :patterns(_, exceptions) = @verdict else return none
+  exceptions.sum(exception => exception.departures.count())
+}
+
+pub fn Finding.has_pattern(self) -> Bool { @verdict is :patterns(_, _) }
+
+// Whether there's a pattern, and no cable departs from it.
+pub fn Finding.is_faultless(self) -> Bool { @departure_count() == 0 }
+
+// A stray between two groups departs in both.
+const departures_of_a_stray = 2
+
+// Whether there's a pattern, and no more cables depart from it than one stray accounts for.
+pub fn Finding.is_within_one_stray(self) -> Bool {
+  @departure_count() is some(count) and count <= departures_of_a_stray
+}
+
+// Whether fewer cables depart in this finding than in another of the same hall. Any pattern beats
+// having none, and neither side wins a tie.
+pub fn Finding.beats(self, other: Finding) -> Bool {
+  count = @departure_count() else return false
+  other.departure_count().map(theirs => count < theirs) else true
+}
+
 // Whether each exception's missing and extra cables are true to the cable list.
 pub spec fn has_true_repairs(verdict: Verdict, hall: Hall, survey: Survey) -> Bool {
   if verdict is :patterns(patterns, exceptions) {
@@ -70,12 +96,10 @@ pub fn examine(hall: Hall) -> Finding {
   edge_leaves = edges.find(hall)
   var finding = leaving_out(hall, edge_leaves)
 
-  // Doubtful ones stay in the groups if the hall then reads better, and has one stray at most. A
-  // stray between two groups departs in both.
-  if finding.departure_count() != 0 and edges.are_in_doubt(hall, finding.survey, edge_leaves) {
+  // Doubtful ones stay in the groups if the hall then reads better, and has one stray at most.
+  if not finding.is_faultless() and edges.are_in_doubt(hall, finding.survey, edge_leaves) {
     as_listed = leaving_out(hall, [])
-    to_beat = min(finding.departure_count() else 3, 3)
-    if as_listed.departure_count() is some(count) and count < to_beat { finding = as_listed }
+    if as_listed.beats(finding) and as_listed.is_within_one_stray() { finding = as_listed }
   }
 
   if not audit.reproduces(finding, hall.cables) {
@@ -113,9 +137,7 @@ fn with_ring_closed(hall: Hall, divided: Survey) -> Finding {
 
   other = describe(hall, regroup.with_remains(hall, divided) else return finding)
   :patterns([copies], _) = other.verdict else return finding
-  count = other.departure_count() else panic("there's a pattern")
-  is_better = finding.departure_count().map(before => count < before) else true
-  if is_better and regroup.ring_ends(copies.wiring) > 0 { other } else { finding }
+  if other.beats(finding) and regroup.ring_ends(copies.wiring) > 0 { other } else { finding }
 }
 
 // Divides the hall again without the cables that seem to have pulled switches down, a tier at a
@@ -126,7 +148,7 @@ pub fn see_through_shortcuts(hall: Hall, take finding: Finding) -> Finding {
   claim is_sound(result, hall)
 
   var trusted = copy hall, tier = 2
-  while tier <= (finding.survey.tiers.max() else 0) and finding.departure_count() != 0 {
+  while tier <= (finding.survey.tiers.max() else 0) and not finding.is_faultless() {
     usual = finding.verdict.usual_stack(tier) else break
     strays = shortcuts.suspects(trusted, finding.survey, usual.wiring, tier)
     tier += 1
@@ -134,8 +156,7 @@ pub fn see_through_shortcuts(hall: Hall, take finding: Finding) -> Finding {
 
     trimmed = trusted.without(strays)
     other = describe(hall, dividing.with_mending(trimmed))
-    count = other.departure_count() else continue
-    if finding.departure_count() is some(before) and before < count { continue }
+    if not other.has_pattern() or finding.beats(other) { continue }
     finding = other
     trusted = trimmed
   }
@@ -151,12 +172,6 @@ fn Verdict.usual_stack(self, tier: Int) -> read Stack? {
       variants.min_by(stack => (-stack.members.size, regroup.width(stack.wiring.tiers, tier)))
     }
   }
-}
-
-// This is none if there's no pattern to depart from.
-pub fn Finding.departure_count(self) -> Int? {
-  :patterns(_, exceptions) = @verdict else return none
-  exceptions.sum(exception => exception.departures.count())
 }
 
 fn describe(hall: Hall, divided: Survey) -> Finding {

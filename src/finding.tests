@@ -42,6 +42,23 @@ test "the majority is the pattern, even if it's the one with fewer cables" {
 
 test "one group alone is no pattern" { expect outline(leaf_spine(1, 2)) == "variants [1]" }
 
+test "fewer departures win, any pattern beats none, and nothing wins a tie" {
+  sound = leaf_spine(5, 2)
+  ranked = [
+    sound,
+    sound.minus("l1", "s1"),
+    sound.plus("l1", "l2"),
+    sound.plus("l1", "l2").minus("l1", "s1"),
+    sound.plus("l1", "l2").minus("l3", "s1").minus("l4", "s2"),
+  ].map(sample => examine(sample.hall()))
+
+  (a, b) = (each(0..ranked.size), each(0..ranked.size))
+  expect ranked[a].beats(ranked[b]) == (a < b)
+  expect ranked[a].is_faultless() == (a == 0)
+  expect ranked[a].is_within_one_stray() == (a <= 2)
+  expect ranked[a].has_pattern() == (a < 4)
+}
+
 type Fault = unplug(u16) | plug(u16, u16) | move_end(u16, u16)
 
 // Two faults touch at most six of the thirteen pods, so the pattern keeps its majority.

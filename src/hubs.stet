@@ -121,14 +121,12 @@ fn confirmed(hall: Hall, suspects: [Switch]) -> (List<Switch>, Trial)? {
 fn are_just_strays(as_listed: Trial, without: Trial) -> Bool {
   found = as_listed.outcome()
   :patterns([copies], _) = found.verdict else return false
-  count = found.departure_count() else panic("there's a pattern")
   is_ring =
     copies.wiring.links.any(link => link.to == :other_group and copies.wiring.tiers[link.from] == 1)
 
-  // A stray between two groups departs in both.
   found.survey.groups.size >= 3
-    and (is_ring or count <= 2)
-    and (without.outcome().departure_count().map(after => count < after) else true)
+    and (is_ring or found.is_within_one_stray())
+    and found.beats(without.outcome())
 }
 
 // Whether the groups each have such a switch of their own.

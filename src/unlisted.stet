@@ -102,7 +102,7 @@ fn non_leaves(survey: Survey) -> List<Switch> {
 
 // Lists some switches that fill leaves' empty places. That's none if there aren't any.
 fn with_more_leaves(trial: Trial) -> Trial? {
-  if trial.finding.departure_count() == 0 { return none }
+  if trial.finding.is_faultless() { return none }
 
   (hall, survey) = (trial.hall, trial.finding.survey)
   shared = Set.of(non_leaves(survey).filter(switch => survey.is_shared(hall, switch)))
