@@ -1,6 +1,6 @@
 // The audit is only worth having if it rejects a wrong finding.
-import ./finding { examine }
 import ./samples { pods }
+import ./search { examine }
 import ./stacks { Member }
 
 type Slip =

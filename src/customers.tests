@@ -1,10 +1,10 @@
 // A mistake in the customer list mustn't get good cables called wrong.
 import ./blueprints { Blueprint, Layer, Unit, is_hidden_by_a_ring }
-import ./finding { examine }
 import ./picture
 import ./reading
 import ./report
 import ./samples { Design, Fault, Sample, named, pairs, pods, small_pods, two_tiers }
+import ./search { examine }
 import ./viewing
 
 fn report_of(sample: Sample) -> Text { report.write(sample.hall(), examine(sample.hall())) }

@@ -1,8 +1,8 @@
 // The audit is only worth having if it rejects a wrong diagram.
 import ./diagram { Wire }
-import ./finding { examine }
 import ./panels
 import ./samples { leaf_spine, named }
+import ./search { examine }
 
 type Slip =
   | drops_a_line

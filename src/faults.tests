@@ -2,10 +2,10 @@
 // that one thing, and carrying it out has to leave a hall in which every group matches.
 import graph
 import ./blueprints { Blueprint, Layer, Unit }
-import ./finding { examine }
 import ./reading { End, Reading }
 import ./report
 import ./samples { Sample, named }
+import ./search { examine }
 
 pub fn report_of(sample: Sample) -> Text { report.write(sample.hall(), examine(sample.hall())) }
 

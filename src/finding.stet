@@ -1,15 +1,8 @@
 // All that the program finds in a hall. The report and the picture only show this.
-import ./audit
 import ./departures { Departures }
-import ./dividing
-import ./edges
-import ./hall { Cable, Hall, Switch }
-import ./hubs
-import ./regroup
-import ./shortcuts
+import ./hall { Cable, Hall }
 import ./stacks { Stack }
-import ./tiers
-import ./wiring { Survey, shares_no_member }
+import ./wiring { Survey }
 
 // `pattern` is the position of the one that the group departs from.
 pub data Exception { group: Int, pattern: Int, departures: Departures }
@@ -86,148 +79,4 @@ pub spec fn goes_by_majority(verdict: Verdict, survey: Survey) -> Bool {
 pub spec fn is_sound(finding: Finding, hall: Hall) -> Bool {
   has_true_repairs(finding.verdict, hall, finding.survey)
     and goes_by_majority(finding.verdict, finding.survey)
-}
-
-pub fn examine(hall: Hall) -> Finding {
-  claim audit.reproduces(result, hall.cables)
-  claim has_true_repairs(result.verdict, hall, result.survey)
-  claim goes_by_majority(result.verdict, result.survey)
-
-  edge_leaves = edges.find(hall)
-  var finding = leaving_out(hall, edge_leaves)
-
-  // Doubtful ones stay in the groups if the hall then reads better, and has one stray at most.
-  if not finding.is_faultless() and edges.are_in_doubt(hall, finding.survey, edge_leaves) {
-    as_listed = leaving_out(hall, [])
-    if as_listed.beats(finding) and as_listed.is_within_one_stray() { finding = as_listed }
-  }
-
-  if not audit.reproduces(finding, hall.cables) {
-    panic("the finding doesn't match the cable list")
-  }
-
-  finding
-}
-
-// What's found if these leaves are in no group.
-fn leaving_out(hall: Hall, edge_leaves: [Switch]) -> Finding {
-  claim is_sound(result, hall)
-
-  settled = hubs.correct_list(hall.built_without(edge_leaves))
-  found = settled.outcome()
-  if settled.hall == hall { return found }
-
-  // Only the tiers and groups are taken from the hall that was changed.
-  compare(hall, Survey(tiers.filled_in(hall, found.survey.tiers), found.survey.groups))
-}
-
-// What's found if the leaves are just the listed switches, before any shortcut is seen through.
-pub fn first_look(hall: Hall) -> Finding {
-  claim is_sound(result, hall)
-
-  with_ring_closed(hall, dividing.with_mending(hall))
-}
-
-// Describes the hall. A group with no live leaf gets its place in a ring, if fewer cables depart.
-fn with_ring_closed(hall: Hall, divided: Survey) -> Finding {
-  claim is_sound(result, hall)
-
-  finding = describe(hall, divided)
-  if hall.dead_leaves.is_empty() or finding.between_groups.is_empty() { return finding }
-
-  other = describe(hall, regroup.with_remains(hall, divided) else return finding)
-  :patterns([copies], _) = other.verdict else return finding
-  if other.beats(finding) and regroup.ring_ends(copies.wiring) > 0 { other } else { finding }
-}
-
-// Divides the hall again without the cables that seem to have pulled switches down, a tier at a
-// time. Each new finding is still of the whole hall, and is kept if it has a pattern and no more
-// departures.
-pub fn see_through_shortcuts(hall: Hall, take finding: Finding) -> Finding {
-  proved require is_sound(finding, hall)
-  claim is_sound(result, hall)
-
-  var trusted = copy hall, tier = 2
-  while tier <= (finding.survey.tiers.max() else 0) and not finding.is_faultless() {
-    usual = finding.verdict.usual_stack(tier) else break
-    strays = shortcuts.suspects(trusted, finding.survey, usual.wiring, tier)
-    tier += 1
-    if strays.is_empty() { continue }
-
-    trimmed = trusted.without(strays)
-    other = describe(hall, dividing.with_mending(trimmed))
-    if not other.has_pattern() or finding.beats(other) { continue }
-    finding = other
-    trusted = trimmed
-  }
-
-  finding
-}
-
-// The pattern, or else the most common variant. Of those that tie, it's the narrowest in this tier.
-fn Verdict.usual_stack(self, tier: Int) -> read Stack? {
-  match self {
-    :patterns(patterns, _) => patterns.first()
-    :variants(variants) => {
-      variants.min_by(stack => (-stack.members.size, regroup.width(stack.wiring.tiers, tier)))
-    }
-  }
-}
-
-fn describe(hall: Hall, divided: Survey) -> Finding {
-  claim is_sound(result, hall)
-
-  compare(hall, regroup.add_dead_leaves(hall, divided))
-}
-
-fn compare(hall: Hall, survey: Survey) -> Finding {
-  claim is_sound(result, hall)
-
-  var between_groups = List<Cable>(), outside_groups = List<Cable>()
-  for cable in hall.cables {
-    match (survey.group_of.get(cable.low), survey.group_of.get(cable.high)) {
-      (none, none) => outside_groups.push(cable)
-      (some(low), some(high)) if low != high => between_groups.push(cable)
-      else => {}
-    }
-  }
-
-  verdict = judge(hall, survey, stacks.collect(hall, survey))
-  Finding { survey, verdict, between_groups, outside_groups }
-}
-
-fn judge(hall: Hall, survey: Survey, found: [Stack]) -> Verdict {
-  proved require every stack in found { shares_no_member(survey, stack.wiring.links) }
-
-  // There's a pattern exactly when a wiring has a majority. Otherwise every stack is a variant.
-  claim match result {
-    :patterns(patterns, _) =>
-      patterns is [copies] and found.has(copies) and stacks.is_majority(copies.members.size, found)
-    :variants(shown) => shown == found
-      and every stack in found { not stacks.is_majority(stack.members.size, found) }
-  }
-
-  // Those that are called wrong are always outnumbered, and no group is left out of the count.
-  claim if result is :patterns([copies], exceptions) {
-    exceptions.size < copies.members.size
-      and copies.members.size + exceptions.size == found.sum(stack => stack.members.size)
-  }
-
-  claim has_true_repairs(result, hall, survey)
-
-  winner = stacks.majority(found) else return :variants(found)
-  var exceptions = List<Exception>()
-  for at, stack in found {
-    invariant exceptions.size + (if at > winner { found[winner].members.size } else { 0 })
-      == found[..at].sum(done => done.members.size)
-
-    if at == winner { continue }
-    exceptions.append(stack.members.map(member => Exception {
-      group: member.group,
-      pattern: 0,
-      departures: departures.find(hall, survey, found[winner].wiring, survey.groups[member.group]),
-    }))
-  }
-
-  :patterns([found[winner]], exceptions.sorted_by(exception => exception.group))
 }

@@ -6,6 +6,7 @@ import ./finding { Finding }
 import ./hall { Hall, Switch }
 import ./ignoring { Ignored }
 import ./regroup { name_form, width }
+import ./search
 import ./stacks { Stack }
 import ./tiers as tier_rules
 import ./unlisted { look }
@@ -92,7 +93,7 @@ type Cut {
 }
 
 fn Cut.new(whole: Hall, ignored: Set<Switch>, left: Survey, references: [Switch]) -> Cut {
-  survey = finding.examine(whole).survey
+  survey = search.examine(whole).survey
   shares = survey.groups.map(group => {
     kept = group.filter(switch => not ignored.has(switch))
     is_gone = kept.all(switch => left.tiers[switch] == tier_rules.unreached)

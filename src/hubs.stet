@@ -11,10 +11,9 @@ import ./unlisted
 // How many listed switches to measure distances from.
 const most_landmarks = 64
 
-// Takes the hubs off the customer list, and adds the leaves that it leaves out.
-pub fn correct_list(hall: Hall) -> Trial { without_hubs(hall, unlisted.add_leaves(hall)) }
-
-fn without_hubs(hall: Hall, take as_listed: Trial) -> Trial {
+// Takes the hubs off the customer list. `as_listed` is the hall's trial with its unlisted leaves
+// added, and so is the result.
+pub fn take_off_list(hall: Hall, take as_listed: Trial) -> Trial {
   if not may_have_hub(as_listed) { return as_listed }
 
   for suspects in [central(hall), cabled_to_leaves(hall), central_but_for_clocks(hall)] {
@@ -22,7 +21,7 @@ fn without_hubs(hall: Hall, take as_listed: Trial) -> Trial {
     if are_just_strays(as_listed, without) or are_in_mesh(as_listed, hubs, without) { continue }
 
     // A hub on fewer of the groups may only stand out once these are off the list.
-    return without_hubs(hall.not_facing(hubs), without)
+    return take_off_list(hall.not_facing(hubs), without)
   }
 
   as_listed
@@ -31,12 +30,12 @@ fn without_hubs(hall: Hall, take as_listed: Trial) -> Trial {
 // A hub has cables to most groups. So there's none if most leaves are in copies of a pattern that
 // has no cable to another group or to a leaf.
 fn may_have_hub(trial: Trial) -> Bool {
-  :patterns([copies], _) = trial.finding.verdict else return true
+  :patterns([copies], _) = trial.draft.verdict else return true
   live = trial.hall.customer_facing.size - trial.hall.dead_leaves.size
   2 * copies.members.size * width(copies.wiring.tiers, 1) <= live
     or copies.wiring.links.any(link => match link.to {
       :place(_) => false
-      :shared(far) => trial.finding.survey.tiers[far] == 1
+      :shared(far) => trial.draft.survey.tiers[far] == 1
       :other_group => true
     })
 }
@@ -131,7 +130,7 @@ fn are_just_strays(as_listed: Trial, without: Trial) -> Bool {
 
 // Whether the groups each have such a switch of their own.
 fn are_in_mesh(as_listed: Trial, hubs: [Switch], without: Trial) -> Bool {
-  (hall, before, after) = (as_listed.hall, as_listed.finding.survey, without.finding.survey)
+  (hall, before, after) = (as_listed.hall, as_listed.draft.survey, without.draft.survey)
 
   // The leaves of a mesh of pods have more cables to their own pods than to any other.
   homes = hubs.filter_map(hub => {

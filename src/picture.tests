@@ -1,10 +1,10 @@
 import ./blueprints { Blueprint }
-import ./finding { examine }
 import ./ignoring { set_aside }
 import ./reading { End, Group, Line, Reading, line_between, words_in }
 import ./references
 import ./report
 import ./samples { Design, Fault, Sample, leaf_spine, pods, ring_of_pods, undesigned }
+import ./search { examine }
 import ./viewing { SwitchBox, View }
 
 fn picture_of(sample: Sample) -> Text { svg(sample.hall(), examine(sample.hall())) }

@@ -4,6 +4,7 @@ import ./departures
 import ./finding { Exception, Finding, goes_by_majority, has_true_repairs, is_true }
 import ./hall { Hall, Switch }
 import ./ignoring { Ignored }
+import ./search
 import ./stacks { Stack }
 import ./wiring { Survey, shares_no_member }
 
@@ -46,7 +47,7 @@ pub fn examine(hall: Hall, names: [Text], ignored: Ignored = ignoring.nothing) -
 
   // The search can be slow, so a mistyped name is refused first.
   switches = names.map(name => cabled_switch(hall, ignored, name))
-  found = finding.examine(hall)
+  found = search.examine(hall)
   if switches.is_empty() { return found }
 
   chosen = switches.map(switch => {

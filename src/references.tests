@@ -337,7 +337,7 @@ test "naming copies of the majority's pattern only adds the Reference line" (
 ) {
   sample = pods(design, 7).damaged(faults)
   hall = sample.hall()
-  :patterns([copies], _) = finding.examine(hall).verdict else return
+  :patterns([copies], _) = search.examine(hall).verdict else return
   chosen = picks.map(pick => copies.members[pick % copies.members.size])
   names = chosen.map(member => copy hall.names[member.switches[0]])
   numbers = Set.of(chosen.map(member => member.group + 1)).keys().sorted()

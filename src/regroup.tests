@@ -1,5 +1,5 @@
-import ./finding { examine }
 import ./samples { Design, Sample, leaf_spine, pods }
+import ./search { examine }
 
 fn groups_of(sample: Sample) -> List<List<Text>> {
   hall = sample.hall()

@@ -1,9 +1,10 @@
 // A hall with one thing wrong has to get a repair list with just that on it.
 import ./blueprints { Blueprint, Layer, Unit, is_hidden_by_a_ring }
-import ./finding { Finding, examine }
+import ./finding { Finding }
 import ./picture
 import ./report
 import ./samples { Sample, named }
+import ./search { examine }
 
 fn report_of(sample: Sample) -> Text { report.write(sample.hall(), examine(sample.hall())) }
 

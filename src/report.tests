@@ -1,10 +1,10 @@
 import ./blueprints { Blueprint }
-import ./finding { examine }
 import ./reading { lines_of, read_report }
 import ./samples {
   Design, Fault, Sample, leaf_spine, odd_names, pods, ring_of_pods, small_pods, two_tiers,
   undesigned,
 }
+import ./search { examine }
 
 fn report_of(sample: Sample) -> Text { write(sample.hall(), examine(sample.hall())) }
 

@@ -1,7 +1,7 @@
 // Halls for the tests to start from, and ways to damage them.
 import random
-import ./finding
 import ./hall { Hall, Switch }
+import ./search
 
 pub data Sample { cables: List<(Text, Text)> = [], customer_facing: List<Text> = [] }
 
@@ -129,7 +129,7 @@ pub fn named(hall: Hall, name: Str) -> Switch {
 // For each number, the name of a switch that can name a reference, if the hall has any.
 pub fn Sample.picked(self, picks: [u16]) -> List<Text> {
   hall = @hall()
-  grouped = finding.examine(hall).survey.group_of.keys()
+  grouped = search.examine(hall).survey.group_of.keys()
   cabled = grouped.filter(switch => not hall.far_ends[switch].is_empty())
   if cabled.is_empty() {
     []

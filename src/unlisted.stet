@@ -44,7 +44,7 @@ fn trouble(trial: Trial) -> (Bool, Int, Int, Int) {
 fn with_twins(hall: Hall) -> Trial {
   suspects = twins(hall)
   listed = Trial(hall, suspects)
-  in_pods = suspects.filter(switch => stays_in_group(hall, listed.finding.survey, switch))
+  in_pods = suspects.filter(switch => stays_in_group(hall, listed.draft.survey, switch))
   if in_pods.size == suspects.size { listed } else { Trial(hall, in_pods) }
 }
 
@@ -102,9 +102,9 @@ fn non_leaves(survey: Survey) -> List<Switch> {
 
 // Lists some switches that fill leaves' empty places. That's none if there aren't any.
 fn with_more_leaves(trial: Trial) -> Trial? {
-  if trial.finding.is_faultless() { return none }
+  if trial.draft.is_faultless() { return none }
 
-  (hall, survey) = (trial.hall, trial.finding.survey)
+  (hall, survey) = (trial.hall, trial.draft.survey)
   shared = Set.of(non_leaves(survey).filter(switch => survey.is_shared(hall, switch)))
   alike =
     lookalikes(hall, survey).filter(switch => not hall.far_ends[switch].all(far => shared.has(far)))
@@ -117,7 +117,7 @@ fn with_more_leaves(trial: Trial) -> Trial? {
   }
 
   confirmed(trial, alike.filter(switch => not shared.has(switch)))
-    else confirmed(trial, stand_ins(hall, trial.finding))
+    else confirmed(trial, stand_ins(hall, trial.draft))
 }
 
 // The unlisted switches with as many cables as some leaf, to switches with as many as its do.
@@ -187,7 +187,7 @@ fn confirmed(trial: Trial, suspects: [Switch]) -> Trial? {
   if suspects.is_empty() { return none }
 
   listed = Trial(trial.hall, suspects)
-  :patterns([copies], _) = listed.finding.verdict else return none
+  :patterns([copies], _) = listed.draft.verdict else return none
 
   // A place that only suspects fill is no leaf's, or the spines could be dealt out to the pods.
   newcomers = Set.of(suspects)
@@ -199,8 +199,8 @@ fn confirmed(trial: Trial, suspects: [Switch]) -> Trial? {
 
 // Whether the leaf is cabled into a group which without it would lack a leaf and depart more.
 fn fills_a_place(listed: Trial, newcomers: Set<Switch>, leaf: Switch) -> Bool {
-  (hall, survey) = (listed.hall, listed.finding.survey)
-  :patterns([copies], exceptions) = listed.finding.verdict else return false
+  (hall, survey) = (listed.hall, listed.draft.survey)
+  :patterns([copies], exceptions) = listed.draft.verdict else return false
   at = survey.group_of.get(leaf) else return false
 
   // Its cables have to lead to a known leaf, since cores and what's above them can look like a pod.
