@@ -15,7 +15,7 @@ pub fn find(whole: Hall) -> List<Switch> {
   hall = trimmed.unplugged(clocks.suspects(trimmed))
   distances = tier_rules.by_distance(hall)
   pods = Survey(distances, groups.lowest_pods(hall, distances))
-  leaves = pods.groups.map(pod => pod.count(switch => distances[switch] == 1))
+  leaves = pods.groups.map(pod => pods.leaf_count(pod))
 
   // Counting pods misses spines that make many of them. Counting leaves finds those, but can be
   // misled by cables between pods.
@@ -65,7 +65,7 @@ fn find_spines(hall: Hall, pods: Survey, weights: [Int]) -> Set<Switch> {
 
   // A spine that has lost some cables goes with the others that serve the same edge leaves. A pod's
   // switch shares a leaf with one after a stray, but is cabled to it.
-  homes = Set.of(standing_out.map(switch => pods.group_of[switch]))
+  homes = pods.groups_of(standing_out)
   below = Set.of(standing_out.flat_map(switch => hall.neighbors(switch)))
   alongside = joining.filter(switch => homes.has(pods.group_of[switch]) and not below.has(switch))
   Set.of(standing_out + alongside)
@@ -74,14 +74,14 @@ fn find_spines(hall: Hall, pods: Survey, weights: [Int]) -> Set<Switch> {
 // The other pods in which the switch has a cable to tier 2.
 fn pods_joined(hall: Hall, pods: Survey, switch: Switch) -> List<Int> {
   beside = hall.neighbors(switch).filter(far => pods.tiers[far] == 2)
-  Set.of(beside.map(far => pods.group_of[far])).keys().filter(pod => pod != pods.group_of[switch])
+  pods.groups_of(beside).keys().filter(pod => pod != pods.group_of[switch])
 }
 
 // A pod's own switch may join a few others too, in a ring or by strays. But it shares their spines.
 fn has_their_spines(hall: Hall, pods: Survey, switch: Switch, joined: [Int]) -> Bool {
   if joined.size > 3 and pods.is_shared(hall, switch) { return false }
   hall.neighbors(switch).filter(far => pods.tiers[far] > 2).any(above => {
-    served = Set.of(hall.far_ends[above].filter_map(far => pods.group_of.get(far)))
+    served = pods.groups_of(hall.far_ends[above])
     2 * joined.count(pod => served.has(pod)) >= joined.size
   })
 }

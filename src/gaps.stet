@@ -5,10 +5,10 @@ import ./departures
 import ./finding { Finding }
 import ./hall { Hall, Switch }
 import ./ignoring { Ignored }
-import ./regroup { name_form, width }
+import ./regroup { name_form }
 import ./search
 import ./stacks { Stack }
-import ./tiers as tier_rules
+import ./tiers as tier_rules { width }
 import ./unlisted { look }
 import ./wiring { Survey }
 
@@ -106,9 +106,7 @@ fn Cut.new(whole: Hall, ignored: Set<Switch>, left: Survey, references: [Switch]
   Cut { whole, rest: whole.unplugged(ignored.keys()), survey, stacks: all, shares, models }
 }
 
-fn Cut.tiers(self, switches: [Switch]) -> List<Int> {
-  switches.map(switch => @survey.tiers[switch]).sorted()
-}
+fn Cut.tiers(self, switches: [Switch]) -> List<Int> { @survey.tiers_of(switches).sorted() }
 
 // Looks for a group that has more taken from a tier than another has, and is left with fewer there
 // than that one, and than it's meant to have. So an extra switch can be ignored.

@@ -21,7 +21,7 @@ pub fn find(hall: Hall, tiers: [Int]) -> List<Group> {
 
 fn grown_from(hall: Hall, tiers: [Int], take blocks: List<Group>) -> List<Group> {
   var found = List<Group>()
-  by_tier = List.filled_by(tiers.size, switch => switch).group_by(switch => tiers[switch])
+  by_tier = hall.switches().group_by(switch => tiers[switch])
   for top in 1..=(tiers.max() else 0) {
     if top > 1 { blocks = add_tier(hall, blocks, by_tier[top]) }
 
@@ -212,13 +212,12 @@ fn join_by_design(hall: Hall, tiers: [Int], top: Int, blocks: [Group]) -> List<G
   // the rest is what dead leaves have left of others, or is a third one that a fault has cut apart.
   // Six blocks that are alike are left alone, since two strays among those look just the same.
   switch_count = blocks.sum(block => block.size)
-  live_leaves = hall.customer_facing.size - hall.dead_leaves.size
   is_by_design = joined.group_by(piece => piece.size).any((size, alike) => {
     rest = switch_count - size * alike.size
     leaves = alike[0].count(switch => tiers[switch] == 1)
     is_remains =
       rest <= hall.dead_leaves.size * (size - 1) and 3 * leaves <= hall.customer_facing.size
-    is_third = 3 * leaves == live_leaves
+    is_third = 3 * leaves == hall.live_leaf_count()
       and (blocks.any(block => 2 * block.size != size) or join_two_planes(hall, tiers, top, pieces))
     size * alike.size > rest
       and (alike.size > 2 or (alike.size == 2 and (rest == 0 or is_remains or is_third)))

@@ -159,6 +159,8 @@ pub fn Hall.live_leaves(self) -> List<Switch> {
   @customer_facing.filter(switch => not @far_ends[switch].is_empty())
 }
 
+pub fn Hall.live_leaf_count(self) -> Int { @customer_facing.size - @dead_leaves.size }
+
 // The other switches that this one is cabled to, each once.
 pub fn Hall.neighbors(self, switch: Switch) -> List<Switch> {
   var neighbors = @far_ends[switch].filter(far => far != switch)

@@ -4,7 +4,6 @@ import ./clocks
 import ./dividing
 import ./groups
 import ./hall { Hall, Switch }
-import ./regroup { width }
 import ./trial { Trial }
 import ./unlisted
 
@@ -31,8 +30,7 @@ pub fn take_off_list(hall: Hall, take as_listed: Trial) -> Trial {
 // has no cable to another group or to a leaf.
 fn may_have_hub(trial: Trial) -> Bool {
   :patterns([copies], _) = trial.draft.verdict else return true
-  live = trial.hall.customer_facing.size - trial.hall.dead_leaves.size
-  2 * copies.members.size * width(copies.wiring.tiers, 1) <= live
+  2 * copies.members.size * copies.wiring.leaf_count() <= trial.hall.live_leaf_count()
     or copies.wiring.links.any(link => match link.to {
       :place(_) => false
       :shared(far) => trial.draft.survey.tiers[far] == 1

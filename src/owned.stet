@@ -3,10 +3,10 @@
 import ./departures
 import ./groups
 import ./hall { Hall, Switch }
-import ./regroup { width }
+import ./regroup
 import ./seating
 import ./stacks
-import ./tiers as tier_rules
+import ./tiers as tier_rules { width }
 import ./wiring { Survey, Wiring }
 
 // Switches that are cabled to each other and to no leaf outside the groups, and the groups that
@@ -17,10 +17,7 @@ fn pieces_of(hall: Hall, survey: Survey, switches: [Switch]) -> List<Piece> {
   groups.connected_pieces(hall, switches).filter_map(piece => {
     if piece.any(switch => survey.tiers[switch] == 1) { return none }
     far_ends = piece.flat_map(switch => hall.far_ends[switch])
-    Piece {
-      switches: piece,
-      served: Set.of(far_ends.filter_map(far => survey.group_of.get(far))).keys(),
-    }
+    Piece { switches: piece, served: survey.groups_of(far_ends).keys() }
   })
 }
 
@@ -54,8 +51,8 @@ pub fn mend(hall: Hall, bare: Survey) -> Survey {
   top = bare.group_of.map((switch, _) => bare.tiers[switch]).max() else panic("there are groups")
   usual = stacks.collect(hall, survey)[0].wiring
   for at in 0..survey.groups.size {
-    tiers = survey.groups[at].map(switch => survey.tiers[switch])
-    is_short = usual.tiers.any(tier => tier > top and width(tiers, tier) < width(usual.tiers, tier))
+    tiers = survey.tiers_of(survey.groups[at])
+    is_short = usual.tiers.any(tier => tier > top and width(tiers, tier) < usual.width(tier))
     if is_short and reseated(hall, survey, usual, at) is some(better) { survey = better }
   }
 
@@ -65,7 +62,7 @@ pub fn mend(hall: Hall, bare: Survey) -> Survey {
 // Seats the switches above a group's leaves afresh, whatever their tiers, with any that are loose
 // nearby. That's none unless fewer cables then depart.
 fn reseated(hall: Hall, survey: Survey, usual: Wiring, at: Int) -> Survey? {
-  nearby = pieces_of(hall, survey, regroup.loose_switches(hall, survey, usual)).filter(piece => {
+  nearby = pieces_of(hall, survey, survey.loose_switches(hall, usual)).filter(piece => {
     piece.served.has(at) or survey.tiers[piece.switches[0]] == tier_rules.unreached
   })
 

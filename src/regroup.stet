@@ -6,6 +6,7 @@ import ./groups { Group }
 import ./hall { Hall, Switch }
 import ./seating
 import ./stacks { Stack }
+import ./tiers { width }
 import ./wiring { Link, Place, Survey, Wiring }
 
 pub fn mend(hall: Hall, survey: Survey) -> Survey {
@@ -46,7 +47,7 @@ pub fn with_remains(hall: Hall, survey: Survey) -> Survey? {
   for switch, far_ends in hall.far_ends {
     if survey.group_of.has(switch) or survey.tiers[switch] == 1 { continue }
     grouped = far_ends.filter(far => survey.group_of.has(far))
-    neighbors = Set.of(grouped.map(far => survey.group_of[far])).size
+    neighbors = survey.groups_reached(hall, switch)
     if 1 <= neighbors <= 2 and neighbors < survey.groups.size and survey.tiers[grouped[0]] > 1 {
       remains.push(switch)
       tiers[switch] = survey.tiers[grouped[0]]
@@ -60,7 +61,7 @@ pub fn with_remains(hall: Hall, survey: Survey) -> Survey? {
 fn usual_wiring(hall: Hall, found: [Stack]) -> Wiring? {
   // If a few more copies would account for every leaf, the rest is what dead leaves left of those.
   all_but_few = found.first_where(stack => {
-    (copies, leaves) = (stack.members.size, width(stack.wiring.tiers, 1))
+    (copies, leaves) = (stack.members.size, stack.wiring.leaf_count())
     others = hall.customer_facing.size - copies * leaves
     0 < others <= min(hall.dead_leaves.size, copies - 1) * leaves and others % leaves == 0
   })
@@ -68,13 +69,13 @@ fn usual_wiring(hall: Hall, found: [Stack]) -> Wiring? {
   if all_but_few is some(whole) { return whole.wiring }
 
   // In a ring, a switch that has dropped out of its group changes its neighbors' wiring too.
-  is_ring = found.all(stack => ring_ends(stack.wiring) > 0)
+  is_ring = found.all(stack => stack.wiring.ring_ends() > 0)
   tallest = try found.min_by(stack => {
-    (-stack.members.size, if is_ring { -ring_ends(stack.wiring) } else { 0 }, stack.wiring.size())
+    (-stack.members.size, if is_ring { -stack.wiring.ring_ends() } else { 0 }, stack.wiring.size())
   })
 
   // Then the leaves may call for just the groups that there are, though two of them look odd.
-  leaves = found.sum(stack => stack.members.size) * width(tallest.wiring.tiers, 1)
+  leaves = found.sum(stack => stack.members.size) * tallest.wiring.leaf_count()
   if is_ring and leaves == hall.customer_facing.size { return tallest.wiring }
 
   // Two that are alike may each be a pair that the same mistake has fused.
@@ -86,17 +87,10 @@ fn usual_wiring(hall: Hall, found: [Stack]) -> Wiring? {
   tallest.wiring
 }
 
-// How many of the wiring's cables lead to other groups.
-pub fn ring_ends(wiring: Wiring) -> Int { wiring.links.count(link => link.to == :other_group) }
-
 fn is_fused(double: Stack, single: Stack) -> Bool {
-  shared_switches(double.wiring) == shared_switches(single.wiring)
+  double.wiring.shared_switches() == single.wiring.shared_switches()
     and double.wiring.links.size >= 2 * single.wiring.links.size
     and is_few(double.wiring.links.size - 2 * single.wiring.links.size, single.wiring)
-}
-
-fn shared_switches(wiring: Wiring) -> Set<Switch> {
-  Set.of(wiring.links.filter_map(link => if link.to is :shared(far) { far } else { none }))
 }
 
 // Whether this many cables could be faults in one group, and not a sign of another design.
@@ -113,13 +107,12 @@ fn split(hall: Hall, survey: Survey, usual: Wiring, group: Group) -> List<Group>
     hall.far_ends[switch].count(far => part_of.get(far) is some(part) and part != part_of[switch])
   })
 
-  have_every_tier = parts.all(part => {
-    Set.of(part.map(switch => survey.tiers[switch])).has_all(Set.of(usual.tiers))
-  })
+  have_every_tier =
+    parts.all(part => { Set.of(survey.tiers_of(part)).has_all(Set.of(usual.tiers)) })
 
   // One cable between two pods is a stray however small they are. Between leaves it may be a pair.
   // In a ring, neighbors have one more by design.
-  planned = min(ring_ends(usual), 1)
+  planned = min(usual.ring_ends(), 1)
   cuts = cut_ends.ceil_div(2 * (copies - 1)) - planned
   are_strays = is_few(cuts, usual) or (cuts == 1 and usual.tiers.has(2))
   if have_every_tier and are_strays { parts } else { [group] }
@@ -163,15 +156,15 @@ fn completed(hall: Hall, survey: Survey, usual: Wiring, at: Int) -> Survey? {
   if room <= 0 { return none }
 
   fragments = survey.groups[at + 1..].filter(other => other.size <= room).map(other => {
-    Piece { switches: other, tiers: other.map(switch => survey.tiers[switch]), is_group: true }
+    Piece { switches: other, tiers: survey.tiers_of(other), is_group: true }
   })
 
   pieces = fragments + loose_pieces(hall, survey, usual, group) + stranded(hall, survey, usual)
-  own_tiers = group.map(switch => survey.tiers[switch])
+  own_tiers = survey.tiers_of(group)
   var best: Piece? = none, fewest = departures.find(hall, survey, usual, group).count()
   for piece in pieces {
     tiers = own_tiers[..] + piece.tiers
-    if not piece.tiers.all(tier => width(tiers, tier) <= width(usual.tiers, tier)) { continue }
+    if not piece.tiers.all(tier => width(tiers, tier) <= usual.width(tier)) { continue }
 
     whole = group[..] + piece.switches
     found = if piece.is_group {
@@ -212,7 +205,7 @@ fn unexplained(hall: Hall, usual: Wiring, found: Departures) -> Int {
 // other, and don't have a dead leaf's on both sides.
 fn may_be_survivors(hall: Hall, survey: Survey, usual: Wiring, switches: [Switch]) -> Bool {
   leaves = switches.filter(switch => survey.tiers[switch] == 1).sorted()
-  if leaves.size + hall.dead_leaves.size < 2 * width(usual.tiers, 1) { return false }
+  if leaves.size + hall.dead_leaves.size < 2 * usual.leaf_count() { return false }
 
   positions = leaves.map(leaf => hall.customer_facing.partition_point(other => other < leaf))
   (some(first), some(last)) = (positions.first(), positions.last()) else return false
@@ -226,7 +219,7 @@ fn may_be_survivors(hall: Hall, survey: Survey, usual: Wiring, switches: [Switch
 // for a switch that stands out.
 fn loose_pieces(hall: Hall, survey: Survey, usual: Wiring, group: Group) -> List<Piece> {
   may_have_orphan = not hall.dead_leaves.is_empty() and hangs_on_one_leaf(usual)
-  rows = loose_switches(hall, survey, usual).group_by(switch => survey.tiers[switch])
+  rows = survey.loose_switches(hall, usual).group_by(switch => survey.tiers[switch])
   forms = name_forms(hall, survey, usual)
   var found = List<Piece>()
   for row, loose in rows {
@@ -258,8 +251,8 @@ fn loose_pieces(hall: Hall, survey: Survey, usual: Wiring, group: Group) -> List
 // What a fault has cut off from a group, if that's a leaf and more. Taken one at a time, none of
 // those switches would be an improvement, since its cables to the others would count as extra.
 fn stranded(hall: Hall, survey: Survey, usual: Wiring) -> List<Piece> {
-  groups.connected_pieces(hall, loose_switches(hall, survey, usual)).filter_map(switches => {
-    tiers = switches.map(switch => survey.tiers[switch])
+  groups.connected_pieces(hall, survey.loose_switches(hall, usual)).filter_map(switches => {
+    tiers = survey.tiers_of(switches)
     if switches.size > 1 and tiers.has(1) {
       Piece { switches, tiers, is_group: false }
     } else {
@@ -282,15 +275,15 @@ fn name_forms(hall: Hall, survey: Survey, usual: Wiring) -> Map<Int, Set<NameFor
     forms.get_or_insert(survey.tiers[switch], Set()).add(name_form(hall, switch))
   }
 
-  forms.retain((tier, own) => own.size <= width(usual.tiers, tier))
+  forms.retain((tier, own) => own.size <= usual.width(tier))
   forms
 }
 
 // How many leaves the groups are short of, or else how many other switches.
 fn empty_places(survey: Survey, usual: Wiring, for_leaves: Bool) -> Int {
-  wanted = usual.tiers.count(tier => (tier == 1) == for_leaves)
   survey.groups.sum(group => {
-    max(wanted - group.count(switch => (survey.tiers[switch] == 1) == for_leaves), 0)
+    leaves = usual.leaf_count() - survey.leaf_count(group)
+    max(if for_leaves { leaves } else { usual.size() - group.size - leaves }, 0)
   })
 }
 
@@ -311,9 +304,7 @@ fn standing_out(hall: Hall, usual: Wiring, row: [Switch], group: Group) -> List<
   if not odd.is_empty() { return odd }
 
   closest = row.max_by(switch => groups.name_likeness(hall, switch, group)) else return []
-  others = List
-    .filled_by(hall.names.size, switch => switch)
-    .filter(switch => switch != closest and not group.has(switch))
+  others = hall.switches().filter(switch => switch != closest and not group.has(switch))
   is_named_for_it =
     groups.name_likeness(hall, closest, group) > groups.name_likeness(hall, closest, others)
   if is_named_for_it { [closest] } else { [] }
@@ -332,18 +323,6 @@ fn hangs_on_one_leaf(wiring: Wiring) -> Bool {
   })
 }
 
-// The switches with cables that are in no group, and that the usual wiring doesn't lead to.
-pub fn loose_switches(hall: Hall, survey: Survey, usual: Wiring) -> List<Switch> {
-  used = shared_switches(usual)
-  List.filled_by(hall.names.size, switch => switch).filter(switch => {
-    not hall.far_ends[switch].is_empty()
-      and not survey.group_of.has(switch)
-      and not used.has(switch)
-  })
-}
-
-pub fn width(tiers: [Int], tier: Int) -> Int { tiers.count(other => other == tier) }
-
 fn retiered(survey: Survey, piece: Piece) -> List<Int> {
   var tiers = copy survey.tiers
   for at, switch in piece.switches { tiers[switch] = piece.tiers[at] }
@@ -355,7 +334,7 @@ fn retiered(survey: Survey, piece: Piece) -> List<Int> {
 // so there it's just those with too many or too few leaves.
 fn tangles(hall: Hall, survey: Survey, usual: Wiring) -> List<List<Group>> {
   var joined = graph.UnionFind.new()
-  is_ring = ring_ends(usual) > 0
+  is_ring = usual.ring_ends() > 0
   if not is_ring {
     for cable in hall.cables {
       (some(a), some(b)) =
@@ -366,7 +345,7 @@ fn tangles(hall: Hall, survey: Survey, usual: Wiring) -> List<List<Group>> {
 
   odd = survey.groups.filter(group => {
     if not is_ring { return group.size != usual.size() }
-    group.count(switch => survey.tiers[switch] == 1) != width(usual.tiers, 1)
+    survey.leaf_count(group) != usual.leaf_count()
   })
 
   for group in odd {

@@ -4,8 +4,7 @@
 import ./departures
 import ./groups { Group }
 import ./hall { Cable, Hall, Switch }
-import ./regroup { width }
-import ./tiers as tier_rules
+import ./tiers as tier_rules { width }
 import ./wiring { Survey, Wiring }
 
 // Returns the cables that seem to have pulled switches down into this tier.
@@ -22,7 +21,7 @@ pub fn suspects(hall: Hall, survey: Survey, usual: Wiring, tier: Int) -> List<Ca
 
 // The switches in no group that hang on one switch of a group, though no usual cable leads there.
 fn left_outside(hall: Hall, survey: Survey, usual: Wiring, tier: Int) -> List<Switch> {
-  regroup.loose_switches(hall, survey, usual).filter(switch => {
+  survey.loose_switches(hall, usual).filter(switch => {
     survey.tiers[switch] == tier
       and below(hall, survey.tiers, switch) is [only]
       and survey.group_of.has(only)
@@ -49,10 +48,10 @@ fn standing_in(hall: Hall, survey: Survey, usual: Wiring, tier: Int) -> List<Swi
 // A shortcut can draw leaves away from their group, so that the hall has one group more than its
 // leaves call for. Returns the switch that did so, if just one in the short groups could have.
 fn in_group_too_many(hall: Hall, survey: Survey, usual: Wiring, tier: Int) -> List<Switch> {
-  leaves = width(usual.tiers, 1)
+  leaves = usual.leaf_count()
   if (survey.groups.size - 1) * leaves != hall.customer_facing.size { return [] }
 
-  short = survey.groups.filter(group => group.count(switch => survey.tiers[switch] == 1) < leaves)
+  short = survey.groups.filter(group => survey.leaf_count(group) < leaves)
   barely_held = short.flat_map(group => group).filter(switch => {
     survey.tiers[switch] == tier and below(hall, survey.tiers, switch).size == 1
   })
@@ -63,7 +62,7 @@ fn in_group_too_many(hall: Hall, survey: Survey, usual: Wiring, tier: Int) -> Li
 // The switches that the group has too many of in this tier, if they have few downlinks in it.
 fn surplus(hall: Hall, survey: Survey, usual: Wiring, group: Group, tier: Int) -> List<Switch> {
   row = group.filter(switch => survey.tiers[switch] == tier)
-  too_many = row.size - width(usual.tiers, tier)
+  too_many = row.size - usual.width(tier)
   if too_many <= 0 { return [] }
 
   held_by = Map.of(row, switch => {
@@ -92,7 +91,7 @@ fn short_tiers(survey: Survey, usual: Wiring) -> List<Int> {
   grouped = survey.group_of.map((switch, _) => survey.tiers[switch])
   Set.of(usual.tiers)
     .keys()
-    .filter(tier => width(grouped, tier) < survey.groups.size * width(usual.tiers, tier))
+    .filter(tier => width(grouped, tier) < survey.groups.size * usual.width(tier))
 }
 
 // Keeps the switches that have over half of the downlinks that their new tier calls for. That's as

@@ -35,7 +35,7 @@ fn with_ring_closed(hall: Hall, divided: Survey) -> Finding {
 
   closed = judge_with_dead_leaves(hall, regroup.with_remains(hall, divided) else return open)
   :patterns([copies], _) = closed.verdict else return open
-  if closed.beats(open) and regroup.ring_ends(copies.wiring) > 0 { closed } else { open }
+  if closed.beats(open) and copies.wiring.ring_ends() > 0 { closed } else { open }
 }
 
 // Dividing a hall goes by its cables, so it leaves the dead leaves out.
@@ -73,7 +73,7 @@ fn usual_stack(verdict: Verdict, tier: Int) -> read Stack? {
   match verdict {
     :patterns(patterns, _) => patterns.first()
     :variants(variants) => {
-      variants.min_by(stack => (-stack.members.size, regroup.width(stack.wiring.tiers, tier)))
+      variants.min_by(stack => (-stack.members.size, stack.wiring.width(tier)))
     }
   }
 }

@@ -5,7 +5,6 @@ import ./dividing
 import ./finding { Finding }
 import ./groups { Group }
 import ./hall { Hall, Switch }
-import ./regroup { width }
 import ./stacks
 import ./tiers { median }
 import ./trial { Trial }
@@ -31,10 +30,7 @@ pub fn add_leaves(hall: Hall) -> Trial {
 fn trouble(trial: Trial) -> (Bool, Int, Int, Int) {
   (hall, found) = (trial.hall, trial.outcome())
   :patterns([copies], exceptions) = found.verdict else return (true, 0, 0, 0)
-  ungrouped = hall.customer_facing.count(leaf => {
-    not hall.far_ends[leaf].is_empty() and not found.survey.group_of.has(leaf)
-  })
-
+  ungrouped = hall.live_leaves().count(leaf => not found.survey.group_of.has(leaf))
   empty =
     found.survey.groups.sum(group => max(leaves_lacking(found.survey, copies.wiring, group), 0))
   (false, ungrouped, exceptions.size, max(empty - hall.dead_leaves.size, 0))
@@ -51,8 +47,7 @@ fn with_twins(hall: Hall) -> Trial {
 // The unlisted switches with just the cables of a listed leaf, if those stay within its group.
 fn twins(hall: Hall) -> List<Switch> {
   listed = Set.of(hall.customer_facing)
-  unlisted =
-    List.filled_by(hall.names.size, switch => switch).filter(switch => not listed.has(switch))
+  unlisted = hall.switches().filter(switch => not listed.has(switch))
   by_cables = unlisted.group_by(switch => hall.far_ends[switch])
   models = hall.customer_facing.filter(leaf => by_cables.has(hall.far_ends[leaf]))
   if models.is_empty() { return [] }
@@ -96,8 +91,8 @@ fn stays_in_group(hall: Hall, survey: Survey, leaf: Switch) -> Bool {
   hall.far_ends[leaf].all(far => survey.group_of.get(far) == group)
 }
 
-fn non_leaves(survey: Survey) -> List<Switch> {
-  List.filled_by(survey.tiers.size, switch => switch).filter(switch => survey.tiers[switch] != 1)
+fn non_leaves(hall: Hall, survey: Survey) -> List<Switch> {
+  hall.switches().filter(switch => survey.tiers[switch] != 1)
 }
 
 // Lists some switches that fill leaves' empty places. That's none if there aren't any.
@@ -105,7 +100,7 @@ fn with_more_leaves(trial: Trial) -> Trial? {
   if trial.draft.is_faultless() { return none }
 
   (hall, survey) = (trial.hall, trial.draft.survey)
-  shared = Set.of(non_leaves(survey).filter(switch => survey.is_shared(hall, switch)))
+  shared = Set.of(non_leaves(hall, survey).filter(switch => survey.is_shared(hall, switch)))
   alike =
     lookalikes(hall, survey).filter(switch => not hall.far_ends[switch].all(far => shared.has(far)))
 
@@ -123,7 +118,7 @@ fn with_more_leaves(trial: Trial) -> Trial? {
 // The unlisted switches with as many cables as some leaf, to switches with as many as its do.
 fn lookalikes(hall: Hall, survey: Survey) -> List<Switch> {
   looks = Set.of(hall.customer_facing.map(leaf => look(hall, leaf)))
-  non_leaves(survey).filter(switch => looks.has(look(hall, switch)))
+  non_leaves(hall, survey).filter(switch => looks.has(look(hall, switch)))
 }
 
 // How many cables the switch at the far end of each of its cables has.
@@ -217,5 +212,5 @@ fn fills_a_place(listed: Trial, newcomers: Set<Switch>, leaf: Switch) -> Bool {
 }
 
 fn leaves_lacking(survey: Survey, pattern: Wiring, group: Group) -> Int {
-  width(pattern.tiers, 1) - group.count(switch => survey.tiers[switch] == 1)
+  pattern.leaf_count() - survey.leaf_count(group)
 }

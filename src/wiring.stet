@@ -1,6 +1,7 @@
 // A group's wiring, with its own switches' names taken out so that it can be compared with another.
 import ./groups { Group }
 import ./hall { Hall, Switch, cables_between }
+import ./tiers { width }
 
 // A position in a wiring, which each group fills with a switch of its own.
 pub type Place = Int
@@ -35,6 +36,18 @@ pub fn Wiring.places(self) -> List<Place> { List.filled_by(@size(), place => pla
 
 pub fn Wiring.cables_to(self, from: Place, to: End) -> Int { @ends[from].get(to) else 0 }
 
+// How many places the wiring has in this tier.
+pub fn Wiring.width(self, tier: Int) -> Int { width(@tiers, tier) }
+
+pub fn Wiring.leaf_count(self) -> Int { @width(1) }
+
+// How many of the wiring's cables lead to other groups.
+pub fn Wiring.ring_ends(self) -> Int { @links.count(link => link.to == :other_group) }
+
+pub fn Wiring.shared_switches(self) -> Set<Switch> {
+  Set.of(@links.filter_map(link => if link.to is :shared(far) { far } else { none }))
+}
+
 // Where this end is, after each place has moved as `moves` says.
 pub fn End.moved(self, moves: [Place]) -> End {
   if self is :place(place) { :place(moves[place]) } else { self }
@@ -60,6 +73,14 @@ pub fn Survey.new(tiers: [Int], found: [Group]) -> Survey {
   Survey { tiers, groups: found, group_of: groups.index(found) }
 }
 
+pub fn Survey.tiers_of(self, switches: [Switch]) -> List<Int> {
+  switches.map(switch => @tiers[switch])
+}
+
+pub fn Survey.leaf_count(self, switches: [Switch]) -> Int {
+  switches.count(switch => @tiers[switch] == 1)
+}
+
 // Whether the switch has cables to over half of the groups, and to at least three.
 pub fn Survey.is_shared(self, hall: Hall, switch: Switch) -> Bool {
   reached = @groups_reached(hall, switch)
@@ -67,7 +88,20 @@ pub fn Survey.is_shared(self, hall: Hall, switch: Switch) -> Bool {
 }
 
 pub fn Survey.groups_reached(self, hall: Hall, switch: Switch) -> Int {
-  Set.of(hall.far_ends[switch].filter_map(far => @group_of.get(far))).size
+  @groups_of(hall.far_ends[switch]).size
+}
+
+// The groups that any of these switches are in.
+pub fn Survey.groups_of(self, switches: [Switch]) -> Set<Int> {
+  Set.of(switches.filter_map(switch => @group_of.get(switch)))
+}
+
+// The switches with cables that are in no group, and that the usual wiring doesn't lead to.
+pub fn Survey.loose_switches(self, hall: Hall, usual: Wiring) -> List<Switch> {
+  used = usual.shared_switches()
+  hall.switches().filter(switch => {
+    not hall.far_ends[switch].is_empty() and not @group_of.has(switch) and not used.has(switch)
+  })
 }
 
 // The wiring of these switches, with the first in place 0, and so on.
