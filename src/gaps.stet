@@ -5,7 +5,7 @@ import ./departures
 import ./finding { Finding }
 import ./hall { Hall, Switch }
 import ./ignoring { Ignored }
-import ./regroup { name_form }
+import ./naming
 import ./search
 import ./stacks { Stack }
 import ./tiers as tier_rules { width }
@@ -47,17 +47,17 @@ fn renumbered(survey: Survey, numbers: [Switch], size: Int) -> Survey {
 // such as a management switch, would only hide the groups or slow the search.
 fn possible_members(full: Hall, left: Survey, ignored: [Switch]) -> List<Switch> {
   peers = full.switches().filter(switch => left.tiers[switch] != tier_rules.unreached)
-  forms = Set.of(peers.map(switch => name_form(full, switch)))
+  forms = naming.forms(full, peers)
   looks = Set.of(peers.map(switch => look(full, switch)))
 
   // If the groups aren't named alike, another form of name says nothing.
-  group_forms = Set.of(left.group_of.map((switch, _) => name_form(full, switch)))
+  group_forms = naming.forms(full, left.group_of.keys())
   are_named_alike = left.groups.any(group => group.size >= group_forms.size)
   listed = Set.of(full.customer_facing)
   ignored.filter(switch => {
     if full.far_ends[switch].is_empty() { return false }
 
-    is_named_so = forms.has(name_form(full, switch))
+    is_named_so = forms.has(naming.form(full, switch))
     leaves = full.neighbors(switch).filter(far => listed.has(far))
     is_across = spans_groups(left, leaves)
     is_on_most = 2 * leaves.size > listed.size

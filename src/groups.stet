@@ -2,6 +2,7 @@
 // the hall still falls apart is the top of its groups. The switches above that are shared.
 import graph
 import ./hall { Hall, Switch }
+import ./naming
 import ./tiers as tier_rules
 
 // A group's switches, sorted.
@@ -45,11 +46,7 @@ fn with_cut_pairs(hall: Hall) -> List<Group>? {
     return none
   }
 
-  var joined = pieces.filter(piece => piece.size > 1)
-  for run in hall.customer_facing.chunks_by(leaf => alone.has(leaf)) {
-    if alone.has(run[0]) { joined += run.chunks(2).map(pair => copy pair) }
-  }
-
+  joined = pieces.filter(piece => piece.size > 1) + naming.paired_off(hall, alone)
   if joined.size < pieces.size { joined } else { none }
 }
 
@@ -74,7 +71,7 @@ pub fn index(groups: [Group]) -> Map<Switch, Int> {
   group_of
 }
 
-// Whether these groups divide up the hall, and aren't just the whole of it and a few strays.
+// Whether these groups divide up the hall, and aren't just the whole of it and a few leftovers.
 fn falls_apart(hall: Hall, tiers: [Int], top: Int, groups: [Group]) -> Bool {
   grouped = groups.sum(group => group.size)
   live = tiers.count(tier => 1 <= tier <= top) - hall.dead_leaves.size
@@ -100,7 +97,7 @@ fn add_tier(hall: Hall, blocks: [Group], uppers: [Switch]) -> List<Group> {
   // same size, the cables can't tell, and the names decide.
   for at, block in blocks {
     if choices[at].size == 1 { continue }
-    choice = choices[at].min_by(c => (grown[c].size, -name_likeness(hall, block[0], grown[c])))
+    choice = choices[at].min_by(c => (grown[c].size, -naming.likeness(hall, block[0], grown[c])))
     if choice is some(cluster) { grown[cluster].extend(block) } else { grown.push(block) }
   }
 
@@ -147,19 +144,6 @@ pub fn most_cabled(hall: Hall, block: Group, cluster_of: Map<Switch, Int>) -> Li
 
   most = cables.values().max() else return []
   cables.keys().filter(cluster => cables[cluster] == most)
-}
-
-// The length of the longest start that the switch's name shares with one in the group.
-pub fn name_likeness(hall: Hall, switch: Switch, group: Group) -> Int {
-  name = hall.names[switch]
-  var longest = 0
-  for member in group {
-    while longest < name.size and hall.names[member].bytes.starts_with(name.bytes[..longest + 1]) {
-      longest += 1
-    }
-  }
-
-  longest
 }
 
 // Leaves that hang on other leaves have no uplinks to take them into a block of the top tier. If

@@ -4,6 +4,7 @@ import graph
 import ./departures { Departures }
 import ./groups { Group }
 import ./hall { Hall, Switch }
+import ./naming
 import ./seating
 import ./stacks { Stack }
 import ./tiers { width }
@@ -204,14 +205,10 @@ fn unexplained(hall: Hall, usual: Wiring, found: Departures) -> Int {
 // that from one group and some spare leaves, so it's one if its leaves' names run on from each
 // other, and don't have a dead leaf's on both sides.
 fn may_be_survivors(hall: Hall, survey: Survey, usual: Wiring, switches: [Switch]) -> Bool {
-  leaves = switches.filter(switch => survey.tiers[switch] == 1).sorted()
+  leaves = switches.filter(switch => survey.tiers[switch] == 1)
   if leaves.size + hall.dead_leaves.size < 2 * usual.leaf_count() { return false }
 
-  positions = leaves.map(leaf => hall.customer_facing.partition_point(other => other < leaf))
-  (some(first), some(last)) = (positions.first(), positions.last()) else return false
-  last - first >= leaves.size or [first - 1, last + 1].all(at => {
-    hall.customer_facing.get(at) is some(leaf) and hall.dead_leaves.has(leaf)
-  })
+  not naming.run_on(hall, leaves) or naming.are_between_dead_leaves(hall, leaves)
 }
 
 // A switch that's lost all of its downlinks seems to be above the spines. But if there are more up
@@ -234,7 +231,7 @@ fn loose_pieces(hall: Hall, survey: Survey, usual: Wiring, group: Group) -> List
       for tier in Set.of(usual.tiers) {
         if is_cut_off
             and forms.get(tier) is some(usual_forms)
-            and not usual_forms.has(name_form(hall, switch)) {
+            and not usual_forms.has(naming.form(hall, switch)) {
           continue
         }
 
@@ -261,20 +258,10 @@ fn stranded(hall: Hall, survey: Survey, usual: Wiring) -> List<Piece> {
   })
 }
 
-// A name without its digits.
-pub type NameForm = List<u8>
-
-pub fn name_form(hall: Hall, switch: Switch) -> NameForm {
-  hall.names[switch].bytes.filter(byte => not byte.is_digit())
-}
-
 // The forms of the groups' names in each tier, if that has no more of them than one group needs.
-fn name_forms(hall: Hall, survey: Survey, usual: Wiring) -> Map<Int, Set<NameForm>> {
-  var forms = Map<Int, Set<NameForm>>()
-  for switch, _ in survey.group_of {
-    forms.get_or_insert(survey.tiers[switch], Set()).add(name_form(hall, switch))
-  }
-
+fn name_forms(hall: Hall, survey: Survey, usual: Wiring) -> Map<Int, Set<naming.Form>> {
+  rows = survey.group_of.keys().group_by(switch => survey.tiers[switch])
+  var forms = Map.of(rows.keys(), tier => (tier, naming.forms(hall, rows[tier])))
   forms.retain((tier, own) => own.size <= usual.width(tier))
   forms
 }
@@ -303,11 +290,7 @@ fn standing_out(hall: Hall, usual: Wiring, row: [Switch], group: Group) -> List<
 
   if not odd.is_empty() { return odd }
 
-  closest = row.max_by(switch => groups.name_likeness(hall, switch, group)) else return []
-  others = hall.switches().filter(switch => switch != closest and not group.has(switch))
-  is_named_for_it =
-    groups.name_likeness(hall, closest, group) > groups.name_likeness(hall, closest, others)
-  if is_named_for_it { [closest] } else { [] }
+  if naming.named_for(hall, row, group) is some(switch) { [switch] } else { [] }
 }
 
 fn shared_ends(wiring: Wiring, place: Place) -> List<Switch> {

@@ -4,6 +4,7 @@
 import ./departures
 import ./groups { Group }
 import ./hall { Cable, Hall, Switch }
+import ./naming
 import ./tiers as tier_rules { width }
 import ./wiring { Survey, Wiring }
 
@@ -80,7 +81,7 @@ fn surplus(hall: Hall, survey: Survey, usual: Wiring, group: Group, tier: Int) -
     is_ordinary = row.count(other => other_neighbors[other] == other_neighbors[switch]) > 1
     rest = group.filter(other => other != switch)
     faults = departures.find(hall, survey, usual, rest).count()
-    (is_ordinary, faults, groups.name_likeness(hall, switch, rest), switch)
+    (is_ordinary, faults, naming.likeness(hall, switch, rest), switch)
   })
 
   ranked.sorted()[..too_many].map(((_, _, _, switch)) => switch)

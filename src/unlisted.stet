@@ -5,6 +5,7 @@ import ./dividing
 import ./finding { Finding }
 import ./groups { Group }
 import ./hall { Hall, Switch }
+import ./naming
 import ./stacks
 import ./tiers { median }
 import ./trial { Trial }
@@ -79,7 +80,7 @@ fn own_switches_among(hall: Hall, plain: Survey, found: Set<Switch>) -> List<Swi
     listed = pod.filter(own => plain.tiers[own] == 1)
     suspects = pod.filter(own => found.has(own))
     mistaken.extend(
-      suspects.sorted_by(own => groups.name_likeness(hall, own, listed)).first_items(count)
+      suspects.sorted_by(own => naming.likeness(hall, own, listed)).first_items(count)
     )
   }
 
@@ -155,7 +156,7 @@ fn stand_ins_for(hall: Hall, survey: Survey, pattern: Wiring, found: Departures)
     tiers[switch] = 1
     whole.push_unique(switch)
     count = departures.find(hall, Survey(tiers, survey.groups), pattern, whole).count()
-    (count, -groups.name_likeness(hall, switch, group), switch)
+    (count, -naming.likeness(hall, switch, group), switch)
   })
 
   shorter = ranked.filter(((count, _, _)) => count < found.count()).sorted()
