@@ -1,10 +1,10 @@
 // A customer list on trial. It may not be the one that the user gave. Many lists may be tried, so
 // each gets a draft at once, and its slower outcome only if that's asked for.
+import ./dead_leaves
 import ./dividing
 import ./finding { Finding, Verdict, is_sound }
 import ./hall { Hall, Switch }
 import ./judging
-import ./regroup
 import ./shortcuts
 import ./stacks { Stack }
 import ./wiring { Survey }
@@ -33,7 +33,7 @@ fn with_ring_closed(hall: Hall, divided: Survey) -> Finding {
   open = judge_with_dead_leaves(hall, divided)
   if hall.dead_leaves.is_empty() or open.between_groups.is_empty() { return open }
 
-  closed = judge_with_dead_leaves(hall, regroup.with_remains(hall, divided) else return open)
+  closed = judge_with_dead_leaves(hall, dead_leaves.with_remains(hall, divided) else return open)
   :patterns([copies], _) = closed.verdict else return open
   if closed.beats(open) and copies.wiring.ring_ends() > 0 { closed } else { open }
 }
@@ -42,7 +42,7 @@ fn with_ring_closed(hall: Hall, divided: Survey) -> Finding {
 fn judge_with_dead_leaves(hall: Hall, divided: Survey) -> Finding {
   claim is_sound(result, hall)
 
-  judging.judge(hall, regroup.add_dead_leaves(hall, divided))
+  judging.judge(hall, dead_leaves.as_groups(hall, divided))
 }
 
 // Divides the hall again without the cables that seem to have pulled switches down, a tier at a

@@ -48,6 +48,9 @@ pub fn Wiring.shared_switches(self) -> Set<Switch> {
   Set.of(@links.filter_map(link => if link.to is :shared(far) { far } else { none }))
 }
 
+// Whether this many cables could be faults in one group, and not a sign of another design.
+pub fn Wiring.is_few(self, cables: Int) -> Bool { 3 * cables <= @links.size }
+
 // Where this end is, after each place has moved as `moves` says.
 pub fn End.moved(self, moves: [Place]) -> End {
   if self is :place(place) { :place(moves[place]) } else { self }
