@@ -198,7 +198,7 @@ fn join_by_design(hall: Hall, tiers: [Int], top: Int, blocks: [Group]) -> List<G
   switch_count = blocks.sum(block => block.size)
   is_by_design = joined.group_by(piece => piece.size).any((size, alike) => {
     rest = switch_count - size * alike.size
-    leaves = alike[0].count(switch => tiers[switch] == 1)
+    leaves = tier_rules.leaf_count(tiers, alike[0])
     is_remains =
       rest <= hall.dead_leaves.size * (size - 1) and 3 * leaves <= hall.customer_facing.size
     is_third = 3 * leaves == hall.live_leaf_count()

@@ -11,49 +11,51 @@ import ./wiring { Survey, Wiring }
 
 // Switches that are cabled to each other and to no leaf outside the groups, and the groups that
 // their other cables lead to.
-data Piece { switches: List<Switch>, served: List<Int> }
+data Annex { switches: List<Switch>, served: List<Int> }
 
-fn pieces_of(hall: Hall, survey: Survey, switches: [Switch]) -> List<Piece> {
+fn annexes_of(hall: Hall, survey: Survey, switches: [Switch]) -> List<Annex> {
   groups.connected_pieces(hall, switches).filter_map(piece => {
-    if piece.any(switch => survey.tiers[switch] == 1) { return none }
+    if survey.leaf_count(piece) > 0 { return none }
     far_ends = piece.flat_map(switch => hall.far_ends[switch])
-    Piece { switches: piece, served: survey.groups_of(far_ends).keys() }
+    Annex { switches: piece, served: survey.groups_of(far_ends).keys() }
   })
 }
 
-fn pieces_outside(hall: Hall, survey: Survey) -> List<Piece> {
-  pieces_of(hall, survey, hall.switches().filter(switch => not survey.group_of.has(switch)))
+fn annexes_outside(hall: Hall, survey: Survey) -> List<Annex> {
+  annexes_of(hall, survey, hall.switches().filter(switch => not survey.group_of.has(switch)))
 }
 
 // Those that serve one group are its own, if two groups or more have some.
-fn own_among(pieces: [Piece]) -> List<Piece> {
-  own = pieces.filter(piece => piece.served.size == 1)
-  if Set.of(own.map(piece => piece.served[0])).size >= 2 { own } else { [] }
+fn own_among(annexes: [Annex]) -> List<Annex> {
+  own = annexes.filter(annex => annex.served.size == 1)
+  if Set.of(own.map(annex => annex.served[0])).size >= 2 { own } else { [] }
 }
 
 pub fn adopted(hall: Hall, bare: Survey) -> Survey {
   var grown = copy bare.groups
-  for piece in own_among(pieces_outside(hall, bare)) { grown[piece.served[0]] += piece.switches }
+  for annex in own_among(annexes_outside(hall, bare)) { grown[annex.served[0]] += annex.switches }
   Survey(bare.tiers, grown.map(group => group.sorted()).sorted())
 }
 
 // Mends the groups without their own switches, and then gives them those. One that a fault has
 // moved to another tier, or cabled to something else too, gets its usual place.
 pub fn mend(hall: Hall, bare: Survey) -> Survey {
-  pieces = pieces_outside(hall, bare)
-  if own_among(pieces).is_empty() { return regroup.mend(hall, bare) }
+  annexes = annexes_outside(hall, bare)
+  if own_among(annexes).is_empty() { return regroup.mend(hall, bare) }
 
   // If a group has been cut in two, its own switches may serve both parts.
-  hanging = pieces.filter(piece => piece.served.size <= min(2, bare.groups.size - 1))
+  hanging = annexes.filter(annex => annex.served.size <= min(2, bare.groups.size - 1))
   var survey =
-    adopted(hall, regroup.mend(hall.unplugged(hanging.flat_map(piece => piece.switches)), bare))
+    adopted(hall, regroup.mend(hall.unplugged(hanging.flat_map(annex => annex.switches)), bare))
 
   top = bare.group_of.map((switch, _) => bare.tiers[switch]).max() else panic("there are groups")
   usual = stacks.collect(hall, survey)[0].wiring
   for at in 0..survey.groups.size {
     tiers = survey.tiers_of(survey.groups[at])
     is_short = usual.tiers.any(tier => tier > top and width(tiers, tier) < usual.width(tier))
-    if is_short and reseated(hall, survey, usual, at) is some(better) { survey = better }
+    if is_short and with_places_restored(hall, survey, usual, at) is some(better) {
+      survey = better
+    }
   }
 
   Survey(survey.tiers, survey.groups.sorted())
@@ -61,12 +63,12 @@ pub fn mend(hall: Hall, bare: Survey) -> Survey {
 
 // Seats the switches above a group's leaves afresh, whatever their tiers, with any that are loose
 // nearby. That's none unless fewer cables then depart.
-fn reseated(hall: Hall, survey: Survey, usual: Wiring, at: Int) -> Survey? {
-  nearby = pieces_of(hall, survey, survey.loose_switches(hall, usual)).filter(piece => {
-    piece.served.has(at) or survey.tiers[piece.switches[0]] == tier_rules.unreached
+fn with_places_restored(hall: Hall, survey: Survey, usual: Wiring, at: Int) -> Survey? {
+  nearby = annexes_of(hall, survey, survey.loose_switches(hall, usual)).filter(annex => {
+    annex.served.has(at) or survey.tiers[annex.switches[0]] == tier_rules.unreached
   })
 
-  pool = survey.groups[at] + nearby.flat_map(piece => piece.switches)
+  pool = survey.groups[at] + nearby.flat_map(annex => annex.switches)
   seats = seating.arrange(flattened(usual), flattened(survey.wiring(hall, pool)))
   var tiers = copy survey.tiers, grown = copy survey.groups
   for place, tier in usual.tiers {

@@ -69,4 +69,8 @@ fn next_tier(candidates: [Candidate]) -> List<Switch> {
 // How many of these are in one tier.
 pub fn width(tiers: [Int], tier: Int) -> Int { tiers.count(other => other == tier) }
 
+pub fn leaf_count(tiers: [Int], switches: [Switch]) -> Int {
+  switches.count(switch => tiers[switch] == 1)
+}
+
 pub fn median(numbers: [Int]) -> Int { numbers.sorted()[(numbers.size - 1) / 2] }

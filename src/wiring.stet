@@ -1,7 +1,7 @@
 // A group's wiring, with its own switches' names taken out so that it can be compared with another.
 import ./groups { Group }
 import ./hall { Hall, Switch, cables_between }
-import ./tiers { width }
+import ./tiers { leaf_count, width }
 
 // A position in a wiring, which each group fills with a switch of its own.
 pub type Place = Int
@@ -80,9 +80,7 @@ pub fn Survey.tiers_of(self, switches: [Switch]) -> List<Int> {
   switches.map(switch => @tiers[switch])
 }
 
-pub fn Survey.leaf_count(self, switches: [Switch]) -> Int {
-  switches.count(switch => @tiers[switch] == 1)
-}
+pub fn Survey.leaf_count(self, switches: [Switch]) -> Int { leaf_count(@tiers, switches) }
 
 // Whether the switch has cables to over half of the groups, and to at least three.
 pub fn Survey.is_shared(self, hall: Hall, switch: Switch) -> Bool {
