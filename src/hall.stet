@@ -168,6 +168,11 @@ pub fn Hall.neighbors(self, switch: Switch) -> List<Switch> {
   neighbors
 }
 
+// How many cables the switch at the far end of each of its cables has. Counterparts look alike.
+pub fn Hall.look(self, switch: Switch) -> List<Int> {
+  @far_ends[switch].map(far => @far_ends[far].size).sorted()
+}
+
 // A key that puts leaf2 before leaf10, by writing each number's length in front of it.
 fn natural_key(name: Str) -> List<Int> {
   var key = List<Int>()

@@ -118,13 +118,8 @@ fn with_more_leaves(trial: Trial) -> Trial? {
 
 // The unlisted switches with as many cables as some leaf, to switches with as many as its do.
 fn lookalikes(hall: Hall, survey: Survey) -> List<Switch> {
-  looks = Set.of(hall.customer_facing.map(leaf => look(hall, leaf)))
-  non_leaves(hall, survey).filter(switch => looks.has(look(hall, switch)))
-}
-
-// How many cables the switch at the far end of each of its cables has.
-pub fn look(hall: Hall, switch: Switch) -> List<Int> {
-  hall.far_ends[switch].map(far => hall.far_ends[far].size).sorted()
+  looks = Set.of(hall.customer_facing.map(leaf => hall.look(leaf)))
+  non_leaves(hall, survey).filter(switch => looks.has(hall.look(switch)))
 }
 
 // A leaf with a fault looks like no other, but its good cables are called extra in an exception.
