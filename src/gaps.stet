@@ -11,9 +11,16 @@ import ./stacks { Stack }
 import ./tiers as tier_rules { width }
 import ./wiring { Survey }
 
+// Refuses the run if there's a culprit.
+pub fn refuse_any(checked: Hall, found: Finding, ignored: Ignored) {
+  if culprit(checked, found, ignored) is some(name) {
+    fail ignoring.Refused { name, problem: :grouped }
+  }
+}
+
 // Names an ignored switch that leaves a group short of a switch that others have, or of a ring's
 // cable. `found` is what was found in `checked`, the hall without the ignored switches.
-pub fn culprit(checked: Hall, found: Finding, ignored: Ignored) -> Text? {
+fn culprit(checked: Hall, found: Finding, ignored: Ignored) -> Text? {
   if ignored.rows.cables.is_empty() { return none }
 
   files = Files(checked, found, ignored)

@@ -11,8 +11,13 @@ pub type Ignored {
 
 pub const nothing = Ignored { names: [], rows: Hall([], []) }
 
-// A name that's in neither file.
-pub data Unknown { name: Text }
+// Why a switch can't be ignored. The second only shows once the hall is examined, in gaps.stet.
+pub table Problem | message: Str {
+  unknown         | "is in neither file"
+  grouped         | "is part of a group"
+}
+
+pub data Refused { name: Text, problem: Problem }
 
 spec fn count_between(hall: Hall, a: Text, b: Text) -> Int {
   hall.cables.count(cable => runs_between(hall.names, cable, a, b))
@@ -46,7 +51,9 @@ pub fn set_aside(cables: [(Text, Text)], customers: [Text], names: [Text]) -> (H
   )
 
   known = Set.of(rows.names)
-  if names.first_where(name => not known.has(name)) is some(name) { fail Unknown { name } }
+  if names.first_where(name => not known.has(name)) is some(name) {
+    fail Refused { name, problem: :unknown }
+  }
 
   hall = Hall(
     cables.filter(((a, b)) => not chosen.has(a) and not chosen.has(b)),

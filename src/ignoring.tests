@@ -38,7 +38,7 @@ test "a switch with cables only to ignored ones is a dead leaf if it's listed, a
 test "a name has to be in one of the files" {
   sample = two_tiers(3).unplugged("leaf2")
   expect sample.ignoring(["leaf2", "spine1"]).1.names == ["leaf2", "spine1"]
-  expect sample.ignoring(["spine1", "Leaf1"]) fails Unknown { name: "Leaf1" }
+  expect sample.ignoring(["spine1", "Leaf1"]) fails Refused { name: "Leaf1", problem: :unknown }
 }
 
 fn report_of(sample: Sample, names: [Text], trusted: List<Text> = []) -> Text {

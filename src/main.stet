@@ -2,8 +2,10 @@
 import cli
 import io
 import system
+import ./finding { Finding }
 import ./gaps
-import ./ignoring
+import ./hall { Hall }
+import ./ignoring { Ignored }
 import ./input
 import ./picture
 import ./references
@@ -48,8 +50,20 @@ fn read_names(arguments: [cli.AnyText]) -> List<Text> {
   arguments.map(name => input.as_seen(name.text()))
 }
 
-fn refusal(option: Str, name: Str, problem: references.Problem) -> Failure {
-  :usage("{option} {wording.quoted_if_odd(name)}: the switch {problem.message}")
+fn refusal(option: Str, name: Str, problem: Str) -> Failure {
+  :usage("{option} {wording.quoted_if_odd(name)}: the switch {problem}")
+}
+
+// Returns the hall that's checked, what's found in it, and what's left out of it.
+fn examine(
+  cables: [(Text, Text)],
+  customers: [Text],
+  options: Options,
+) -> (Hall, Finding, Ignored) {
+  (hall, ignored) = ignoring.set_aside(cables, customers, read_names(options.ignored))
+  found = references.examine(hall, read_names(options.references), ignored)
+  gaps.refuse_any(hall, found, ignored)
+  (hall, found, ignored)
 }
 
 fn run(options: Options) {
@@ -60,19 +74,12 @@ fn run(options: Options) {
     refuse_to_overwrite(out, options.customers)
   }
 
-  (hall, ignored) = ignoring.set_aside(
-    cables,
-    customer_facing,
-    read_names(options.ignored),
-  ) catch e {
-    fail refusal("--ignore", e.name, :unknown)
+  (hall, found, ignored) = examine(cables, customer_facing, options) catch e {
+    fail match e {
+      ignoring.Refused(switch) => refusal("--ignore", switch.name, switch.problem.message)
+      references.Refused(switch) => refusal("--reference", switch.name, switch.problem.message)
+    }
   }
-
-  found = references.examine(hall, read_names(options.references), ignored) catch e {
-    fail refusal("--reference", e.name, e.problem)
-  }
-
-  if gaps.culprit(hall, found, ignored) is some(name) { fail refusal("--ignore", name, :grouped) }
 
   if options.svg is some(out) {
     write(out.path(), picture.svg(hall, found, ignored))

@@ -8,15 +8,13 @@ import ./search
 import ./stacks { Stack }
 import ./wiring { Survey, shares_no_member }
 
-// Why a switch that the command line names is refused.
+// Why a switch can't name a reference.
 pub table Problem | message: Str {
   unknown         | "is in neither file"
   uncabled        | "has no cables"
   ungrouped       | "is in no group"
-  grouped         | "is part of a group"
 }
 
-// A switch that can't name a reference.
 pub data Refused { name: Text, problem: Problem }
 
 // Whether each pattern holds one of these groups, and none of them is called wrong.
