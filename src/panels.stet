@@ -48,11 +48,11 @@ fn unchecked_sections(hall: Hall, finding: Finding) -> List<List<Panel>> {
 
   between = wording.cable_lines(hall, finding.between_groups)
   outside = wording.cable_lines(hall, finding.outside_groups)
-  strays = wording.strays(hall, finding)
+  leaves = wording.names_of(hall, finding.survey.ungrouped_leaves(hall))
   lists = [
     list_panel("Cables between groups", "Each is part of both groups' wiring.", between),
     list_panel("Cables outside the groups", "These aren't compared.", outside),
-    list_panel("Switches in no group", "These face customers.", strays),
+    list_panel("Switches in no group", "These face customers.", leaves),
   ]
   all.push(lists.filter(panel => not panel.items.is_empty()))
   all.filter(section => not section.is_empty())

@@ -5,14 +5,14 @@ import ./finding { Finding }
 import ./hall { Hall }
 import ./ignoring { Ignored }
 import ./panels { Item, Panel }
-import ./wording
+import ./summary { Remark, Summary }
 
 const style: Html = embed "style.html"
 
 const margin = 32
 const panel_gap = 40
 const header_height = 120
-const summary_baseline = 68
+const subtitle_baseline = 68
 const heading_height = 48
 const line_height = 17
 const banner_height = 28
@@ -27,12 +27,13 @@ pub fn svg(hall: Hall, finding: Finding, ignored: Ignored = ignoring.nothing) ->
   widest = sections.flat_map(section => section.map(drawing => drawing.width)).max() else 0
   row_width = max(widest, usual_row_width)
 
-  summary = "{wording.totals(hall, finding)}. {wording.caveat(hall, finding) else ""}"
-  remarks = draw_remarks(hall, finding, ignored, row_width)
-  var right = max(max(narrowest_page, text_width(summary)), remarks.width)
+  summary = Summary(hall, finding, ignored)
+  subtitle = "{summary.totals}. {summary.caveat else ""}"
+  remarks = draw_remarks(summary.remarks, row_width)
+  var right = max(max(narrowest_page, text_width(subtitle)), remarks.width)
 
   // Several patterns make a long title. Its font is about twice as wide as the one that's measured.
-  title = wording.conclusion(finding)
+  title = summary.conclusion
   if finding.verdict is :patterns([_, _, ..], _) { right = max(right, 2 * text_width(title)) }
 
   var placed = List<Html>(), bottom = header_height + remarks.height - panel_gap
@@ -56,7 +57,7 @@ pub fn svg(hall: Hall, finding: Finding, ignored: Ignored = ignoring.nothing) ->
     <svg xmlns='http://www.w3.org/2000/svg' width='{width}' height='{height}' viewBox='0 0 {width} {height}'>
     {style}<rect class='page' width='{width}' height='{height}'/>
     <text class='title' x='{margin}' y='46'>{title}</text>
-    <text class='note' x='{margin}' y='{summary_baseline}'>{summary}</text>
+    <text class='note' x='{margin}' y='{subtitle_baseline}'>{subtitle}</text>
     {remarks.shapes}{legend(finding, remarks.height)}{placed}</svg>\n
     """
   page.xml()
@@ -66,25 +67,27 @@ fn moved(shapes: Html, x: Int, y: Int) -> Html {
   "<g transform='translate({x} {y})'>\n{shapes}</g>\n"
 }
 
-// The lines that follow the summary, in the report's order.
-fn draw_remarks(hall: Hall, finding: Finding, ignored: Ignored, width: Int) -> Drawing {
-  unlisted = draw_paragraph(wording.unlisted_leaves(hall, finding), width, 0)
-  references = draw_paragraph(wording.references(finding), width, unlisted.height)
-  height = unlisted.height + references.height
-  warning = wording.warning(finding).map(text => draw_banner(text, height))
-    else Drawing { width: 0, height: 0, shapes: "" }
-  left_out = draw_paragraph(wording.ignored_switches(ignored), width, height + warning.height)
-  Drawing {
-    width: max(max(unlisted.width, references.width), max(warning.width, left_out.width)),
-    height: height + warning.height + left_out.height,
-    shapes: "{unlisted.shapes}{references.shapes}{warning.shapes}{left_out.shapes}",
+// Sets the remarks below the subtitle, one under another.
+fn draw_remarks(remarks: [Remark], room: Int) -> Drawing {
+  var width = 0, height = 0, shapes = List<Html>()
+  for remark in remarks {
+    drawn = match remark {
+      :list(parts) => draw_paragraph(parts, room, height)
+      :warning(line) => draw_banner(line, height)
+    }
+
+    width = max(width, drawn.width)
+    height += drawn.height
+    shapes.push(drawn.shapes)
   }
+
+  Drawing { width, height, shapes: Html.join(shapes) }
 }
 
 // The banner has a heading's font, which is about half as wide again as the one that's measured.
 // Its colors aren't in the style sheet, so they add nothing to a picture that has no warning.
 fn draw_banner(text: Str, lowered_by: Int) -> Drawing {
-  (top, width) = (summary_baseline + lowered_by + 10, text_width(text) * 3 / 2)
+  (top, width) = (subtitle_baseline + lowered_by + 10, text_width(text) * 3 / 2)
   shapes: Html = """
     <rect class='banner' x='{margin}' y='{top}' width='{width}' height='{banner_height}' rx='4' fill='#ffe08a' stroke='#9a6700'/>
     <text class='warning heading' x='{margin + 12}' y='{top + 19}'>{text}</text>\n
@@ -92,7 +95,7 @@ fn draw_banner(text: Str, lowered_by: Int) -> Drawing {
   Drawing { width, height: banner_height + 10, shapes }
 }
 
-// Sets the words below the summary, on as many lines as it takes to fit the width.
+// Sets the words below the subtitle, on as many lines as it takes to fit the width.
 fn draw_paragraph(words: [Text], width: Int, lowered_by: Int) -> Drawing {
   var lines = List<Text>()
   for word in words {
@@ -105,7 +108,7 @@ fn draw_paragraph(words: [Text], width: Int, lowered_by: Int) -> Drawing {
 
   var shapes = List<Html>()
   for at, line in lines {
-    y = summary_baseline + lowered_by + (at + 1) * line_height
+    y = subtitle_baseline + lowered_by + (at + 1) * line_height
     shapes.push("<text class='item note' x='{margin}' y='{y}'>{line}</text>\n")
   }
 

@@ -3,19 +3,12 @@ import ./finding { Exception, Finding }
 import ./hall { Hall }
 import ./ignoring { Ignored }
 import ./stacks { Stack }
+import ./summary { Summary }
 import ./tiers
 import ./wording
 
 pub fn write(hall: Hall, finding: Finding, ignored: Ignored = ignoring.nothing) -> Text {
-  var out = "{wording.totals(hall, finding)}\n{wording.conclusion(finding)}\n"
-  if wording.caveat(hall, finding) is some(caveat) { out.add("{caveat}\n") }
-  for words in [wording.unlisted_leaves(hall, finding), wording.references(finding)] {
-    if not words.is_empty() { out.add("{words.join(" ")}\n") }
-  }
-
-  if wording.warning(finding) is some(warning) { out.add("{warning}\n") }
-  if not ignored.names.is_empty() { out.add("{wording.ignored_switches(ignored).join(" ")}\n") }
-
+  var out = "{Summary(hall, finding, ignored).lines().join("\n")}\n"
   match finding.verdict {
     :patterns(patterns, exceptions) => {
       for exception in exceptions { add_exception(edit out, hall, finding, exception, patterns) }
@@ -66,10 +59,10 @@ fn add_exception(
 // The cables are written with the first group's names, and each group's switches in the same order.
 fn add_stack(edit out: Text, hall: Hall, title: Str, stack: Stack) {
   var lines = stack.members.map(member => {
-    "{wording.group_name(member.group)}: {member.switches.map(s => wording.name(hall, s)).join(" ")}"
+    "{wording.group_name(member.group)}: {wording.names_of(hall, member.switches).join(" ")}"
   })
 
-  names = stack.members[0].switches.map(switch => wording.name(hall, switch))
+  names = wording.names_of(hall, stack.members[0].switches)
   lines += wording.link_lines(hall, names, stack.wiring.links)
   add_section(edit out, "{title}: {stack.members.size.with_noun("group", "groups")}", lines)
 }

@@ -110,7 +110,8 @@ test "the second line's counts take commas" {
   hall = leaf_spine(1, 2).hall()
   found = examine(hall)
   :variants([variant]) = found.verdict else panic("one group is no pattern")
-  expect wording.conclusion(Finding { ..found, verdict: :variants(List.filled(1000, variant)) })
+  many = Finding { ..found, verdict: :variants(List.filled(1000, variant)) }
+  expect Summary(hall, many, ignoring.nothing).conclusion
     == "No wiring has a majority. There are 1,000 variants."
 }
 

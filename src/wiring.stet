@@ -82,6 +82,10 @@ pub fn Survey.tiers_of(self, switches: [Switch]) -> List<Int> {
 
 pub fn Survey.leaf_count(self, switches: [Switch]) -> Int { leaf_count(@tiers, switches) }
 
+pub fn Survey.ungrouped_leaves(self, hall: Hall) -> List<Switch> {
+  hall.switches().filter(switch => @tiers[switch] == 1 and not @group_of.has(switch))
+}
+
 // Whether the switch has cables to over half of the groups, and to at least three.
 pub fn Survey.is_shared(self, hall: Hall, switch: Switch) -> Bool {
   reached = @groups_reached(hall, switch)
