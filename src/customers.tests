@@ -1,13 +1,10 @@
 // A mistake in the customer list mustn't get good cables called wrong.
 import ./blueprints { Blueprint, Layer, Unit, is_hidden_by_a_ring }
-import ./picture
+import ./outputs { picture_of, report_of }
 import ./reading
-import ./report
 import ./samples { Design, Fault, Sample, named, pairs, pods, small_pods, two_tiers }
 import ./search { examine }
 import ./viewing
-
-fn report_of(sample: Sample) -> Text { report.write(sample.hall(), examine(sample.hall())) }
 
 test "a leaf that's left out of the list keeps its place in its pod" {
   expect report_of(small_pods(3, 2).not_listing(["p2-leaf2"])) == """
@@ -292,8 +289,6 @@ test "with every leaf listed, no other switch is called one, though a cable is u
 ) {
   expect not report_of(plan.built().damaged([:unplug(which)])).contains(unlisted_heading)
 }
-
-fn picture_of(sample: Sample) -> Text { picture.svg(sample.hall(), examine(sample.hall())) }
 
 test "unlisted leaves are named in the usual order and quoted as usual, in the picture too" {
   var sample = small_pods(3, 10).not_listing(["p1-leaf10", "p1-leaf2"])

@@ -1,6 +1,7 @@
 // Leaves that are straight on the spines mustn't change what's said of the pods.
 import ./blueprints { Blueprint, Layer }
-import ./faults { is_own, report_of }
+import ./faults { is_own }
+import ./outputs { report_of }
 import ./reading { lines_of, read_report }
 import ./samples { Sample, small_pods }
 

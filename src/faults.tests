@@ -2,12 +2,9 @@
 // that one thing, and carrying it out has to leave a hall in which every group matches.
 import graph
 import ./blueprints { Blueprint, Layer, Unit }
+import ./outputs { report_of }
 import ./reading { End, Reading }
-import ./report
 import ./samples { Sample, named }
-import ./search { examine }
-
-pub fn report_of(sample: Sample) -> Text { report.write(sample.hall(), examine(sample.hall())) }
 
 fn repaired(sample: Sample, told: Reading) -> Sample {
   var mended = copy sample

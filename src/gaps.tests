@@ -1,10 +1,10 @@
 import ./blueprints { Blueprint }
-import ./references
+import ./outputs { examined }
 import ./samples { Fault, Sample, pairs, ring_of_pods, small_pods, two_tiers }
 
 fn Sample.culprit(self, names: [Text], trusted: List<Text> = []) -> Text? {
-  (hall, ignored) = ignoring.set_aside(@cables, @customer_facing, names)
-  culprit(hall, references.examine(hall, trusted, ignored), ignored)
+  (hall, found, ignored) = examined(self, trusted, names)
+  culprit(hall, found, ignored)
 }
 
 // The switch of this name in each of the first pods.

@@ -1,4 +1,5 @@
 import ./blueprints { Blueprint }
+import ./outputs { report_of }
 import ./reading { lines_of, read_name, read_report, words_in }
 import ./references
 import ./report
@@ -41,14 +42,9 @@ test "a name has to be in one of the files" {
   expect sample.ignoring(["spine1", "Leaf1"]) fails Refused { name: "Leaf1", problem: :unknown }
 }
 
-fn report_of(sample: Sample, names: [Text], trusted: List<Text> = []) -> Text {
-  (hall, ignored) = sample.ignoring(names)
-  report.write(hall, references.examine(hall, trusted, ignored), ignored)
-}
-
 test "without the management switch, the pods are found and the fault is named" {
   sample = small_pods(3, 2).minus("p2-leaf2", "p2-agg1").managed_by("mgmt1")
-  expect report_of(sample, ["mgmt1"]) == """
+  expect report_of(sample, ignored: ["mgmt1"]) == """
     17 cables, 14 switches, 3 tiers, 3 groups
     2 groups match the pattern, and 1 departs from it.
     Ignored: mgmt1 (6 cables)
@@ -90,7 +86,7 @@ test "a cable between two ignored switches is set aside once, and isn't under No
     ("leaf4", "mgmt10"),
   ]
   sample.cables += [("mgmt2", "mgmt10"), ("mgmt10", "mgmt2")]
-  expect report_of(sample, ["mgmt10", "mgmt2", "mgmt10"]) == """
+  expect report_of(sample, ignored: ["mgmt10", "mgmt2", "mgmt10"]) == """
     9 cables, 6 switches, 2 tiers, 4 groups
     All 4 groups match the pattern.
     Not compared, being in no group: 1 cable.
@@ -125,7 +121,7 @@ test "a listed switch can be ignored, and a reference named" {
   var sample =
     small_pods(3, 2).minus("p2-leaf2", "p2-agg1").plus("p3-agg2", "spine1").managed_by("oob1")
   sample.customer_facing.push("oob1")
-  expect report_of(sample, ["oob1"], ["p1-leaf1"]) == """
+  expect report_of(sample, ["p1-leaf1"], ignored: ["oob1"]) == """
     18 cables, 14 switches, 3 tiers, 3 groups
     1 group matches the pattern, and 2 depart from it.
     Reference: group 1
@@ -164,7 +160,7 @@ test "a listed switch can be ignored, and a reference named" {
 
 test "a leaf with only an ignored cable is reported as dead" {
   sample = two_tiers(4).unplugged("leaf3").managed_by("mgmt1").plus("pdu1", "mgmt1")
-  expect report_of(sample, ["mgmt1"]) == """
+  expect report_of(sample, ignored: ["mgmt1"]) == """
     6 cables, 6 switches, 2 tiers, 4 groups
     3 groups match the pattern, and 1 departs from it.
     Ignored: mgmt1 (5 cables)
@@ -195,7 +191,7 @@ test "a leaf with only an ignored cable is reported as dead" {
 }
 
 test "an ignored spine takes its missing cable with it" {
-  expect report_of(two_tiers(3).minus("leaf2", "spine2"), ["spine2"]) == """
+  expect report_of(two_tiers(3).minus("leaf2", "spine2"), ignored: ["spine2"]) == """
     3 cables, 4 switches, 2 tiers, 3 groups
     All 3 groups match the pattern.
     Ignored: spine2 (2 cables)
@@ -217,7 +213,7 @@ test "an ignored spine takes its missing cable with it" {
 }
 
 test "one ignored cable is counted in the singular" {
-  expect report_of(two_tiers(4).plus("tester", "leaf2"), ["tester"]) == """
+  expect report_of(two_tiers(4).plus("tester", "leaf2"), ignored: ["tester"]) == """
     8 cables, 6 switches, 2 tiers, 4 groups
     All 4 groups match the pattern.
     Ignored: tester (1 cable)
@@ -242,7 +238,7 @@ test "one ignored cable is counted in the singular" {
 test "an ignored switch with no cables adds no section" {
   var sample = two_tiers(4)
   sample.customer_facing.push("spare")
-  expect report_of(sample, ["spare"]) == """
+  expect report_of(sample, ignored: ["spare"]) == """
     8 cables, 6 switches, 2 tiers, 4 groups
     All 4 groups match the pattern.
     Ignored: spare (0 cables)
@@ -263,7 +259,10 @@ test "an ignored switch with no cables adds no section" {
 
 test "the Ignored line ends the summary, quotes an odd name, and has commas in its count" {
   sample = two_tiers(2000).plus("leaf1", "spine1").managed_by("mgmt (old)")
-  expect report_of(sample, ["mgmt (old)"], ["leaf1"]).cut_text("\n\n").0.lines()[2..].join("\n")
+  expect report_of(sample, ["leaf1"], ignored: ["mgmt (old)"])
+      .cut_text("\n\n").0
+      .lines()[2..]
+      .join("\n")
     == """
       Reference: group 1
       Check the reference: 1,999 of the 2,000 groups share a wiring that no reference has.
@@ -272,7 +271,7 @@ test "the Ignored line ends the summary, quotes an odd name, and has commas in i
 }
 
 test "every leaf can be ignored, and so can every switch" {
-  expect report_of(two_tiers(1).plus("spine1", "spine2"), ["leaf1"]) == """
+  expect report_of(two_tiers(1).plus("spine1", "spine2"), ignored: ["leaf1"]) == """
     1 cable, 2 switches, 0 tiers, 0 groups
     No customer-facing switch has a cable, so there's no pattern.
     Not compared, being in no group: 1 cable.
@@ -289,7 +288,7 @@ test "every leaf can be ignored, and so can every switch" {
       leaf1 -- spine2
 
     """
-  expect report_of(two_tiers(1), ["leaf1", "spine1", "spine2"])
+  expect report_of(two_tiers(1), ignored: ["leaf1", "spine1", "spine2"])
     .starts_with("0 cables, 0 switches, 0 tiers, 0 groups\n")
 }
 
@@ -311,7 +310,7 @@ fn expect_as_if_deleted(sample: Sample, picks: [u16], trusted_picks: [u16]) {
   names = picks.map(pick => copy all[pick % all.size])
   edited = sample.edited_by_hand(names)
   trusted = edited.picked(trusted_picks)
-  written = report_of(sample, names, trusted)
+  written = report_of(sample, trusted, ignored: names)
   told = read_report(written)
   expect told.cables() == lines_of(sample)
   told.expect_true_repairs(edited)
@@ -329,7 +328,7 @@ fn expect_as_if_deleted(sample: Sample, picks: [u16], trusted_picks: [u16]) {
   expect rest == report.write(edited.hall(), references.examine(edited.hall(), trusted))
 
   turned = Sample { ..sample, cables: sample.cables.reversed().map(((a, b)) => (b, a)) }
-  expect report_of(turned, names.reversed() + names, trusted) == written
+  expect report_of(turned, trusted, ignored: names.reversed() + names) == written
 }
 
 test "ignoring a management switch is like deleting its rows" (

@@ -1,9 +1,8 @@
 // A switch that serves one group alone, such as a firewall or a probe, is one of that group's.
 import ./blueprints { Blueprint }
-import ./faults { expect_repairs, report_of }
+import ./faults { expect_repairs }
+import ./outputs { report_of }
 import ./reading { read_report, switch_end }
-import ./references
-import ./report
 import ./samples { Sample, small_pods }
 
 fn with_firewalls(count: Int) -> Sample {
@@ -47,8 +46,7 @@ test "each pod's firewalls are in its line, and their cables are compared" {
 }
 
 test "no pod is told to use the reference's firewalls, and a firewall can name the reference" {
-  hall = with_firewalls(8).hall()
-  told = read_report(report.write(hall, references.examine(hall, [each("p1-leaf1", "p1-fw2")])))
+  told = read_report(report_of(with_firewalls(8), [each("p1-leaf1", "p1-fw2")]))
   expect told.exceptions.is_empty() and told.references == ["group 1"]
 }
 
@@ -155,8 +153,7 @@ test "a firewall pair isn't called leaves when the cable between them is out" {
 }
 
 test "nor is it in one of just two pods, with the other as the reference" {
-  hall = with_firewalls(2).minus("p2-fw1", "p2-fw2").hall()
-  written = report.write(hall, references.examine(hall, ["p1-leaf1"]))
+  written = report_of(with_firewalls(2).minus("p2-fw1", "p2-fw2"), ["p1-leaf1"])
   expect written.contains(" p2-leaf2\n  missing p2-fw1 -- p2-fw2\n\nPattern: 1 group\n")
 }
 

@@ -1,13 +1,10 @@
 import ./blueprints { Blueprint }
-import ./ignoring { set_aside }
+import ./outputs { picture_of }
 import ./reading { End, Group, Line, Reading, line_between, words_in }
 import ./references
 import ./report
 import ./samples { Design, Fault, Sample, leaf_spine, pods, ring_of_pods, undesigned }
-import ./search { examine }
 import ./viewing { SwitchBox, View }
-
-fn picture_of(sample: Sample) -> Text { svg(sample.hall(), examine(sample.hall())) }
 
 // How many elements of the panels have this class. The style sheet and the legend are left out.
 fn drawn(picture: Str, class: Str) -> Int {
@@ -242,8 +239,8 @@ test "so it is in a hall with no design" (pairs: List<(u8, u8)>, leaves: u8, pic
 }
 
 test "the summary has the references, and a warning is on a banner above the panels" {
-  hall = leaf_spine(5, 3).minus("l1", "s1").minus("l2", "s2").hall()
-  picture = svg(hall, references.examine(hall, ["l2", "l1"]))
+  sample = leaf_spine(5, 3).minus("l1", "s1").minus("l2", "s2")
+  picture = picture_of(sample, ["l2", "l1"])
   for line in [
     "2 groups match the 2 patterns, and 3 depart from them.",
     "Reference: group 1, group 2",
@@ -256,12 +253,12 @@ test "the summary has the references, and a warning is on a banner above the pan
   banner = page.banner else panic("there's a warning")
   expect page.area.covers(banner)
   expect page.views.all(view => view.boxes.all(box => box.area.top > banner.bottom))
-  expect viewing.look_at(svg(hall, references.examine(hall, ["l1", "l3"]))).banner is none
+  expect viewing.look_at(picture_of(sample, ["l1", "l3"])).banner is none
 }
 
 test "a long line of references wraps" {
   sample = leaf_spine(200, 2)
-  picture = svg(sample.hall(), references.examine(sample.hall(), sample.customer_facing))
+  picture = picture_of(sample, sample.customer_facing)
   expect viewing.look_at(picture).area.right <= 1400.0 + 2.0 * 32.0
   expect picture.contains(">Reference: group 1, group 2, ") and picture.contains(" group 200<")
 }
@@ -269,8 +266,7 @@ test "a long line of references wraps" {
 test "the summary ends with the ignored switches, and their cables aren't drawn or listed" {
   plain = leaf_spine(5, 3).minus("l1", "s1")
   sample = plain.plus("l1", "<m>").plus("l2", "<m>").plus("pdu1", "<m>")
-  (hall, ignored) = set_aside(sample.cables, sample.customer_facing, ["<m>"])
-  picture = svg(hall, references.examine(hall, ["l1"]), ignored)
+  picture = picture_of(sample, ["l1"], ignored: ["<m>"])
 
   // The banner runs from 95 to 123, and the legend's lines are at 162.
   expect picture.contains("<rect class='banner' x='32' y='95' ")
@@ -279,15 +275,14 @@ test "the summary ends with the ignored switches, and their cables aren't drawn 
   )
   expect picture.count("&lt;m&gt;") == 1 and not picture.contains("pdu1")
 
-  without = viewing.look_at(svg(plain.hall(), references.examine(plain.hall(), ["l1"])))
+  without = viewing.look_at(picture_of(plain, ["l1"]))
   expect viewing.look_at(picture).views.map(view => (view.heading, view.items, view.strokes.size))
     == without.views.map(view => (view.heading, view.items, view.strokes.size))
 }
 
 test "a long line of ignored switches wraps" {
   sample = leaf_spine(400, 2)
-  (hall, ignored) = set_aside(sample.cables, sample.customer_facing, sample.customer_facing[2..])
-  picture = svg(hall, examine(hall), ignored)
+  picture = picture_of(sample, ignored: sample.customer_facing[2..])
   expect 1300.0 < viewing.look_at(picture).area.right <= 1400.0 + 2.0 * 32.0
   expect picture.contains(">Ignored: l3 l4 ") and picture.contains(" l400 (796 cables)<")
 }

@@ -1,14 +1,10 @@
 import random
 import ./blueprints { Blueprint }
 import ./closest as model
+import ./outputs { report_of }
 import ./reading { lines_of, read_report, switch_end }
-import ./report
 import ./samples {
   Design, Fault, Sample, leaf_spine, pods, ring_of_pods, small_pods, two_tiers, undesigned,
-}
-
-fn report_of(sample: Sample, names: [Text]) -> Text {
-  report.write(sample.hall(), examine(sample.hall(), names))
 }
 
 // The same hall, as if it had been built without these leaves.

@@ -1,12 +1,9 @@
 // A hall with one thing wrong has to get a repair list with just that on it.
 import ./blueprints { Blueprint, Layer, Unit, is_hidden_by_a_ring }
 import ./finding { Finding }
-import ./picture
-import ./report
+import ./outputs { picture_of, report_of }
 import ./samples { Sample, named }
 import ./search { examine }
-
-fn report_of(sample: Sample) -> Text { report.write(sample.hall(), examine(sample.hall())) }
 
 // How many cables are called missing, and how many extra.
 fn repairs(found: Finding) -> (Int, Int) {
@@ -486,12 +483,10 @@ test "a leaf whose only uplink was moved to a core doesn't make a pod of the two
 }
 
 test "the picture marks just what the report lists" {
-  dead = paired_leaves(8, 2).unplugged("leaf3").hall()
-  with_dead = picture.svg(dead, examine(dead))
+  with_dead = picture_of(paired_leaves(8, 2).unplugged("leaf3"))
   expect with_dead.count(">Exception: ") == 1 and with_dead.contains(">leaf3<")
 
-  stray = pods_under_cores().plus("p3-leaf2", "core1").hall()
-  with_stray = picture.svg(stray, examine(stray))
+  with_stray = picture_of(pods_under_cores().plus("p3-leaf2", "core1"))
   expect with_stray.contains(">extra p3-leaf2 -- core1<")
     and not with_stray.contains("switch spare")
 

@@ -1,12 +1,11 @@
 import ./blueprints { Blueprint }
+import ./outputs { report_of }
 import ./reading { lines_of, read_report }
 import ./samples {
   Design, Fault, Sample, leaf_spine, odd_names, pods, ring_of_pods, small_pods, two_tiers,
   undesigned,
 }
 import ./search { examine }
-
-fn report_of(sample: Sample) -> Text { write(sample.hall(), examine(sample.hall())) }
 
 // The report has to give back the cable list, and each of its repairs has to be a true one.
 fn expect_reads_back(sample: Sample) {
