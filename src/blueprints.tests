@@ -53,12 +53,7 @@ pub fn Blueprint.built(self) -> Sample {
 // The same hall, with a cable from the first of each group's tops to the last of the next group's.
 pub fn Blueprint.in_a_ring(self) -> Sample {
   tops = @unit.tops.words().list()
-  var sample = @built()
-  for group in 1..=@count {
-    sample = sample.plus("g{group}-{tops[0]}", "g{group % @count + 1}-{tops[tops.size - 1]}")
-  }
-
-  sample
+  @built().with_ring(@count, "g#-{tops[0]}", "g#-{tops[tops.size - 1]}")
 }
 
 // These groups are only held together by cables like the ring's, so a ring hides their edges.

@@ -2,10 +2,10 @@
 import ./blueprints { Blueprint }
 import ./faults { expect_repairs }
 import ./outputs { report_of }
-import ./samples { Sample, small_pods }
+import ./samples { Sample, numbered, small_pods }
 
 fn with_clock(count: Int) -> Sample {
-  small_pods(count, 2).with_switch("clock", List.filled_by(count, at => Text("p{at + 1}-leaf1")))
+  small_pods(count, 2).with_switch("clock", numbered(count, "p#-leaf1"))
 }
 
 test "a clock on one leaf of each pod is in no group, and its cable is part of the pattern" {
@@ -60,13 +60,10 @@ test "in any hall of pods, a clock on most of them is shared, and just its missi
 
   // It stays on over half of the pods, and on three.
   missing = lacking % (plan.count - max(3, plan.count / 2 + 1) + 1)
-  on_leaf = List.filled_by(plan.count, at => Text("g{at + 1}-l{which % per_group + 1}"))
+  on_leaf = numbered(plan.count, "g#-l{which % per_group + 1}")
   sample = sample.with_switch("clock", on_leaf[missing..])
   if second is some(other) {
-    sample = sample.with_switch(
-      "clock2",
-      List.filled_by(plan.count, at => Text("g{at + 1}-l{other % per_group + 1}")),
-    )
+    sample = sample.with_switch("clock2", numbered(plan.count, "g#-l{other % per_group + 1}"))
   }
 
   if has_uplink { sample = sample.plus("clock", "antenna") }
@@ -80,7 +77,7 @@ test "a clock is shared beside edge leaves and firewalls, and with a listed spin
   var sample = with_clock(5).minus("p3-leaf1", "clock").under_cores()
   for pod in 1..=5 { sample = sample.plus("p{pod}-agg1", "p{pod}-probe") }
   for edge in 1..=each(0, 8) {
-    sample = sample.with_switch("edge{edge}", ["spine1", "spine2"]).also_listing(["edge{edge}"])
+    sample = sample.with_leaf("edge{edge}", ["spine1", "spine2"])
   }
 
   written = report_of(sample.also_listing([each("p1-leaf1", "spine1", "clock")]))

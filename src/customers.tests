@@ -2,7 +2,7 @@
 import ./blueprints { Blueprint, Layer, Unit, is_hidden_by_a_ring }
 import ./outputs { picture_of, report_of }
 import ./reading
-import ./samples { Design, Fault, Sample, named, pairs, pods, small_pods, two_tiers }
+import ./samples { Design, Fault, Sample, named, numbered, pairs, pods, small_pods, two_tiers }
 import ./search { examine }
 import ./viewing
 
@@ -57,11 +57,7 @@ test "so do leaves that are left out of most pods" {
 }
 
 test "so does one leaf of a pair" {
-  var sample = two_tiers(8).under_cores()
-  for pair in 1..=4 {
-    sample.cables.grow_by(2, ("leaf{2 * pair - 1}", "leaf{2 * pair}"))
-  }
-
+  sample = pairs(4, cables: 2).under_cores()
   expect report_of(sample.not_listing(["leaf4"])) == """
     28 cables, 12 switches, 3 tiers, 4 groups
     All 4 groups match the pattern.
@@ -467,9 +463,9 @@ test "a service leaf is shared if it's on over half of the groups, and on at lea
   if served > count { return }
 
   (whole, near) = each(
-    (two_tiers(count), List.filled_by(served, at => Text("leaf{at + 1}"))),
+    (two_tiers(count), numbered(served, "leaf#")),
     (pairs(count), List.filled_by(served, at => Text("leaf{2 * at + 1}"))),
-    (small_pods(count, 2), List.filled_by(served, at => Text("p{at + 1}-agg1"))),
+    (small_pods(count, 2), numbered(served, "p#-agg1")),
   )
 
   sample = whole.with_switch("svc", near)
@@ -495,11 +491,7 @@ fn expect_all_are_leaves(sample: Sample) {
 
 test "in a mesh, no leaf is taken for a shared switch, though cables are missing" {
   count = each(4..=7)
-  var mesh = two_tiers(count)
-  for a in 1..=count {
-    for b in 1..a { mesh = mesh.plus("leaf{a}", "leaf{b}") }
-  }
-
+  var mesh = two_tiers(count).with_mesh(count, "leaf#")
   expect report_of(mesh).lines()[1] == "All {count} groups match the pattern."
 
   // Each leaf keeps its cables to over half of the groups.
@@ -520,24 +512,18 @@ test "nor where a leaf of each pod is cabled to all the other pods" {
 }
 
 test "nor where one cable is missing from a mesh of pods through their leaves" {
-  var mesh = small_pods(4, 3)
-  for a in 1..=4 {
-    for b in 1..a { mesh = mesh.plus("p{a}-leaf1", "p{b}-leaf1") }
-  }
-
+  mesh = small_pods(4, 3).with_mesh(4, "p#-leaf1")
   expect_all_are_leaves(mesh.minus("p1-leaf1", "p2-leaf1"))
 }
 
 test "nor in a ring of pods through their leaves, where a listed spine still is" {
   count = each(3..=5)
-  var ring = small_pods(count, 3)
-  for pod in 1..=count { ring = ring.plus("p{pod}-leaf1", "p{pod % count + 1}-leaf1") }
+  ring = small_pods(count, 3).with_ring(count, "p#-leaf1", "p#-leaf1")
   expect report_of(ring).lines()[1] == "All {count} groups match the pattern."
   expect_as_if_unlisted(ring, ["spine1"])
 }
 
 test "one stray doesn't make a leaf shared, though it then reaches most of a ring" {
-  var ring = two_tiers(5)
-  for leaf in 1..=5 { ring = ring.plus("leaf{leaf}", "leaf{leaf % 5 + 1}") }
+  ring = two_tiers(5).with_ring(5, "leaf#", "leaf#")
   expect_all_are_leaves(ring.plus("leaf1", "leaf3"))
 }

@@ -8,9 +8,7 @@ import ./samples { Sample, small_pods }
 // Adds the listed leaves edge1, edge2…, each with a cable to each of these spines.
 fn Sample.with_edges(self, count: Int, spines: [Text]) -> Sample {
   var sample = copy self
-  for edge in 1..=count {
-    sample = sample.with_switch("edge{edge}", spines).also_listing(["edge{edge}"])
-  }
+  for edge in 1..=count { sample = sample.with_leaf("edge{edge}", spines) }
 
   sample
 }
@@ -75,12 +73,11 @@ test "while most leaves are in pods, edge leaves change no group and no repair" 
 }
 
 test "so it is with two pods, in a ring, and with each edge leaf on one spine" {
-  var ring = small_pods(4, 3)
-  for pod in 1..=4 { ring = ring.plus("p{pod}-agg1", "p{pod % 4 + 1}-agg2") }
+  ring = small_pods(4, 3).with_ring(4, "p#-agg1", "p#-agg2")
   pods = each(small_pods(2, 6), small_pods(4, 3).under_cores(), ring)
   var sample = copy pods
   for edge in 1..=11 {
-    sample = sample.with_switch("edge{edge}", ["spine{1 + edge % 2}"]).also_listing(["edge{edge}"])
+    sample = sample.with_leaf("edge{edge}", ["spine{1 + edge % 2}"])
   }
 
   expect read_report(report_of(sample)).stacks == read_report(report_of(pods)).stacks
@@ -108,8 +105,7 @@ test "a leaf on a superpod's own spines is in that superpod" {
   spines = Layer { uplinks: 2, has_planes: false }
   var sample = Blueprint { unit: :superpod, count: 3, spines, cores: none, summit: none }.built()
   for group in 1..=3 {
-    sample =
-      sample.with_switch("e{group}", ["g{group}-m1", "g{group}-m2"]).also_listing(["e{group}"])
+    sample = sample.with_leaf("e{group}", ["g{group}-m1", "g{group}-m2"])
   }
 
   expect report_of(sample).contains("All 3 groups match the pattern.\n\nPattern: 3 groups\n")

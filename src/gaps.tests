@@ -1,15 +1,10 @@
 import ./blueprints { Blueprint }
 import ./outputs { examined }
-import ./samples { Fault, Sample, pairs, ring_of_pods, small_pods, two_tiers }
+import ./samples { Fault, Sample, numbered, pairs, ring_of_pods, small_pods, two_tiers }
 
 fn Sample.culprit(self, names: [Text], trusted: List<Text> = []) -> Text? {
   (hall, found, ignored) = examined(self, trusted, names)
   culprit(hall, found, ignored)
-}
-
-// The switch of this name in each of the first pods.
-fn in_pods(count: Int, name: Str) -> List<Text> {
-  List.filled_by(count, at => Text("p{at + 1}-{name}"))
 }
 
 test "a management switch or a shared one can be ignored, whatever else is wrong" (
@@ -19,7 +14,7 @@ test "a management switch or a shared one can be ignored, whatever else is wrong
   which: u8,
 ) {
   damaged = plan.built().damaged([fault])
-  managed = damaged.with_switch("mgmt", damaged.customer_facing)
+  managed = damaged.managed_by("mgmt")
   expect (if is_listed { managed.also_listing(["mgmt"]) } else { managed }).culprit(["mgmt"])
     is none
 
@@ -42,21 +37,20 @@ test "so can the same switch in every group, a whole group, or every leaf" (
 test "in a ring, a whole group can't, but the same switch in every group can" {
   count = each(3, 6)
   expect ring_of_pods(count).culprit(["p2-a1", "p2-a2", "p2-l1", "p2-l2"]) == "p2-a1"
-  expect ring_of_pods(count).culprit(in_pods(count, "a1")) is none
+  expect ring_of_pods(count).culprit(numbered(count, "p#-a1")) is none
 
-  var ring = two_tiers(count)
-  for leaf in 1..=count { ring = ring.plus("leaf{leaf}", "leaf{leaf % count + 1}") }
+  ring = two_tiers(count).with_ring(count, "leaf#", "leaf#")
   expect ring.culprit(["leaf2"]) == "leaf2"
   expect two_tiers(count).plus("leaf2", "leaf3").culprit(["leaf2"]) is none
 }
 
 test "the same switch in most pods can't, or the rest would be told to pull theirs" {
-  expect small_pods(8, 3).culprit(in_pods(7, "leaf3")) == "p1-leaf3"
-  expect small_pods(8, 3).minus("p8-agg1", "spine1").culprit(in_pods(7, "leaf3")) == "p1-leaf3"
+  expect small_pods(8, 3).culprit(numbered(7, "p#-leaf3")) == "p1-leaf3"
+  expect small_pods(8, 3).minus("p8-agg1", "spine1").culprit(numbered(7, "p#-leaf3")) == "p1-leaf3"
 }
 
 test "nor can a switch in every pod, if it isn't the same one" {
-  expect small_pods(5, 3).culprit(in_pods(4, "agg1") + ["p5-agg2"]) == "p5-agg2"
+  expect small_pods(5, 3).culprit(numbered(4, "p#-agg1") + ["p5-agg2"]) == "p5-agg2"
 }
 
 test "it's refused with no majority too, and whatever the switch is called" {
@@ -73,16 +67,15 @@ test "the switch that's named is the one that's missed" {
     sample = sample.with_switch("p{pod}-admin", ["p{pod}-leaf1", "p{pod}-leaf2", "p{pod}-leaf3"])
   }
 
-  expect sample.culprit(in_pods(4, "admin")) is none
-  expect sample.culprit(in_pods(4, "admin") + ["p2-agg2"]) == "p2-agg2"
+  expect sample.culprit(numbered(4, "p#-admin")) is none
+  expect sample.culprit(numbered(4, "p#-admin") + ["p2-agg2"]) == "p2-agg2"
   expect sample.culprit(["p3-admin"]) == "p3-admin"
 }
 
 test "an extra switch can be ignored, unless a reference has one too" {
   var sample = small_pods(6, 2)
   for pod in [2, 5] {
-    sample = sample.with_switch("p{pod}-leaf3", ["p{pod}-agg1", "p{pod}-agg2"])
-      .also_listing(["p{pod}-leaf3"])
+    sample = sample.with_leaf("p{pod}-leaf3", ["p{pod}-agg1", "p{pod}-agg2"])
   }
 
   expect sample.culprit([each("p2-leaf1", "p2-leaf3")]) is none

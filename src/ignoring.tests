@@ -5,11 +5,6 @@ import ./references
 import ./report
 import ./samples { Fault, Sample, ring_of_pods, small_pods, two_tiers, undesigned }
 
-// The same hall, with a cable from each leaf to this switch.
-fn Sample.managed_by(self, name: Str) -> Sample {
-  Sample { ..self, cables: @cables + @customer_facing.map(leaf => (leaf, Text(name))) }
-}
-
 fn Sample.ignoring(self, names: [Text]) -> (Hall, Ignored) {
   set_aside(@cables, @customer_facing, names)
 }
@@ -292,23 +287,12 @@ test "every leaf can be ignored, and so can every switch" {
     .starts_with("0 cables, 0 switches, 0 tiers, 0 groups\n")
 }
 
-// The files as a person would leave them, after deleting each row that has one of these names.
-fn Sample.edited_by_hand(self, names: [Text]) -> Sample {
-  var sample = copy self
-  for name in names {
-    sample = sample.unplugged(name)
-    sample.customer_facing.retain(listed => listed != name)
-  }
-
-  sample
-}
-
 // The report has to give back the whole cable list, and to be that of the edited files but for the
 // Ignored line and the last section. The numbers pick the ignored switches and the references.
 fn expect_as_if_deleted(sample: Sample, picks: [u16], trusted_picks: [u16]) {
   all = sample.hall().names
   names = picks.map(pick => copy all[pick % all.size])
-  edited = sample.edited_by_hand(names)
+  edited = sample.built_without(names)
   trusted = edited.picked(trusted_picks)
   written = report_of(sample, trusted, ignored: names)
   told = read_report(written)

@@ -238,16 +238,10 @@ test "ignoring a group's own switch is refused, and nothing is written" with sce
     expect_refused(small_pods(4, 3), "--ignore p2-agg1", "p2-agg1")
     expect_refused(ring_of_pods(5), "--ignore p2-a1", "p2-a1")
 
-    pods = small_pods(4, 3)
-    managed = pods.with_switch("mgmt1", pods.customer_facing)
+    managed = small_pods(4, 3).managed_by("mgmt1")
     expect_refused(managed, "--ignore mgmt1 --ignore p2-leaf3 --reference p2-leaf1", "p2-leaf3")
 
-    var doubled = pairs(8)
-    for pair in 1..=8 {
-      doubled = doubled.plus("leaf{2 * pair - 1}", "leaf{2 * pair}")
-    }
-
-    expect_refused(doubled, "--ignore leaf4 --ignore leaf9", "leaf4")
+    expect_refused(pairs(8, cables: 2), "--ignore leaf4 --ignore leaf9", "leaf4")
   })
 }
 
@@ -273,7 +267,7 @@ test "whatever is ignored in a sound hall, the run is refused or calls for no re
   own = all.filter(name => name.starts_with("g"))
   names = picks.map(pick => copy own[pick % own.size])
   with_tool(() => {
-    write_hall(if is_managed { sample.with_switch("mgmt", sample.customer_facing) } else { sample })
+    write_hall(if is_managed { sample.managed_by("mgmt") } else { sample })
     more = if is_managed { " --ignore mgmt" } else { "" }
     result = run_command("cables customers --ignore {names[0]} --ignore {names[1]}{more}")
     if leaves_a_gap(plan, is_ring, all, names) {

@@ -182,7 +182,7 @@ test "and with probes on the cards, and a clock and edge leaves off them" (fault
   var sample = pods(:tiny, 6)
   for pod in 1..=6 {
     sample = sample.plus("p{pod}-a1", "p{pod}-probe").plus("p{pod}-l1", "clock")
-    sample = sample.with_switch("edge{pod}", ["s1", "s3"]).also_listing(["edge{pod}"])
+    sample = sample.with_leaf("edge{pod}", ["s1", "s3"])
   }
 
   expect drawn(picture_of(sample), "switch member") == 5

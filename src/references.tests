@@ -7,14 +7,6 @@ import ./samples {
   Design, Fault, Sample, leaf_spine, pods, ring_of_pods, small_pods, two_tiers, undesigned,
 }
 
-// The same hall, as if it had been built without these leaves.
-fn Sample.built_without(self, leaves: [Text]) -> Sample {
-  Sample {
-    cables: @cables.filter(((leaf, _)) => not leaves.has(leaf)),
-    customer_facing: @customer_facing.filter(leaf => not leaves.has(leaf)),
-  }
-}
-
 test "a reference gives a repair list where no wiring has a majority" {
   sample = small_pods(3, 2).minus("p1-leaf2", "p1-agg1").plus("p3-agg2", "spine1")
   expect report_of(sample, ["p2-leaf1"]) == """

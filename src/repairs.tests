@@ -2,7 +2,7 @@
 import ./blueprints { Blueprint, Layer, Unit, is_hidden_by_a_ring }
 import ./finding { Finding }
 import ./outputs { picture_of, report_of }
-import ./samples { Sample, named }
+import ./samples { Sample, named, pairs, two_tiers }
 import ./search { examine }
 
 // How many cables are called missing, and how many extra.
@@ -11,22 +11,8 @@ fn repairs(found: Finding) -> (Int, Int) {
   (exceptions.sum(e => e.departures.missing.size), exceptions.sum(e => e.departures.extra.size))
 }
 
-// Leaves with a cable to each of two spines. leaf1 is paired with leaf2, and so on.
-fn paired_leaves(count: Int, cables_in_pair: Int) -> Sample {
-  var sample = Sample {}
-  for leaf in 1..=count {
-    sample.customer_facing.push("leaf{leaf}")
-    sample = sample.plus("leaf{leaf}", "spine1").plus("leaf{leaf}", "spine2")
-    if leaf % 2 == 0 {
-      sample.cables.grow_by(cables_in_pair, ("leaf{leaf - 1}", "leaf{leaf}"))
-    }
-  }
-
-  sample
-}
-
 test "a dead leaf of a pair is in no group, and its partner is the one exception" {
-  expect report_of(paired_leaves(8, 2).unplugged("leaf3")) == """
+  expect report_of(pairs(4, cables: 2).unplugged("leaf3")) == """
     20 cables, 10 switches, 2 tiers, 4 groups
     3 groups match the pattern, and 1 departs from it.
     Not compared, being in no group: 1 customer-facing switch.
@@ -55,7 +41,7 @@ test "a dead leaf of a pair is in no group, and its partner is the one exception
 }
 
 test "a dead leaf doesn't hide a fault in another pair" {
-  expect report_of(paired_leaves(12, 2).unplugged("leaf12").minus("leaf3", "spine2")) == """
+  expect report_of(pairs(6, cables: 2).unplugged("leaf12").minus("leaf3", "spine2")) == """
     31 cables, 14 switches, 2 tiers, 6 groups
     4 groups match the pattern, and 2 depart from it.
     Not compared, being in no group: 1 customer-facing switch.
@@ -89,13 +75,13 @@ test "a dead leaf doesn't hide a fault in another pair" {
 }
 
 test "the partners of two dead leaves aren't made into a pair" {
-  report = report_of(paired_leaves(16, 2).unplugged("leaf3").unplugged(each("leaf6", "leaf8")))
+  report = report_of(pairs(8, cables: 2).unplugged("leaf3").unplugged(each("leaf6", "leaf8")))
   expect report.lines()[1] == "6 groups match the pattern, and 2 depart from it."
   expect report.count("Exception: 1 switch missing, 4 cables missing\n") == 2
 }
 
 test "a pair that has only lost the cables between its leaves is one group" {
-  expect report_of(paired_leaves(8, 2).minus("leaf3", "leaf4").minus("leaf3", "leaf4")) == """
+  expect report_of(pairs(4, cables: 2).minus("leaf3", "leaf4").minus("leaf3", "leaf4")) == """
     22 cables, 10 switches, 2 tiers, 4 groups
     3 groups match the pattern, and 1 departs from it.
 
@@ -120,7 +106,7 @@ test "a pair that has only lost the cables between its leaves is one group" {
 }
 
 test "where the pattern is a single leaf, a dead leaf is an exception" {
-  expect report_of(paired_leaves(4, 0).unplugged("leaf3")) == """
+  expect report_of(two_tiers(4).unplugged("leaf3")) == """
     6 cables, 6 switches, 2 tiers, 4 groups
     3 groups match the pattern, and 1 departs from it.
 
@@ -195,7 +181,7 @@ test "spare leaves with no cables don't outvote the groups" {
 }
 
 test "nor do they outvote single leaves, or hide a fault in one" {
-  var sample = paired_leaves(4, 0).minus("leaf1", "spine2")
+  var sample = two_tiers(4).minus("leaf1", "spine2")
   spares = each(2, 5)
   for spare in 1..=spares { sample.customer_facing.push("spare{spare}") }
   expect report_of(sample).starts_with("""
@@ -210,7 +196,7 @@ test "nor do they outvote single leaves, or hide a fault in one" {
 }
 
 test "a customer list that matches no cable doesn't make a faultless hall" {
-  sample = Sample { ..paired_leaves(2, 0), customer_facing: ["LEAF1", "LEAF2"] }
+  sample = Sample { ..two_tiers(2), customer_facing: ["LEAF1", "LEAF2"] }
   expect report_of(sample).starts_with("""
     4 cables, 6 switches, 1 tier, 0 groups
     No customer-facing switch has a cable, so there's no pattern.
@@ -483,7 +469,7 @@ test "a leaf whose only uplink was moved to a core doesn't make a pod of the two
 }
 
 test "the picture marks just what the report lists" {
-  with_dead = picture_of(paired_leaves(8, 2).unplugged("leaf3"))
+  with_dead = picture_of(pairs(4, cables: 2).unplugged("leaf3"))
   expect with_dead.count(">Exception: ") == 1 and with_dead.contains(">leaf3<")
 
   with_stray = picture_of(pods_under_cores().plus("p3-leaf2", "core1"))
@@ -582,9 +568,9 @@ test "a stray doesn't draw a pair of leaves into another pod of a ring" {
   for pod in 1..=6 {
     add_pod(edit ring, "p{pod}", 4, "")
     ring = ring.plus("p{pod}-leaf1", "p{pod}-leaf2").plus("p{pod}-leaf3", "p{pod}-leaf4")
-    ring = ring.plus("p{pod}-agg1", "p{pod % 6 + 1}-agg2")
   }
 
+  ring = ring.with_ring(6, "p#-agg1", "p#-agg2")
   expect repairs(examine(ring.plus("p1-leaf1", "p4-leaf1").hall())) == (0, 2)
 }
 

@@ -176,9 +176,7 @@ test "a stray between two pods is extra in both, and is listed once between grou
 }
 
 test "a ring's cables are part of the pattern, and are listed with both ends" {
-  var ring = small_pods(4, 2)
-  for pod in 1..=4 { ring = ring.plus("p{pod}-agg1", "p{pod % 4 + 1}-agg2") }
-  expect report_of(ring) == """
+  expect report_of(small_pods(4, 2).with_ring(4, "p#-agg1", "p#-agg2")) == """
     28 cables, 18 switches, 3 tiers, 4 groups
     All 4 groups match the pattern.
 
@@ -209,8 +207,8 @@ test "a ring's cables are part of the pattern, and are listed with both ends" {
 }
 
 test "a leaf too many is an extra switch, and switches that no leaf reaches have no tier" {
-  sample = small_pods(4, 2).with_switch("p3-leaf3", ["p3-agg1", "p3-agg2"]).plus("lab1", "lab2")
-  expect report_of(sample.also_listing(["p3-leaf3"])) == """
+  sample = small_pods(4, 2).with_leaf("p3-leaf3", ["p3-agg1", "p3-agg2"]).plus("lab1", "lab2")
+  expect report_of(sample) == """
     27 cables, 21 switches, 3 tiers, 4 groups
     3 groups match the pattern, and 1 departs from it.
     Not compared, being in no group: 1 cable.

@@ -31,6 +31,40 @@ pub fn Sample.with_switch(self, name: Str, others: [Text]) -> Sample {
   Sample { ..self, cables: @cables + others.map(other => (Text(name), copy other)) }
 }
 
+// Adds such a switch, and lists it as facing customers.
+pub fn Sample.with_leaf(self, name: Text, others: [Text]) -> Sample {
+  @with_switch(name, others).also_listing([name])
+}
+
+pub fn Sample.managed_by(self, name: Str) -> Sample { @with_switch(name, @customer_facing) }
+
+// The files as a person would leave them, after deleting each row that has one of these names.
+pub fn Sample.built_without(self, names: [Text]) -> Sample {
+  var sample = @not_listing(names)
+  for name in names { sample = sample.unplugged(name) }
+  sample
+}
+
+// The name with each of the numbers from 1 to `count` in place of its #.
+pub fn numbered(count: Int, name: Str) -> List<Text> {
+  List.filled_by(count, at => name.replace("#", "{at + 1}"))
+}
+
+// Adds a cable from each numbered switch to the next one's, and from the last to the first's.
+pub fn Sample.with_ring(self, count: Int, from: Str, to: Str) -> Sample {
+  (near, far) = (numbered(count, from), numbered(count, to))
+  ring = List.filled_by(count, at => (copy near[at], copy far[(at + 1) % count]))
+  Sample { ..self, cables: @cables + ring }
+}
+
+// Adds a cable between each two of the numbered switches.
+pub fn Sample.with_mesh(self, count: Int, name: Str) -> Sample {
+  names = numbered(count, name)
+  var sample = copy self
+  for at, near in names { sample = sample.with_switch(near, names[..at]) }
+  sample
+}
+
 pub fn Sample.under_cores(self) -> Sample {
   @with_switch("core1", ["spine1", "spine2"]).with_switch("core2", ["spine1", "spine2"])
 }
@@ -43,11 +77,12 @@ pub fn Sample.also_listing(self, names: [Text]) -> Sample {
   Sample { ..self, customer_facing: @customer_facing + names }
 }
 
-// The numbers pick a cable or a switch. A cable may also be plugged into a new switch.
+// The numbers pick a cable or a switch.
 pub type Fault = unplug(u16) | plug(u16, u16) | move_end(u16, u16) | kill(u16)
 
-pub fn Sample.damaged(self, faults: [Fault]) -> Sample {
-  names = @hall().names + ["new1", "new2"]
+// A cable may also be plugged into one of the new switches.
+pub fn Sample.damaged(self, faults: [Fault], new_switches: Int = 2) -> Sample {
+  names = @hall().names + numbered(new_switches, "new#")
   var sample = copy self
   for fault in faults {
     count = sample.cables.size
@@ -193,11 +228,7 @@ pub fn pods(design: Design, count: Int) -> Sample {
 }
 
 // Each pod's first aggregation switch has a cable to the second one of the next pod.
-pub fn ring_of_pods(count: Int) -> Sample {
-  var sample = pods(:tiny, count)
-  for pod in 1..=count { sample = sample.plus("p{pod}-a1", "p{pod % count + 1}-a2") }
-  sample
-}
+pub fn ring_of_pods(count: Int) -> Sample { pods(:tiny, count).with_ring(count, "p#-a1", "p#-a2") }
 
 // Each pod's leaves are on two aggregation switches, and each of those has a spine.
 pub fn small_pods(count: Int, leaves: Int) -> Sample {
@@ -225,9 +256,12 @@ pub fn two_tiers(leaves: Int) -> Sample {
   sample
 }
 
-// leaf1 is paired with leaf2, and so on.
-pub fn pairs(count: Int) -> Sample {
+// leaf1 is paired with leaf2 by this many cables, and so on.
+pub fn pairs(count: Int, cables: Int = 1) -> Sample {
   var sample = two_tiers(2 * count)
-  for pair in 1..=count { sample = sample.plus("leaf{2 * pair - 1}", "leaf{2 * pair}") }
+  for pair in 1..=count {
+    sample.cables.grow_by(cables, ("leaf{2 * pair - 1}", "leaf{2 * pair}"))
+  }
+
   sample
 }

@@ -1,4 +1,4 @@
-import ./samples { Design, Sample, leaf_spine, pods }
+import ./samples { Design, Fault, Sample, leaf_spine, pods }
 
 // The number of copies and each exception's departures, or else the size of each variant.
 fn outline(sample: Sample) -> Text {
@@ -59,26 +59,16 @@ test "fewer departures win, any pattern beats none, and nothing wins a tie" {
   expect ranked[a].has_pattern() == (a < 4)
 }
 
-type Fault = unplug(u16) | plug(u16, u16) | move_end(u16, u16)
+type CableFault = Fault where it is not :kill(_)
 
 // Two faults touch at most six of the thirteen pods, so the pattern keeps its majority.
 test "two faults anywhere show as no more cables than were changed" (
   design: Design,
-  faults: [Fault; 2],
+  faults: [CableFault; 2],
   seed: u8,
 ) {
-  var sample = pods(design, 13).scrambled(seed), changed = 0
-  names = copy sample.hall().names
-  for fault in faults {
-    match fault {
-      :unplug(at) => _ = sample.cables.remove(at % sample.cables.size)
-      :plug(a, b) => sample = sample.plus(names[a % names.size], names[b % names.size])
-      :move_end(at, to) => sample.cables[at % sample.cables.size].1 = names[to % names.size]
-    }
-
-    changed += if fault is :move_end(_, _) { 2 } else { 1 }
-  }
-
+  sample = pods(design, 13).scrambled(seed).damaged(faults.map(fault => fault), new_switches: 0)
+  changed = faults.sum(fault => if fault is :move_end(_, _) { 2 } else { 1 })
   found = examine(sample.hall())
   :patterns([copies], exceptions) = found.verdict else panic("most pods are untouched")
   expect copies.wiring.size() == design.leaves + design.aggs and copies.members.size >= 7
