@@ -30,7 +30,21 @@ type Uplinks = Int where 1 <= it <= 4
 // to its counterparts in other groups. Without, they all use the same ones.
 pub data Layer { uplinks: Uplinks, has_planes: Bool }
 
+pub fn common(uplinks: Uplinks) -> Layer { Layer { uplinks, has_planes: false } }
+
+pub fn planes(uplinks: Uplinks) -> Layer { Layer { uplinks, has_planes: true } }
+
 pub data Blueprint { unit: Unit, count: GroupCount, spines: Layer, cores: Layer?, summit: Layer? }
+
+pub fn Blueprint.new(
+  unit: Unit,
+  count: GroupCount,
+  spines: Layer = common(2),
+  cores: Layer? = none,
+  summit: Layer? = none,
+) -> Blueprint {
+  Blueprint { unit, count, spines, cores, summit }
+}
 
 // Group 1's switches are g1-l1, g1-a1… and those of the shared tiers are s1…, t1… and u1…
 pub fn Blueprint.built(self) -> Sample {

@@ -1,5 +1,5 @@
 // A mistake in the customer list mustn't get good cables called wrong.
-import ./blueprints { Blueprint, Layer, Unit, is_hidden_by_a_ring }
+import ./blueprints { Blueprint, Layer, Unit, common, is_hidden_by_a_ring, planes }
 import ./outputs { picture_of, report_of }
 import ./reading
 import ./samples { Design, Fault, Sample, named, numbered, pairs, pods, small_pods, two_tiers }
@@ -209,7 +209,7 @@ test "so it does in a ring of pods" (plan: Blueprint, which: u8, seed: u8) {
 
 test "and in the smallest halls, where the spines can be cabled just like leaves" {
   spines = Layer { uplinks: each(1, 2), has_planes: each(false, true) }
-  sample = Blueprint { unit: each(Unit.all), count: 3, spines, cores: none, summit: none }.built()
+  sample = Blueprint(each(Unit.all), 3, spines).built()
   leaves = sample.customer_facing.filter(leaf => leaf.starts_with("g2-"))
   if leaves.size == 1 { return }
 
@@ -446,15 +446,12 @@ test "all of the spines may be listed" {
 }
 
 test "so may two spines with a cable between them, each under cores of its own" {
-  (spines, cores) =
-    (Layer { uplinks: 4, has_planes: false }, Layer { uplinks: 4, has_planes: true })
-  sample = Blueprint { unit: :pair, count: 3, spines, cores, summit: none }.built()
+  sample = Blueprint(:pair, 3, common(4), cores: planes(4)).built()
   expect_as_if_unlisted(sample.plus("s1", "s2"), ["s1", "s2"])
 }
 
 test "or a spine on one leaf of each pair, and a service leaf on both" {
-  spines = Layer { uplinks: 3, has_planes: true }
-  sample = Blueprint { unit: :pair, count: 4, spines, cores: spines, summit: none }.built()
+  sample = Blueprint(:pair, 4, planes(3), cores: planes(3)).built()
   expect_as_if_unlisted(sample.with_switch("svc", sample.customer_facing), ["s1", "svc"])
 }
 

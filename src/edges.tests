@@ -1,5 +1,5 @@
 // Leaves that are straight on the spines mustn't change what's said of the pods.
-import ./blueprints { Blueprint, Layer }
+import ./blueprints { Blueprint, common, planes }
 import ./faults { is_own }
 import ./outputs { report_of }
 import ./reading { lines_of, read_report }
@@ -102,8 +102,7 @@ test "a listed spine is still shared beside edge leaves" {
 }
 
 test "a leaf on a superpod's own spines is in that superpod" {
-  spines = Layer { uplinks: 2, has_planes: false }
-  var sample = Blueprint { unit: :superpod, count: 3, spines, cores: none, summit: none }.built()
+  var sample = Blueprint(:superpod, 3).built()
   for group in 1..=3 {
     sample = sample.with_leaf("e{group}", ["g{group}-m1", "g{group}-m2"])
   }
@@ -112,30 +111,25 @@ test "a leaf on a superpod's own spines is in that superpod" {
 }
 
 test "half of each pod isn't taken for spines, though it has more leaves next to it than they do" {
-  spines = Layer { uplinks: 2, has_planes: true }
-  pods = Blueprint { unit: :double_pod, count: 5, spines, cores: none, summit: none }.built()
+  pods = Blueprint(:double_pod, 5, planes(2)).built()
   expect report_of(pods.with_edges(9, ["s1", "s2", "s3"])).lines()[1]
     == "All 5 groups match the pattern."
 }
 
 test "a spine that's left on just two pods is still one" {
-  spines = Layer { uplinks: 1, has_planes: true }
-  pods = Blueprint { unit: :double_pod, count: 3, spines, cores: none, summit: none }.built()
+  pods = Blueprint(:double_pod, 3, planes(1)).built()
   written = report_of(pods.minus("g2-a2", "s2").plus("g2-a2", "s1").with_edges(8, ["s1", "s2"]))
   expect written.contains("\n  missing g2-a2 -- s2\n  extra g2-a2 -- s1\n\nPattern: 2 groups\n")
 }
 
 test "a stray to the only spine doesn't make an edge leaf of a pod's only leaf" {
-  spines = Layer { uplinks: 1, has_planes: false }
-  plan = Blueprint { unit: :twig, count: 6, spines, cores: none, summit: none }
+  plan = Blueprint(:twig, 6, common(1))
   expect report_of(plan.in_a_ring().plus("g2-l1", "s1"))
     .contains("\n  extra g2-l1 -- s1\n\nPattern: 5")
 }
 
 test "a pod in a ring of four isn't taken for a spine, after a stray or with the spine listed" {
-  spines = Layer { uplinks: 1, has_planes: false }
-  ring =
-    Blueprint { unit: each(:twig, :tree), count: 4, spines, cores: none, summit: none }.in_a_ring()
+  ring = Blueprint(each(:twig, :tree), 4, common(1)).in_a_ring()
   expect report_of(ring.also_listing(["s1"])).lines()[1] == "All 4 groups match the pattern."
   expect report_of(ring.plus("g1-l1", "s1"))
     .contains("\n  extra g1-l1 -- s1\n\nPattern: 3 groups\n")

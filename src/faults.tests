@@ -1,7 +1,7 @@
 // Each test draws a regular hall and does one thing to it. The repair list has to be no longer than
 // that one thing, and carrying it out has to leave a hall in which every group matches.
 import graph
-import ./blueprints { Blueprint, Layer, Unit }
+import ./blueprints { Blueprint, Layer, Unit, common, planes }
 import ./outputs { report_of }
 import ./reading { End, Reading }
 import ./samples { Sample, named }
@@ -70,7 +70,7 @@ test "in any three groups, an unplugged cable is called missing at its own ends"
   spines: Layer,
   cores: Layer?,
 ) {
-  sample = Blueprint { unit: each(Unit.all), count: 3, spines, cores, summit: none }.built()
+  sample = Blueprint(each(Unit.all), 3, spines, cores).built()
   for (a, b) in sample.cables.filter(
     ((lower, upper)) => lower.starts_with("g2-") and is_own(upper)
   ) {
@@ -139,17 +139,13 @@ test "however many spare leaves there are, the cabled ones get the same repairs"
     == before.exceptions
 }
 
-fn three_of(unit: Unit, has_planes: Bool) -> Blueprint {
-  Blueprint { unit, count: 3, spines: Layer { uplinks: 2, has_planes }, cores: none, summit: none }
-}
-
 test "a group that's cut apart is still one of three" {
-  chains = three_of(:chain, each(false, true))
+  chains = Blueprint(:chain, 3, each(common(2), planes(2)))
   expect_repairs(chains, chains.built().minus("g2-l1", "g2-l2"), 1, 0)
 }
 
 test "if it's cut in half, the halves are the groups, and the cable is missing from both" {
-  plan = three_of(:horseshoe, false)
+  plan = Blueprint(:horseshoe, 3)
   told = reading.read_report(report_of(plan.built().minus("g2-l1", "g2-l2")))
   expect told.groups().size == 6 and told.exceptions.all(group => group.extra.is_empty())
   expect told.exceptions.flat_map(group => group.missing)
@@ -157,7 +153,7 @@ test "if it's cut in half, the halves are the groups, and the cable is missing f
 }
 
 test "if the halves are leaves whose names run on, or are on separate spines, it's one of three" {
-  pairs = three_of(:pair, each(false, true))
+  pairs = Blueprint(:pair, 3, each(common(2), planes(2)))
   expect_repairs(pairs, pairs.built().minus("g2-l1", "g2-l2"), 1, 0)
 }
 
@@ -198,22 +194,19 @@ test "whichever switches of the groups die, no shared one is put in a group" (
 }
 
 test "two cores aren't taken for the dead switches of two pods" {
-  layer = Layer { uplinks: 2, has_planes: false }
-  plan = Blueprint { unit: :pod, count: 6, spines: layer, cores: layer, summit: none }
+  plan = Blueprint(:pod, 6, cores: common(2))
   told = reading.read_report(report_of(plan.built().unplugged("g2-a1").unplugged("g5-a2")))
   expect told.exceptions.map(group => group.places.count(end => reading.is_absent(end))) == [1, 1]
   expect told.exceptions.map(group => group.missing.size) == [5, 5]
 }
 
 test "a core isn't taken for a dead switch if it has a tier above it" {
-  (three, one) = (Layer { uplinks: 3, has_planes: false }, Layer { uplinks: 1, has_planes: false })
-  plan = Blueprint { unit: :pod, count: 4, spines: three, cores: one, summit: one }
+  plan = Blueprint(:pod, 4, common(3), cores: common(1), summit: common(1))
   expect_repairs(plan, plan.built().unplugged("g2-a1"), 6, 0)
 }
 
 test "nor because the dead switch has left a leaf's place empty too" {
-  planes = Layer { uplinks: 1, has_planes: true }
-  plan = Blueprint { unit: :zigzag, count: 3, spines: planes, cores: planes, summit: none }
+  plan = Blueprint(:zigzag, 3, planes(1), cores: planes(1))
   expect_repairs(plan, plan.built().unplugged("g2-a1"), 3, 0)
 }
 
@@ -273,8 +266,7 @@ fn skips_a_tier(from: Str, to: Str) -> Bool {
 }
 
 test "a superpod's top switch stays on top when one of its downlinks is moved to a leaf" {
-  spines = Layer { uplinks: 2, has_planes: false }
-  plan = Blueprint { unit: :superpod, count: 5, spines, cores: none, summit: none }
+  plan = Blueprint(:superpod, 5)
   unplugged = plan.built().minus("g2-a2", "g2-m2")
   expect_repairs(plan, unplugged.plus("g2-m2", "g2-l3"), 1, 1)
   expect_repairs(plan, unplugged.plus("g2-m2", "g4-l2"), 1, 2)
@@ -283,9 +275,7 @@ test "a superpod's top switch stays on top when one of its downlinks is moved to
 test "a switch that's left with more cables beside it than below isn't taken for a core" (
   seed: u8,
 ) {
-  (spines, cores) =
-    (Layer { uplinks: 4, has_planes: false }, Layer { uplinks: 3, has_planes: true })
-  plan = Blueprint { unit: :double_pod, count: 6, spines, cores, summit: none }
+  plan = Blueprint(:double_pod, 6, common(4), cores: planes(3))
   moved = plan.built().minus("g2-l2", "g2-a2").plus("g2-a2", "g2-a3")
   expect_repairs(plan, moved.scrambled(seed), 1, 1)
 }

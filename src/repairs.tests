@@ -1,5 +1,5 @@
 // A hall with one thing wrong has to get a repair list with just that on it.
-import ./blueprints { Blueprint, Layer, Unit, is_hidden_by_a_ring }
+import ./blueprints { Blueprint, Layer, Unit, common, is_hidden_by_a_ring, planes }
 import ./finding { Finding }
 import ./outputs { picture_of, report_of }
 import ./samples { Sample, named, pairs, two_tiers }
@@ -165,7 +165,7 @@ test "nor do dead leaves in two groups remove one, or call for other cables" (
 test "rule 7 holds with just two whole groups, even if the dead leaf cuts the third apart" {
   spines = Layer { uplinks: each(1, 4), has_planes: each(false, true) }
   unit: Unit = each(:pair, :chain, :horseshoe, :zigzag, :double_pod)
-  sample = Blueprint { unit, count: 3, spines, cores: spines, summit: none }.built()
+  sample = Blueprint(unit, 3, spines, cores: spines).built()
   damaged = sample.unplugged("g2-l2")
   found = examine(damaged.hall())
   expect found.survey.groups.size == 3
@@ -173,9 +173,7 @@ test "rule 7 holds with just two whole groups, even if the dead leaf cuts the th
 }
 
 test "spare leaves with no cables don't outvote the groups" {
-  spines = Layer { uplinks: 2, has_planes: false }
-  var sample =
-    Blueprint { unit: each(:pair, :pod), count: 3, spines, cores: none, summit: none }.built()
+  var sample = Blueprint(each(:pair, :pod), 3).built()
   for spare in 1..=20 { sample.customer_facing.push("spare{spare}") }
   expect report_of(sample).lines()[1] == "All 3 groups match the pattern."
 }
@@ -414,10 +412,7 @@ test "a switch that a pod really has too many of is still extra" {
   expect report_of(sample).contains("Exception: 1 extra switch, {leaves + 2} extra cables\n")
 }
 
-fn with_cores(unit: Unit) -> Sample {
-  layer = Layer { uplinks: 2, has_planes: false }
-  Blueprint { unit, count: 4, spines: layer, cores: layer, summit: none }.built()
-}
+fn with_cores(unit: Unit) -> Sample { Blueprint(unit, 4, cores: common(2)).built() }
 
 test "if the cables can't tell a core from an aggregation switch, the names do" {
   expect report_of(
@@ -432,13 +427,13 @@ test "if the cables can't tell a core from an aggregation switch, the names do" 
 test "a switch that has lost all of its downlinks isn't called absent, though there are cores" (
   seed: u8,
 ) {
-  var planes = pods_under_cores(), alike = with_cores(:pod)
+  var in_planes = pods_under_cores(), alike = with_cores(:pod)
   for leaf in 1..=3 {
-    planes = planes.minus("p2-leaf{leaf}", "p2-agg1")
+    in_planes = in_planes.minus("p2-leaf{leaf}", "p2-agg1")
     alike = alike.minus("g2-l{leaf}", "g2-a1")
   }
 
-  expect report_of(planes.scrambled(seed)).contains("Exception: 3 cables missing\n")
+  expect report_of(in_planes.scrambled(seed)).contains("Exception: 3 cables missing\n")
 
   // Here it's cabled just like a core, so it takes its name to tell.
   expect report_of(alike).contains("Exception: 3 cables missing\n  group 2: g2-a1 g2-a2 ")
@@ -552,8 +547,7 @@ test "a dead leaf is only counted once where most leaves are cabled to other lea
 }
 
 test "a pod's only leaf can die without the ring's cables being blamed" {
-  spines = Layer { uplinks: 2, has_planes: false }
-  ring = Blueprint { unit: :twig, count: 6, spines, cores: none, summit: none }.in_a_ring()
+  ring = Blueprint(:twig, 6).in_a_ring()
   expect report_of(ring.unplugged("g2-l1")).contains("""
     5 groups match the pattern, and 1 departs from it.
     Not compared, being in no group: 1 customer-facing switch.
@@ -575,17 +569,14 @@ test "a stray doesn't draw a pair of leaves into another pod of a ring" {
 }
 
 test "a stray doesn't fuse two small pods that are neighbors in a ring" {
-  planes = Layer { uplinks: 2, has_planes: true }
-  ring =
-    Blueprint { unit: :twig, count: 6, spines: planes, cores: planes, summit: none }.in_a_ring()
+  ring = Blueprint(:twig, 6, planes(2), cores: planes(2)).in_a_ring()
   expect repairs(examine(ring.plus("g2-l1", "g3-a1").hall())) == (0, 2)
 }
 
 // Pods on six spines, under a switch on the first `count` of them, and under a core on
 // `other_count`.
 fn under_partial_cores(unit: Unit, count: Int, other_count: Int) -> Sample {
-  spines = Layer { uplinks: 3, has_planes: true }
-  var sample = Blueprint { unit, count: 4, spines, cores: none, summit: none }.built()
+  var sample = Blueprint(unit, 4, planes(3)).built()
   for spine in 1..=count { sample = sample.plus("s{spine}", "top") }
   for spine in 1..=other_count { sample = sample.plus("s{spine}", "core") }
   sample
