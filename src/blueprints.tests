@@ -89,3 +89,8 @@ fn add_uplinks(edit sample: Sample, row: [Text], layer: Layer, prefix: Str) -> L
 
   above
 }
+
+// Whether the switch is one of a group's, and not a shared one.
+pub fn is_own(name: Str) -> Bool { name.contains("-") }
+
+pub fn is_leaf(name: Str) -> Bool { name.contains("-l") }

@@ -1,7 +1,7 @@
 // A switch on one leaf of each pod, such as a clock, is shared as a spine is.
 import ./blueprints { Blueprint }
-import ./faults { expect_repairs }
 import ./outputs { report_of }
+import ./repair_checks { expect_repairs }
 import ./samples { Sample, numbered, small_pods }
 
 fn with_clock(count: Int) -> Sample {

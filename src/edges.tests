@@ -1,6 +1,5 @@
 // Leaves that are straight on the spines mustn't change what's said of the pods.
-import ./blueprints { Blueprint, common, planes }
-import ./faults { is_own }
+import ./blueprints { Blueprint, common, is_own, planes }
 import ./outputs { report_of }
 import ./reading { lines_of, read_report }
 import ./samples { Sample, small_pods }

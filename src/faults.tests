@@ -1,47 +1,11 @@
 // Each test draws a regular hall and does one thing to it. The repair list has to be no longer than
 // that one thing, and carrying it out has to leave a hall in which every group matches.
 import graph
-import ./blueprints { Blueprint, Layer, Unit, common, planes }
+import ./blueprints { Blueprint, Layer, Unit, common, is_leaf, is_own, planes }
 import ./outputs { report_of }
-import ./reading { End, Reading }
+import ./reading
+import ./repair_checks { expect_repairs }
 import ./samples { Sample, named }
-
-fn repaired(sample: Sample, told: Reading) -> Sample {
-  var mended = copy sample
-
-  // A cable between two groups is extra in both, but only has to be pulled once.
-  for (a, b) in Set.of(told.exceptions.flat_map(group => group.extra)) {
-    mended = mended.minus(reading.read_name(a), reading.read_name(b))
-  }
-
-  for (a, b) in told.exceptions.flat_map(group => group.missing) {
-    mended = mended.plus(switch_at(sample, told, a), switch_at(sample, told, b))
-  }
-
-  mended
-}
-
-// Each leaf's empty place is filled by one that's in no group, and any other by a new switch.
-fn switch_at(sample: Sample, told: Reading, end: End) -> Text {
-  if not reading.is_absent(end) { return reading.read_name(end) }
-  absent_leaves = told.exceptions.flat_map(group => group.places).filter(place => {
-    reading.is_absent(place)
-      and sample.customer_facing.has(reading.read_name(place[1..place.size - 1]))
-  })
-
-  at = absent_leaves.find_where(place => place == end) else return "new"
-  ungrouped = sample.customer_facing.filter(leaf => not told.grouped.has(reading.switch_end(leaf)))
-  ungrouped.get(at) else panic("a leaf is called absent, but all are in groups")
-}
-
-pub fn expect_repairs(plan: Blueprint, damaged: Sample, missing: Int, extra: Int) {
-  told = reading.read_report(report_of(damaged))
-  expect told.groups().size == plan.count
-  expect told.exceptions.sum(group => group.missing.size) == missing
-  expect told.exceptions.sum(group => group.extra.size) == extra
-  expect report_of(repaired(damaged, told)).lines()[1]
-    == "All {plan.count} groups match the pattern."
-}
 
 // What's left of a group whose leaves are all dead isn't known to have been one.
 fn expect_group_lost(plan: Blueprint, damaged: Sample) {
@@ -49,11 +13,6 @@ fn expect_group_lost(plan: Blueprint, damaged: Sample) {
   expect lines[1] == "All {plan.count - 1} groups match the pattern."
   expect lines[2].starts_with("Not compared") and lines[2].contains("customer-facing")
 }
-
-// Whether the switch is one of a group's, and not a shared one.
-pub fn is_own(name: Str) -> Bool { name.contains("-") }
-
-pub fn is_leaf(name: Str) -> Bool { name.contains("-l") }
 
 // The cables that touch the second group, or no group.
 fn cables_to_damage(sample: Sample) -> List<(Text, Text)> {

@@ -1,8 +1,8 @@
 // A switch that serves one group alone, such as a firewall or a probe, is one of that group's.
 import ./blueprints { Blueprint }
-import ./faults { expect_repairs }
 import ./outputs { report_of }
 import ./reading { read_report, switch_end }
+import ./repair_checks { expect_repairs }
 import ./samples { Sample, small_pods }
 
 fn with_firewalls(count: Int) -> Sample {

@@ -1,7 +1,7 @@
 // A pair of leaves stays a pair, whichever of its cables are out.
 import ./blueprints { Blueprint, Unit }
-import ./faults { expect_repairs }
 import ./outputs { report_of }
+import ./repair_checks { expect_repairs }
 import ./samples { pairs, small_pods }
 
 test "a pair with its own cable and an uplink out is one exception" {

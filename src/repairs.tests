@@ -1,15 +1,9 @@
 // A hall with one thing wrong has to get a repair list with just that on it.
 import ./blueprints { Blueprint, Layer, Unit, common, is_hidden_by_a_ring, planes }
-import ./finding { Finding }
 import ./outputs { picture_of, report_of }
-import ./samples { Sample, named, pairs, two_tiers }
+import ./repair_checks { repair_counts }
+import ./samples { Sample, add_pod, named, pairs, pods_under_cores, two_tiers }
 import ./search { examine }
-
-// How many cables are called missing, and how many extra.
-fn repairs(found: Finding) -> (Int, Int) {
-  :patterns(_, exceptions) = found.verdict else panic("most groups are untouched")
-  (exceptions.sum(e => e.departures.missing.size), exceptions.sum(e => e.departures.extra.size))
-}
 
 test "a dead leaf of a pair is in no group, and its partner is the one exception" {
   expect report_of(pairs(4, cables: 2).unplugged("leaf3")) == """
@@ -143,7 +137,7 @@ test "in any regular hall, a dead leaf adds no group and calls for no more cable
   is_lost = plan.unit is :twig | :fork
   had = sample.cables.size - damaged.cables.size
   expect found.survey.groups.size == plan.count - (if is_lost { 1 } else { 0 })
-  expect repairs(found) == (if is_lost { 0 } else { had }, 0)
+  expect repair_counts(found) == (if is_lost { 0 } else { had }, 0)
 }
 
 test "nor do dead leaves in two groups remove one, or call for other cables" (
@@ -159,7 +153,7 @@ test "nor do dead leaves in two groups remove one, or call for other cables" (
   damaged = sample.unplugged("g2-l{which[0] % leaves + 1}").unplugged("g3-l{which[1] % leaves + 1}")
   found = examine(damaged.hall())
   expect found.survey.groups.size == larger.count
-  expect repairs(found) == (sample.cables.size - damaged.cables.size, 0)
+  expect repair_counts(found) == (sample.cables.size - damaged.cables.size, 0)
 }
 
 test "rule 7 holds with just two whole groups, even if the dead leaf cuts the third apart" {
@@ -169,7 +163,7 @@ test "rule 7 holds with just two whole groups, even if the dead leaf cuts the th
   damaged = sample.unplugged("g2-l2")
   found = examine(damaged.hall())
   expect found.survey.groups.size == 3
-  expect repairs(found) == (sample.cables.size - damaged.cables.size, 0)
+  expect repair_counts(found) == (sample.cables.size - damaged.cables.size, 0)
 }
 
 test "spare leaves with no cables don't outvote the groups" {
@@ -200,28 +194,6 @@ test "a customer list that matches no cable doesn't make a faultless hall" {
     No customer-facing switch has a cable, so there's no pattern.
     Not compared, being in no group: 4 cables and 2 customer-facing switches.
     """)
-}
-
-// A pod's leaves are on two aggregation switches, each of which has two of the four spines.
-fn add_pod(edit sample: Sample, pod: Str, leaves: Int, spine_prefix: Str) {
-  for leaf in 1..=leaves {
-    sample.customer_facing.push("{pod}-leaf{leaf}")
-    for agg in 1..=2 { sample.cables.push(("{pod}-leaf{leaf}", "{pod}-agg{agg}")) }
-  }
-
-  for spine in 1..=4 {
-    sample.cables.push(("{pod}-agg{(spine + 1) / 2}", "{spine_prefix}spine{spine}"))
-  }
-}
-
-fn pods_under_cores() -> Sample {
-  var sample = Sample {}
-  for pod in 1..=4 { add_pod(edit sample, "p{pod}", 3, "") }
-  for spine in 1..=4 {
-    sample = sample.plus("spine{spine}", "core1").plus("spine{spine}", "core2")
-  }
-
-  sample
 }
 
 fn superpods() -> Sample {
@@ -387,22 +359,22 @@ test "a stray cable to a core is the only departure in a hall of superpods too" 
 
 test "several strays to the cores, and other faults beside them, are each listed as they are" {
   sample = pods_under_cores().plus("p3-leaf2", "core1")
-  expect repairs(examine(sample.plus("p3-leaf2", "core1").hall())) == (0, 2)
-  expect repairs(examine(sample.plus("p3-leaf1", "core2").hall())) == (0, 2)
-  expect repairs(examine(sample.minus("spine1", "core1").hall())) == (0, 1)
+  expect repair_counts(examine(sample.plus("p3-leaf2", "core1").hall())) == (0, 2)
+  expect repair_counts(examine(sample.plus("p3-leaf1", "core2").hall())) == (0, 2)
+  expect repair_counts(examine(sample.minus("spine1", "core1").hall())) == (0, 1)
 
   var larger = copy sample
   add_pod(edit larger, "p5", 3, "")
-  expect repairs(examine(larger.plus("p1-leaf1", each("core1", "core2")).hall())) == (0, 2)
-  expect repairs(examine(larger.unplugged("p1-leaf1").hall())) == (2, 1)
+  expect repair_counts(examine(larger.plus("p1-leaf1", each("core1", "core2")).hall())) == (0, 2)
+  expect repair_counts(examine(larger.unplugged("p1-leaf1").hall())) == (2, 1)
   one_downlink = larger.minus("p1-leaf1", "p1-agg1").minus("p1-leaf2", "p1-agg1")
-  expect repairs(examine(one_downlink.hall())) == (2, 1)
+  expect repair_counts(examine(one_downlink.hall())) == (2, 1)
 }
 
 test "a core with a stray doesn't take the place of another pod's dead switch" (seed: u8) {
   var sample = pods_under_cores().plus("p3-leaf2", "core1")
   add_pod(edit sample, "p5", 3, "")
-  expect repairs(examine(sample.unplugged("p1-agg1").scrambled(seed).hall())) == (5, 1)
+  expect repair_counts(examine(sample.unplugged("p1-agg1").scrambled(seed).hall())) == (5, 1)
 }
 
 test "a switch that a pod really has too many of is still extra" {
@@ -497,7 +469,7 @@ test "in any regular hall, one stray cable is the only departure, and moves no s
     if 2 * touched >= plan.count { continue }
 
     found = examine(sample.plus(names[near], names[far]).hall())
-    expect repairs(found) == (0, touched)
+    expect repair_counts(found) == (0, touched)
     expect found.survey.groups.size == plan.count
 
     // Two switches that the stray leaves cabled alike may trade places, but no tier changes size.
@@ -516,7 +488,7 @@ test "so it is in a ring of groups" (plan: Blueprint, from: u8, to: u16, seed: u
   if 2 * touched >= plan.count { return }
 
   found = examine(sample.plus(own[from % own.size], far).scrambled(seed).hall())
-  expect repairs(found) == (0, touched) and found.survey.groups.size == plan.count
+  expect repair_counts(found) == (0, touched) and found.survey.groups.size == plan.count
 }
 
 test "in a ring too, a dead leaf adds no group, and only its own cables are called missing" (
@@ -532,12 +504,12 @@ test "in a ring too, a dead leaf adds no group, and only its own cables are call
 
   // What's left of one of three twigs is cabled to both of the others, as a spine is.
   if plan.unit == :twig and plan.count == 3 {
-    expect found.survey.groups.size == 2 and repairs(found) == (0, 0)
+    expect found.survey.groups.size == 2 and repair_counts(found) == (0, 0)
     return
   }
 
   expect found.survey.groups.size == plan.count
-  expect repairs(found) == (sample.cables.size - damaged.cables.size, 0)
+  expect repair_counts(found) == (sample.cables.size - damaged.cables.size, 0)
 }
 
 test "a dead leaf is only counted once where most leaves are cabled to other leaves" {
@@ -565,12 +537,12 @@ test "a stray doesn't draw a pair of leaves into another pod of a ring" {
   }
 
   ring = ring.with_ring(6, "p#-agg1", "p#-agg2")
-  expect repairs(examine(ring.plus("p1-leaf1", "p4-leaf1").hall())) == (0, 2)
+  expect repair_counts(examine(ring.plus("p1-leaf1", "p4-leaf1").hall())) == (0, 2)
 }
 
 test "a stray doesn't fuse two small pods that are neighbors in a ring" {
   ring = Blueprint(:twig, 6, planes(2), cores: planes(2)).in_a_ring()
-  expect repairs(examine(ring.plus("g2-l1", "g3-a1").hall())) == (0, 2)
+  expect repair_counts(examine(ring.plus("g2-l1", "g3-a1").hall())) == (0, 2)
 }
 
 // Pods on six spines, under a switch on the first `count` of them, and under a core on
@@ -588,7 +560,7 @@ test "rule 8 holds for a core with over half of another's downlinks, or alone on
   (unit, near) = each((Unit.pod, "g2-l1"), (Unit.superpod, "g2-l1"), (Unit.superpod, "g2-a1"))
   (count, other_count) = each((4, 0), (6, 0), (4, 6), (3, 5), (2, 3), (1, 1))
   sample = under_partial_cores(unit, count, other_count).plus(near, "top")
-  expect repairs(examine(sample.scrambled(seed).hall())) == (0, 1)
+  expect repair_counts(examine(sample.scrambled(seed).hall())) == (0, 1)
 }
 
 // If this one fails because the limit has gone, then rule 8 and README.md can drop it too.

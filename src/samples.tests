@@ -265,3 +265,25 @@ pub fn pairs(count: Int, cables: Int = 1) -> Sample {
 
   sample
 }
+
+// A pod's leaves are on two aggregation switches, each of which has two of the four spines.
+pub fn add_pod(edit sample: Sample, pod: Str, leaves: Int, spine_prefix: Str) {
+  for leaf in 1..=leaves {
+    sample.customer_facing.push("{pod}-leaf{leaf}")
+    for agg in 1..=2 { sample.cables.push(("{pod}-leaf{leaf}", "{pod}-agg{agg}")) }
+  }
+
+  for spine in 1..=4 {
+    sample.cables.push(("{pod}-agg{(spine + 1) / 2}", "{spine_prefix}spine{spine}"))
+  }
+}
+
+pub fn pods_under_cores() -> Sample {
+  var sample = Sample {}
+  for pod in 1..=4 { add_pod(edit sample, "p{pod}", 3, "") }
+  for spine in 1..=4 {
+    sample = sample.plus("spine{spine}", "core1").plus("spine{spine}", "core2")
+  }
+
+  sample
+}
