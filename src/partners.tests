@@ -58,3 +58,28 @@ test "leaves of two pods aren't paired, though their names run on" {
 
   expect report_of(sample).lines()[1] == "All 3 groups match the pattern."
 }
+
+test "a pair that has only lost the cables between its leaves is one group" {
+  expect report_of(pairs(4, cables: 2).minus("leaf3", "leaf4").minus("leaf3", "leaf4")) == """
+    22 cables, 10 switches, 2 tiers, 4 groups
+    3 groups match the pattern, and 1 departs from it.
+
+    Exception: 2 cables missing
+      group 2: leaf3 leaf4
+      missing leaf3 -- leaf4 (x2)
+
+    Pattern: 3 groups
+      group 1: leaf1 leaf2
+      group 3: leaf5 leaf6
+      group 4: leaf7 leaf8
+      leaf1 -- leaf2 (x2)
+      leaf1 -- spine1
+      leaf1 -- spine2
+      leaf2 -- spine1
+      leaf2 -- spine2
+
+    Switches in no group
+      tier 2: spine1 spine2
+
+    """
+}

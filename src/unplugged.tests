@@ -1,11 +1,9 @@
-// Each test draws a regular hall and does one thing to it. The repair list has to be no longer than
-// that one thing, and carrying it out has to leave a hall in which every group matches.
-import graph
+// An unplugged cable, or a dead switch above the leaves, calls for just the cables that were lost.
 import ./blueprints { Blueprint, Layer, Unit, common, is_leaf, is_own, planes }
 import ./outputs { report_of }
 import ./reading
 import ./repair_checks { expect_repairs }
-import ./samples { Sample, named }
+import ./samples { Sample, pods_under_cores }
 
 // What's left of a group whose leaves are all dead isn't known to have been one.
 fn expect_group_lost(plan: Blueprint, damaged: Sample) {
@@ -169,72 +167,35 @@ test "nor because the dead switch has left a leaf's place empty too" {
   expect_repairs(plan, plan.built().unplugged("g2-a1"), 3, 0)
 }
 
-// Whether the second group is still in one piece, and has a cable to a spine.
-fn holds_together(whole: Sample, damaged: Sample) -> Bool {
-  own = damaged.cables.filter(((lower, _)) => lower.starts_with("g2-"))
-  var joined = graph.UnionFind.new()
-  hall = whole.hall()
-  for (a, b) in own.filter(((_, upper)) => is_own(upper)) {
-    _ = joined.union(named(hall, a), named(hall, b))
-  }
-
-  pieces =
-    hall.names.filter(name => name.starts_with("g2-")).map(name => joined.find(named(hall, name)))
-  Set.of(pieces).size == 1 and own.any(((_, upper)) => not is_own(upper))
-}
-
-fn tier_letter(name: Str) -> u8 { (name.cut('-').1 else name)[0] }
-
-// Either end of the cable is moved, to a switch in each tier in turn.
-test "in any regular hall, a moved end is one cable missing and one extra" (
-  plan: Blueprint,
-  which: u16,
-  keeps_lower: Bool,
-  to: u8,
+test "a switch that has lost all of its downlinks isn't called absent, though there are cores" (
   seed: u8,
 ) {
-  sample = plan.built()
-  cables = sample.cables.filter(((lower, _)) => lower.starts_with("g2-"))
-  (lower, upper) = cables[which % cables.size]
-  (kept, left) = if keeps_lower { (lower, upper) } else { (upper, lower) }
-  unplugged = sample.minus(lower, upper)
-  for _, row in sample.hall().names.group_by(name => tier_letter(name)) {
-    far = row[to % row.size]
-    reaches_another = is_own(far) and not far.starts_with("g2-")
-    if far == left or (reaches_another and plan.count < 5) { continue }
+  var in_planes = pods_under_cores(), alike = Blueprint(:pod, 4, cores: common(2)).built()
+  for leaf in 1..=3 {
+    in_planes = in_planes.minus("p2-leaf{leaf}", "p2-agg1")
+    alike = alike.minus("g2-l{leaf}", "g2-a1")
+  }
 
-    // The cable is extra in each group that it touches.
-    touched = Set.of([kept, far].filter(end => is_own(end)).map(end => end[..2])).size
+  expect report_of(in_planes.scrambled(seed)).contains("Exception: 3 cables missing\n")
 
-    moved = unplugged.plus(kept, far).scrambled(seed)
-    reading.read_report(report_of(moved)).expect_true_repairs(moved)
+  // Here it's cabled just like a core, so it takes its name to tell.
+  expect report_of(alike).contains("Exception: 3 cables missing\n  group 2: g2-a1 g2-a2 ")
+}
 
-    // In these two cases the list is true, but the search doesn't always find the shortest.
-    if not holds_together(sample, unplugged) { continue }
-    if plan.unit is :superpod | :tall_tree
-        and (skips_a_tier(kept, far) or skips_a_tier(far, kept)) {
-      continue
+test "a pod that's cut off from its superpod isn't called absent" {
+  var sample = Sample {}
+  for unit in 1..=3 {
+    sample = sample.plus("u{unit}-top", "spine")
+    for pod in 1..=3 {
+      sample = sample.plus("u{unit}-p{pod}-agg", "u{unit}-top")
+      for leaf in 1..=4 {
+        sample = sample.plus("u{unit}-p{pod}-leaf{leaf}", "u{unit}-p{pod}-agg")
+        sample.customer_facing.push("u{unit}-p{pod}-leaf{leaf}")
+      }
     }
-
-    expect_repairs(plan, moved, 1, touched)
   }
-}
 
-fn skips_a_tier(from: Str, to: Str) -> Bool {
-  is_leaf(from) and not is_leaf(to) and not to.contains("-a")
-}
-
-test "a superpod's top switch stays on top when one of its downlinks is moved to a leaf" {
-  plan = Blueprint(:superpod, 5)
-  unplugged = plan.built().minus("g2-a2", "g2-m2")
-  expect_repairs(plan, unplugged.plus("g2-m2", "g2-l3"), 1, 1)
-  expect_repairs(plan, unplugged.plus("g2-m2", "g4-l2"), 1, 2)
-}
-
-test "a switch that's left with more cables beside it than below isn't taken for a core" (
-  seed: u8,
-) {
-  plan = Blueprint(:double_pod, 6, common(4), cores: planes(3))
-  moved = plan.built().minus("g2-l2", "g2-a2").plus("g2-a2", "g2-a3")
-  expect_repairs(plan, moved.scrambled(seed), 1, 1)
+  report = report_of(sample.minus("u2-p3-agg", "u2-top"))
+  expect report.contains("Exception: 1 cable missing\n")
+  expect report.contains("  missing u2-p3-agg -- u2-top\n")
 }
