@@ -83,10 +83,10 @@ Edge leaves, clocks and the customer list
   ring's pod stay in the groups if fewer cables depart that way, and no more than one stray's.
 - Where the groups are blocks of several pods, a clock has to reach over half of the blocks and
   three, or all.
-- An unlisted switch only has just a leaf's cables if they have the very same far ends, which the
-  two leaves of a pair don't. Any other has to fill a place in the majority's pattern, and be joined
-  to a known leaf of that group. The other groups share it if it has cables to over half of the
-  groups, and to three.
+- An unlisted switch has a listed leaf's cables only if the far ends are the very same, so the two
+  leaves of a pair don't count. To be a leaf otherwise, it has to fill a place in the majority's
+  pattern, and be joined to a known leaf of that group. The other groups share it if it has cables
+  to over half of the groups, and to three.
 - Rules 7 and 8 come before the rules for the customer list. So a core isn't taken for an unlisted
   leaf if that would leave more exceptions, or more places empty than dead leaves account for. And a
   listed switch that reaches most groups stays a leaf if the hall is a ring through its leaves, or
